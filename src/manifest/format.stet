@@ -1,0 +1,100 @@
+// The text of a manifest, which has a line for each file: DIGEST SIZE PATH.
+pub module
+
+import codec
+import system
+import ./manifest { Entry, FilePath, Fingerprint, Manifest }
+import ./temporary
+
+pub table Problem | message: LogLine {
+  unfinished      | "there's no newline at its end, so the manifest may be cut short"
+  missing_field   | "expected a digest, a size and a path"
+  bad_digest      | "the digest isn't 64 hex digits"
+  bad_size        | "the size isn't a number of bytes"
+  bad_path        | "the path isn't a plain path below the top of the tree"
+  bad_escape      | "a % or a control character in a path has to be written as %XX"
+  temporary       | "the path matches a temporary pattern"
+  repeated        | "the path is listed twice"
+}
+
+pub data BadLine { line_number: Int, problem: Problem }
+
+BadLine is Shown {
+  fn text(self) -> LogLine { "line {@line_number}: {@problem.message}" }
+}
+
+// Spells a path so that it stays on one line, and is safe to show in a terminal.
+pub fn path_text(path: [u8]) -> Text {
+  var text = ""
+  for char in system.decode_file_name(path).chars {
+    if char == '%' or char.is_unsafe_to_print() {
+      text.add(system.raw_name_bytes("{char}").percent_encode())
+    } else {
+      text.push_char(char)
+    }
+  }
+
+  text
+}
+
+pub fn line(path: [u8], fingerprint: Fingerprint) -> Text {
+  "{codec.hex(fingerprint.digest)} {fingerprint.size} {path_text(path)}\n"
+}
+
+pub fn write(manifest: Manifest) -> Text {
+  var text = ""
+  for entry in manifest.entries() { text.add(line(entry.path, entry.fingerprint)) }
+  text
+}
+
+// The lines may be in any order, since another program may have written them.
+pub fn parse(text: [u8], patterns: temporary.Patterns) -> Manifest fails BadLine {
+  claim if succeeds { identical(result.patterns, patterns) }
+
+  var manifest = Manifest.empty(patterns), rest = text, line_number = 0
+  while not rest.is_empty() {
+    line_number += 1
+    (first, some(after)) = rest.cut('\n') else fail BadLine { line_number, problem: :unfinished }
+    entry = parse_line(first) catch problem { fail BadLine { line_number, problem } }
+    manifest.add(entry.path, entry.fingerprint) catch refusal {
+      problem: Problem = match refusal {
+        :temporary => :temporary
+        :repeated => :repeated
+      }
+
+      fail BadLine { line_number, problem }
+    }
+
+    rest = after
+  }
+
+  manifest
+}
+
+fn parse_line(text: [u8]) -> Entry {
+  (digest_text, some(rest)) = text.cut(' ') else fail Problem.missing_field
+  (size_text, some(spelled_path)) = rest.cut(' ') else fail Problem.missing_field
+  digest = parse_digest(digest_text) else fail Problem.bad_digest
+  size = parse_size(size_text) else fail Problem.bad_size
+  Entry { path: parse_path(spelled_path), fingerprint: Fingerprint { size, digest } }
+}
+
+fn parse_digest(text: [u8]) -> [u8; 32]? {
+  bytes = try codec.from_hex(text)
+  if bytes.size != 32 { return none }
+  var digest: [u8; 32] = [0; 32]
+  for at, byte in bytes { digest[at] = byte }
+  digest
+}
+
+fn parse_size(text: [u8]) -> Size? { Size.of(try text.parse_digits(10)) }
+
+fn parse_path(text: [u8]) -> FilePath {
+  // Otherwise a manifest with CR LF endings would be read as a list of files that end in CR.
+  if text.any(byte => byte < ' ') { fail Problem.bad_escape }
+  path = text.percent_decode() else fail Problem.bad_escape
+
+  // A file has only one spelling, or ./a and a would be compared as two files.
+  if path.has(0) or path.split('/').any(name => name is "" | "." | "..") { fail Problem.bad_path }
+  path
+}
