@@ -1,0 +1,41 @@
+import file_details
+import system { FakeDisk }
+import manifest/samples { manifest_of, patterns }
+
+fn disk_with(files: [(Str, Str)]) -> FakeDisk {
+  var disk = FakeDisk.new()
+  for (path, content) in files { disk.write_file(path, content) }
+  disk
+}
+
+with Fs, Disk, FileInfo, FileControl =
+  disk_with([("out/a", "one"), ("out/lib/b", ""), ("elsewhere/c", "three")])
+
+fn scanned() -> Manifest { scan(io.Folder.open_to_read("out"), patterns()) }
+
+fn first_files() -> Manifest { manifest_of([("a", "one"), ("lib/b", "")]) }
+
+test "every file is found, with its size and digest" {
+  expect scanned().files == first_files().files
+}
+
+test "temporary files and folders aren't even read" {
+  Fs.write_file("out/a.tmp", "half")
+  Fs.write_file("out/lib.tmp/b", "half")
+  file_details.chmod("out/a.tmp", 0)
+  file_details.chmod("out/lib.tmp", 0)
+  expect scanned().files == first_files().files
+}
+
+test "links, pipes and empty folders are left out" {
+  file_details.make_symlink("a", "out/to_file")
+  file_details.make_symlink("../elsewhere", "out/to_folder")
+  file_details.make_pipe("out/pipe", 0x1a4)
+  io.make_folders("out/empty")
+  expect scanned().files == first_files().files
+}
+
+test "a file or a folder that can't be read isn't taken for a missing one" {
+  file_details.chmod("out/{each("a", "lib")}", 0)
+  expect scanned() fails io.Error { reason: :denied, .. }
+}

@@ -1,0 +1,19 @@
+#!/bin/sh
+# Compares the manifest that the built program writes with one from find and sha256sum.
+set -eu
+
+mkdir -p out/lib out/stage.tmp
+printf 'hello' > out/app
+: > 'out/lib/empty file'
+head -c 3000000 /dev/urandom > out/lib/large.so
+printf 'half' > out/stage.tmp/app
+ln -s large.so out/lib/link.so
+mkfifo out/pipe
+
+"$PROGRAM" adopt --tree out --manifest published --temp '*.tmp'
+
+cd out
+find . -name '*.tmp' -prune -o -type f -printf '%P\n' | LC_ALL=C sort | while read -r path; do
+  echo "$(sha256sum < "$path" | cut -d' ' -f1) $(wc -c < "$path") $path"
+done > ../expected
+diff ../expected ../published
