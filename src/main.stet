@@ -1,17 +1,20 @@
-// manifest-differ adopt --tree FOLDER --manifest FILE [--temp PATTERN]...
+// manifest-differ adopt --tree FOLDER --manifest FILE [--temp PATTERN]... [--quiet DURATION]
 import cli
 import io
-import manifest/format
 import manifest/temporary
-import watch/scan
+import watch/tree { Tree }
+import ./published
 
 // Compares a build's output tree with the last published manifest.
 data Options {
-  tree: cli.File,      // the build's output folder
-  manifest: cli.File,  // the published manifest
-  temp: List<Text>,    // ignore the files and folders that match this, as in '*.tmp'
+  tree: cli.File,        // the build's output folder
+  manifest: cli.File,    // the published manifest
+  temp: List<Text>,      // ignore the files and folders that match this, as in '*.tmp'
+  quiet: Quiet = 500ms,  // how long the tree has to be quiet before it's read
   command: Command,
 }
+
+type Quiet = Duration where it > 0s, "has to be more than 0s"
 
 type Command =
   | adopt  // publish the tree as the new manifest
@@ -20,6 +23,7 @@ Options is cli.Cli {
   tree as "--tree FOLDER"
   manifest as "--manifest FILE"
   temp as "--temp PATTERN"
+  quiet as "--quiet DURATION"
   command as "COMMAND"
 }
 
@@ -35,8 +39,9 @@ fn run(options: Options) -> u8 {
   // A file in the tree would have to list its own digest.
   if io.is_within(manifest_path, top) { return refuse("--manifest can't be inside the tree") }
 
+  var tree = Tree.watch(top, patterns, options.quiet)
   match options.command {
-    :adopt => io.save(manifest_path, format.write(scan.scan(io.Folder.open_to_read(top), patterns)))
+    :adopt => published.adopt(manifest_path, tree.files_once_quiet())
   }
 
   0

@@ -1,6 +1,6 @@
 // These tests run the real main on a simulated machine.
 import server/scenarios {
-  check_all_or_nothing, check_concurrent, read_file, run_command, write_file,
+  check_all_or_nothing, check_concurrent, read_file, run_command, start_command, wait, write_file,
 }
 import ./machine { line, options }
 
@@ -21,6 +21,19 @@ test "adopt publishes the tree, without its temporary files" with scenarios {
     write_file("out/next.tmp", "half")
     expect run_command("adopt {options}").exit_code == 0
     expect read_file("published") == line("app", "v2") + line("lib/core.so", "core")
+  })
+}
+
+test "adopt waits until the tree is quiet" with scenarios {
+  with_machine(() => {
+    adoption = start_command("adopt {options} --quiet 1s")
+    for version in 2..=9 {
+      wait(900ms)
+      write_file("out/app", "v{version}")
+    }
+
+    expect adoption.wait_for_exit(2s) == 0
+    expect read_file("published") == line("app", "v9") + line("lib/core.so", "core")
   })
 }
 
@@ -49,6 +62,7 @@ test "a mistake in the options is refused" with scenarios {
     expect_refused("adopt --tree typo --manifest published", 1, "no such file or folder")
     expect_refused("adopt --tree out/app --manifest published", 1, "folder")
     expect_refused("adopt --tree out --manifest out/list", 2, "--manifest can't be inside the tree")
+    expect_refused("adopt {options} --quiet 0s", 2, "has to be more than 0s")
     expect_refused("adopt {options} --temp stage/", 2, "isn't a valid pattern")
   })
 }

@@ -1,0 +1,83 @@
+// Gathers the system's events for a tree into bursts.
+import file_watch
+import io
+import logging
+import tasks
+import unix
+import manifest/temporary
+import ./burst { Burst }
+
+pub type Listener {
+  top: Path,
+  patterns: temporary.Patterns,
+  watch: Watch? = none,
+  pub readonly burst: Burst? = none,
+}
+
+type Watch { events: file_watch.TreeWatch, folder: io.Stat }
+
+// It starts in a burst, since a build may already be in the middle of one.
+pub fn Listener.start(top: Path, patterns: temporary.Patterns) -> Listener {
+  var listener = Listener { top, patterns, burst: Burst.new(Clock.monotonic()) }
+  listener.watch = listener.open_watch()
+  listener
+}
+
+fn Listener.open_watch(self) -> Watch {
+  // This comes first, so that a folder that's swapped in meanwhile is seen to be another one.
+  folder = io.stat(@top) else fail io.error(@top, :missing)
+  events = file_watch.watch_tree_filtered(@top, [], (path, _) => @patterns.cover(path))
+  Watch { events, folder }
+}
+
+// Moves the watch to the folder that's now at the tree's path, if any. A clean build removes the
+// folder and makes another, and Linux doesn't report that, or a link that now leads elsewhere.
+pub fn Listener.follow_top(edit self) {
+  folder = io.stat(@top)
+  if @watch is some(watch) {
+    if folder is some(now) and now.is_same_file(watch.folder) { return }
+    @drop_watch()
+  }
+
+  if folder?.kind != :folder { return }
+  @watch = @open_watch() catch io.Error { reason: :missing | :not_folder, .. } { return }
+  @note_event()
+}
+
+// Waits for some events, and adds them to the burst. Events for temporary paths don't count.
+pub fn Listener.listen(edit self, limit: Duration) {
+  edit watch = @watch else {
+    _ = tasks.sleep(limit)
+    return
+  }
+
+  changes = tasks.limit_waits(limit, () => {
+    watch.events.next_skipping((path, _) => @patterns.cover(path))
+  }) catch e {
+    // `follow_top` starts another watch, and fails if the trouble lasts.
+    logging.warn("the watch failed", [("reason", "{e}")])
+    @drop_watch()
+    return
+  }
+
+  for change in changes else [] { @note(change) }
+}
+
+fn Listener.note(edit self, change: unix.Change) {
+  if change.kind is :watch_ended { @drop_watch() } else { @note_event() }
+}
+
+fn Listener.drop_watch(edit self) {
+  @watch = none
+  @note_event()
+}
+
+fn Listener.note_event(edit self) {
+  now = Clock.monotonic()
+  if @burst is none { @burst = Burst.new(now) }
+  if edit @burst is some(burst) { burst.add_event(now) }
+}
+
+pub fn Listener.is_watching(self) -> Bool { @watch is not none }
+
+pub fn Listener.end_burst(edit self) -> Burst? { @burst.take() }

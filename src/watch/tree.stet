@@ -1,0 +1,82 @@
+// Follows a tree, and says what's in it each time that it has gone quiet.
+pub module
+
+import io
+import logging
+import manifest { Manifest }
+import tasks
+import manifest/temporary
+import ./listener { Listener }
+import ./scan
+
+pub type Tree { top: Path, patterns: temporary.Patterns, quiet: Duration, listener: Listener }
+
+// What was in the tree at a moment when it was quiet.
+pub type View = files(Manifest) | missing | unreadable(io.Error)
+
+// How often to check what no event reports.
+const poll_interval = 250ms
+
+// How long to listen after a scan, for the events of its last moments.
+const late_events_wait = 10ms
+
+pub fn Tree.watch(top: Path, patterns: temporary.Patterns, quiet: Duration) -> Tree {
+  Tree { top, patterns, quiet, listener: Listener.start(top, patterns) }
+}
+
+// Waits briefly for events, and reads the tree if a burst has ended. Call it in a loop.
+pub fn Tree.next(edit self) -> View? {
+  @listener.listen(min(poll_interval, @time_left()))
+  @listener.follow_top()
+  if @time_left() > 0s { return none }
+
+  events_before = @listener.burst?.events
+  view: View = if @listener.is_watching() { @read_while_listening() } else { :missing }
+
+  // A scan that overlapped a write may show a state that the tree was never in.
+  if @listener.burst?.events != events_before { return none }
+
+  if @listener.end_burst() is some(burst) and burst.events > 0 {
+    logging.log(:info, "coalesced a burst", numbers: [
+      ("events", burst.events),
+      ("ms", (burst.last_event - burst.started).ms()),
+    ])
+  }
+
+  view
+}
+
+pub fn Tree.files_once_quiet(edit self) -> Manifest {
+  loop {
+    match @next() {
+      none => {}
+      some(:files(files)) => return files
+      some(:missing) => fail io.error(@top, :missing)
+      some(:unreadable(e)) => fail e
+    }
+  }
+}
+
+fn Tree.time_left(self) -> Duration {
+  burst = @listener.burst else return forever
+  burst.time_left(@quiet, Clock.monotonic())
+}
+
+// A scan can take minutes, and the system's queue of events would overflow if nobody read it.
+fn Tree.read_while_listening(edit self) -> View {
+  view = tasks.cancel_when_with(
+    edit @listener,
+    () => look(@top, @patterns),
+    (edit listener) => {
+      while not tasks.is_canceled() { listener.listen(forever) }
+    },
+  )
+
+  @listener.listen(late_events_wait)
+  @listener.follow_top()
+  view
+}
+
+fn look(top: Path, patterns: temporary.Patterns) -> View {
+  :files(scan.scan(io.Folder.open_to_read(top), patterns) catch e { return :unreadable(e) })
+}
