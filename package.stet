@@ -7,4 +7,4 @@ folder src/watch trusted
 // All that this program may access. If its code needs more, stet check says what to add.
 limits src/main.stet
   may read $--tree
-  may edit $--manifest
+  may edit $--manifest, $--diff

@@ -1,9 +1,12 @@
-// manifest-differ adopt --tree FOLDER --manifest FILE [--temp PATTERN]... [--quiet DURATION]
+// manifest-differ watch --tree FOLDER --manifest FILE --diff FILE [--temp PATTERN]... [--quiet
+// TIME] manifest-differ adopt --tree FOLDER --manifest FILE [--temp PATTERN]... [--quiet TIME]
 import cli
 import io
 import manifest/temporary
 import watch/tree { Tree }
+import ./display { Display }
 import ./published
+import ./session
 
 // Compares a build's output tree with the last published manifest.
 data Options {
@@ -17,13 +20,20 @@ data Options {
 type Quiet = Duration where it > 0s, "has to be more than 0s"
 
 type Command =
-  | adopt  // publish the tree as the new manifest
+  | watch(WatchOptions)  // keep a running diff, until it's stopped
+  | adopt                // publish the tree as the new manifest
+
+data WatchOptions {
+  diff: cli.File,  // where to keep the diff, for scripts to poll
+}
+
+WatchOptions is cli.Cli { diff as "--diff FILE" }
 
 Options is cli.Cli {
   tree as "--tree FOLDER"
   manifest as "--manifest FILE"
   temp as "--temp PATTERN"
-  quiet as "--quiet DURATION"
+  quiet as "--quiet TIME"
   command as "COMMAND"
 }
 
@@ -39,9 +49,18 @@ fn run(options: Options) -> u8 {
   // A file in the tree would have to list its own digest.
   if io.is_within(manifest_path, top) { return refuse("--manifest can't be inside the tree") }
 
-  var tree = Tree.watch(top, patterns, options.quiet)
   match options.command {
-    :adopt => published.adopt(manifest_path, tree.files_once_quiet())
+    :watch(watch) => {
+      diff_path = watch.diff.path()
+      if io.is_within(diff_path, top) { return refuse("--diff can't be inside the tree") }
+      if io.is_within(diff_path, manifest_path) { return refuse("--diff can't be the manifest") }
+      tree = Tree.watch(top, patterns, options.quiet)
+      session.run(tree, published.load(manifest_path, patterns), Display.start(diff_path))
+    }
+    :adopt => {
+      var tree = Tree.watch(top, patterns, options.quiet)
+      published.adopt(manifest_path, tree.files_once_quiet())
+    }
   }
 
   0
@@ -49,5 +68,5 @@ fn run(options: Options) -> u8 {
 
 fn main() -> u8 {
   options = cli.read<Options>(program) catch e { return cli.report(e) }
-  run(options) catch e { io.report(1, "{program}: {e}") }
+  run(options) catch e { io.report(1, "manifest-differ: {e}") }
 }

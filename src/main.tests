@@ -1,6 +1,8 @@
 // These tests run the real main on a simulated machine.
+import file_details
 import server/scenarios {
-  check_all_or_nothing, check_concurrent, read_file, run_command, start_command, wait, write_file,
+  HostProcess, check_all_or_nothing, check_concurrent, main_host, read_file, remove_file,
+  run_command, start_command, wait, write_file,
 }
 import ./machine { line, options }
 
@@ -62,7 +64,122 @@ test "a mistake in the options is refused" with scenarios {
     expect_refused("adopt --tree typo --manifest published", 1, "no such file or folder")
     expect_refused("adopt --tree out/app --manifest published", 1, "folder")
     expect_refused("adopt --tree out --manifest out/list", 2, "--manifest can't be inside the tree")
+    expect_refused("watch {options} --diff out/diff", 2, "--diff can't be inside the tree")
+    expect_refused("watch {options} --diff ./published", 2, "--diff can't be the manifest")
+    expect_refused("watch {options} --diff typo/diff", 1, "no such file or folder")
+    expect_refused("watch {options} --diff /dev/null", 1, "a pipe, a socket or a device")
     expect_refused("adopt {options} --quiet 0s", 2, "has to be more than 0s")
     expect_refused("adopt {options} --temp stage/", 2, "isn't a valid pattern")
+  })
+}
+
+test "a manifest that's damaged or has a temporary path is refused" with scenarios {
+  with_machine(() => {
+    expect_refused("watch {options} --diff diff --temp *.so", 1, "line 2: the path matches")
+    write_file("published", "app\n")
+    expect_refused("watch {options} --diff diff", 1, "line 1: expected a digest")
+  })
+}
+
+// Long enough for a burst to end, and for its diff to be written.
+fn settle() { wait(2s) }
+
+fn start_watching() -> HostProcess {
+  watcher = start_command("watch {options} --diff diff --quiet 1s")
+  settle()
+  watcher
+}
+
+// Acts as another program on the machine.
+fn on_machine(action: fn() fails io.Error) {
+  main_host().run_function(() => action() catch e { panic("{e}") })
+}
+
+fn diff_file() -> io.Stat? {
+  main_host().run_function(() => io.stat("diff") catch e { panic("{e}") })
+}
+
+test "the diff follows the tree, in the file and in the terminal" with scenarios {
+  with_machine(() => {
+    watcher = start_watching()
+    expect read_file("diff") == ""
+
+    write_file("out/app", "v2")
+    write_file("out/doc/readme", "hello")
+    remove_file("out/lib/core.so")
+    settle()
+    expect read_file("diff")
+      == "changed {line("app", "v2")}added {line("doc/readme", "hello")}"
+        + "removed {line("lib/core.so", "core")}"
+    expect watcher.stdout().lines() == [
+      "No differences from the published manifest",
+      "",
+      "~ app (2 -> 2 bytes)",
+      "+ doc/readme (5 bytes)",
+      "- lib/core.so (4 bytes)",
+      "1 added, 1 removed, 1 changed",
+      "",
+    ]
+  })
+}
+
+test "a file or a folder only appears once it has its final name" with scenarios {
+  with_machine(() => {
+    _ = start_watching()
+    write_file("out/tool.tmp", "tool")
+    write_file("out/pkg.tmp/bin/run", "run")
+    settle()
+    expect read_file("diff") == ""
+
+    on_machine(() => {
+      io.rename("out/tool.tmp", "out/tool")
+      io.rename("out/pkg.tmp", "out/pkg")
+    })
+
+    settle()
+    expect read_file("diff") == "added {line("pkg/bin/run", "run")}added {line("tool", "tool")}"
+
+    on_machine(() => io.rename("out/pkg", "out/pkg.tmp"))
+    settle()
+    expect read_file("diff") == "added {line("tool", "tool")}"
+  })
+}
+
+test "touching or rewriting a file leaves the diff alone" with scenarios {
+  with_machine(() => {
+    write_file("out/app", "v2")
+    watcher = start_watching()
+    (file, screen) = (diff_file(), watcher.stdout())
+
+    write_file("out/app", "v2")
+    write_file("out/lib/core.so", "core")
+    on_machine(() => file_details.chmod("out/lib/core.so", 0x1ed))
+    settle()
+    expect read_file("diff") == "changed {line("app", "v2")}"
+    expect diff_file() == file and watcher.stdout() == screen
+  })
+}
+
+test "with no manifest everything is added, and with no tree everything is removed" with scenarios {
+  with_machine(() => {
+    first = start_watching()
+    on_machine(() => io.remove_tree("out"))
+    settle()
+    expect read_file("diff") == "removed {line("app", "v1")}removed {line("lib/core.so", "core")}"
+    first.signal(:term)
+
+    remove_file("published")
+    write_file("out/app", "v2")
+    _ = start_watching()
+    expect read_file("diff") == "added {line("app", "v2")}"
+  })
+}
+
+test "an earlier run's diff isn't left for scripts while the tree is busy" with scenarios {
+  with_machine(() => {
+    write_file("diff", "stale")
+    _ = start_command("watch {options} --diff diff --quiet 1m")
+    settle()
+    expect read_file("diff") is none
   })
 }

@@ -6,12 +6,14 @@ import tasks
 import unix
 import manifest/temporary
 import ./burst { Burst }
+import ./cache { Doubt }
 
 pub type Listener {
   top: Path,
   patterns: temporary.Patterns,
   watch: Watch? = none,
   pub readonly burst: Burst? = none,
+  doubt: Doubt = :paths(Set()),
 }
 
 type Watch { events: file_watch.TreeWatch, folder: io.Stat }
@@ -41,7 +43,7 @@ pub fn Listener.follow_top(edit self) {
 
   if folder?.kind != :folder { return }
   @watch = @open_watch() catch io.Error { reason: :missing | :not_folder, .. } { return }
-  @note_event()
+  @note_gap("the watch was started again")
 }
 
 // Waits for some events, and adds them to the burst. Events for temporary paths don't count.
@@ -64,7 +66,22 @@ pub fn Listener.listen(edit self, limit: Duration) {
 }
 
 fn Listener.note(edit self, change: unix.Change) {
-  if change.kind is :watch_ended { @drop_watch() } else { @note_event() }
+  match change.kind {
+    :watch_ended => @drop_watch()
+    :events_lost => @note_gap("events were lost")
+    :created | :removed | :written | :closed_after_write | :metadata_changed | :moved_away
+        | :moved_here | :unreadable => {
+      if edit @doubt is :paths(paths) { paths.add(change.name) }
+      @note_event()
+    }
+  }
+}
+
+// Anything may have happened unseen, so the next scan has to read every file.
+fn Listener.note_gap(edit self, reason: LogLine) {
+  if @doubt is not :everything { logging.warn("rescanning the tree", [("reason", reason)]) }
+  @doubt = :everything
+  @note_event()
 }
 
 fn Listener.drop_watch(edit self) {
@@ -79,5 +96,8 @@ fn Listener.note_event(edit self) {
 }
 
 pub fn Listener.is_watching(self) -> Bool { @watch is not none }
+
+// Returns what may have changed since the last call.
+pub fn Listener.take_doubt(edit self) -> Doubt { replace(edit @doubt, :paths(Set())) }
 
 pub fn Listener.end_burst(edit self) -> Burst? { @burst.take() }

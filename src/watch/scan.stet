@@ -1,21 +1,25 @@
 // Reads a tree of files into a manifest.
+import file_details
 import file_trees
 import io
 import manifest { Fingerprint, Manifest }
 import sha256
 import tasks
 import manifest/temporary
+import ./cache { Cache, Reading }
+import ./stamp { Stamp }
 
+// Lists the whole tree, and reads each file that the cache can't vouch for.
 // A file that disappears during the scan is left out, but one that can't be read fails it.
-pub fn scan(top: io.Folder, patterns: temporary.Patterns) -> Manifest fails io.Error {
+pub fn scan(top: io.Folder, patterns: temporary.Patterns, edit cache: Cache) -> Manifest
+    fails io.Error {
   var found = Manifest.empty(patterns)
   file_trees.walk_in(top, entry => {
     if not tasks.yield_now() { fail file_trees.error_at(entry, :canceled) }
     path = entry.relative_path
     if patterns.cover(path) { return :skip }
     if entry.event is :failed(reason) { fail file_trees.error_at(entry, reason) }
-    if entry.event is :found(:file) and file_trees.open_entry(entry) is some(file) {
-      fingerprint = read_fingerprint(file)
+    if entry.event is :found(:file) and fingerprint_of(entry, edit cache) is some(fingerprint) {
       found.add(path, fingerprint) catch refusal {
         match refusal {
           :temporary => panic("temporary paths were skipped above")
@@ -28,7 +32,21 @@ pub fn scan(top: io.Folder, patterns: temporary.Patterns) -> Manifest fails io.E
     :enter
   })
 
+  cache.keep_only(found.files)
   found
+}
+
+// Returns none if the entry is no longer a regular file.
+fn fingerprint_of(entry: file_trees.WalkEntry, edit cache: Cache) -> Fingerprint? {
+  listed = try file_trees.metadata_of(entry)
+  if cache.recall(entry.relative_path, Stamp.of(listed)) is some(known) { return known }
+
+  file = try file_trees.open_entry(entry)
+  opened = file_details.metadata_of(file)
+  if opened.kind != :file { return none }
+  fingerprint = read_fingerprint(file)
+  cache.remember(entry.relative_path, Reading { stamp: Stamp.of(opened), fingerprint })
+  fingerprint
 }
 
 fn read_fingerprint(file: io.File) -> Fingerprint {

@@ -1,4 +1,3 @@
-import file_details
 import system { FakeDisk }
 import manifest/samples { manifest_of, patterns }
 
@@ -11,7 +10,10 @@ fn disk_with(files: [(Str, Str)]) -> FakeDisk {
 with Fs, Disk, FileInfo, FileControl =
   disk_with([("out/a", "one"), ("out/lib/b", ""), ("elsewhere/c", "three")])
 
-fn scanned() -> Manifest { scan(io.Folder.open_to_read("out"), patterns()) }
+fn scanned() -> Manifest {
+  var cache = Cache.new()
+  scan(io.Folder.open_to_read("out"), patterns(), edit cache)
+}
 
 fn first_files() -> Manifest { manifest_of([("a", "one"), ("lib/b", "")]) }
 

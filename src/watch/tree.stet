@@ -6,10 +6,17 @@ import logging
 import manifest { Manifest }
 import tasks
 import manifest/temporary
+import ./cache { Cache }
 import ./listener { Listener }
 import ./scan
 
-pub type Tree { top: Path, patterns: temporary.Patterns, quiet: Duration, listener: Listener }
+pub type Tree {
+  top: Path,
+  patterns: temporary.Patterns,
+  quiet: Duration,
+  listener: Listener,
+  cache: Cache,
+}
 
 // What was in the tree at a moment when it was quiet.
 pub type View = files(Manifest) | missing | unreadable(io.Error)
@@ -21,7 +28,7 @@ const poll_interval = 250ms
 const late_events_wait = 10ms
 
 pub fn Tree.watch(top: Path, patterns: temporary.Patterns, quiet: Duration) -> Tree {
-  Tree { top, patterns, quiet, listener: Listener.start(top, patterns) }
+  Tree { top, patterns, quiet, listener: Listener.start(top, patterns), cache: Cache.new() }
 }
 
 // Waits briefly for events, and reads the tree if a burst has ended. Call it in a loop.
@@ -64,9 +71,10 @@ fn Tree.time_left(self) -> Duration {
 
 // A scan can take minutes, and the system's queue of events would overflow if nobody read it.
 fn Tree.read_while_listening(edit self) -> View {
+  @cache.forget(@listener.take_doubt())
   view = tasks.cancel_when_with(
     edit @listener,
-    () => look(@top, @patterns),
+    () => look(@top, @patterns, edit @cache),
     (edit listener) => {
       while not tasks.is_canceled() { listener.listen(forever) }
     },
@@ -77,6 +85,8 @@ fn Tree.read_while_listening(edit self) -> View {
   view
 }
 
-fn look(top: Path, patterns: temporary.Patterns) -> View {
-  :files(scan.scan(io.Folder.open_to_read(top), patterns) catch e { return :unreadable(e) })
+fn look(top: Path, patterns: temporary.Patterns, edit cache: Cache) -> View {
+  :files(scan.scan(io.Folder.open_to_read(top), patterns, edit cache) catch e {
+    return :unreadable(e)
+  })
 }

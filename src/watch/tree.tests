@@ -1,3 +1,4 @@
+import file_details
 import system { Disks, FakeDisk, FakeLog }
 import unix { FakeWatch }
 import manifest/samples { manifest_of, patterns }
@@ -80,4 +81,52 @@ test "a watch that fails is started again" {
   Watch.read.answer_next(:failed(:other))
   write("a", "two")
   tree.expect_one_view([("a", "two")])
+}
+
+// How many files and folders are opened to deal with a burst that writes these files.
+fn Tree.opens_after_writing(edit self, paths: [Str]) -> Int {
+  for path in paths { write(path, "two") }
+  before = Disk.open.calls.size
+  _ = @files_once_quiet()
+  Disk.open.calls.size - before
+}
+
+test "a burst only reads the files that it wrote" {
+  var tree = settled_tree()
+  for_three = tree.opens_after_writing(["a", "b", "c"])
+  expect tree.opens_after_writing(["b"]) == for_three - 2
+}
+
+// Changes the content of `a`, with no event and with the same size and times.
+fn change_unseen() { Fs.files["out/a"] = "two".bytes }
+
+test "lost events make it read every file again" {
+  var tree = settled_tree()
+  change_unseen()
+  write("b", "new")
+  tree.expect_one_view([("a", "one"), ("b", "new")])
+
+  Watch.emit(-1, :events_lost, false, 0, [])
+  tree.expect_one_view([("a", "two"), ("b", "new")])
+  expect Log.lines.any(line => line.contains("rescanning") and line.contains("events were lost"))
+}
+
+test "an event is believed over a stamp, for each of the file's hard links" {
+  file_details.make_hard_link("out/a", "out/b")
+  var tree = Tree.watch("out", patterns(), 1s)
+  _ = tree.files_once_quiet()
+  change_unseen()
+  name = each("a", "b")
+  Watch.after(1ms, :written, "out/{name}")
+  tree.expect_one_view([("a", "two"), ("b", "two")])
+}
+
+test "a write through a link outside the tree is found with the next burst" {
+  file_details.make_hard_link("out/a", "outside")
+  var tree = settled_tree()
+  before = file_details.metadata("outside", false) else panic("it was just linked")
+  io.open_to_write("outside").write_at(0, "two")
+  file_details.set_times("outside", before.modified, before.accessed)
+  write("b", "new")
+  tree.expect_one_view([("a", "two"), ("b", "new")])
 }

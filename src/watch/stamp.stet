@@ -1,0 +1,19 @@
+// Tells whether a file may have changed, without reading it.
+pub module
+
+import system
+import unix
+
+// Unlike the modification time, `changed` can't be set back, as a reproducible build would do.
+pub data Stamp { file: FileId, size: Int, changed: system.FileTime }
+
+// The hard links to a file all have the same one.
+pub data FileId { device: Int, inode: Int }
+
+pub fn Stamp.of(metadata: unix.Metadata) -> Stamp {
+  Stamp {
+    file: FileId { device: metadata.device, inode: metadata.inode },
+    size: metadata.size,
+    changed: metadata.changed,
+  }
+}
