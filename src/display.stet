@@ -1,9 +1,18 @@
 // Shows the diff in the terminal, and keeps it in the file that scripts poll.
 import diff { Difference }
 import io
+import logging
 import diff/report
 
-pub type Display { diff_path: Path, on_screen: List<Difference>? = none }
+// The diff, or the reason that there's none.
+pub type Status = diff(List<Difference>) | trouble(LogLine)
+
+pub type Display {
+  diff_path: Path,
+  on_screen: List<Difference>? = none,
+  trouble: LogLine? = none,  // why there's no diff file
+  has_saved: Bool = false,
+}
 
 // Removes an earlier run's diff, which a script would take for the current one.
 pub fn Display.start(diff_path: Path) -> Display {
@@ -16,15 +25,42 @@ pub fn Display.start(diff_path: Path) -> Display {
   Display { diff_path }
 }
 
-pub fn Display.show(edit self, differences: [Difference]) {
-  @save(report.for_scripts(differences))
-  if @on_screen == differences { return }
-  Console.print(report.for_terminal(differences))
-  @on_screen = copy differences
+pub fn Display.has_trouble(self) -> Bool { @trouble is not none }
+
+pub fn Display.show(edit self, status: Status) {
+  match status {
+    :diff(differences) => {
+      @save(report.for_scripts(differences)) catch e {
+        // If it has never worked, the path is probably wrong.
+        if not @has_saved { fail e }
+        @withdraw("{e}")
+      }
+
+      if @on_screen != differences { Console.print(report.for_terminal(differences)) }
+      @on_screen = differences
+    }
+    :trouble(reason) => {
+      @withdraw(reason)
+      @on_screen = none
+    }
+  }
 }
 
 // A file that's already right is left alone, so a script can poll its modification time.
-fn Display.save(self, text: Str) {
+fn Display.save(edit self, text: Str) {
   saved: List<u8>? = io.read(@diff_path) catch io.Error { reason: :missing, .. } { none }
   if saved != text.bytes { io.save(@diff_path, text) }
+  if @trouble is not none { logging.info("the diff file is back") }
+  @trouble = none
+  @has_saved = true
+}
+
+// A script is better off with no diff than with a wrong one.
+pub fn Display.withdraw(edit self, reason: LogLine) {
+  if @trouble != reason {
+    logging.error("withdrawing the diff file", [("reason", reason)])
+  }
+
+  @trouble = reason
+  io.remove(@diff_path)
 }

@@ -183,3 +183,57 @@ test "an earlier run's diff isn't left for scripts while the tree is busy" with 
     expect read_file("diff") is none
   })
 }
+
+test "there's no diff file while part of the tree can't be read" with scenarios {
+  with_machine(() => {
+    watcher = start_watching()
+    path = each("app", "lib")
+    on_machine(() => file_details.chmod("out/{path}", 0))
+    wait(1m)
+    expect read_file("diff") is none
+    expect watcher.stderr().count("withdrawing the diff file") == 1
+
+    on_machine(() => file_details.chmod("out/{path}", 0x1ed))
+    settle()
+    expect read_file("diff") == ""
+  })
+}
+
+test "a file that couldn't be read is tried again without an event" with scenarios {
+  with_machine(() => {
+    _ = start_watching()
+    write_file("out/app", "v2")
+    wait(100ms)  // The simulated machine reports no event for a path that is already denied.
+    main_host().edit_disk(disk => { disk.denied = ["out/app"] })
+    settle()
+    expect read_file("diff") is none
+
+    main_host().edit_disk(disk => disk.denied.clear())
+    wait(10s)
+    expect read_file("diff") == "changed {line("app", "v2")}"
+  })
+}
+
+test "a full disk takes the old diff away, and the new one comes when there's room" with scenarios {
+  with_machine(() => {
+    watcher = start_watching()
+    write_file("out/app", "v2")
+    main_host().edit_disk(disk => { disk.free_bytes = 0 })
+    settle()
+    expect read_file("diff") is none and watcher.stdout().contains("~ app")
+
+    main_host().edit_disk(disk => { disk.free_bytes = 1_000_000 })
+    wait(10s)
+    expect read_file("diff") == "changed {line("app", "v2")}"
+  })
+}
+
+test "running out of watches ends the program, and leaves no diff" with scenarios {
+  with_machine(() => {
+    watcher = start_watching()
+    main_host().edit_disk(disk => { disk.max_watches = 2 })
+    write_file("out/third/file", "")
+    expect watcher.wait_for_exit(2s) == 1
+    expect read_file("diff") is none
+  })
+}

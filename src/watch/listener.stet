@@ -90,9 +90,12 @@ fn Listener.drop_watch(edit self) {
 }
 
 fn Listener.note_event(edit self) {
-  now = Clock.monotonic()
-  if @burst is none { @burst = Burst.new(now) }
-  if edit @burst is some(burst) { burst.add_event(now) }
+  @begin_burst()
+  if edit @burst is some(burst) { burst.add_event(Clock.monotonic()) }
+}
+
+pub fn Listener.begin_burst(edit self) {
+  if @burst is none { @burst = Burst.new(Clock.monotonic()) }
 }
 
 pub fn Listener.is_watching(self) -> Bool { @watch is not none }

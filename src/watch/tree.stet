@@ -53,6 +53,9 @@ pub fn Tree.next(edit self) -> View? {
   view
 }
 
+// Asks for another view once the tree is quiet, even if no event comes.
+pub fn Tree.look_again(edit self) { @listener.begin_burst() }
+
 pub fn Tree.files_once_quiet(edit self) -> Manifest {
   loop {
     match @next() {
