@@ -5,7 +5,7 @@ import io
 import manifest/temporary
 import watch/tree { Tree }
 import ./display { Display }
-import ./published
+import ./published { Published }
 import ./session
 
 // Compares a build's output tree with the last published manifest.
@@ -55,7 +55,9 @@ fn run(options: Options) -> u8 {
       if io.is_within(diff_path, top) { return refuse("--diff can't be inside the tree") }
       if io.is_within(diff_path, manifest_path) { return refuse("--diff can't be the manifest") }
       tree = Tree.watch(top, patterns, options.quiet)
-      session.run(tree, published.load(manifest_path, patterns), Display.start(diff_path))
+      last = Published.load(manifest_path, patterns)
+      if last.content is :unusable(reason) { return io.report(1, "manifest-differ: {reason}") }
+      session.run(tree, last, Display.start(diff_path))
     }
     :adopt => {
       var tree = Tree.watch(top, patterns, options.quiet)

@@ -237,3 +237,31 @@ test "running out of watches ends the program, and leaves no diff" with scenario
     expect read_file("diff") is none
   })
 }
+
+test "a running watcher follows a manifest that someone else adopts" with scenarios {
+  with_machine(() => {
+    write_file("out/app", "v2")
+    _ = start_watching()
+    expect run_command("adopt {options}").exit_code == 0
+    settle()
+    expect read_file("diff") == ""
+
+    write_file("out/app", "v1")
+    settle()
+    expect read_file("diff") == "changed {line("app", "v1")}"
+  })
+}
+
+test "there's no diff file while the manifest is damaged" with scenarios {
+  with_machine(() => {
+    watcher = start_watching()
+    write_file("published", line("app", "v0")[..70])
+    wait(1m)
+    expect read_file("diff") is none
+    expect watcher.stderr().count("the manifest may be cut short") == 1
+
+    write_file("published", line("app", "v0"))
+    settle()
+    expect read_file("diff") == "changed {line("app", "v1")}added {line("lib/core.so", "core")}"
+  })
+}

@@ -1,24 +1,56 @@
 // The file that holds the last published manifest.
+import file_details
 import io
 import logging
 import manifest { Manifest }
+import system
 import manifest/format
 import manifest/temporary
+import watch/stamp { Stamp }
 
-pub data BadManifest { name: LogLine, line: format.BadLine }
-
-BadManifest is Shown {
-  fn text(self) -> LogLine { "{@name}, {@line}" }
+// Keeps up with the file, which anyone may publish again at any time.
+pub type Published {
+  path: Path,
+  patterns: temporary.Patterns,
+  version: Version,
+  pub readonly content: Content,
 }
 
-// Before the first build is published there's no file, and so everything counts as added.
-pub fn load(path: Path, patterns: temporary.Patterns) -> Manifest {
-  text = io.read(path) catch io.Error { reason: :missing, .. } {
+type Version = stamp(Stamp) | absent | unknown(system.FsError)
+
+pub type Content = manifest(Manifest) | unusable(LogLine)
+
+pub fn Published.load(path: Path, patterns: temporary.Patterns) -> Published {
+  // This comes first, so that a write during the read is seen as a newer version.
+  version = version_of(path)
+  Published { path, patterns, version, content: read_content(path, patterns) }
+}
+
+pub fn Published.reload(edit self) {
+  @version = version_of(@path)
+  @content = read_content(@path, @patterns)
+}
+
+// It's polled, since a watch wouldn't notice a link such as `latest` that now leads elsewhere.
+pub fn Published.has_changed(self) -> Bool { version_of(@path) != @version }
+
+fn version_of(path: Path) -> Version {
+  metadata = file_details.metadata(path, true) catch e { return :unknown(e.reason) }
+  if metadata is some(found) { :stamp(Stamp.of(found)) } else { :absent }
+}
+
+fn read_content(path: Path, patterns: temporary.Patterns) -> Content {
+  text = file_details.open_regular_file(path).read_all() catch e {
+    if e.reason is not :missing { return :unusable("{e}") }
+
+    // Before the first build is published, everything counts as added.
     logging.warn("there's no published manifest", [("path", "{path.display()}")])
-    return Manifest.empty(patterns)
+    return :manifest(Manifest.empty(patterns))
   }
 
-  format.parse(text, patterns) catch line { fail BadManifest { name: "{path.display()}", line } }
+  manifest = format.parse(text, patterns) catch e { return :unusable("{path.display()}, {e}") }
+  logging.log(:info, "read the published manifest", numbers: [("files", manifest.files.size)])
+  :manifest(manifest)
 }
 
 pub fn adopt(path: Path, current: Manifest) {
