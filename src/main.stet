@@ -2,6 +2,7 @@
 // TIME] manifest-differ adopt --tree FOLDER --manifest FILE [--temp PATTERN]... [--quiet TIME]
 import cli
 import io
+import sockets
 import manifest/temporary
 import watch/tree { Tree }
 import ./display { Display }
@@ -20,7 +21,7 @@ data Options {
 type Quiet = Duration where it > 0s, "has to be more than 0s"
 
 type Command =
-  | watch(WatchOptions)  // keep a running diff, until it's stopped
+  | watch(WatchOptions)  // keep a running diff, and adopt the tree at SIGUSR1
   | adopt                // publish the tree as the new manifest
 
 data WatchOptions {
@@ -35,6 +36,12 @@ Options is cli.Cli {
   temp as "--temp PATTERN"
   quiet as "--quiet TIME"
   command as "COMMAND"
+}
+
+data UnusableManifest { reason: LogLine }
+
+UnusableManifest is Shown {
+  fn text(self) -> LogLine { @reason }
 }
 
 const program = "manifest-differ"
@@ -54,10 +61,14 @@ fn run(options: Options) -> u8 {
       diff_path = watch.diff.path()
       if io.is_within(diff_path, top) { return refuse("--diff can't be inside the tree") }
       if io.is_within(diff_path, manifest_path) { return refuse("--diff can't be the manifest") }
-      tree = Tree.watch(top, patterns, options.quiet)
-      last = Published.load(manifest_path, patterns)
-      if last.content is :unusable(reason) { return io.report(1, "manifest-differ: {reason}") }
-      session.run(tree, last, Display.start(diff_path))
+
+      // SIGUSR1 is caught from the start, since it would otherwise end the program.
+      sockets.receive_signals([:usr1], adoption_requests => {
+        tree = Tree.watch(top, patterns, options.quiet)
+        last = Published.load(manifest_path, patterns)
+        if last.content is :unusable(reason) { fail UnusableManifest { reason } }
+        session.run(tree, last, Display.start(diff_path), adoption_requests)
+      })
     }
     :adopt => {
       var tree = Tree.watch(top, patterns, options.quiet)

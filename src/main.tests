@@ -265,3 +265,49 @@ test "there's no diff file while the manifest is damaged" with scenarios {
     expect read_file("diff") == "changed {line("app", "v1")}added {line("lib/core.so", "core")}"
   })
 }
+
+test "SIGUSR1 adopts the tree once it's quiet" with scenarios {
+  with_machine(() => {
+    watcher = start_watching()
+    before = read_file("published")
+    write_file("out/next.tmp", "half")
+    watcher.signal(:usr1)
+    for version in 2..=9 {
+      write_file("out/app", "v{version}")
+      wait(900ms)
+      expect read_file("published") == before
+    }
+
+    settle()
+    adopted = line("app", "v9") + line("lib/core.so", "core")
+    expect read_file("published") == adopted and read_file("diff") == ""
+    expect watcher.stderr().contains("adopted the tree as the manifest files=2")
+
+    write_file("out/app", "v10")
+    settle()
+    expect read_file("published") == adopted and read_file("diff") == "changed {line("app", "v10")}"
+  })
+}
+
+test "a tree that's missing or unreadable isn't adopted, then or later" with scenarios {
+  with_machine(() => {
+    watcher = start_watching()
+    before = read_file("published")
+    is_missing = each(true, false)
+    on_machine(() => if is_missing {
+      io.remove_tree("out")
+    } else {
+      file_details.chmod("out/app", 0)
+    })
+
+    watcher.signal(:usr1)
+    settle()
+    expect watcher.stderr().contains("couldn't adopt the tree")
+
+    on_machine(() => io.remove_tree("out"))
+    write_file("out/app", "v1")
+    settle()
+    expect read_file("published") == before
+    expect read_file("diff") == "removed {line("lib/core.so", "core")}"
+  })
+}

@@ -10,7 +10,7 @@ import watch/stamp { Stamp }
 
 // Keeps up with the file, which anyone may publish again at any time.
 pub type Published {
-  path: Path,
+  pub readonly path: Path,
   patterns: temporary.Patterns,
   version: Version,
   pub readonly content: Content,

@@ -2,6 +2,7 @@
 import diff
 import logging
 import manifest { Manifest }
+import sockets
 import watch/tree { Tree, View }
 import ./display { Display, Status }
 import ./published { Content, Published }
@@ -11,15 +12,22 @@ type Session {
   published: Published,
   display: Display,
   view: View? = none,  // the latest one
+  wants_adoption: Bool = false,
   retry_at: MonotonicTime? = none,
 }
 
 // Trouble such as a full disk ends without any event, so it's tried again this often.
 const retry_interval = 5s
 
-pub fn run(take tree: Tree, take published: Published, take display: Display) {
+pub fn run(
+  take tree: Tree,
+  take published: Published,
+  take display: Display,
+  adoption_requests: sockets.SignalQueue,
+) {
   var session = Session { tree, published, display }
   loop {
+    if adoption_requests.next(wait: 0s) is not none { session.request_adoption() }
     session.step() catch e {
       session.display.withdraw("the watcher is stopping") catch also { logging.error("{also}") }
       fail e
@@ -27,8 +35,15 @@ pub fn run(take tree: Tree, take published: Published, take display: Display) {
   }
 }
 
+// A manifest outlasts this run, so it's made from the files themselves and not from the cache.
+fn Session.request_adoption(edit self) {
+  @wants_adoption = true
+  @tree.rescan("it's to be adopted once it's quiet")
+}
+
 fn Session.step(edit self) {
   if @tree.next() is some(view) {
+    if @wants_adoption { @adopt(view) }
     @view = view
     @refresh()
   }
@@ -43,6 +58,16 @@ fn Session.step(edit self) {
     if @published.content is :unusable(_) { @published.reload() }
     @refresh()
   }
+}
+
+// A request that fails is dropped, or it could publish some later state that nobody asked for.
+fn Session.adopt(edit self, view: View) {
+  @wants_adoption = false
+  published.adopt(@published.path, @tree.files_in(view)) catch e {
+    logging.error("couldn't adopt the tree", [("reason", "{e}")])
+  }
+
+  @published.reload()
 }
 
 fn Session.refresh(edit self) {

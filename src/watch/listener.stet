@@ -43,7 +43,7 @@ pub fn Listener.follow_top(edit self) {
 
   if folder?.kind != :folder { return }
   @watch = @open_watch() catch io.Error { reason: :missing | :not_folder, .. } { return }
-  @note_gap("the watch was started again")
+  @rescan("the watch was started again")
 }
 
 // Waits for some events, and adds them to the burst. Events for temporary paths don't count.
@@ -68,7 +68,7 @@ pub fn Listener.listen(edit self, limit: Duration) {
 fn Listener.note(edit self, change: unix.Change) {
   match change.kind {
     :watch_ended => @drop_watch()
-    :events_lost => @note_gap("events were lost")
+    :events_lost => @rescan("events were lost")
     :created | :removed | :written | :closed_after_write | :metadata_changed | :moved_away
         | :moved_here | :unreadable => {
       if edit @doubt is :paths(paths) { paths.add(change.name) }
@@ -77,9 +77,9 @@ fn Listener.note(edit self, change: unix.Change) {
   }
 }
 
-// Anything may have happened unseen, so the next scan has to read every file.
-fn Listener.note_gap(edit self, reason: LogLine) {
-  if @doubt is not :everything { logging.warn("rescanning the tree", [("reason", reason)]) }
+// Makes the next scan read every file, once the tree is quiet.
+pub fn Listener.rescan(edit self, reason: LogLine) {
+  if @doubt is not :everything { logging.info("rescanning the tree", [("reason", reason)]) }
   @doubt = :everything
   @note_event()
 }

@@ -56,14 +56,21 @@ pub fn Tree.next(edit self) -> View? {
 // Asks for another view once the tree is quiet, even if no event comes.
 pub fn Tree.look_again(edit self) { @listener.begin_burst() }
 
-pub fn Tree.files_once_quiet(edit self) -> Manifest {
+// Like `look_again`, but the next view reads every file afresh.
+pub fn Tree.rescan(edit self, reason: LogLine) { @listener.rescan(reason) }
+
+pub fn Tree.files_once_quiet(edit self) -> Manifest fails io.Error {
   loop {
-    match @next() {
-      none => {}
-      some(:files(files)) => return files
-      some(:missing) => fail io.error(@top, :missing)
-      some(:unreadable(e)) => fail e
-    }
+    if @next() is some(view) { return @files_in(view) }
+  }
+}
+
+// Fails unless the view shows the whole of a tree that's there.
+pub fn Tree.files_in(self, take view: View) -> Manifest fails io.Error {
+  match take view {
+    :files(files) => files
+    :missing => fail io.error(@top, :missing)
+    :unreadable(e) => fail e
   }
 }
 
