@@ -1,10 +1,12 @@
 // These tests run the real main on a simulated machine.
 import file_details
+import sim
 import server/scenarios {
   HostProcess, check_all_or_nothing, check_concurrent, main_host, read_file, remove_file,
   run_command, start_command, wait, write_file,
 }
 import ./machine { line, options }
+import ./model { Step, apply_diff, perform, plain_manifest }
 
 // The tree starts with two files, which are both in the published manifest.
 fn with_machine(scene: fn()) {
@@ -309,5 +311,44 @@ test "a tree that's missing or unreadable isn't adopted, then or later" with sce
     settle()
     expect read_file("published") == before
     expect read_file("diff") == "removed {line("lib/core.so", "core")}"
+  })
+}
+
+test "whatever a build does, the diff leads from the manifest to the tree" (steps: List<Step>)
+    with scenarios {
+  with_machine(() => {
+    watcher = start_watching()
+    for step in steps + [:check] {
+      match step {
+        :clean => on_machine(() => io.remove_tree("out"))
+        :pause => wait(600ms)
+        :adopt => watcher.signal(:usr1)
+        :check => {
+          settle()
+          expect apply_diff() == plain_manifest()
+        }
+        else => on_machine(() => perform(step) catch _ {})
+      }
+    }
+  })
+}
+
+test "a build that writes during the scan never has half of its work adopted" with scenarios {
+  with_machine(() => {
+    before = read_file("published")
+    operation = each(1..=60)
+    (adoption, interference) = sim.pause_at_file_operation(
+      operation,
+      1m,
+      () => run_command("adopt {options}"),
+      _ => {
+        write_file("out/app", "v2")
+        write_file("out/lib/core.so", "core2")
+      },
+    )
+
+    if operation == 60 { expect interference is none }  // So no operation was left out.
+    expect adoption.exit_code == 0
+    expect read_file("published") == before or read_file("published") == plain_manifest()
   })
 }
