@@ -1,6 +1,7 @@
 #!/bin/sh
 # Compares the manifest that the built program writes with one from find and sha256sum.
 set -eu
+. "$(dirname "$0")/common.sh"
 
 mkdir -p out/lib out/stage.tmp
 printf 'hello' > out/app
@@ -12,8 +13,4 @@ mkfifo out/pipe
 
 "$PROGRAM" adopt --tree out --manifest published --temp '*.tmp'
 
-cd out
-find . -name '*.tmp' -prune -o -type f -printf '%P\n' | LC_ALL=C sort | while read -r path; do
-  echo "$(sha256sum < "$path" | cut -d' ' -f1) $(wc -c < "$path") $path"
-done > ../expected
-diff ../expected ../published
+plain_manifest | diff - published
