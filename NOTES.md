@@ -13,3 +13,17 @@
 5. The diff doesn't move until the tree has been quiet for the whole interval.
 6. After lost events, the diff is the same as one computed from scratch.
 7. A script never reads half a diff, and adopting never leaves half a manifest.
+
+## Other rules
+- A scan that overlaps a write is thrown away, and done again once the tree is quiet.
+- A file under its final name is included even if a program still has it open.
+- With no manifest file, every file counts as added.
+- The tree has to exist at the start. If it's removed later, every file counts as removed until it's back.
+- A missing or partly unreadable tree is never adopted. An adoption that fails is logged and isn't tried again.
+- The manifest and the diff file can't be inside the tree, or be the same file. The diff file can't be a link or a device.
+- A manifest may be unsorted, but is refused if it repeats a path, lacks its last newline, or has a path such as ./a or ../a.
+- At the start, a bad manifest ends `watch`, and so does a diff file that can't be written the first time. Later, those and unreadable files remove the diff file, and are tried again every 5 seconds.
+- Running out of the system's watches ends `watch`, and removes the diff file.
+- A replaced manifest is noticed within 250 ms, or when the current scan ends. It's compared with the tree as it was when last quiet.
+- The diff file is only rewritten when its content has to change.
+- When a signal stops `watch`, the diff file stays as it was last written. The next run removes it as it starts.

@@ -1,5 +1,4 @@
-// manifest-differ watch --tree FOLDER --manifest FILE --diff FILE [--temp PATTERN]... [--quiet
-// TIME] manifest-differ adopt --tree FOLDER --manifest FILE [--temp PATTERN]... [--quiet TIME]
+// The command line: `manifest-differ watch` and `manifest-differ adopt`.
 import cli
 import io
 import sockets

@@ -32,8 +32,8 @@ fn Listener.open_watch(self) -> Watch {
   Watch { events, folder }
 }
 
-// Moves the watch to the folder that's now at the tree's path, if any. A clean build removes the
-// folder and makes another, and Linux doesn't report that, or a link that now leads elsewhere.
+// Moves the watch to the folder that's now at the tree's path, if any. No event says that a clean
+// build has made the folder again, or that a link on the way now leads elsewhere.
 pub fn Listener.follow_top(edit self) {
   folder = io.stat(@top)
   if @watch is some(watch) {

@@ -46,7 +46,7 @@ pub fn Tree.next(edit self) -> View? {
   if @listener.end_burst() is some(burst) and burst.events > 0 {
     logging.log(:info, "coalesced a burst", numbers: [
       ("events", burst.events),
-      ("ms", (burst.last_event - burst.started).ms()),
+      ("lasted_ms", (burst.last_event - burst.started).ms()),
     ])
   }
 
