@@ -352,3 +352,17 @@ test "a build that writes during the scan never has half of its work adopted" wi
     expect read_file("published") == before or read_file("published") == plain_manifest()
   })
 }
+
+test "a new view isn't compared with a manifest that has been replaced" with scenarios {
+  with_machine(() => {
+    watcher = start_watching()
+    screen = watcher.stdout()
+    write_file("out/app", "v2")
+
+    // This lands after the last poll of the manifest, and before the burst ends.
+    wait(900ms)
+    write_file("published", line("app", "v2") + line("lib/core.so", "core"))
+    settle()
+    expect watcher.stdout() == screen and read_file("diff") == ""
+  })
+}

@@ -42,22 +42,26 @@ fn Session.request_adoption(edit self) {
 }
 
 fn Session.step(edit self) {
+  var needs_refresh = false
   if @tree.next() is some(view) {
     if @wants_adoption { @adopt(view) }
     @view = view
-    @refresh()
+    needs_refresh = true
   }
 
+  // The manifest may have been replaced during the scan, so this comes before any diff is shown.
   if @published.has_changed() {
     @published.reload()
-    @refresh()
+    needs_refresh = true
   }
 
   if @retry_at is some(due) and Clock.monotonic() >= due {
     if @view is some(:unreadable(_)) { @tree.look_again() }
     if @published.content is :unusable(_) { @published.reload() }
-    @refresh()
+    needs_refresh = true
   }
+
+  if needs_refresh { @refresh() }
 }
 
 // A request that fails is dropped, or it could publish some later state that nobody asked for.
