@@ -26,4 +26,4 @@
 - Running out of the system's watches ends `watch`, and removes the diff file.
 - A replaced manifest is noticed within 250 ms, or when the current scan ends. It's compared with the tree as it was when last quiet.
 - The diff file is only rewritten when its content has to change.
-- When a signal stops `watch`, the diff file stays as it was last written. The next run removes it as it starts.
+- When a signal stops `watch`, the diff file stays as it was last written. The next `watch` removes it as it starts, even if that run then gives up. Only a command line that can't be parsed, or whose `--diff` is refused, leaves it.

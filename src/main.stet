@@ -45,40 +45,65 @@ UnusableManifest is Shown {
 
 const program = "manifest-differ"
 
-fn refuse(message: LogLine) -> u8 { cli.report(cli.invalid(program, message)) }
+fn refuse(message: LogLine) -> never { fail cli.invalid(program, message) }
 
-fn run(options: Options) -> u8 {
-  top = options.tree.path()
-  manifest_path = options.manifest.path()
-  patterns = temporary.Patterns.read(options.temp) catch e { return refuse("--temp: {e}") }
+// A path that can't be followed isn't within anything. Whatever opens it will say what's wrong.
+fn is_within(path: Path, folder: Path) -> Bool {
+  io.is_within(path, folder) catch io.Error { reason: :denied | :not_folder | :invalid, .. } {
+    false
+  }
+}
+
+// Checks the options that both commands have, and returns the patterns.
+fn check_options(options: Options) -> temporary.Patterns {
+  patterns = temporary.Patterns.read(options.temp) catch e { refuse("--temp: {e}") }
 
   // A file in the tree would have to list its own digest.
-  if io.is_within(manifest_path, top) { return refuse("--manifest can't be inside the tree") }
+  if is_within(options.manifest.path(), options.tree.path()) {
+    refuse("--manifest can't be inside the tree")
+  }
 
+  patterns
+}
+
+fn watch(options: Options, diff_path: Path, adoption_requests: sockets.SignalQueue) {
+  top = options.tree.path()
+  manifest_path = options.manifest.path()
+  if is_within(diff_path, top) { refuse("--diff can't be inside the tree") }
+  if is_within(diff_path, manifest_path) { refuse("--diff can't be the manifest") }
+
+  // This comes before all else that can fail, so that a run that gives up leaves no earlier diff.
+  display = Display.start(diff_path)
+
+  patterns = check_options(options)
+  tree = Tree.watch(top, patterns, options.quiet)
+  last = Published.load(manifest_path, patterns)
+  if last.content is :unusable(reason) { fail UnusableManifest { reason } }
+  session.run(tree, last, display, adoption_requests)
+}
+
+fn adopt(options: Options) {
+  var tree = Tree.watch(options.tree.path(), check_options(options), options.quiet)
+  published.adopt(options.manifest.path(), tree.files_once_quiet())
+}
+
+fn run() {
+  options = cli.read<Options>(program)
   match options.command {
-    :watch(watch) => {
-      diff_path = watch.diff.path()
-      if io.is_within(diff_path, top) { return refuse("--diff can't be inside the tree") }
-      if io.is_within(diff_path, manifest_path) { return refuse("--diff can't be the manifest") }
+    // SIGUSR1 is caught from the start, since it would otherwise end the program.
+    :watch(WatchOptions { diff }) =>
+      sockets.receive_signals([:usr1], requests => watch(options, diff.path(), requests))
+    :adopt => adopt(options)
+  }
+}
 
-      // SIGUSR1 is caught from the start, since it would otherwise end the program.
-      sockets.receive_signals([:usr1], adoption_requests => {
-        tree = Tree.watch(top, patterns, options.quiet)
-        last = Published.load(manifest_path, patterns)
-        if last.content is :unusable(reason) { fail UnusableManifest { reason } }
-        session.run(tree, last, Display.start(diff_path), adoption_requests)
-      })
-    }
-    :adopt => {
-      var tree = Tree.watch(top, patterns, options.quiet)
-      published.adopt(manifest_path, tree.files_once_quiet())
+fn main() -> u8 {
+  run() catch e {
+    return match e {
+      cli.Error(mistake) => cli.report(mistake)
+      else => io.report(1, "manifest-differ: {e}")
     }
   }
 
   0
-}
-
-fn main() -> u8 {
-  options = cli.read<Options>(program) catch e { return cli.report(e) }
-  run(options) catch e { io.report(1, "manifest-differ: {e}") }
 }

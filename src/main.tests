@@ -83,6 +83,32 @@ test "a manifest that's damaged or has a temporary path is refused" with scenari
   })
 }
 
+test "a run that gives up as it starts doesn't leave an earlier run's diff" with scenarios {
+  with_machine(() => {
+    write_file("damaged", "app\n")
+    (arguments, exit_code, message) = each(
+      ("--tree out --manifest damaged", 1, "line 1: expected a digest"),
+      ("{options} --temp *.so", 1, "line 2: the path matches"),
+      ("--tree out --manifest damaged/below", 1, "it isn't a folder"),
+      ("--tree typo --manifest published", 1, "no such file or folder"),
+      ("--tree damaged/below --manifest published", 1, "no such file or folder"),
+      ("--tree out --manifest out/list", 2, "--manifest can't be inside the tree"),
+      ("{options} --temp stage/", 2, "isn't a valid pattern"),
+    )
+
+    write_file("diff", "stale")
+    expect_refused("watch {arguments} --diff diff", exit_code, message)
+    expect read_file("diff") is none
+  })
+}
+
+test "a file of the tree that's given as the diff file isn't removed" with scenarios {
+  with_machine(() => {
+    expect_refused("watch {options} --diff out/app", 2, "--diff can't be inside the tree")
+    expect read_file("out/app") == "v1"
+  })
+}
+
 // Long enough for a burst to end, and for its diff to be written.
 fn settle() { wait(2s) }
 

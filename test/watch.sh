@@ -69,3 +69,13 @@ for job in 1 2 3 4; do
 done
 wait $jobs
 expect_right_diff
+
+echo "A run that gives up doesn't leave the diff of the one before"
+kill "$watcher"
+wait "$watcher" || true
+watcher=
+test -s diff
+status=0
+"$PROGRAM" watch --tree cleaned/release/out --manifest published --diff diff || status=$?
+test "$status" = 1
+test ! -e diff
