@@ -392,3 +392,34 @@ test "a new view isn't compared with a manifest that has been replaced" with sce
     expect watcher.stdout() == screen and read_file("diff") == ""
   })
 }
+
+test "a change time in the future doesn't hold the diff back" with scenarios {
+  with_machine(() => {
+    write_file("out/app", "v2")
+    main_host().move_clock(-24h)
+    _ = start_watching()
+    expect read_file("diff") == "changed {line("app", "v2")}"
+  })
+}
+
+test "a file that's written with no event while it's read is never adopted in part" with scenarios {
+  with_machine(() => {
+    on_machine(() => {
+      io.rename("out/app", "outside")
+      file_details.make_hard_link("outside", "out/app")
+    })
+
+    before = read_file("published")
+    operation = each(1..=60)
+    (adoption, interference) = sim.pause_at_file_operation(
+      operation,
+      1m,
+      () => run_command("adopt {options}"),
+      _ => on_machine(() => io.open_to_write("outside").write_at(0, "V1, and more")),
+    )
+
+    if operation == 60 { expect interference is none }  // So no operation was left out.
+    expect adoption.exit_code == 0
+    expect read_file("published") == before or read_file("published") == plain_manifest()
+  })
+}

@@ -89,7 +89,7 @@ fn Listener.drop_watch(edit self) {
   @note_event()
 }
 
-fn Listener.note_event(edit self) {
+pub fn Listener.note_event(edit self) {
   @begin_burst()
   if edit @burst is some(burst) { burst.add_event(Clock.monotonic()) }
 }

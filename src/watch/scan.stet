@@ -2,24 +2,34 @@
 import file_details
 import file_trees
 import io
-import manifest { Fingerprint, Manifest }
+import manifest { FilePath, Fingerprint, Manifest }
 import sha256
 import tasks
+import unix
 import manifest/temporary
 import ./cache { Cache, Reading }
 import ./stamp { Stamp }
 
+// The tree isn't quiet after all, since this file has just changed.
+pub data Unsettled { path: FilePath }
+
 // Lists the whole tree, and reads each file that the cache can't vouch for.
 // A file that disappears during the scan is left out, but one that can't be read fails it.
-pub fn scan(top: io.Folder, patterns: temporary.Patterns, edit cache: Cache) -> Manifest
-    fails io.Error {
+// So does one that has changed after `quiet_since`.
+pub fn scan(
+  top: io.Folder,
+  patterns: temporary.Patterns,
+  quiet_since: Moment,
+  edit cache: Cache,
+) -> Manifest fails io.Error | Unsettled {
   var found = Manifest.empty(patterns)
   file_trees.walk_in(top, entry => {
     if not tasks.yield_now() { fail file_trees.error_at(entry, :canceled) }
     path = entry.relative_path
     if patterns.cover(path) { return :skip }
     if entry.event is :failed(reason) { fail file_trees.error_at(entry, reason) }
-    if entry.event is :found(:file) and fingerprint_of(entry, edit cache) is some(fingerprint) {
+    if entry.event is :found(:file)
+        and fingerprint_of(entry, quiet_since, edit cache) is some(fingerprint) {
       found.add(path, fingerprint) catch refusal {
         match refusal {
           :temporary => panic("temporary paths were skipped above")
@@ -37,16 +47,30 @@ pub fn scan(top: io.Folder, patterns: temporary.Patterns, edit cache: Cache) -> 
 }
 
 // Returns none if the entry is no longer a regular file.
-fn fingerprint_of(entry: file_trees.WalkEntry, edit cache: Cache) -> Fingerprint? {
+fn fingerprint_of(
+  entry: file_trees.WalkEntry,
+  quiet_since: Moment,
+  edit cache: Cache,
+) -> Fingerprint? {
   listed = try file_trees.metadata_of(entry)
+  check_settled(entry, listed, quiet_since)
   if cache.recall(entry.relative_path, Stamp.of(listed)) is some(known) { return known }
 
   file = try file_trees.open_entry(entry)
   opened = file_details.metadata_of(file)
   if opened.kind != :file { return none }
   fingerprint = read_fingerprint(file)
+  check_settled(entry, file_details.metadata_of(file), quiet_since)
   cache.remember(entry.relative_path, Reading { stamp: Stamp.of(opened), fingerprint })
   fingerprint
+}
+
+// A time in the future comes from a clock that's wrong, and waiting for it could take years.
+fn check_settled(entry: file_trees.WalkEntry, metadata: unix.Metadata, quiet_since: Moment) {
+  changed = metadata.changed.moment()
+  if changed > quiet_since and changed <= Clock.now() {
+    fail Unsettled { path: entry.relative_path }
+  }
 }
 
 fn read_fingerprint(file: io.File) -> Fingerprint {

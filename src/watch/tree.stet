@@ -5,6 +5,7 @@ import io
 import logging
 import manifest { Manifest }
 import tasks
+import manifest/format
 import manifest/temporary
 import ./cache { Cache }
 import ./listener { Listener }
@@ -38,10 +39,16 @@ pub fn Tree.next(edit self) -> View? {
   if @time_left() > 0s { return none }
 
   events_before = @listener.burst?.events
-  view: View = if @listener.is_watching() { @read_while_listening() } else { :missing }
+  view: View? = if @listener.is_watching() { @read_while_listening() } else { :missing }
 
   // A scan that overlapped a write may show a state that the tree was never in.
   if @listener.burst?.events != events_before { return none }
+
+  // A file has been written with no event, as when that's done through another of its hard links.
+  if view is none {
+    @listener.note_event()
+    return none
+  }
 
   if @listener.end_burst() is some(burst) and burst.events > 0 {
     logging.log(:info, "coalesced a burst", numbers: [
@@ -80,11 +87,11 @@ fn Tree.time_left(self) -> Duration {
 }
 
 // A scan can take minutes, and the system's queue of events would overflow if nobody read it.
-fn Tree.read_while_listening(edit self) -> View {
+fn Tree.read_while_listening(edit self) -> View? {
   @cache.forget(@listener.take_doubt())
   view = tasks.cancel_when_with(
     edit @listener,
-    () => look(@top, @patterns, edit @cache),
+    () => look(@top, @patterns, @quiet, edit @cache),
     (edit listener) => {
       while not tasks.is_canceled() { listener.listen(forever) }
     },
@@ -95,8 +102,22 @@ fn Tree.read_while_listening(edit self) -> View {
   view
 }
 
-fn look(top: Path, patterns: temporary.Patterns, edit cache: Cache) -> View {
-  :files(scan.scan(io.Folder.open_to_read(top), patterns, edit cache) catch e {
-    return :unreadable(e)
-  })
+// Returns none if a file's own change time shows that the tree hasn't been quiet for long enough.
+fn look(top: Path, patterns: temporary.Patterns, quiet: Duration, edit cache: Cache) -> View? {
+  files = scan.scan(
+    io.Folder.open_to_read(top),
+    patterns,
+    Clock.now() - quiet,
+    edit cache,
+  ) catch e {
+    match e {
+      io.Error(error) => return :unreadable(error)
+      scan.Unsettled(unsettled) => {
+        logging.info("a file is still changing", [("path", "{format.path_text(unsettled.path)}")])
+        return none
+      }
+    }
+  }
+
+  :files(files)
 }

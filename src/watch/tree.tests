@@ -130,3 +130,25 @@ test "a write through a link outside the tree is found with the next burst" {
   write("b", "new")
   tree.expect_one_view([("a", "two"), ("b", "new")])
 }
+
+// The link is outside the tree, so no event reports the write.
+fn write_unreported(content: Str) {
+  if not io.exists("outside") {
+    io.rename("out/a", "outside")
+    file_details.make_hard_link("outside", "out/a")
+  }
+
+  io.open_to_write("outside").write_at(0, content)
+}
+
+test "a file that keeps changing with no event holds the view back" {
+  var tree = settled_tree()
+  write_unreported("v.0")
+  for version in 1..=9 {
+    expect tree.views_during(500ms).is_empty()
+    write_unreported("v.{version}")
+  }
+
+  expect tree.files_once_quiet().files == manifest_of([("a", "v.9")]).files
+  expect Log.lines.any(line => line.contains("a file is still changing"))
+}
