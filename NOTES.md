@@ -2,7 +2,7 @@
 
 ## Open questions about the spec
 - **What if the published manifest lists a path that matches a temporary pattern?** Showing it as removed would put a temporary path in the diff, and hiding it would give a diff that doesn't lead to the tree. So that manifest is refused, with the line at fault.
-- **What if the tree is never quiet?** The spec gives no longest wait, so the diff stays as it is until the build pauses. Writes to temporary names don't hold it back.
+- **What if the tree is never quiet?** The spec gives no longest wait, so the diff stays as it is until the build pauses. Writes to temporary names don't hold it back, unless they change an included file through a hard link.
 - **Are symbolic links output files?** They have no content of their own, so they're neither listed nor followed. Nor are pipes, sockets, devices or empty folders listed.
 
 ## Rules that must always hold
@@ -24,7 +24,7 @@
 - The manifest and the diff file can't be inside the tree, or be the same file. The diff file can't be a link or a device.
 - A manifest may be unsorted, but is refused if it repeats a path, lacks its last newline, or has a path such as ./a or ../a.
 - At the start, a bad manifest ends `watch`, and so does a diff file that can't be written the first time. Later, those and unreadable files remove the diff file, and are tried again every 5 seconds.
-- Running out of the system's watches ends `watch`, and removes the diff file.
+- Temporary folders are watched too. Running out of the system's watches ends `watch`, and removes the diff file.
 - A replaced manifest is noticed within 250 ms, or when the current scan ends. It's compared with the tree as it was when last quiet.
 - The diff file is only rewritten when its content has to change.
 - When a signal stops `watch`, the diff file stays as it was last written. The next `watch` removes it as it starts, even if that run then gives up. Only a command line that can't be parsed, or whose `--diff` is refused, leaves it.

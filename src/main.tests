@@ -423,3 +423,27 @@ test "a file that's written with no event while it's read is never adopted in pa
     expect read_file("published") == before or read_file("published") == plain_manifest()
   })
 }
+
+test "a write through a temporary hard link during a scan isn't missed" with scenarios {
+  with_machine(() => {
+    on_machine(() => {
+      io.rename("out/app", "out/app.tmp")
+      file_details.make_hard_link("out/app.tmp", "out/app")
+    })
+
+    _ = start_watching()
+    write_file("out/lib/core.so", "core2")
+    wait(900ms)
+    operation = each(1..=60)
+    (_, interference) = sim.pause_at_file_operation(
+      operation,
+      1m,
+      () => wait(200ms),
+      _ => on_machine(() => io.open_to_write("out/app.tmp").write_at(0, "v2")),
+    )
+
+    if operation == 60 { expect interference is none }  // So no operation was left out.
+    wait(3s)
+    expect apply_diff() == plain_manifest()
+  })
+}

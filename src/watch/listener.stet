@@ -1,7 +1,9 @@
 // Gathers the system's events for a tree into bursts.
+import file_details
 import file_watch
 import io
 import logging
+import system
 import tasks
 import unix
 import manifest/temporary
@@ -14,6 +16,7 @@ pub type Listener {
   watch: Watch? = none,
   pub readonly burst: Burst? = none,
   doubt: Doubt = :paths(Set()),
+  suspects_link: Bool = false,  // a file may have been written through a temporary hard link
 }
 
 type Watch { events: file_watch.TreeWatch, folder: io.Stat }
@@ -28,8 +31,9 @@ pub fn Listener.start(top: Path, patterns: temporary.Patterns) -> Listener {
 fn Listener.open_watch(self) -> Watch {
   // This comes first, so that a folder that's swapped in meanwhile is seen to be another one.
   folder = io.stat(@top) else fail io.error(@top, :missing)
-  events = file_watch.watch_tree_filtered(@top, [], (path, _) => @patterns.cover(path))
-  Watch { events, folder }
+
+  // Temporary folders are watched too, since a file there may be a hard link to an included one.
+  Watch { events: file_watch.watch_tree(@top, []), folder }
 }
 
 // Moves the watch to the folder that's now at the tree's path, if any. No event says that a clean
@@ -53,9 +57,7 @@ pub fn Listener.listen(edit self, limit: Duration) {
     return
   }
 
-  changes = tasks.limit_waits(limit, () => {
-    watch.events.next_skipping((path, _) => @patterns.cover(path))
-  }) catch e {
+  changes = tasks.limit_waits(limit, () => watch.events.next()) catch e {
     // `follow_top` starts another watch, and fails if the trouble lasts.
     logging.warn("the watch failed", [("reason", "{e}")])
     @drop_watch()
@@ -71,10 +73,35 @@ fn Listener.note(edit self, change: unix.Change) {
     :events_lost => @rescan("events were lost")
     :created | :removed | :written | :closed_after_write | :metadata_changed | :moved_away
         | :moved_here | :unreadable => {
+      if @patterns.cover(change.name) { return @note_temporary(change) }
       if edit @doubt is :paths(paths) { paths.add(change.name) }
       @note_event()
     }
   }
+}
+
+// Linux only reports a write under the name that was used. So this asks for a scan, whose stamps
+// will tell, but doesn't put off one that's already due.
+fn Listener.note_temporary(edit self, change: unix.Change) {
+  if @suspects_link or not @could_hide_a_write(change) { return }
+  @suspects_link = true
+  @begin_burst()
+}
+
+fn Listener.could_hide_a_write(self, change: unix.Change) -> Bool {
+  match change.kind {
+    :written | :closed_after_write | :metadata_changed => not @is_only_link(change.name)
+    // A link in a new folder may have come and gone before the folder was watched.
+    :created => change.is_folder
+    // The file that had this name may have gone before its links were counted.
+    else => true
+  }
+}
+
+fn Listener.is_only_link(self, name: [u8]) -> Bool {
+  path = @top.inside(system.decode_file_name(name)) else return false
+  metadata = file_details.metadata(path, false) catch _ { return false }
+  metadata?.links == 1
 }
 
 // Makes the next scan read every file, once the tree is quiet.
@@ -86,6 +113,7 @@ pub fn Listener.rescan(edit self, reason: LogLine) {
 
 fn Listener.drop_watch(edit self) {
   @watch = none
+  @suspects_link = false  // The next watch begins with a rescan.
   @note_event()
 }
 
@@ -100,7 +128,16 @@ pub fn Listener.begin_burst(edit self) {
 
 pub fn Listener.is_watching(self) -> Bool { @watch is not none }
 
-// Returns what may have changed since the last call.
-pub fn Listener.take_doubt(edit self) -> Doubt { replace(edit @doubt, :paths(Set())) }
+// Returns what may have changed since the last call. Call it as a scan begins.
+pub fn Listener.take_doubt(edit self) -> Doubt {
+  @suspects_link = false
+  replace(edit @doubt, :paths(Set()))
+}
 
-pub fn Listener.end_burst(edit self) -> Burst? { @burst.take() }
+pub fn Listener.end_burst(edit self) -> Burst? {
+  ended = @burst.take()
+
+  // A suspicion that came during the scan needs one more.
+  if @suspects_link { @begin_burst() }
+  ended
+}

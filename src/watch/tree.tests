@@ -67,6 +67,7 @@ test "writes to a temporary name neither start a burst nor prolong one" {
 
 test "a tree that's removed is followed when it comes back" {
   var tree = settled_tree()
+  if each(false, true) { write("b.tmp", "half") }
   io.remove_tree("out")
   expect tree.views_during(1m) is [:missing]
   io.make_folders("out")
@@ -151,4 +152,53 @@ test "a file that keeps changing with no event holds the view back" {
 
   expect tree.files_once_quiet().files == manifest_of([("a", "v.9")]).files
   expect Log.lines.any(line => line.contains("a file is still changing"))
+}
+
+// The fake reports a write under a file's first name, so that's made the temporary one.
+fn tree_with_link(link: Str) -> Tree {
+  top = io.Folder.open_to_edit("out")
+  top.make_folders("stage.tmp")
+  top.rename("a", link)
+  file_details.make_hard_link(Path.inside("out", link) else panic("it's a plain path"), "out/a")
+  settled_tree()
+}
+
+test "a write through a temporary hard link is found, even if the link has gone" {
+  link = each("a.tmp", "stage.tmp/a")
+  var tree = tree_with_link(link)
+  write(link, "two")
+  top = io.Folder.open_to_edit("out")
+  match each("kept", "removed", "replaced") {
+    "removed" => top.remove(link)
+    "replaced" => {
+      write("other.tmp", "other")
+      top.rename("other.tmp", link)
+    }
+    else => {}
+  }
+
+  tree.expect_one_view([("a", "two")])
+  expect tree.views_during(1m).is_empty()
+}
+
+test "writes through a temporary hard link hold the view back" {
+  var tree = tree_with_link("a.tmp")
+  for version in 1..=9 {
+    write("a.tmp", "v.{version}")
+    expect tree.views_during(700ms).is_empty()
+  }
+
+  expect tree.files_once_quiet().files == manifest_of([("a", "v.9")]).files
+}
+
+test "temporary files that come and go don't hold the view back" {
+  var tree = settled_tree(), views = List<View>()
+  write("a", "two")
+  for _ in 0..6 {
+    write("b.tmp", "scratch")
+    io.remove("out/b.tmp")
+    views.append(tree.views_during(200ms))
+  }
+
+  expect views is [:files(found)] and found.files == manifest_of([("a", "two")]).files
 }
