@@ -6,7 +6,7 @@ import server/scenarios {
   run_command, start_command, wait, write_file,
 }
 import ./machine { line, options }
-import ./model { Step, apply_diff, perform, plain_manifest }
+import ./model { Edit, Patterns, Place, Step, apply_diff, overflow, perform, plain_manifest }
 
 // The tree starts with two files, which are both in the published manifest.
 fn with_machine(scene: fn()) {
@@ -340,22 +340,97 @@ test "a tree that's missing or unreadable isn't adopted, then or later" with sce
   })
 }
 
-test "whatever a build does, the diff leads from the manifest to the tree" (steps: List<Step>)
-    with scenarios {
-  with_machine(() => {
-    watcher = start_watching()
-    for step in steps + [:check] {
-      match step {
-        :clean => on_machine(() => io.remove_tree("out"))
-        :pause => wait(600ms)
-        :adopt => watcher.signal(:usr1)
-        :check => {
-          settle()
-          expect apply_diff() == plain_manifest()
-        }
-        else => on_machine(() => perform(step) catch _ {})
+fn start_with(patterns: Patterns, diff: Str = "diff") -> HostProcess {
+  watcher = start_command(
+    "watch --tree out --manifest published --diff {diff} --quiet 1s {patterns.options}"
+  )
+
+  settle()
+  watcher
+}
+
+// Runs the steps under a watcher, and compares its diff with the model at each check and at the
+// end.
+fn follow_build(watcher: HostProcess, patterns: Patterns, steps: [Step]) {
+  for step in steps + [:check] {
+    match step {
+      :build(change) => perform(watcher, change)
+      :overflow(changes) => overflow(watcher, changes)
+      :pause => wait(600ms)
+      :adopt => watcher.signal(:usr1)
+      :check => {
+        // A write through a temporary link can take a second interval to be sure of.
+        wait(3s)
+        expect apply_diff() == plain_manifest(patterns)
       }
     }
+  }
+}
+
+test "whatever a build does, the diff leads from the manifest to the tree" (
+  patterns: Patterns,
+  steps: List<Step>,
+) with scenarios {
+  with_machine(() => follow_build(start_with(patterns), patterns, steps))
+}
+
+// Any burst lists the whole tree, so in a longer one an edit that was missed would be found anyway.
+test "each edit reaches the diff by itself" (patterns: Patterns, changes: List<Edit>)
+    with scenarios {
+  with_machine(() => {
+    watcher = start_with(patterns)
+    for change in changes { follow_build(watcher, patterns, [:build(change)]) }
+  })
+}
+
+test "a write through any hard link reaches the diff" with scenarios {
+  with_machine(() => {
+    link = each(Place.all)
+    patterns = each(Patterns.all)
+    follow_build(start_with(patterns), patterns, [
+      :build(:write(:in_a, :v1)),
+      :build(:write(:in_temp, :v1)),
+      :build(:remove(link)),
+      :build(:link(:app, link)),
+      :check,
+      :build(:write(link, :v2)),
+    ])
+  })
+}
+
+test "a folder that arrives while events are lost is followed from then on" with scenarios {
+  with_machine(() => {
+    place = each(Place.all)
+    patterns = each(Patterns.all)
+    follow_build(start_with(patterns), patterns, [
+      :overflow([:write(:in_a, :v1), :rename(:lib, :temp), :write(:a_in_lib, :v1)]),
+      :check,
+      :build(:write(place, :v2)),
+    ])
+  })
+}
+
+test "after lost events, the diff is that of a watcher that has just started" (
+  patterns: Patterns,
+  seen: List<Edit>,
+  lost: List<Edit>,
+) with scenarios {
+  with_machine(() => {
+    watcher = start_with(patterns)
+    follow_build(watcher, patterns, seen.map(change => Step.build(change)))
+
+    // Every file gets other bytes with the same stamp, so nothing that's remembered is right.
+    main_host().edit_disk(disk => {
+      for path in disk.files.keys().filter(path => path.starts_with("out/")) {
+        disk.files[path] = disk.files[path].upper_ascii()
+      }
+    })
+
+    overflow(watcher, lost)
+    on_machine(() => io.make_folders("out"))
+    _ = start_with(patterns, "fresh")
+    expect read_file("diff") == read_file("fresh")
+    expect apply_diff() == plain_manifest(patterns)
   })
 }
 

@@ -1,7 +1,9 @@
 // What a build may do to the tree, and a slow, plain model of what the program should then say.
 import file_details
 import io
-import server/scenarios { main_host, read_file }
+import system { Disks }
+import unix
+import server/scenarios { HostProcess, main_host, read_file, wait }
 import ./machine { line }
 
 // So few names and contents that the steps often meet. Each of `a` and `b.tmp` may be a file or a
@@ -15,35 +17,107 @@ pub table Place | path: Str {
   temp          | "b.tmp"
   in_temp       | "b.tmp/x"
   lib           | "lib"
+  a_in_lib      | "lib/a"
+}
+
+// With a slash in a pattern, renaming a folder can hide or reveal the files in it.
+pub table Patterns | options: Str {
+  by_name          | "--temp *.tmp"
+  one_path         | "--temp a/x --temp *.tmp"
+  top_folder       | "--temp /a"
+  second_level     | "--temp */x --temp b.tmp/*"
+  nothing          | ""
+}
+
+// What each of those means, without globs.
+fn Patterns.hide(self, path: Str) -> Bool {
+  names = path.split('/').list()
+  match self {
+    :by_name => path.contains(".tmp")
+    :one_path => path.contains(".tmp") or names is ["a", "x", ..]
+    :top_folder => names[0] == "a"
+    :second_level => names is [_, "x", ..] | ["b.tmp", _, ..]
+    :nothing => false
+  }
 }
 
 pub type Content = v1 | v2 | longer
 
-pub type Step =
+pub type Edit =
   | write(Place, Content)
   | remove(Place)
   | rename(Place, Place)
   | link(Place, Place)
   | clean
+
+pub type Step =
+  | build(Edit)
+  | overflow(List<Edit>)  // these edits' events are lost
   | pause
   | check
   | adopt
 
-// Fails if the step makes no sense, such as a write below a file.
-pub fn perform(step: Step) {
+// Makes the edit, with the events that Linux would give. The simulated machine reports a write
+// under a file's first name, and Linux under the one that was used.
+pub fn perform(watcher: HostProcess, change: Edit) {
+  if change is :write(place, _) and has_several_names(place) {
+    wait(300ms)  // The watcher catches up, so that only this write's events are dropped.
+    make_unreported(watcher, [change], () => {
+      Disks.queue_change_later(0s, :written, "out/{place.path}")
+    })
+  } else {
+    main_host().run_function(() => make(change) catch _ {})
+  }
+}
+
+// Makes the edits as if the system's queue of events were full.
+pub fn overflow(watcher: HostProcess, changes: [Edit]) {
+  make_unreported(watcher, changes, () => {
+    Disks.queue_change(unix.Change { id: -1, kind: :events_lost })
+  })
+}
+
+// Drops every event that the watcher hasn't read, and calls `report` to queue others.
+fn make_unreported(watcher: HostProcess, changes: [Edit], report: fn()) {
+  watcher.signal(:stop)
+  main_host().run_function(() => {
+    for change in changes {
+      make(change) catch _ {}
+    }
+
+    for queue in 0..1000 {
+      if Disks.is_watcher(queue) { _ = Disks.take_changes(queue) }
+    }
+
+    report()
+  })
+
+  watcher.signal(:cont)
+}
+
+fn has_several_names(place: Place) -> Bool {
+  main_host().run_function(() => {
+    found = file_details.metadata(in_tree(place), false) catch e { panic("{e}") }
+    found is some(file) and file.kind is :file and file.links > 1
+  })
+}
+
+// Fails if the edit makes no sense, such as a write below a file.
+fn make(change: Edit) {
   io.make_folders("out")
   tree = io.Folder.open_to_edit("out")
-  match step {
+  match change {
     :write(place, content) => {
       if place.path.cut('/') is (folder, some(_)) { tree.make_folders(folder) }
       file = tree.open_to_write(place.path)
       file.resize(0)
       file.add(content.name)
+      file.close()  // Dropping it would report the close too late for `make_unreported`.
     }
     :remove(place) => tree.remove_tree(place.path)
     :rename(from, to) => tree.rename(from.path, to.path)
     :link(from, to) => file_details.make_hard_link(in_tree(from), in_tree(to))
-    :clean | :pause | :check | :adopt => {}
+    :clean => io.remove_tree("out")
   }
 }
 
@@ -53,13 +127,13 @@ fn in_tree(place: Place) -> Path {
 }
 
 // The manifest that the tree should have, worked out with none of the program's code.
-pub fn plain_manifest() -> Text {
+pub fn plain_manifest(patterns: Patterns = :by_name) -> Text {
   main_host()
     .run_function(
       () => {
         io
             .walk("out", _ => true)
-            .filter(entry => entry.stat.kind is :file and not entry.name.contains(".tmp"))
+            .filter(entry => entry.stat.kind is :file and not patterns.hide(entry.name))
             .sorted_by(entry => entry.name[..])
             .map(entry => line(entry.name, io.read_text(entry.path) catch e { panic("{e}") }))
             .join("") catch io.Error { reason: :missing, .. } {
