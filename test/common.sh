@@ -3,9 +3,10 @@
 watcher=
 trap '[ -z "$watcher" ] || kill -KILL "$watcher" 2> /dev/null || true' EXIT
 
+# The argument is the quiet interval.
 start_watcher() {
-  "$PROGRAM" watch --tree out --manifest published --diff diff --temp '*.tmp' --quiet 100ms \
-    > screen 2> log &
+  "$PROGRAM" watch --tree out --manifest published --diff diff --temp '*.tmp' --temp lib/x \
+    --quiet "${1:-100ms}" > screen 2> log &
   watcher=$!
   eventually test -e diff
 }
@@ -26,7 +27,8 @@ eventually() {
 # Prints the manifest that the tree should have, using none of the program's code.
 plain_manifest() {
   [ -d out ] || return 0
-  find out/ -name '*.tmp' -prune -o -type f -printf '%s %P\n' | LC_ALL=C sort -t' ' -k2 > sizes
+  find out/ \( -name '*.tmp' -o -path out/lib/x \) -prune -o -type f -printf '%s %P\n' |
+    LC_ALL=C sort -t' ' -k2 > sizes
   cut -d' ' -f2- sizes | (cd out && xargs -r -d'\n' sha256sum) | cut -d' ' -f1 | paste -d' ' - sizes
 }
 
