@@ -45,6 +45,27 @@ UnusableManifest is Shown {
 
 const program = "manifest-differ"
 
+// No diff that's shown has a path that the command line's patterns cover.
+claim before Display.show(_, status) {
+  any cli.read<Options>(_, _, _, _, _) returned options {
+    any temporary.Patterns.read(texts) returned patterns {
+      texts == options.temp
+        and if status is :diff(differences) {
+          every difference in differences { not patterns.cover(difference.path) }
+        }
+    }
+  }
+}
+
+// Nor does a manifest that's adopted.
+claim before published.adopt(_, adopted) {
+  any cli.read<Options>(_, _, _, _, _) returned options {
+    any temporary.Patterns.read(texts) returned patterns {
+      texts == options.temp and every path, _ in adopted.files { not patterns.cover(path) }
+    }
+  }
+}
+
 fn refuse(message: LogLine) -> never { fail cli.invalid(program, message) }
 
 // A path that can't be followed isn't within anything. Whatever opens it will say what's wrong.

@@ -11,10 +11,11 @@ import watch/stamp { Stamp }
 // Keeps up with the file, which anyone may publish again at any time.
 pub type Published {
   pub readonly path: Path,
-  patterns: temporary.Patterns,
+  pub readonly patterns: temporary.Patterns,
   version: Version,
   pub readonly content: Content,
 }
+  claim if @content is :manifest(manifest) { identical(manifest.patterns, @patterns) }
 
 type Version = stamp(Stamp) | absent | unknown(system.FsError)
 

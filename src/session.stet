@@ -15,6 +15,9 @@ type Session {
   wants_adoption: Bool = false,
   retry_at: MonotonicTime? = none,
 }
+  // The two sides of the diff leave out the same paths.
+  claim identical(@published.patterns, @tree.patterns)
+  claim if @view is some(:files(found)) { identical(found.patterns, @tree.patterns) }
 
 // Trouble such as a full disk ends without any event, so it's tried again this often.
 const retry_interval = 5s
@@ -25,6 +28,8 @@ pub fn run(
   take display: Display,
   adoption_requests: sockets.SignalQueue,
 ) {
+  proved require identical(published.patterns, tree.patterns)
+
   var session = Session { tree, published, display }
   loop {
     if adoption_requests.next(wait: 0s) is not none { session.request_adoption() }
@@ -81,6 +86,10 @@ fn Session.refresh(edit self) {
 }
 
 fn compare(content: Content, view: View) -> Status {
+  proved require if (content, view) is (:manifest(before), :files(current)) {
+    identical(before.patterns, current.patterns)
+  }
+
   match (content, view) {
     (:unusable(reason), _) => :trouble(reason)
     (_, :unreadable(e)) => :trouble("{e}")

@@ -11,6 +11,9 @@ pub type Change =
 pub data Difference { path: FilePath, change: Change }
 
 pub fn between(published: Manifest, current: Manifest) -> List<Difference> {
+  // A path that's only temporary in one of them would show up as added or removed.
+  proved require identical(published.patterns, current.patterns)
+
   // Applying the diff to the published manifest gives exactly the current files.
   claim every path: FilePath { applied(published, result, path) == current.files.get(path) }
 
@@ -25,6 +28,9 @@ pub fn between(published: Manifest, current: Manifest) -> List<Difference> {
       current.files.get(difference.path),
     )
   }
+
+  // No temporary path is in it.
+  claim every difference in result { not current.patterns.cover(difference.path) }
 
   in_path_order(changes_by_path(published, current))
 }
@@ -103,17 +109,9 @@ pub spec fn is_true(change: Change, was: Fingerprint?, now: Fingerprint?) -> Boo
   }
 }
 
-pub proof fn no_temporary_path_is_in_a_diff(published: Manifest, current: Manifest) {
-  require identical(published.patterns, current.patterns)
-
-  claim every difference in between(published, current) {
-    not current.patterns.cover(difference.path)
-  }
-}
-
 // So the diff is empty after an adoption, and stays empty when files are only touched.
 pub proof fn the_same_files_give_an_empty_diff(published: Manifest, current: Manifest) {
-  require published.files == current.files
+  require identical(published.patterns, current.patterns), published.files == current.files
 
   claim between(published, current).is_empty()
 }

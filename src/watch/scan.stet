@@ -22,6 +22,8 @@ pub fn scan(
   quiet_since: Moment,
   edit cache: Cache,
 ) -> Manifest fails io.Error | Unsettled {
+  claim if succeeds { identical(result.patterns, patterns) }
+
   var found = Manifest.empty(patterns)
   file_trees.walk_in(top, entry => {
     if not tasks.yield_now() { fail file_trees.error_at(entry, :canceled) }

@@ -13,7 +13,7 @@ import ./scan
 
 pub type Tree {
   top: Path,
-  patterns: temporary.Patterns,
+  pub readonly patterns: temporary.Patterns,
   quiet: Duration,
   listener: Listener,
   cache: Cache,
@@ -34,6 +34,9 @@ pub fn Tree.watch(top: Path, patterns: temporary.Patterns, quiet: Duration) -> T
 
 // Waits briefly for events, and reads the tree if a burst has ended. Call it in a loop.
 pub fn Tree.next(edit self) -> View? {
+  claim identical(@patterns, old @patterns)
+  claim if succeeds and result is some(:files(found)) { identical(found.patterns, @patterns) }
+
   @listener.listen(min(poll_interval, @time_left()))
   @listener.follow_top()
   if @time_left() > 0s { return none }
