@@ -2,7 +2,6 @@
 pub module
 
 import codec
-import system
 import ./manifest { Entry, FilePath, Fingerprint, Manifest }
 import ./temporary
 
@@ -23,18 +22,65 @@ BadLine is Shown {
   fn text(self) -> LogLine { "line {@line_number}: {@problem.message}" }
 }
 
+// Whether `text` is a way to write `path` that has no control character, and so stays on one line.
+pub spec fn spells(text: [u8], path: [u8]) -> Bool {
+  text.percent_decoded(false) == some(path) and every byte in text { byte >= ' ' }
+}
+
 // Spells a path so that it stays on one line, and is safe to show in a terminal.
 pub fn path_text(path: [u8]) -> Text {
-  var text = ""
-  for char in system.decode_file_name(path).chars {
-    if char == '%' or char.is_unsafe_to_print() {
-      text.add(system.raw_name_bytes("{char}").percent_encode())
+  claim spells(result, path)
+
+  var text = "", at = 0
+  while at < path.size {
+    invariant 0 <= at <= path.size and spells(text, path[..at])
+
+    spec before = text.bytes
+    spec start = at
+    if printable_char(path, at) is some(char) {
+      text.add(char)
+      at += char.size
     } else {
-      text.push_char(char)
+      text.add(path[at..at + 1].percent_encode())
+      at += 1
     }
+
+    proof spellings_join(before, path[..start], text.bytes[before.size..], path[start..at])
   }
 
   text
+}
+
+// The character that starts at `at`, unless that byte has to be escaped.
+fn printable_char(path: [u8], at: Size) -> Str? {
+  require at < path.size
+  claim if result is some(char) {
+    0 < char.size <= path.size - at and spells(char, path[at..at + char.size])
+  }
+
+  (char, size) = try path.decode_char(at)
+  if path[at] < ' ' or path[at] == '%' or char.is_unsafe_to_print() { return none }
+  path[at..at + size].utf8()
+}
+
+proof fn spellings_join(a: [u8], first: [u8], b: [u8], second: [u8]) {
+  require spells(a, first), spells(b, second)
+  claim spells(a + b, first + second)
+
+  decoding_joins(a, b)
+}
+
+proof fn decoding_joins(a: [u8], b: [u8]) {
+  decreases a.size
+  claim if a.percent_decoded(false) is some(first) and b.percent_decoded(false) is some(second) {
+    (a + b).percent_decoded(false) == some(first + second)
+  }
+
+  step = if a.size >= 3 and a[0] == '%' { 3 } else { 1 }
+  if a.size > 0 {
+    decoding_joins(a[step..], b)
+    prove (a + b)[step..] == a[step..] + b
+  }
 }
 
 pub fn line(path: [u8], fingerprint: Fingerprint) -> Text {

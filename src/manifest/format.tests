@@ -1,3 +1,4 @@
+import system
 import ./samples { fingerprint_of, manifest_of, patterns }
 
 // The SHA-256 of "" and of "abc", from FIPS 180.
@@ -13,6 +14,34 @@ test "a path is only escaped where it has to be" {
   expect path_text("docs/café menu.pdf") == "docs/café menu.pdf"
   expect path_text("100%\r\n") == "100%25%0D%0A"
   expect path_text([0x1b, '[', 0xff]) == "%1B[%FF"
+}
+
+// Escapes a character at a time, where `path_text` escapes a byte.
+fn plain_path_text(path: [u8]) -> Text {
+  var text = ""
+  for char in system.decode_file_name(path).chars {
+    if char == '%' or char.is_unsafe_to_print() {
+      text.add(system.raw_name_bytes("{char}").percent_encode())
+    } else {
+      text.push_char(char)
+    }
+  }
+
+  text
+}
+
+test "a path's spelling is the plain one" (before: Text, bytes: List<u8>, after: Text) {
+  path = concat([before, bytes, after])
+  expect path_text(path) == plain_path_text(path)
+}
+
+test "so is that of each character that might be unsafe" {
+  for (first, last) in [(0, 0x2100), (0xff00, 0xffff), (0x10_fd00, 0x10_ffff)] {
+    for code in first..=last {
+      path = "{Char.of(u32(code)) else panic("it's no surrogate")}"
+      expect path_text(path) == plain_path_text(path)
+    }
+  }
 }
 
 test "any file that Linux can name is read back as it was written" (names: List<List<u8>>) {
