@@ -14,6 +14,8 @@ pub fn for_scripts(differences: [Difference]) -> Text {
       :removed(before) => "removed {format.line(difference.path, before)}"
       :changed(_, after) => "changed {format.line(difference.path, after)}"
     })
+
+    text.push('\n')
   }
 
   text

@@ -83,14 +83,73 @@ proof fn decoding_joins(a: [u8], b: [u8]) {
   }
 }
 
+// What a line says about a file.
+pub spec data Listing { digest: List<u8>, size: Int, path: List<u8> }
+
+pub spec fn listing_of(path: [u8], fingerprint: Fingerprint) -> Listing {
+  Listing { digest: fingerprint.digest[..], size: fingerprint.size, path }
+}
+
+// Reads a line as README.md describes it.
+pub spec fn listing_on(line: [u8]) -> Listing? {
+  (digest_text, some(rest)) = line.cut(' ') else return none
+  (size_text, some(spelled_path)) = rest.cut(' ') else return none
+  digest = codec.hex_decoded(digest_text) else return none
+  size = size_text.parse_digits(10) else return none
+  path = spelled_path.percent_decoded(false) else return none
+  if spells(spelled_path, path) { Listing { digest, size, path } } else { none }
+}
+
+// Whether `text` has a finished line for each of the entries in turn, and nothing else.
+pub spec fn lists(text: [u8], entries: [Entry]) -> Bool {
+  lines = text.parts('\n')
+  lines.size == entries.size + 1 and lines[entries.size].size == 0 and every i, entry in entries {
+    listing_on(lines[i]) == listing_of(entry.path, entry.fingerprint)
+  }
+}
+
+// A file's line, without its newline.
 pub fn line(path: [u8], fingerprint: Fingerprint) -> Text {
-  "{codec.hex(fingerprint.digest)} {fingerprint.size} {path_text(path)}\n"
+  claim listing_on(result) == listing_of(path, fingerprint)
+  claim not result.bytes.has('\n')
+
+  proof codec.hex_digits_match_bytes(fingerprint.digest)
+  proof number_reads_back(fingerprint.size, 0)
+  "{codec.hex(fingerprint.digest)} {fingerprint.size} {path_text(path)}"
 }
 
 pub fn write(manifest: Manifest) -> Text {
+  claim lists(result, manifest.entries())
+
   var text = ""
-  for entry in manifest.entries() { text.add(line(entry.path, entry.fingerprint)) }
+  entries = manifest.entries()
+  for at, entry in entries {
+    invariant lists(text, entries[..at])
+
+    next = line(entry.path, entry.fingerprint)
+    proof one_more_line(text, next)
+    text.add(next)
+    text.push('\n')
+  }
+
   text
+}
+
+// Adding a line to a text whose lines are all finished leaves those as they were.
+pub proof fn one_more_line(text: [u8], next: [u8]) {
+  spec lines = text.parts('\n')
+
+  require lines[lines.size - 1].size == 0, not next.has('\n')
+
+  claim (text + next + ['\n']).parts('\n') == lines[..lines.size - 1] + [next, []]
+
+  if text.find('\n') is some(end) {
+    one_more_line(text[end + 1..], next)
+    parts_join(text[..end], '\n', text[end + 1..] + next + ['\n'])
+    prove text + next + ['\n'] == text[..end] + ['\n'] + (text[end + 1..] + next + ['\n'])
+  } else {
+    parts_join(next, '\n', [])
+  }
 }
 
 // The lines may be in any order, since another program may have written them.
@@ -104,6 +163,7 @@ pub fn parse(text: [u8], patterns: temporary.Patterns) -> Manifest fails BadLine
     entry = parse_line(first) catch problem { fail BadLine { line_number, problem } }
     manifest.add(entry.path, entry.fingerprint) catch refusal {
       problem: Problem = match refusal {
+        :not_plain => :bad_path
         :temporary => :temporary
         :repeated => :repeated
       }
@@ -138,9 +198,5 @@ fn parse_size(text: [u8]) -> Size? { Size.of(try text.parse_digits(10)) }
 fn parse_path(text: [u8]) -> FilePath {
   // Otherwise a manifest with CR LF endings would be read as a list of files that end in CR.
   if text.any(byte => byte < ' ') { fail Problem.bad_escape }
-  path = text.percent_decode() else fail Problem.bad_escape
-
-  // A file has only one spelling, or ./a and a would be compared as two files.
-  if path.has(0) or path.split('/').any(name => name is "" | "." | "..") { fail Problem.bad_path }
-  path
+  text.percent_decode() else fail Problem.bad_escape
 }

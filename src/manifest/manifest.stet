@@ -17,6 +17,13 @@ pub type Manifest {
 }
   // A temporary path is never in a manifest.
   claim every path, _ in @files { not @patterns.cover(path) }
+  // Nor is one that a manifest's file may not have.
+  claim every path, _ in @files { is_plain(path) }
+
+// A file has only one spelling, or ./a and a would be compared as two files.
+pub fn is_plain(path: [u8]) -> Bool {
+  not path.has(0) and not path.split('/').any(name => name is "" | "." | "..")
+}
 
 pub fn Manifest.empty(take patterns: temporary.Patterns) -> Manifest {
   claim result.files.is_empty() and identical(result.patterns, old patterns)
@@ -24,10 +31,10 @@ pub fn Manifest.empty(take patterns: temporary.Patterns) -> Manifest {
   Manifest { patterns, files: Map() }
 }
 
-pub type Refusal = temporary | repeated
+pub type Refusal = not_plain | temporary | repeated
 
 pub fn Manifest.add(edit self, path: [u8], fingerprint: Fingerprint) fails Refusal {
-  claim fails == old (@patterns.cover(path) or @files.has(path))
+  claim fails == old (not is_plain(path) or @patterns.cover(path) or @files.has(path))
   claim if succeeds { @files.get(path) == fingerprint } else { identical(self, old self) }
   claim every other: FilePath {
     other == path or @files.get(other) == (old @files).get(other)
@@ -35,6 +42,7 @@ pub fn Manifest.add(edit self, path: [u8], fingerprint: Fingerprint) fails Refus
 
   claim identical(@patterns, old @patterns)
 
+  if not is_plain(path) { fail Refusal.not_plain }
   if @patterns.cover(path) { fail Refusal.temporary }
   if @files.has(path) { fail Refusal.repeated }
   @files[copy path] = fingerprint

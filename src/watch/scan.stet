@@ -34,6 +34,7 @@ pub fn scan(
         and fingerprint_of(entry, quiet_since, edit cache) is some(fingerprint) {
       found.add(path, fingerprint) catch refusal {
         match refusal {
+          :not_plain => panic("a walk gives plain paths")
           :temporary => panic("temporary paths were skipped above")
           // A folder's listing can have a name twice if it changes while it's read.
           :repeated => fail file_trees.error_at(entry, :changed)
