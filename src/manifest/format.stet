@@ -2,7 +2,7 @@
 pub module
 
 import codec
-import ./manifest { Entry, FilePath, Fingerprint, Manifest }
+import ./manifest { Entry, FilePath, Fingerprint, Manifest, is_plain }
 import ./temporary
 
 pub table Problem | message: LogLine {
@@ -156,8 +156,25 @@ pub proof fn one_more_line(text: [u8], next: [u8]) {
 pub fn parse(text: [u8], patterns: temporary.Patterns) -> Manifest fails BadLine {
   claim if succeeds { identical(result.patterns, patterns) }
 
+  // A manifest that's accepted has just the files that its lines give.
+  claim if succeeds { lists(text, in_order_added(result)) }
+
+  // Any list of files is accepted, unless it has a path twice or one that a manifest may not have.
+  claim every entries: List<Entry> {
+    if lists(text, entries) and are_allowed(entries, patterns) {
+      succeeds and in_order_added(result) == entries
+    }
+  }
+
   var manifest = Manifest.empty(patterns), rest = text, line_number = 0
   while not rest.is_empty() {
+    invariant identical(manifest.patterns, patterns) and line_number == manifest.files.size
+    invariant line_number < text.parts('\n').size
+      and rest.parts('\n') == text.parts('\n')[line_number..]
+    invariant every i, entry in in_order_added(manifest) {
+      listing_on(text.parts('\n')[i]) == listing_of(entry.path, entry.fingerprint)
+    }
+
     line_number += 1
     (first, some(after)) = rest.cut('\n') else fail BadLine { line_number, problem: :unfinished }
     entry = parse_line(first) catch problem { fail BadLine { line_number, problem } }
@@ -177,7 +194,34 @@ pub fn parse(text: [u8], patterns: temporary.Patterns) -> Manifest fails BadLine
   manifest
 }
 
+pub spec fn in_order_added(manifest: Manifest) -> List<Entry> {
+  manifest.files.entry_list().map(file => Entry { path: file.key, fingerprint: file.value })
+}
+
+pub spec fn are_allowed(entries: [Entry], patterns: temporary.Patterns) -> Bool {
+  every j, entry in entries {
+    is_plain(entry.path)
+      and not patterns.cover(entry.path)
+      and every i in 0..j { entries[i].path != entry.path }
+  }
+}
+
+// What's written reads back, with the same patterns.
+pub proof fn reads_back(manifest: Manifest) {
+  claim parse(write(manifest), manifest.patterns).files == manifest.files
+}
+
 fn parse_line(text: [u8]) -> Entry {
+  claim if succeeds {
+    listing_on(text) == listing_of(result.path, result.fingerprint)
+  }
+
+  claim if listing_on(text) is some(listing)
+      and listing.digest.size == 32
+      and 0 <= listing.size <= 1 << 56 {
+    succeeds
+  }
+
   (digest_text, some(rest)) = text.cut(' ') else fail Problem.missing_field
   (size_text, some(spelled_path)) = rest.cut(' ') else fail Problem.missing_field
   digest = parse_digest(digest_text) else fail Problem.bad_digest
@@ -186,6 +230,9 @@ fn parse_line(text: [u8]) -> Entry {
 }
 
 fn parse_digest(text: [u8]) -> [u8; 32]? {
+  claim if result is some(digest) { codec.hex_decoded(text) == some(digest[..]) }
+  claim if codec.hex_decoded(text) is some(decoded) and decoded.size == 32 { result is not none }
+
   bytes = try codec.from_hex(text)
   if bytes.size != 32 { return none }
   var digest: [u8; 32] = [0; 32]

@@ -41,6 +41,9 @@ pub fn Manifest.add(edit self, path: [u8], fingerprint: Fingerprint) fails Refus
   }
 
   claim identical(@patterns, old @patterns)
+  claim if succeeds {
+    @files.entry_list() == (old @files).entry_list() + [MapEntry { key: path, value: fingerprint }]
+  }
 
   if not is_plain(path) { fail Refusal.not_plain }
   if @patterns.cover(path) { fail Refusal.temporary }
