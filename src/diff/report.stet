@@ -1,24 +1,88 @@
 // The two texts of a diff: one for scripts, and one for people.
 pub module
 
+import manifest { FilePath, Manifest }
 import manifest/format
 import ./diff { Difference }
 
 // Each line is a word and then a manifest's line, which is the old one for a removed file and the
 // new one otherwise.
 pub fn for_scripts(differences: [Difference]) -> Text {
-  var text = ""
-  for difference in differences {
-    text.add(match difference.change {
-      :added(after) => "added {format.line(difference.path, after)}"
-      :removed(before) => "removed {format.line(difference.path, before)}"
-      :changed(_, after) => "changed {format.line(difference.path, after)}"
-    })
+  claim tells(result, differences)
 
+  var text = ""
+  for at, difference in differences {
+    invariant tells(text, differences[..at])
+
+    next = line(difference)
+    proof format.one_more_line(text, next)
+    text.add(next)
     text.push('\n')
   }
 
   text
+}
+
+fn line(difference: Difference) -> Text {
+  claim says(result, difference) and not result.bytes.has('\n')
+
+  match difference.change {
+    :added(after) => "added {format.line(difference.path, after)}"
+    :removed(before) => "removed {format.line(difference.path, before)}"
+    :changed(_, after) => "changed {format.line(difference.path, after)}"
+  }
+}
+
+// Whether `text` has a finished line for each of the differences in turn, and nothing else.
+pub spec fn tells(text: [u8], differences: [Difference]) -> Bool {
+  lines = text.parts('\n')
+  lines.size == differences.size + 1
+    and lines[differences.size].size == 0
+    and every i, difference in differences { says(lines[i], difference) }
+}
+
+pub spec fn says(text: [u8], difference: Difference) -> Bool {
+  match difference.change {
+    :added(after) =>
+      word_on(text) == "added" and file_on(text) == format.listing_of(difference.path, after)
+    :removed(before) =>
+      word_on(text) == "removed" and file_on(text) == format.listing_of(difference.path, before)
+    :changed(_, after) =>
+      word_on(text) == "changed" and file_on(text) == format.listing_of(difference.path, after)
+  }
+}
+
+pub spec fn word_on(text: [u8]) -> [u8] { text.cut(' ').0 }
+
+pub spec fn file_on(text: [u8]) -> format.Listing? {
+  rest = text.cut(' ').1 else return none
+  format.listing_on(rest)
+}
+
+// What a manifest's line for `path` says, if it has one.
+pub spec fn listed_in(manifest: Manifest, path: FilePath) -> format.Listing? {
+  fingerprint = manifest.files.get(path) else return none
+  format.listing_of(path, fingerprint)
+}
+
+// The same, once a script has applied the diff's text to the manifest, line by line.
+pub spec fn listed_after(published: Manifest, text: [u8], path: FilePath) -> format.Listing? {
+  lines = text.parts('\n')
+  at = lines.find_last_where(each => file_on(each) is some(file) and file.path == path)
+    else return listed_in(published, path)
+  if word_on(lines[at]) == "removed" { none } else { file_on(lines[at]) }
+}
+
+// A script that applies the diff's text to the published manifest gets exactly the current files.
+pub proof fn the_text_leads_to_the_current_files(
+  published: Manifest,
+  current: Manifest,
+  path: FilePath,
+) {
+  require identical(published.patterns, current.patterns)
+
+  claim listed_after(published, for_scripts(diff.between(published, current)), path)
+    == listed_in(current, path)
 }
 
 // The totals come last, where they stay in sight after a long list.
