@@ -16,6 +16,8 @@ pub type Display {
 
 // Removes an earlier run's diff, which a script would take for the current one.
 pub fn Display.start(diff_path: Path) -> Display {
+  claim if succeeds { io.remove(diff_path, _) returned _ }
+
   // Only a regular file is ours to remove, and not /dev/null or a link.
   if io.stat_no_follow(diff_path) is some(there) and there.kind != :file {
     fail io.error(diff_path, :not_file)
@@ -28,6 +30,20 @@ pub fn Display.start(diff_path: Path) -> Display {
 pub fn Display.has_trouble(self) -> Bool { @trouble is not none }
 
 pub fn Display.show(edit self, status: Status) {
+  // All that's saved is the text of this diff.
+  claim before io.save(to, text, _) {
+    to == old @diff_path and status is :diff(differences) and report.tells(text, differences)
+  }
+
+  // An earlier diff isn't left in place: the file has that text, or it has been removed.
+  claim if succeeds {
+    io.save returned _
+      or io.remove(old @diff_path, _) returned _
+      or any io.read(from, _) returned text {
+        from == @diff_path and status is :diff(differences) and report.tells(text, differences)
+      }
+  }
+
   match status {
     :diff(differences) => {
       @save(report.for_scripts(differences)) catch e {

@@ -45,6 +45,10 @@ UnusableManifest is Shown {
 
 const program = "manifest-differ"
 
+// A file is only ever replaced whole, and by these two, whose own claims say with what.
+claim never uses files except [files.read, io.save, io.remove]
+claim never uses io.save except [Display.show, published.adopt]
+
 // No diff that's shown has a path that the command line's patterns cover.
 claim before Display.show(_, status) {
   any cli.read<Options>(_, _, _, _, _) returned options {
@@ -88,6 +92,9 @@ fn check_options(options: Options) -> temporary.Patterns {
 }
 
 fn watch(options: Options, diff_path: Path, adoption_requests: sockets.SignalQueue) {
+  // Unless the diff file itself is refused, a run that gives up has first tried to remove it.
+  claim if fails and Display.start never called { is_within returned true or is_within failed _ }
+
   top = options.tree.path()
   manifest_path = options.manifest.path()
   if is_within(diff_path, top) { refuse("--diff can't be inside the tree") }

@@ -55,6 +55,9 @@ fn read_content(path: Path, patterns: temporary.Patterns) -> Content {
 }
 
 pub fn adopt(path: Path, current: Manifest) {
+  claim before io.save(to, text, _) { to == path and format.lists(text, current.entries()) }
+  claim if succeeds { io.save returned _ }
+
   io.save(path, format.write(current))
   logging.log(:info, "adopted the tree as the manifest", numbers: [("files", current.files.size)])
 }

@@ -80,6 +80,17 @@ fn Session.adopt(edit self, view: View) {
 }
 
 fn Session.refresh(edit self) {
+  // A diff that's shown is the one from the manifest that was last read to the latest view.
+  claim before Display.show(_, status) {
+    if status is :diff(differences) {
+      old @published.content is :manifest(before) and match old @view {
+        some(:files(current)) => differences == diff.between(before, current)
+        some(:missing) => differences == diff.between(before, Manifest.empty(before.patterns))
+        else => false
+      }
+    }
+  }
+
   view = @view else return
   @display.show(compare(@published.content, view))
   @retry_at = if @display.has_trouble() { Clock.monotonic() + retry_interval } else { none }
