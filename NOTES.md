@@ -3,6 +3,7 @@
 ## Open questions about the spec
 - **What if the published manifest lists a path that matches a temporary pattern?** Showing it as removed would put a temporary path in the diff, and hiding it would give a diff that doesn't lead to the tree. So that manifest is refused, with the line at fault.
 - **What if the tree is never quiet?** The spec gives no longest wait, so the diff stays as it is until the build pauses. Writes to temporary names don't hold it back, unless they change an included file through a hard link.
+- **What about a write that Linux doesn't report,** such as one through a hard link outside the tree? Rule 1 is then false until the next scan. Only listing the tree on a timer would find it, and the spec asks for a watcher, so that isn't done.
 - **Are symbolic links output files?** They have no content of their own, so they're neither listed nor followed. Nor are pipes, sockets, devices or empty folders listed.
 
 ## Rules that must always hold

@@ -194,10 +194,12 @@ pub fn parse(text: [u8], patterns: temporary.Patterns) -> Manifest fails BadLine
   manifest
 }
 
+// A manifest's files, in the order that they were added to it.
 pub spec fn in_order_added(manifest: Manifest) -> List<Entry> {
   manifest.files.entry_list().map(file => Entry { path: file.key, fingerprint: file.value })
 }
 
+// Whether a manifest with these patterns can have all of these files.
 pub spec fn are_allowed(entries: [Entry], patterns: temporary.Patterns) -> Bool {
   every j, entry in entries {
     is_plain(entry.path)
