@@ -84,6 +84,8 @@ test "a manifest that's damaged or has a temporary path is refused" with scenari
 }
 
 test "a run that gives up as it starts doesn't leave an earlier run's diff" with scenarios {
+  // Damage can make these arguments valid, and then the watcher keeps running.
+  set_time_limit(120s)
   with_machine(() => {
     write_file("damaged", "app\n")
     (arguments, exit_code, message) = each(
