@@ -1,12 +1,15 @@
 // These tests run the real main on a simulated machine.
 import file_details
 import sim
+import system { Disks }
 import server/scenarios {
   HostProcess, check_all_or_nothing, check_concurrent, main_host, read_file, remove_file,
   run_command, start_command, wait, write_file,
 }
 import ./machine { line, options }
-import ./model { Edit, Patterns, Place, Step, apply_diff, overflow, perform, plain_manifest }
+import ./model {
+  Edit, Patterns, Place, Step, apply_diff, make_unheard, overflow, perform, plain_manifest,
+}
 
 // The tree starts with two files, which are both in the published manifest.
 fn with_machine(scene: fn()) {
@@ -522,5 +525,26 @@ test "a write through a temporary hard link during a scan isn't missed" with sce
     if operation == 60 { expect interference is none }  // So no operation was left out.
     wait(3s)
     expect apply_diff() == plain_manifest()
+  })
+}
+
+test "a folder that's renamed during the scan isn't left out when its event is late"
+    with scenarios {
+  with_machine(() => {
+    before = read_file("published")
+    operation = each(1..=60)
+    (adoption, interference) = sim.pause_at_file_operation(
+      operation,
+      1m,
+      () => run_command("adopt {options}"),
+      // On Linux, the event may be queued behind thousands for temporary files.
+      _ => make_unheard([:rename(:lib, :a)], () => {
+        Disks.queue_change_later(50ms, :moved_here, "out/a")
+      }),
+    )
+
+    if operation == 60 { expect interference is none }  // So no operation was left out.
+    expect adoption.exit_code == 0
+    expect read_file("published") == before or read_file("published") == plain_manifest()
   })
 }

@@ -80,6 +80,12 @@ pub fn overflow(watcher: HostProcess, changes: [Edit]) {
 // Drops every event that the watcher hasn't read, and calls `report` to queue others.
 fn make_unreported(watcher: HostProcess, changes: [Edit], report: fn()) {
   watcher.signal(:stop)
+  make_unheard(changes, report)
+  watcher.signal(:cont)
+}
+
+// The same, for a watcher that's already paused.
+pub fn make_unheard(changes: [Edit], report: fn()) {
   main_host().run_function(() => {
     for change in changes {
       make(change) catch _ {}
@@ -91,8 +97,6 @@ fn make_unreported(watcher: HostProcess, changes: [Edit], report: fn()) {
 
     report()
   })
-
-  watcher.signal(:cont)
 }
 
 fn has_several_names(place: Place) -> Bool {
