@@ -548,3 +548,39 @@ test "a folder that's renamed during the scan isn't left out when its event is l
     expect read_file("published") == before or read_file("published") == plain_manifest()
   })
 }
+
+// No event comes at all, so this holds however late one may be.
+test "whatever a build does during the scan, what's adopted is a state that the tree was in" (
+  patterns: Patterns,
+  changes: List<Edit>,
+) with scenarios {
+  set_time_limit(120s)
+  with_machine(() => {
+    // The edits are made before each of the program's file operations in turn.
+    var operation = 1
+    while adopt_while_editing(patterns, changes, operation) { operation += 1 }
+  })
+}
+
+// Returns false if the program ended before that operation.
+fn adopt_while_editing(patterns: Patterns, changes: [Edit], operation: Int) -> Bool {
+  make_unheard([:clean, :write(:app, :v1), :write(:in_a, :v1), :write(:a_in_lib, :v1)], () => {})
+  wait(1s)
+  (before, published) = (plain_manifest(patterns), read_file("published"))
+  (adoption, interference) = sim.pause_at_file_operation(
+    operation,
+    1m,
+    () => run_command("adopt --tree out --manifest published {patterns.options}"),
+    _ => make_unheard(changes, () => {}),
+  )
+
+  adopted = read_file("published")
+  if adoption.exit_code == 0 {
+    expect adopted == before or adopted == plain_manifest(patterns)
+  } else {
+    // The tree was missing for a while.
+    expect changes.has(:clean) and adopted == published
+  }
+
+  interference is not none
+}
