@@ -18,6 +18,7 @@
 ## Other rules
 - A scan that overlaps a write is thrown away, and done again once the tree is quiet.
 - A scan is also thrown away if a file's change time is within the quiet interval, even with no event for it. A change time in the future doesn't count.
+- A scan that fails, or finds that a folder's names changed within the quiet interval, is only believed if it agrees with the scan before. Otherwise the tree is listed again.
 - A file under its final name is included even if a program still has it open.
 - With no manifest file, every file counts as added.
 - The tree has to exist at the start. If it's removed later, every file counts as removed until it's back.

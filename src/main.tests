@@ -555,8 +555,23 @@ test "whatever a build does during the scan, what's adopted is a state that the 
   changes: List<Edit>,
 ) with scenarios {
   set_time_limit(120s)
+  adopt_with_edits_at_each_point(patterns, changes)
+}
+
+test "files that are removed, or a folder that's replaced, during the scan don't spoil an adoption"
+    with scenarios {
+  adopt_with_edits_at_each_point(
+    :nothing,
+    each(
+      [Edit.remove(:app), Edit.remove(:in_a)],
+      [Edit.remove(:lib), Edit.write(:a_in_lib, :longer)],
+    ),
+  )
+}
+
+// Makes the edits before each of the program's file operations in turn.
+fn adopt_with_edits_at_each_point(patterns: Patterns, changes: [Edit]) {
   with_machine(() => {
-    // The edits are made before each of the program's file operations in turn.
     var operation = 1
     while adopt_while_editing(patterns, changes, operation) { operation += 1 }
   })

@@ -4,6 +4,7 @@ import file_trees
 import io
 import manifest { FilePath, Fingerprint, Manifest }
 import sha256
+import system
 import tasks
 import unix
 import manifest/temporary
@@ -13,6 +14,13 @@ import ./stamp { Stamp }
 // The tree isn't quiet after all, since this file has just changed.
 pub data Unsettled { path: FilePath }
 
+pub data Scan {
+  files: Manifest,
+  // Whether a folder has gained or lost a name since the tree should have been quiet. It may only
+  // have been a temporary one. If not, `files` may be a mix of what was there before and after.
+  saw_busy_folder: Bool,
+}
+
 // Lists the whole tree, and reads each file that the cache can't vouch for.
 // A file that disappears during the scan is left out, but one that can't be read fails it.
 // So does one that has changed after `quiet_since`.
@@ -21,15 +29,16 @@ pub fn scan(
   patterns: temporary.Patterns,
   quiet_since: Moment,
   edit cache: Cache,
-) -> Manifest fails io.Error | Unsettled {
-  claim if succeeds { identical(result.patterns, patterns) }
+) -> Scan fails io.Error | Unsettled {
+  claim if succeeds { identical(result.files.patterns, patterns) }
 
-  var found = Manifest.empty(patterns)
+  var found = Manifest.empty(patterns), saw_busy_folder = false
   file_trees.walk_in(top, entry => {
     if not tasks.yield_now() { fail file_trees.error_at(entry, :canceled) }
     path = entry.relative_path
     if patterns.cover(path) { return :skip }
     if entry.event is :failed(reason) { fail file_trees.error_at(entry, reason) }
+    if entry.event is :leaving(_) and is_busy(top, path, quiet_since) { saw_busy_folder = true }
     if entry.event is :found(:file)
         and fingerprint_of(entry, quiet_since, edit cache) is some(fingerprint) {
       found.add(path, fingerprint) catch refusal {
@@ -46,7 +55,15 @@ pub fn scan(
   })
 
   cache.keep_only(found.files)
-  found
+  Scan { files: found, saw_busy_folder: saw_busy_folder or is_busy(top, "", quiet_since) }
+}
+
+// Ask this once all of the folder has been read. One that has gone, or whose path is too long to
+// look up, counts as busy, which only costs another listing.
+fn is_busy(top: io.Folder, folder: [u8], quiet_since: Moment) -> Bool {
+  found = file_details.metadata_in(top, system.decode_file_name(folder)) catch _ { none }
+  metadata = found else return true
+  metadata.changed.moment() > quiet_since
 }
 
 // Returns none if the entry is no longer a regular file.

@@ -12,7 +12,7 @@ with Fs, Disk, FileInfo, FileControl =
 
 fn scanned() -> Manifest {
   var cache = Cache.new()
-  scan(io.Folder.open_to_read("out"), patterns(), Clock.now(), edit cache)
+  scan(io.Folder.open_to_read("out"), patterns(), Clock.now(), edit cache).files
 }
 
 fn first_files() -> Manifest { manifest_of([("a", "one"), ("lib/b", "")]) }

@@ -17,10 +17,14 @@ pub type Tree {
   quiet: Duration,
   listener: Listener,
   cache: Cache,
+  last_unsure: View? = none,  // what the last scan found, if it was unsure
 }
 
 // What was in the tree at a moment when it was quiet.
 pub type View = files(Manifest) | missing | unreadable(io.Error)
+
+// What one scan says, before it's known whether to believe it.
+type Look = sure(View) | unsure(View) | unsettled
 
 // How often to check what no event reports.
 const poll_interval = 250ms
@@ -42,15 +46,27 @@ pub fn Tree.next(edit self) -> View? {
   if @time_left() > 0s { return none }
 
   events_before = @listener.burst?.events
-  view: View? = if @listener.is_watching() { @read_while_listening() } else { :missing }
+  seen: Look = if @listener.is_watching() { @read_while_listening() } else { :sure(:missing) }
+
+  earlier = @last_unsure.take()
 
   // A scan that overlapped a write may show a state that the tree was never in.
   if @listener.burst?.events != events_before { return none }
 
-  // A file has been written with no event, as when that's done through another of its hard links.
-  if view is none {
-    @listener.note_event()
-    return none
+  view: View = match take seen {
+    :sure(found) => found
+    // The event for a rename or a removal may be queued behind thousands of others. So what such a
+    // change could have caused is only believed once two scans in a row have found it.
+    :unsure(found) => {
+      @last_unsure = found
+      if not (earlier is some(before) and agree(before, found)) { return none }
+      found
+    }
+    // A file has been written with no event, as when that's done through another of its hard links.
+    :unsettled => {
+      @listener.note_event()
+      return none
+    }
   }
 
   if @listener.end_burst() is some(burst) and burst.events > 0 {
@@ -61,6 +77,14 @@ pub fn Tree.next(edit self) -> View? {
   }
 
   view
+}
+
+fn agree(first: View, second: View) -> Bool {
+  match (first, second) {
+    (:files(before), :files(after)) => before.files == after.files
+    (:unreadable(_), :unreadable(_)) => true
+    else => false
+  }
 }
 
 // Asks for another view once the tree is quiet, even if no event comes.
@@ -90,9 +114,9 @@ fn Tree.time_left(self) -> Duration {
 }
 
 // A scan can take minutes, and the system's queue of events would overflow if nobody read it.
-fn Tree.read_while_listening(edit self) -> View? {
+fn Tree.read_while_listening(edit self) -> Look {
   @cache.forget(@listener.take_doubt())
-  view = tasks.cancel_when_with(
+  seen = tasks.cancel_when_with(
     edit @listener,
     () => look(@top, @patterns, @quiet, edit @cache),
     (edit listener) => {
@@ -102,25 +126,26 @@ fn Tree.read_while_listening(edit self) -> View? {
 
   @listener.listen(late_events_wait)
   @listener.follow_top()
-  view
+  seen
 }
 
-// Returns none if a file's own change time shows that the tree hasn't been quiet for long enough.
-fn look(top: Path, patterns: temporary.Patterns, quiet: Duration, edit cache: Cache) -> View? {
-  files = scan.scan(
+// It's unsettled if a file's own change time shows that the tree hasn't been quiet for long enough.
+fn look(top: Path, patterns: temporary.Patterns, quiet: Duration, edit cache: Cache) -> Look {
+  found = scan.scan(
     io.Folder.open_to_read(top),
     patterns,
     Clock.now() - quiet,
     edit cache,
   ) catch e {
     match e {
-      io.Error(error) => return :unreadable(error)
+      // A folder that's replaced while it's read gives an error too.
+      io.Error(error) => return :unsure(:unreadable(error))
       scan.Unsettled(unsettled) => {
         logging.info("a file is still changing", [("path", "{format.path_text(unsettled.path)}")])
-        return none
+        return :unsettled
       }
     }
   }
 
-  :files(files)
+  if found.saw_busy_folder { :unsure(:files(found.files)) } else { :sure(:files(found.files)) }
 }

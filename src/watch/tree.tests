@@ -202,3 +202,14 @@ test "temporary files that come and go don't hold the view back" {
 
   expect views is [:files(found)] and found.files == manifest_of([("a", "two")]).files
 }
+
+test "the tree is only listed twice if a folder is busy" {
+  var tree = settled_tree()
+  io.make_folders("out/lib")
+  _ = tree.files_once_quiet()
+  for_one_listing = tree.opens_after_writing(["a"]) - 1
+
+  write("a", "new")
+  expect tree.views_during(500ms).is_empty()
+  expect tree.opens_after_writing([each("b.tmp", "lib/b.tmp")]) == 2 * for_one_listing + 1
+}
