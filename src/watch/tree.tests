@@ -213,3 +213,16 @@ test "the tree is only listed twice if a folder is busy" {
   expect tree.views_during(500ms).is_empty()
   expect tree.opens_after_writing([each("b.tmp", "lib/b.tmp")]) == 2 * for_one_listing + 1
 }
+
+test "temporary writes that keep overflowing the queue of events don't hold the view back" {
+  var tree = settled_tree(), views = List<View>()
+  write("b.tmp", "half")
+  write("a", "two")
+  for _ in 0..10 {
+    write("b.tmp", "half")
+    Watch.emit(-1, :events_lost, false, 0, [])
+    views.append(tree.views_during(200ms))
+  }
+
+  expect views is [:files(found), ..] and found.files == manifest_of([("a", "two")]).files
+}
