@@ -8,7 +8,8 @@ import server/scenarios {
 }
 import ./machine { line, options }
 import ./model {
-  Edit, Patterns, Place, Step, apply_diff, make_unheard, overflow, perform, plain_manifest,
+  Edit, Noise, Patterns, Place, Step, apply_diff, make_noise, make_unheard, overflow, perform,
+  plain_manifest,
 }
 
 // The tree starts with two files, which are both in the published manifest.
@@ -598,4 +599,44 @@ fn adopt_while_editing(patterns: Patterns, changes: [Edit], operation: Int) -> B
   }
 
   interference is not none
+}
+
+type Noises = List<Noise> where it.size > 0
+
+test "however long a build works on temporary names, an edit reaches the diff" (
+  noises: Noises,
+  is_heard: Bool,
+) with scenarios {
+  with_machine(() => {
+    write_file("out/a/x", "v1")
+    watcher = start_watching()
+    change = Edit.rename(:lib, :beside_a)
+    if is_heard { perform(watcher, change) } else { overflow(watcher, [change]) }
+    for turn in 0..10 {
+      make_noise(watcher, noises[turn % noises.size])
+      wait(350ms)
+    }
+
+    expect apply_diff() == plain_manifest()
+  })
+}
+
+test "edits whose events are lost still hold the diff back" with scenarios {
+  with_machine(() => {
+    watcher = start_watching()
+    edits = each(
+      [Edit.write(:app, :v2), Edit.write(:app, :longer), Edit.remove(:app)],
+      [Edit.rename(:lib, :a), Edit.rename(:a, :beside_a), Edit.rename(:beside_a, :temp)],
+    )
+
+    gap = each(300ms, 700ms, 950ms)
+    for change in edits {
+      overflow(watcher, [change])
+      wait(gap)
+      expect read_file("diff") == ""
+    }
+
+    wait(3s)
+    expect apply_diff() == plain_manifest()
+  })
 }

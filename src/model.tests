@@ -57,6 +57,20 @@ pub type Step =
   | check
   | adopt
 
+// What a build may do that changes no included file, if the pattern is *.tmp.
+pub type Noise = write | remove | rename | fill_folder | remove_folder | overflow
+
+pub fn make_noise(watcher: HostProcess, noise: Noise) {
+  match noise {
+    :write => perform(watcher, :write(:temp_in_a, :v1))
+    :remove => perform(watcher, :remove(:temp_in_a))
+    :rename => perform(watcher, :rename(:temp_in_a, :temp))
+    :fill_folder => perform(watcher, :write(:in_temp, :v1))
+    :remove_folder => perform(watcher, :remove(:temp))
+    :overflow => overflow(watcher, [:write(:temp_in_a, :v2)])
+  }
+}
+
 // Makes the edit, with the events that Linux would give. The simulated machine reports a write
 // under a file's first name, and Linux under the one that was used.
 pub fn perform(watcher: HostProcess, change: Edit) {
