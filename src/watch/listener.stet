@@ -16,7 +16,8 @@ pub type Listener {
   watch: Watch? = none,
   pub readonly burst: Burst? = none,
   doubt: Doubt = :paths(Set()),
-  suspects_link: Bool = false,  // a file may have been written through a temporary hard link
+  suspects_change: Bool = false,               // something may have changed that no event has named
+  pub readonly has_lost_events: Bool = false,  // in this burst
 }
 
 type Watch { events: file_watch.TreeWatch, folder: io.Stat }
@@ -67,10 +68,17 @@ pub fn Listener.listen(edit self, limit: Duration) {
   for change in changes else [] { @note(change) }
 }
 
+// Listens until the task is canceled. After lost events it only waits, since each overflow has
+// the whole tree watched afresh, which would leave no time for the scan that runs beside this.
+pub fn Listener.listen_during_scan(edit self) {
+  while not tasks.is_canceled() and @doubt is not :everything { @listen(forever) }
+  _ = tasks.sleep(forever)
+}
+
 fn Listener.note(edit self, change: unix.Change) {
   match change.kind {
     :watch_ended => @drop_watch()
-    :events_lost => @rescan("events were lost")
+    :events_lost => @note_lost_events()
     :created | :removed | :written | :closed_after_write | :metadata_changed | :moved_away
         | :moved_here | :unreadable => {
       if @patterns.cover(change.name) { return @note_temporary(change) }
@@ -80,11 +88,21 @@ fn Listener.note(edit self, change: unix.Change) {
   }
 }
 
-// Linux only reports a write under the name that was used. So this asks for a scan, whose stamps
-// will tell, but doesn't put off one that's already due.
+// They may all have been for temporary files, which can keep the queue full for a whole build.
+fn Listener.note_lost_events(edit self) {
+  @doubt_everything("events were lost")
+  @has_lost_events = true
+  @suspect_change()
+}
+
+// Linux only reports a write under the name that was used, which may be a temporary hard link.
 fn Listener.note_temporary(edit self, change: unix.Change) {
-  if @suspects_link or not @could_hide_a_write(change) { return }
-  @suspects_link = true
+  if not @suspects_change and @could_hide_a_write(change) { @suspect_change() }
+}
+
+// Asks for a scan, whose stamps will tell, but doesn't put off one that's already due.
+fn Listener.suspect_change(edit self) {
+  @suspects_change = true
   @begin_burst()
 }
 
@@ -106,14 +124,18 @@ fn Listener.is_only_link(self, name: [u8]) -> Bool {
 
 // Makes the next scan read every file, once the tree is quiet.
 pub fn Listener.rescan(edit self, reason: LogLine) {
+  @doubt_everything(reason)
+  @note_event()
+}
+
+fn Listener.doubt_everything(edit self, reason: LogLine) {
   if @doubt is not :everything { logging.info("rescanning the tree", [("reason", reason)]) }
   @doubt = :everything
-  @note_event()
 }
 
 fn Listener.drop_watch(edit self) {
   @watch = none
-  @suspects_link = false  // The next watch begins with a rescan.
+  @suspects_change = false  // The next watch begins with a rescan.
   @note_event()
 }
 
@@ -130,14 +152,15 @@ pub fn Listener.is_watching(self) -> Bool { @watch is not none }
 
 // Returns what may have changed since the last call. Call it as a scan begins.
 pub fn Listener.take_doubt(edit self) -> Doubt {
-  @suspects_link = false
+  @suspects_change = false
   replace(edit @doubt, :paths(Set()))
 }
 
 pub fn Listener.end_burst(edit self) -> Burst? {
   ended = @burst.take()
 
-  // A suspicion that came during the scan needs one more.
-  if @suspects_link { @begin_burst() }
+  // A suspicion or a loss that came during the scan needs one more.
+  @has_lost_events = @doubt is :everything
+  if @suspects_change { @begin_burst() }
   ended
 }

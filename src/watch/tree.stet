@@ -17,7 +17,7 @@ pub type Tree {
   quiet: Duration,
   listener: Listener,
   cache: Cache,
-  last_unsure: View? = none,  // what the last scan found, if it was unsure
+  last_unsure: Sighting? = none,  // what the last scan found, if it was unsure
 }
 
 // What was in the tree at a moment when it was quiet.
@@ -25,6 +25,9 @@ pub type View = files(Manifest) | missing | unreadable(io.Error)
 
 // What one scan says, before it's known whether to believe it.
 type Look = sure(View) | unsure(View) | unsettled
+
+// A view that every scan has found since that time.
+type Sighting { view: View, since: MonotonicTime }
 
 // How often to check what no event reports.
 const poll_interval = 250ms
@@ -46,6 +49,7 @@ pub fn Tree.next(edit self) -> View? {
   if @time_left() > 0s { return none }
 
   events_before = @listener.burst?.events
+  started = Clock.monotonic()
   seen: Look = if @listener.is_watching() { @read_while_listening() } else { :sure(:missing) }
 
   earlier = @last_unsure.take()
@@ -55,13 +59,7 @@ pub fn Tree.next(edit self) -> View? {
 
   view: View = match take seen {
     :sure(found) => found
-    // The event for a rename or a removal may be queued behind thousands of others. So what such a
-    // change could have caused is only believed once two scans in a row have found it.
-    :unsure(found) => {
-      @last_unsure = found
-      if not (earlier is some(before) and agree(before, found)) { return none }
-      found
-    }
+    :unsure(found) => if @confirm(found, started, earlier) { found } else { return none }
     // A file has been written with no event, as when that's done through another of its hard links.
     :unsettled => {
       @listener.note_event()
@@ -77,6 +75,24 @@ pub fn Tree.next(edit self) -> View? {
   }
 
   view
+}
+
+// The event for a rename or a removal may be queued behind thousands of others. So what such a
+// change could have caused is only believed once two scans in a row have found it. If events have
+// been lost, nothing else shows that the tree is quiet, so those have to be an interval apart.
+fn Tree.confirm(edit self, found: View, started: MonotonicTime, earlier: Sighting?) -> Bool {
+  same_since: MonotonicTime? = if earlier is some(sighting) and agree(sighting.view, found) {
+    sighting.since
+  } else {
+    none
+  }
+
+  @last_unsure = Sighting { view: found, since: same_since else Clock.monotonic() }
+  if not @listener.has_lost_events { return same_since is not none }
+  if same_since is some(since) and started - since >= @quiet { return true }
+
+  @listener.note_event()
+  false
 }
 
 fn agree(first: View, second: View) -> Bool {
@@ -119,9 +135,7 @@ fn Tree.read_while_listening(edit self) -> Look {
   seen = tasks.cancel_when_with(
     edit @listener,
     () => look(@top, @patterns, @quiet, edit @cache),
-    (edit listener) => {
-      while not tasks.is_canceled() { listener.listen(forever) }
-    },
+    (edit listener) => listener.listen_during_scan(),
   )
 
   @listener.listen(late_events_wait)
