@@ -30,6 +30,10 @@ pub fn run(
 ) {
   proved require identical(published.patterns, tree.patterns)
 
+  // A print would wait for its reader, and the diff file would be left as it was meanwhile.
+  claim never uses Console
+  claim never uses Stderr
+
   var session = Session { tree, published, display }
   loop {
     if adoption_requests.next(wait: 0s) is not none { session.request_adoption() }
