@@ -3,6 +3,7 @@ import diff { Difference }
 import io
 import logging
 import diff/report
+import ./output { Output }
 
 // The diff, or the reason that there's none.
 pub type Status = diff(List<Difference>) | trouble(LogLine)
@@ -52,7 +53,7 @@ pub fn Display.show(edit self, status: Status) {
         @withdraw("{e}")
       }
 
-      if @on_screen != differences { Console.print(report.for_terminal(differences)) }
+      if @on_screen != differences { Output.print(report.for_terminal(differences) + "\n") }
       @on_screen = differences
     }
     :trouble(reason) => {

@@ -640,3 +640,14 @@ test "edits whose events are lost still hold the diff back" with scenarios {
     expect apply_diff() == plain_manifest()
   })
 }
+
+test "a watcher whose output is closed ends, and leaves no diff" with scenarios {
+  with_machine(() => {
+    watcher = start_watching()
+    watcher.close_output()
+    write_file("out/app", "v2")
+    expect watcher.wait_for_exit(2s) == 1
+    expect read_file("diff") is none
+    expect watcher.stderr().contains("withdrawing the diff file")
+  })
+}

@@ -3,8 +3,10 @@ import diff
 import logging
 import manifest { Manifest }
 import sockets
+import tasks
 import watch/tree { Tree, View }
 import ./display { Display, Status }
+import ./output { Output }
 import ./published { Content, Published }
 
 type Session {
@@ -19,6 +21,12 @@ type Session {
   claim identical(@published.patterns, @tree.patterns)
   claim if @view is some(:files(found)) { identical(found.patterns, @tree.patterns) }
 
+pub data OutputClosed {}
+
+pub OutputClosed is Shown {
+  fn text(self) -> LogLine { "standard output was closed" }
+}
+
 // Trouble such as a full disk ends without any event, so it's tried again this often.
 const retry_interval = 5s
 
@@ -31,14 +39,26 @@ pub fn run(
   proved require identical(published.patterns, tree.patterns)
 
   // A print would wait for its reader, and the diff file would be left as it was meanwhile.
-  claim never uses Console
+  claim never uses Console except [output.keep_writing]
   claim never uses Stderr
 
   var session = Session { tree, published, display }
+  with Output = output.Backlog.new() {
+    tasks.cancel_when(() => {
+      with Log = output.QueuedLog {} { session.keep_up(adoption_requests) }
+    }, output.keep_writing) catch e {
+      output.flush_log()
+      fail e
+    }
+  }
+}
+
+// Only ends by failing.
+fn Session.keep_up(edit self, adoption_requests: sockets.SignalQueue) {
   loop {
-    if adoption_requests.next(wait: 0s) is not none { session.request_adoption() }
-    session.step() catch e {
-      session.display.withdraw("the watcher is stopping") catch also { logging.error("{also}") }
+    if adoption_requests.next(wait: 0s) is not none { @request_adoption() }
+    @step() catch e {
+      @display.withdraw("the watcher is stopping") catch also { logging.error("{also}") }
       fail e
     }
   }
@@ -51,6 +71,8 @@ fn Session.request_adoption(edit self) {
 }
 
 fn Session.step(edit self) {
+  if Output.is_closed() { fail OutputClosed {} }
+
   var needs_refresh = false
   if @tree.next() is some(view) {
     if @wants_adoption { @adopt(view) }

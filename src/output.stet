@@ -1,0 +1,99 @@
+// Writes to standard output and standard error in tasks of their own. Their reader may stop for
+// hours, as a pager or a terminal after Ctrl-S does, and the diff file has to stay right meanwhile.
+import exec
+import io
+import system
+import tasks
+
+const max_waiting_lines = 1000
+const added = tasks.Notify.new()
+
+pub shared port Output = Backlog { print, log, next_screen, next_lines, close, is_closed }
+
+// What's waiting to be written.
+pub type Backlog {
+  screen: Text? = none,
+  lines: List<LogLine> = [],
+  dropped_lines: Int = 0,
+  is_screen_closed: Bool = false,
+}
+
+pub fn Backlog.new() -> Backlog { Backlog {} }
+
+// It takes the place of a text that's still waiting, which is out of date.
+pub fn Backlog.print(edit self, take text: Text) {
+  @screen = text
+  added.wake_all()
+}
+
+pub fn Backlog.log(edit self, take line: LogLine) {
+  if @lines.size < max_waiting_lines { @lines.push(line) } else { @dropped_lines += 1 }
+  added.wake_all()
+}
+
+fn Backlog.next_screen(edit self) -> Text? { @screen.take() }
+
+fn Backlog.next_lines(edit self) -> List<LogLine>? {
+  if @lines.is_empty() { return none }
+  if @dropped_lines > 0 {
+    @lines.push("warn: the log wasn't being read dropped_lines={@dropped_lines}")
+  }
+
+  @dropped_lines = 0
+  replace(edit @lines, [])
+}
+
+fn Backlog.close(edit self) { @is_screen_closed = true }
+
+// Whether standard output's reader has gone, as after `| head`.
+pub fn Backlog.is_closed(self) -> Bool { @is_screen_closed }
+
+// A provider of `Log` that never waits.
+pub data QueuedLog {}
+
+pub QueuedLog is Log {
+  forward is_enabled
+  fn line(self, line: LogLine) { Output.log(line) }
+  fn record(self, record: system.LogRecord) { Output.log(record.text()) }
+}
+
+// Runs until it's canceled.
+pub fn keep_writing() { _ = tasks.all(write_screens, write_log) }
+
+fn write_screens() {
+  while added.wait_for_item(() => Output.next_screen()) is :ok(text) {
+    io.write_stdout(text) catch e {
+      if e.reason is :closed { Output.close() }
+    }
+  }
+}
+
+fn write_log() {
+  // `Stderr.write` would block every task.
+  stream = Exec.standard_stream(:error)
+  while added.wait_for_item(() => Output.next_lines()) is :ok(lines) {
+    match stream {
+      :ok(conn) => { _ = Net.write(conn, lines.map(line => "{line}\n").join("")) }
+      :failed(_) => for line in lines { Log.line(line) }
+    }
+  }
+}
+
+// Logs what's still waiting. This blocks, so it's for when the program is about to end.
+pub fn flush_log() {
+  for line in Output.next_lines() else [] { Log.line(line) }
+}
+
+test "only the latest screen is kept, and the log says how many lines it had no room for" {
+  var backlog = Backlog.new()
+  for number in 1..=1002 {
+    backlog.print("screen {number}")
+    backlog.log("line {number}")
+  }
+
+  expect backlog.next_screen() == "screen 1002" and backlog.next_screen() is none
+  lines = backlog.next_lines() else []
+  expect lines.size == 1001 and lines[999] == "line 1000"
+  expect lines[1000] == "warn: the log wasn't being read dropped_lines=2"
+  expect backlog.next_lines() is none
+}
