@@ -651,3 +651,13 @@ test "a watcher whose output is closed ends, and leaves no diff" with scenarios 
     expect watcher.stderr().contains("withdrawing the diff file")
   })
 }
+
+test "a second watcher that gives up doesn't leave the first with no diff file" with scenarios {
+  with_machine(() => {
+    write_file("out/app", "v2")
+    _ = start_watching()
+    expect_refused("watch --tree typo --manifest published --diff diff", 1, "no such file")
+    settle()
+    expect read_file("diff") == "changed {line("app", "v2")}"
+  })
+}
