@@ -661,3 +661,25 @@ test "a second watcher that gives up doesn't leave the first with no diff file" 
     expect read_file("diff") == "changed {line("app", "v2")}"
   })
 }
+
+type Meddling = remove | empty | overwrite | move_away | replace | edit_tree(Edit)
+
+test "whatever else is done to the diff file, it's soon right again" (meddlings: List<Meddling>)
+    with scenarios {
+  with_machine(() => {
+    write_file("out/app", "v2")
+    watcher = start_watching()
+    for meddling in meddlings {
+      match meddling {
+        :remove => remove_file("diff")
+        :empty => on_machine(() => io.open_to_write("diff").resize(0))
+        :overwrite => on_machine(() => io.open_to_write("diff").write_at(0, "junk"))
+        :move_away => on_machine(() => io.rename("diff", "taken"))
+        :replace => on_machine(() => io.save("diff", "added {line("ghost", "")}"))
+        :edit_tree(change) => perform(watcher, change)
+      }
+
+      follow_build(watcher, :by_name, [])
+    }
+  })
+}
