@@ -30,5 +30,5 @@
 - Temporary folders are watched too. Running out of the system's watches ends `watch`, and removes the diff file.
 - A replaced manifest is noticed within 250 ms, or when the current scan ends. It's compared with the tree as it was when last quiet.
 - While nobody reads its output, `watch` carries on. It keeps the latest diff and 1,000 lines of the log for the reader, and says how many lines it dropped. If standard output is closed, the next diff that it prints ends it, and removes the diff file.
-- The diff file is only rewritten when its content has to change.
+- The diff file is only rewritten when its content has to change. If something else removes or changes it, it's put back within 250 ms, or when the current scan ends.
 - When a signal stops `watch`, the diff file stays as it was last written. The next `watch` removes it as it starts, even if that run then gives up. Only a command line that can't be parsed, or whose `--diff` is refused, leaves it.

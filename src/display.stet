@@ -3,6 +3,7 @@ import diff { Difference }
 import io
 import logging
 import diff/report
+import watch/stamp { Version, version_of }
 import ./output { Output }
 
 // The diff, or the reason that there's none.
@@ -12,7 +13,7 @@ pub type Display {
   diff_path: Path,
   on_screen: List<Difference>? = none,
   trouble: LogLine? = none,  // why there's no diff file
-  has_saved: Bool = false,
+  last_saved: Version? = none,
 }
 
 // Removes an earlier run's diff, which a script would take for the current one.
@@ -29,6 +30,13 @@ pub fn Display.start(diff_path: Path) -> Display {
 }
 
 pub fn Display.has_trouble(self) -> Bool { @trouble is not none }
+
+// Whether something else has removed or changed the diff file since it was saved.
+pub fn Display.is_disturbed(self) -> Bool {
+  if @trouble is not none { return false }
+  saved = @last_saved else return false
+  saved is :absent or version_of(@diff_path) != saved
+}
 
 pub fn Display.show(edit self, status: Status) {
   // All that's saved is the text of this diff.
@@ -49,7 +57,7 @@ pub fn Display.show(edit self, status: Status) {
     :diff(differences) => {
       @save(report.for_scripts(differences)) catch e {
         // If it has never worked, the path is probably wrong.
-        if not @has_saved { fail e }
+        if @last_saved is none { fail e }
         @withdraw("{e}")
       }
 
@@ -69,7 +77,7 @@ fn Display.save(edit self, text: Str) {
   if saved != text.bytes { io.save(@diff_path, text) }
   if @trouble is not none { logging.info("the diff file is back") }
   @trouble = none
-  @has_saved = true
+  @last_saved = version_of(@diff_path)
 }
 
 // A script is better off with no diff than with a wrong one.

@@ -3,10 +3,9 @@ import file_details
 import io
 import logging
 import manifest { Manifest }
-import system
 import manifest/format
 import manifest/temporary
-import watch/stamp { Stamp }
+import watch/stamp { Version, version_of }
 
 // Keeps up with the file, which anyone may publish again at any time.
 pub type Published {
@@ -16,8 +15,6 @@ pub type Published {
   pub readonly content: Content,
 }
   claim if @content is :manifest(manifest) { identical(manifest.patterns, @patterns) }
-
-type Version = stamp(Stamp) | absent | unknown(system.FsError)
 
 pub type Content = manifest(Manifest) | unusable(LogLine)
 
@@ -34,11 +31,6 @@ pub fn Published.reload(edit self) {
 
 // It's polled, since a watch wouldn't notice a link such as `latest` that now leads elsewhere.
 pub fn Published.has_changed(self) -> Bool { version_of(@path) != @version }
-
-fn version_of(path: Path) -> Version {
-  metadata = file_details.metadata(path, true) catch e { return :unknown(e.reason) }
-  if metadata is some(found) { :stamp(Stamp.of(found)) } else { :absent }
-}
 
 fn read_content(path: Path, patterns: temporary.Patterns) -> Content {
   text = file_details.open_regular_file(path).read_all() catch e {

@@ -86,6 +86,11 @@ fn Session.step(edit self) {
     needs_refresh = true
   }
 
+  if @display.is_disturbed() {
+    logging.warn("something else has changed the diff file")
+    needs_refresh = true
+  }
+
   if @retry_at is some(due) and Clock.monotonic() >= due {
     if @view is some(:unreadable(_)) { @tree.look_again() }
     if @published.content is :unusable(_) { @published.reload() }

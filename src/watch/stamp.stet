@@ -1,6 +1,7 @@
 // Tells whether a file may have changed, without reading it.
 pub module
 
+import file_details
 import system
 import unix
 
@@ -16,4 +17,12 @@ pub fn Stamp.of(metadata: unix.Metadata) -> Stamp {
     size: metadata.size,
     changed: metadata.changed,
   }
+}
+
+// What's at a path. Poll it to notice that another program has changed the file.
+pub type Version = stamp(Stamp) | absent | unknown(system.FsError)
+
+pub fn version_of(path: Path) -> Version {
+  metadata = file_details.metadata(path, true) catch e { return :unknown(e.reason) }
+  if metadata is some(found) { :stamp(Stamp.of(found)) } else { :absent }
 }
