@@ -683,3 +683,16 @@ test "whatever else is done to the diff file, it's soon right again" (meddlings:
     }
   })
 }
+
+test "the watcher outlasts a top folder that can't be read for a while" with scenarios {
+  with_machine(() => {
+    _ = start_watching()
+    on_machine(() => file_details.chmod("out", 0))
+    wait(1m)
+    expect read_file("diff") is none
+
+    on_machine(() => file_details.chmod("out", 0x1ed))
+    settle()
+    expect read_file("diff") == ""
+  })
+}
