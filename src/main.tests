@@ -696,3 +696,53 @@ test "the watcher outlasts a top folder that can't be read for a while" with sce
     expect read_file("diff") == ""
   })
 }
+
+// What can be at a name on the way to the tree, in place of a folder that can be read.
+type Obstacle = locked_folder | nothing | file | looping_link | dangling_link
+
+test "whatever is in the way of the tree, the watcher follows it once that has gone" (
+  obstacles: List<(Obstacle, Bool)>,
+) with scenarios {
+  with_machine(() => {
+    write_file("build/out/app", "v1")
+    _ = start_command("watch --tree build/out --manifest published --diff diff --quiet 1s")
+    settle()
+    on_machine(() => io.rename("build", "kept"))
+    for (obstacle, is_at_top) in obstacles {
+      folder: Path = if is_at_top { "build/out" } else { "build" }
+      name: Path = if is_at_top { "out" } else { "build" }
+      on_machine(() => {
+        io.make_folders("build/out")
+        obstruct(folder, name, obstacle)
+      })
+
+      settle()
+      if obstacle is :locked_folder | :looping_link {
+        expect read_file("diff") is none
+      } else {
+        expect read_file("diff")
+          == "removed {line("app", "v1")}removed {line("lib/core.so", "core")}"
+      }
+
+      on_machine(() => {
+        if obstacle is :locked_folder { file_details.chmod(folder, 0x1ed) }
+        io.remove_tree("build")
+      })
+    }
+
+    on_machine(() => io.rename("kept", "build"))
+    settle()
+    expect read_file("diff") == "removed {line("lib/core.so", "core")}"
+  })
+}
+
+fn obstruct(folder: Path, name: Path, obstacle: Obstacle) {
+  if obstacle is not :locked_folder { io.remove_tree(folder) }
+  match obstacle {
+    :locked_folder => file_details.chmod(folder, 0)
+    :nothing => {}
+    :file => io.save(folder, "")
+    :looping_link => file_details.make_symlink(name, folder)
+    :dangling_link => file_details.make_symlink("nowhere", folder)
+  }
+}
