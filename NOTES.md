@@ -22,7 +22,7 @@
 - Lost events don't start the quiet interval again, since they may all be for temporary files. Change times then show whether the tree is quiet, and two scans that have to agree are an interval apart. While events keep being lost, each scan reads every file.
 - A file under its final name is included even if a program still has it open.
 - With no manifest file, every file counts as added.
-- The tree has to exist at the start. If it's removed later, every file counts as removed until it's back.
+- The tree has to exist, and its top has to be readable, at the start. If it's removed later, every file counts as removed until it's back. If its top can't be reached or read, there's no diff file until it can.
 - A missing or partly unreadable tree is never adopted. An adoption that fails is logged and isn't tried again.
 - The manifest and the diff file can't be inside the tree, or be the same file. The diff file can't be a link or a device.
 - A manifest may be unsorted, but is refused if it repeats a path, lacks its last newline, or has a path such as ./a or ../a.

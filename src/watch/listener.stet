@@ -14,6 +14,7 @@ pub type Listener {
   top: Path,
   patterns: temporary.Patterns,
   watch: Watch? = none,
+  pub readonly obstacle: io.Error? = none,  // why there's no watch, unless the tree is just missing
   pub readonly burst: Burst? = none,
   doubt: Doubt = :paths(Set()),
   suspects_change: Bool = false,               // something may have changed that no event has named
@@ -40,6 +41,18 @@ fn Listener.open_watch(self) -> Watch {
 // Moves the watch to the folder that's now at the tree's path, if any. No event says that a clean
 // build has made the folder again, or that a link on the way now leads elsewhere.
 pub fn Listener.follow_top(edit self) {
+  @move_watch() catch e {
+    // Running out of watches needs the operator, but other trouble may pass.
+    if e.reason is :too_many { fail e }
+    if @obstacle is none { @drop_watch() }
+    @obstacle = e
+    return
+  }
+
+  if @obstacle.take() is not none { @note_event() }
+}
+
+fn Listener.move_watch(edit self) {
   folder = io.stat(@top)
   if @watch is some(watch) {
     if folder is some(now) and now.is_same_file(watch.folder) { return }
@@ -59,7 +72,7 @@ pub fn Listener.listen(edit self, limit: Duration) {
   }
 
   changes = tasks.limit_waits(limit, () => watch.events.next()) catch e {
-    // `follow_top` starts another watch, and fails if the trouble lasts.
+    // `follow_top` starts another watch, or says why it can't.
     logging.warn("the watch failed", [("reason", "{e}")])
     @drop_watch()
     return

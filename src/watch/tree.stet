@@ -50,7 +50,10 @@ pub fn Tree.next(edit self) -> View? {
 
   events_before = @listener.burst?.events
   started = Clock.monotonic()
-  seen: Look = if @listener.is_watching() { @read_while_listening() } else { :sure(:missing) }
+  seen: Look = match @listener.obstacle {
+    some(e) => :sure(:unreadable(e))
+    none => if @listener.is_watching() { @read_while_listening() } else { :sure(:missing) }
+  }
 
   earlier = @last_unsure.take()
 
