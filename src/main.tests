@@ -108,6 +108,24 @@ test "a run that gives up as it starts doesn't leave an earlier run's diff" with
   })
 }
 
+test "a manifest is judged by where its link leads, even if nothing is there yet" with scenarios {
+  with_machine(() => {
+    on_machine(() => {
+      file_details.make_symlink("out/list", "into_tree")
+      file_details.make_symlink("into_tree", "by_two_links")
+      file_details.make_symlink("diff", "to_diff")
+    })
+
+    link = each("into_tree", "by_two_links")
+    expect_refused("adopt --tree out --manifest {link}", 2, "--manifest can't be inside the tree")
+    expect read_file("out/list") is none
+
+    watcher = start_command("watch --tree out --manifest to_diff --diff diff")
+    expect watcher.wait_for_exit(2s) == 2
+    expect watcher.stderr().contains("--diff can't be the manifest")
+  })
+}
+
 test "a file of the tree that's given as the diff file isn't removed" with scenarios {
   with_machine(() => {
     expect_refused("watch {options} --diff out/app", 2, "--diff can't be inside the tree")
