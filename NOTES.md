@@ -24,7 +24,7 @@
 - With no manifest file, every file counts as added.
 - The tree has to exist, and its top has to be readable, at the start. If it's removed later, every file counts as removed until it's back. If its top can't be reached or read, there's no diff file until it can.
 - A missing or partly unreadable tree is never adopted. An adoption that fails is logged and isn't tried again.
-- The manifest and the diff file can't be inside the tree, or be the same file. The diff file can't be a link or a device.
+- The manifest and the diff file can't be inside the tree, or be the same file, even through a link. The diff file can't be a link or a device.
 - A manifest may be unsorted, but is refused if it repeats a path, lacks its last newline, or has a path such as ./a or ../a.
 - At the start, a bad manifest ends `watch`, and so does a diff file that can't be written the first time. Later, those and unreadable files remove the diff file, and are tried again every 5 seconds.
 - Temporary folders are watched too. Running out of the system's watches ends `watch`, and removes the diff file.

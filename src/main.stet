@@ -1,5 +1,6 @@
 // The command line: `manifest-differ watch` and `manifest-differ adopt`.
 import cli
+import file_details
 import io
 import sockets
 import manifest/temporary
@@ -79,12 +80,18 @@ fn is_within(path: Path, folder: Path) -> Bool {
   }
 }
 
+// Where an adoption would save. `is_within` doesn't follow a link to a file that isn't there yet.
+fn manifest_target(options: Options) -> Path {
+  path = options.manifest.path()
+  file_details.resolve_link(path) catch _ { path }  // Whatever opens it will say what's wrong.
+}
+
 // Checks the options that both commands have, and returns the patterns.
 fn check_options(options: Options) -> temporary.Patterns {
   patterns = temporary.Patterns.read(options.temp) catch e { refuse("--temp: {e}") }
 
   // A file in the tree would have to list its own digest.
-  if is_within(options.manifest.path(), options.tree.path()) {
+  if is_within(manifest_target(options), options.tree.path()) {
     refuse("--manifest can't be inside the tree")
   }
 
@@ -96,16 +103,15 @@ fn watch(options: Options, diff_path: Path, adoption_requests: sockets.SignalQue
   claim if fails and Display.start never called { is_within returned true or is_within failed _ }
 
   top = options.tree.path()
-  manifest_path = options.manifest.path()
   if is_within(diff_path, top) { refuse("--diff can't be inside the tree") }
-  if is_within(diff_path, manifest_path) { refuse("--diff can't be the manifest") }
+  if is_within(diff_path, manifest_target(options)) { refuse("--diff can't be the manifest") }
 
   // This comes before all else that can fail, so that a run that gives up leaves no earlier diff.
   display = Display.start(diff_path)
 
   patterns = check_options(options)
   tree = Tree.watch(top, patterns, options.quiet)
-  last = Published.load(manifest_path, patterns)
+  last = Published.load(options.manifest.path(), patterns)
   if last.content is :unusable(reason) { fail UnusableManifest { reason } }
   session.run(tree, last, display, adoption_requests)
 }
