@@ -19,6 +19,7 @@ pub type Display {
 // Removes an earlier run's diff, which a script would take for the current one.
 pub fn Display.start(diff_path: Path) -> Display {
   claim if succeeds { io.remove(diff_path, _) returned _ }
+  claim before io.remove(removed, _) { removed == diff_path }
 
   // Only a regular file is ours to remove, and not /dev/null or a link.
   if io.stat_no_follow(diff_path) is some(there) and there.kind != :file {
@@ -82,6 +83,8 @@ fn Display.save(edit self, text: Str) {
 
 // A script is better off with no diff than with a wrong one.
 pub fn Display.withdraw(edit self, reason: LogLine) {
+  claim before io.remove(removed, _) { removed == old @diff_path }
+
   if @trouble != reason {
     logging.error("withdrawing the diff file", [("reason", reason)])
   }

@@ -50,6 +50,9 @@ const program = "manifest-differ"
 claim never uses files except [files.read, io.save, io.remove]
 claim never uses io.save except [Display.show, published.adopt]
 
+// Only the diff file is ever removed, as these two claim.
+claim never uses io.remove except [Display.start, Display.withdraw]
+
 // No diff that's shown has a path that the command line's patterns cover.
 claim before Display.show(_, status) {
   any cli.read<Options>(_, _, _, _, _) returned options {

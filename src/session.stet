@@ -42,6 +42,9 @@ pub fn run(
   claim never uses Console except [output.keep_writing]
   claim never uses Stderr
 
+  // So every diff meets the claim of `refresh`.
+  claim never uses Display.show except [Session.refresh]
+
   var session = Session { tree, published, display }
   with Output = output.Backlog.new() {
     tasks.cancel_when(() => {
