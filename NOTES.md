@@ -3,7 +3,10 @@
 ## Open questions about the spec
 - **What if the published manifest lists a path that matches a temporary pattern?** Showing it as removed would put a temporary path in the diff, and hiding it would give a diff that doesn't lead to the tree. So that manifest is refused, with the line at fault.
 - **What if the tree is never quiet?** The spec gives no longest wait, so the diff stays as it is until the build pauses. Writes to temporary names don't hold it back, unless they change an included file through a hard link.
-- **What about a write that Linux doesn't report,** such as one through a hard link outside the tree? Rule 1 is then false until the next scan. Only listing the tree on a timer would find it, and the spec asks for a watcher, so that isn't done.
+- **What about a write that Linux doesn't report,** such as one through a hard link outside the tree? Rule 1 is then false until the next scan, or for a file that stays mapped in memory, the next rescan. Only reading the tree on a timer would find it, and the spec asks for a watcher, so that isn't done.
+- **Should a stopped watcher leave its diff file?** It's left, as the build's last diff, so a script can't tell from the file that nothing is watching. Removing it at SIGTERM would tell, though not after a kill.
+- **Should a manifest that vanishes or is emptied count as having no files?** It does, as before the first build. So one that's replaced by `rm` and `cp`, or rewritten in place, can briefly show every file as added. The alternative is to have no diff file until it's back.
+- **Should adopting write through a link?** It does, so with `latest` leading to the last release's manifest, that file is overwritten. The alternative is to replace the link, or to refuse.
 - **Are symbolic links output files?** They have no content of their own, so they're neither listed nor followed. Nor are pipes, sockets, devices or empty folders listed.
 
 ## Rules that must always hold
