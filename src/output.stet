@@ -62,6 +62,7 @@ pub fn keep_writing() { _ = tasks.all(write_screens, write_log) }
 
 fn write_screens() {
   while added.wait_for_item(() => Output.next_screen()) is :ok(text) {
+    // Other trouble, such as a full disk, only loses this text.
     io.write_stdout(text) catch e {
       if e.reason is :closed { Output.close() }
     }
@@ -69,7 +70,8 @@ fn write_screens() {
 }
 
 fn write_log() {
-  // `Stderr.write` would block every task.
+  // `Stderr.write` would block every task. So does `Log.line`, which is only for a stream that
+  // can't be opened again, as on the simulated machine.
   stream = Exec.standard_stream(:error)
   while added.wait_for_item(() => Output.next_lines()) is :ok(lines) {
     match stream {
