@@ -3,8 +3,8 @@ import file_details
 import sim
 import system { Disks }
 import server/scenarios {
-  HostProcess, check_all_or_nothing, check_concurrent, main_host, read_file, remove_file,
-  run_command, start_command, wait, write_file,
+  HostProcess, check_all_or_nothing, check_concurrent, main_host, read_file, read_file_bytes,
+  remove_file, run_command, start_command, wait, write_file,
 }
 import ./machine { line, options }
 import ./model {
@@ -763,4 +763,61 @@ fn obstruct(folder: Path, name: Path, obstacle: Obstacle) {
     :looping_link => file_details.make_symlink(name, folder)
     :dangling_link => file_details.make_symlink("nowhere", folder)
   }
+}
+
+// The diff once `app` has been rewritten as "v2\n".
+const app_changed =
+  "changed 81db67b6a5702b9b68f0016f061c409bf3fb16d062fc854d1b424bb4e9c28c56 3 app\n"
+
+// Starts `watch`, which has to refuse what's at `diff` and leave it as it was.
+fn expect_not_a_diff(arguments: Str, diff: Str) {
+  before = read_file_bytes(diff)
+  watcher = start_command("watch {arguments} --diff {diff}")
+  expect watcher.wait_for_exit(2s) == 2
+  expect watcher.stderr().contains("the file at --diff isn't a diff")
+  expect read_file_bytes(diff) == before
+}
+
+test "swapping --manifest and --diff loses neither file" with scenarios {
+  with_machine(() => {
+    earlier: Text? = each(app_changed, none)
+    if earlier is some(text) { write_file("diff", text) }
+    expect_not_a_diff("--tree out --manifest diff --temp *.tmp", "published")
+    expect read_file("diff") == earlier
+  })
+}
+
+test "a file at --diff that isn't a diff is left alone" with scenarios {
+  with_machine(() => {
+    write_file(
+      "diff",
+      each("added support for zlib\n", "{app_changed}my notes\n", "{app_changed.trim_end()}", "\n"),
+    )
+
+    expect_not_a_diff(options, "diff")
+  })
+}
+
+test "a file at --diff that can't be read is left alone" with scenarios {
+  with_machine(() => {
+    write_file("diff", app_changed)
+    on_machine(() => file_details.chmod("diff", 0))
+    expect start_command("watch {options} --diff diff").wait_for_exit(2s) == 1
+    on_machine(() => file_details.chmod("diff", 0o644))
+    expect read_file("diff") == app_changed
+  })
+}
+
+test "an earlier diff may be empty or unsorted, or have this run's temporary paths" with scenarios {
+  with_machine(() => {
+    earlier = each("", "added {line("z.tmp", "z")}added {line("a%0Ab", "a")}{app_changed}")
+    write_file("diff", earlier)
+    write_file("junk", "junk\n")
+    expect_refused("watch --tree out --manifest junk --temp *.tmp --diff diff", 1, "line 1")
+    expect read_file("diff") is none
+
+    write_file("diff", earlier)
+    watcher = start_watching()
+    expect watcher.exit_code() is none and read_file("diff") == ""
+  })
 }
