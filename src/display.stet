@@ -21,6 +21,14 @@ pub fn Display.start(diff_path: Path) -> Display {
   claim if succeeds { io.remove(diff_path, _) returned _ }
   claim before io.remove(removed, _) { removed == diff_path }
 
+  // Whatever is removed has been read, and is a diff.
+  claim never uses files except [files.read, io.remove]
+  claim before io.remove(_, _) {
+    every contents: List<u8> {
+      if io.holds(diff_path.display(), contents) { report.is_diff(contents) }
+    }
+  }
+
   // Only a regular file is ours to remove, and not /dev/null or a link.
   if io.stat_no_follow(diff_path) is some(there) and there.kind != :file {
     fail io.error(diff_path, :not_file)

@@ -1,7 +1,7 @@
 // The two texts of a diff: one for scripts, and one for people.
 pub module
 
-import manifest { FilePath, Manifest }
+import manifest { FilePath, Manifest, is_plain }
 import manifest/format
 import ./diff { Difference }
 
@@ -83,6 +83,39 @@ pub proof fn the_text_leads_to_the_current_files(
 
   claim listed_after(published, for_scripts(diff.between(published, current)), path)
     == listed_in(current, path)
+}
+
+// Whether `text` has only whole lines in the diff's form, in any order.
+pub spec fn is_diff(text: [u8]) -> Bool {
+  (first, some(rest)) = text.cut('\n') else return text.size == 0
+  has_form(first) and is_diff(rest)
+}
+
+pub spec fn has_form(text: [u8]) -> Bool {
+  word_on(text) is "added" | "changed" | "removed"
+    and file_on(text) is some(file)
+    and file.digest.size == 32
+    and 0 <= file.size <= 1 << 56
+    and file.path.size <= Size.max_items()
+    and is_plain(file.path)
+}
+
+// So a later run accepts whatever an earlier one wrote, with any manifest and any patterns.
+pub proof fn every_text_is_a_diff(published: Manifest, current: Manifest) {
+  require identical(published.patterns, current.patterns)
+
+  claim is_diff(for_scripts(diff.between(published, current)))
+
+  differences = diff.between(published, current)
+  lines_make_a_diff(for_scripts(differences), differences)
+}
+
+proof fn lines_make_a_diff(text: [u8], differences: [Difference]) {
+  require tells(text, differences), every difference in differences { is_plain(difference.path) }
+
+  claim is_diff(text)
+
+  if text.cut('\n').1 is some(rest) { lines_make_a_diff(rest, differences[1..]) }
 }
 
 // The totals come last, where they stay in sight after a long list.
