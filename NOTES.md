@@ -17,6 +17,7 @@
 5. The diff doesn't move until the tree has been quiet for the whole interval.
 6. After lost events, the diff is the same as one computed from scratch.
 7. A script never reads half a diff, and adopting never leaves half a manifest.
+8. `watch` never removes or replaces what it finds at `--diff` when it starts, unless that's a diff. It accepts every diff that it could have written.
 
 ## Other rules
 - A scan that overlaps a write is thrown away, and done again once the tree is quiet.
@@ -27,11 +28,12 @@
 - With no manifest file, every file counts as added.
 - The tree has to exist, and its top has to be readable, at the start. If it's removed later, every file counts as removed until it's back. If its top can't be reached or read, there's no diff file until it can.
 - A missing or partly unreadable tree is never adopted. An adoption that fails is logged and isn't tried again.
-- The manifest and the diff file can't be inside the tree, or be the same file, even through a link. The diff file can't be a link or a device.
+- The manifest and the diff file can't be inside the tree, or be the same file, even through a link. A link, a folder or a device at `--diff` isn't read, and `watch` exits with 1.
+- An earlier diff's lines are read as a manifest's are, so a path such as ../a, or a CR at a line's end, means that it isn't a diff. It may repeat a path.
 - A manifest may be unsorted, but is refused if it repeats a path, lacks its last newline, or has a path such as ./a or ../a.
 - At the start, a bad manifest ends `watch`, and so does a diff file that can't be written the first time. Later, those and unreadable files remove the diff file, and are tried again every 5 seconds.
 - Temporary folders are watched too. Running out of the system's watches ends `watch`, and removes the diff file.
 - A replaced manifest is noticed within 250 ms, or when the current scan ends. It's compared with the tree as it was when last quiet.
 - While nobody reads its output, `watch` carries on. It keeps the latest diff and 1,000 lines of the log for the reader, and says how many lines it dropped. If standard output is closed, the next diff that it prints ends it, and removes the diff file.
 - The diff file is only rewritten when its content has to change. If something else removes or changes it, it's put back within 250 ms, or when the current scan ends.
-- When a signal stops `watch`, the diff file stays as it was last written. The next `watch` removes it as it starts, even if that run then gives up. Only a command line that can't be parsed, or whose `--diff` is refused, leaves it.
+- When a signal stops `watch`, the diff file stays as it was last written. The next `watch` removes it as it starts, even if that run then gives up. Only a command line that can't be parsed, or whose `--diff` is refused or can't be read, leaves it.

@@ -2,6 +2,7 @@
 import diff { Difference }
 import io
 import logging
+import system
 import diff/report
 import watch/stamp { Version, version_of }
 import ./output { Output }
@@ -16,9 +17,14 @@ pub type Display {
   last_saved: Version? = none,
 }
 
+pub data NotADiff {}
+
 // Removes an earlier run's diff, which a script would take for the current one.
 pub fn Display.start(diff_path: Path) -> Display {
-  claim if succeeds { io.remove(diff_path, _) returned _ }
+  claim if succeeds {
+    io.remove(diff_path, _) returned _ or io.stat_no_follow(diff_path) returned none
+  }
+
   claim before io.remove(removed, _) { removed == diff_path }
 
   // Whatever is removed has been read, and is a diff.
@@ -29,13 +35,46 @@ pub fn Display.start(diff_path: Path) -> Display {
     }
   }
 
-  // Only a regular file is ours to remove, and not /dev/null or a link.
-  if io.stat_no_follow(diff_path) is some(there) and there.kind != :file {
-    fail io.error(diff_path, :not_file)
+  if io.stat_no_follow(diff_path) is some(there) {
+    // Only a regular file is ours to remove, and not /dev/null or a link.
+    if there.kind != :file { fail io.error(diff_path, :not_file) }
+    if not holds_a_diff(diff_path) { fail NotADiff {} }
+    io.remove(diff_path)
   }
 
-  io.remove(diff_path)
   Display { diff_path }
+}
+
+// It stops at the first bad line, since a file that's given by mistake may not fit in memory.
+fn holds_a_diff(path: Path) -> Bool {
+  claim never uses files except [files.read]
+  claim every contents: List<u8> {
+    if succeeds and io.holds(path.display(), contents) { result == report.is_diff(contents) }
+  }
+
+  var input = io.reader(path)
+  loop {
+    invariant input.name == path.display() and input.end == system.no_limit
+    invariant every contents: List<u8> {
+      if io.holds(path.display(), contents) {
+        input.position() <= contents.size
+          and input.buffered().is_prefix_of(contents[input.position()..])
+          and report.is_diff(contents) == report.is_diff(contents[input.position()..])
+      }
+    }
+
+    proof report.reading_on(input.buffered())
+    (line, rest) = input.buffered().cut('\n')
+    size = line.size
+    if rest is not none {
+      if not report.is_line(line) { return false }
+      input.skip(size + 1)
+    } else if not report.could_begin_line(line) {
+      return false
+    } else if input.fill(2 * size + 1) == size {
+      return size == 0
+    }
+  }
 }
 
 pub fn Display.has_trouble(self) -> Bool { @trouble is not none }

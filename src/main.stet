@@ -5,7 +5,7 @@ import io
 import sockets
 import manifest/temporary
 import watch/tree { Tree }
-import ./display { Display }
+import ./display { Display, NotADiff }
 import ./published { Published }
 import ./session
 
@@ -110,7 +110,7 @@ fn watch(options: Options, diff_path: Path, adoption_requests: sockets.SignalQue
   if is_within(diff_path, manifest_target(options)) { refuse("--diff can't be the manifest") }
 
   // This comes before all else that can fail, so that a run that gives up leaves no earlier diff.
-  display = Display.start(diff_path)
+  display = Display.start(diff_path) catch NotADiff(_) { refuse("the file at --diff isn't a diff") }
 
   patterns = check_options(options)
   tree = Tree.watch(top, patterns, options.quiet)

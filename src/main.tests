@@ -102,7 +102,7 @@ test "a run that gives up as it starts doesn't leave an earlier run's diff" with
       ("{options} --temp stage/", 2, "isn't a valid pattern"),
     )
 
-    write_file("diff", "stale")
+    write_file("diff", app_changed)
     expect_refused("watch {arguments} --diff diff", exit_code, message)
     expect read_file("diff") is none
   })
@@ -229,7 +229,7 @@ test "with no manifest everything is added, and with no tree everything is remov
 
 test "an earlier run's diff isn't left for scripts while the tree is busy" with scenarios {
   with_machine(() => {
-    write_file("diff", "stale")
+    write_file("diff", app_changed)
     _ = start_command("watch {options} --diff diff --quiet 1m")
     settle()
     expect read_file("diff") is none

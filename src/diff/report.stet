@@ -100,6 +100,39 @@ pub spec fn has_form(text: [u8]) -> Bool {
     and is_plain(file.path)
 }
 
+// Whether `text` is a line of a diff, without its newline.
+pub fn is_line(text: [u8]) -> Bool {
+  claim result == has_form(text)
+
+  ("added" | "changed" | "removed", some(rest)) = text.cut(' ') else return false
+  entry = format.parse_line(rest) catch _ { return false }
+  is_plain(entry.path)
+}
+
+// Rules out most other files by the start of a line, whose end may be gigabytes away.
+pub fn could_begin_line(start: [u8]) -> Bool {
+  claim every text: List<u8> {
+    if start.is_prefix_of(text) and has_form(text) { result }
+  }
+
+  not start.has(0)
+    and (start.size <= "changed".size or start.cut(' ').0 is "added" | "changed" | "removed")
+}
+
+// What the start of a text shows about whether all of it is a diff.
+pub proof fn reading_on(start: [u8]) {
+  claim every text: List<u8> {
+    if start.is_prefix_of(text) {
+      match start.cut('\n') {
+        (first, some(_)) => is_diff(text) == (has_form(first) and is_diff(text[first.size + 1..]))
+        (_, none) => if is_diff(text) and text.size > 0 {
+          start.size < text.size and could_begin_line(start)
+        }
+      }
+    }
+  }
+}
+
 // So a later run accepts whatever an earlier one wrote, with any manifest and any patterns.
 pub proof fn every_text_is_a_diff(published: Manifest, current: Manifest) {
   require identical(published.patterns, current.patterns)

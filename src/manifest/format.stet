@@ -213,7 +213,7 @@ pub proof fn reads_back(manifest: Manifest) {
   claim parse(write(manifest), manifest.patterns).files == manifest.files
 }
 
-fn parse_line(text: [u8]) -> Entry {
+pub fn parse_line(text: [u8]) -> Entry fails Problem {
   claim if succeeds {
     listing_on(text) == listing_of(result.path, result.fingerprint)
   }
