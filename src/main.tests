@@ -821,3 +821,55 @@ test "an earlier diff may be empty or unsorted, or have this run's temporary pat
     expect watcher.exit_code() is none and read_file("diff") == ""
   })
 }
+
+// Where the link at `path` leads, if there's a link there.
+fn link_at(path: Path) -> List<u8>? {
+  main_host().run_function(() => {
+    target: List<u8>? = file_details.link_target(path) catch _ { none }
+    target
+  })
+}
+
+test "adopt refuses a manifest that's a link, wherever it leads" with scenarios {
+  with_machine(() => {
+    target: Path = each("published", "release-2.0", "latest", "typo/release")
+    on_machine(() => file_details.make_symlink(target, "latest"))
+    write_file("out/app", "v2\n")
+    expect_refused("adopt --tree out --manifest latest", 1, "symbolic link")
+    expect link_at("latest") == target.display().bytes
+    expect read_file("release-2.0") is none
+  })
+}
+
+test "adopt follows a link among the folders above the manifest" with scenarios {
+  with_machine(() => {
+    on_machine(() => file_details.make_symlink(".", "here"))
+    write_file("out/app", "v2\n")
+    expect run_command("adopt --tree out --manifest here/published").exit_code == 0
+    expect read_file("published") == plain_manifest()
+  })
+}
+
+test "a watcher reads a manifest through a link, but only adopts once it's a file" with scenarios {
+  with_machine(() => {
+    before = read_file("published") else panic("no manifest")
+    on_machine(() => file_details.make_symlink("published", "latest"))
+    watcher = start_command("watch --tree out --manifest latest --temp *.tmp --diff diff")
+    write_file("out/app", "v2\n")
+    settle()
+    expect read_file("diff") == app_changed
+
+    watcher.signal(:usr1)
+    settle()
+    expect watcher.stderr().contains("symbolic link") and watcher.exit_code() is none
+    expect read_file("published") == before and link_at("latest") == "published".bytes
+    expect read_file("diff") == app_changed
+
+    write_file("copy", before)
+    on_machine(() => io.rename("copy", "latest"))
+    watcher.signal(:usr1)
+    settle()
+    expect read_file("latest") == plain_manifest() and read_file("diff") == ""
+    expect read_file("published") == before
+  })
+}
