@@ -873,3 +873,36 @@ test "a watcher reads a manifest through a link, but only adopts once it's a fil
     expect read_file("published") == before
   })
 }
+
+test "a link that takes the manifest's place during an adoption is left alone" with scenarios {
+  with_machine(() => {
+    release = read_file("published") else panic("no manifest")
+    write_file("release-1.0", release)
+    write_file("out/app", "v2")
+    var replaced_at = List<Int>()
+    for operation in 1..=80 {
+      remove_file("published")
+      write_file("published", release)
+      on_machine(() => file_details.make_symlink("release-1.0", "link"))
+      (adoption, interference) = sim.pause_at_file_operation(
+        operation,
+        1m,
+        () => run_command("adopt {options}"),
+        _ => on_machine(() => io.rename("link", "published")),
+      )
+
+      remove_file("link")
+      expect read_file("release-1.0") == release
+      if operation == 80 { expect interference is none }  // So no operation was left out.
+      if adoption.exit_code != 0 {
+        expect adoption.exit_code == 1 and adoption.stderr.contains("symbolic link")
+        expect link_at("published") is not none
+      } else if interference is not none and link_at("published") is none {
+        replaced_at.push(operation)
+      }
+    }
+
+    // No rename can spare a link, so that leaves the last sync and the rename itself.
+    expect replaced_at.size <= 2
+  })
+}

@@ -46,9 +46,17 @@ fn read_content(path: Path, patterns: temporary.Patterns) -> Content {
   :manifest(manifest)
 }
 
+// Whether the latest look at what has this name found no symbolic link.
+spec fn is_no_link(path: Path) -> Bool {
+  last io.stat_no_follow(seen) returned there and seen == path and there?.kind != :link
+}
+
 pub fn adopt(path: Path, current: Manifest) {
   claim before io.save(to, text, _) { to == path and format.lists(text, current.entries()) }
   claim if succeeds { io.save returned _ }
+
+  // A save would follow a link, so the name itself has been looked at first.
+  claim before io.save(to, _, _) { is_no_link(to) }
 
   io.save(path, format.write(current))
   logging.log(:info, "adopted the tree as the manifest", numbers: [("files", current.files.size)])
