@@ -6,7 +6,6 @@
 - **What about a write that Linux doesn't report,** such as one through a hard link outside the tree? Rule 1 is then false until the next scan, or for a file that stays mapped in memory, the next rescan. Only reading the tree on a timer would find it, and the spec asks for a watcher, so that isn't done.
 - **Should a stopped watcher leave its diff file?** It's left, as the build's last diff, so a script can't tell from the file that nothing is watching. Removing it at SIGTERM would tell, though not after a kill.
 - **Should a manifest that vanishes or is emptied count as having no files?** It does, as before the first build. So one that's replaced by `rm` and `cp`, or rewritten in place, can briefly show every file as added. The alternative is to have no diff file until it's back.
-- **Should adopting write through a link?** It does, so with `latest` leading to the last release's manifest, that file is overwritten. The alternative is to replace the link, or to refuse.
 - **Are symbolic links output files?** They have no content of their own, so they're neither listed nor followed. Nor are pipes, sockets, devices or empty folders listed.
 
 ## Rules that must always hold
@@ -18,6 +17,7 @@
 6. After lost events, the diff is the same as one computed from scratch.
 7. A script never reads half a diff, and adopting never leaves half a manifest.
 8. `watch` never removes or replaces what it finds at `--diff` when it starts, unless that's a diff. It accepts every diff that it could have written.
+9. Adopting never writes to a manifest that's given as a symbolic link, and never replaces the link.
 
 ## Other rules
 - A scan that overlaps a write is thrown away, and done again once the tree is quiet.
@@ -28,7 +28,7 @@
 - With no manifest file, every file counts as added.
 - The tree has to exist, and its top has to be readable, at the start. If it's removed later, every file counts as removed until it's back. If its top can't be reached or read, there's no diff file until it can.
 - A missing or partly unreadable tree is never adopted. An adoption that fails is logged and isn't tried again.
-- The manifest and the diff file can't be inside the tree, or be the same file, even through a link. A link, a folder or a device at `--diff` isn't read, and `watch` exits with 1.
+- The manifest and the diff file can't be inside the tree, or be the same file, even through a link. That's a mistake in the options, so it exits with 2 before a link is refused as such. A link, a folder or a device at `--diff` isn't read, and `watch` exits with 1.
 - An earlier diff's lines are read as a manifest's are, so a path such as ../a, or a CR at a line's end, means that it isn't a diff. It may repeat a path.
 - A manifest may be unsorted, but is refused if it repeats a path, lacks its last newline, or has a path such as ./a or ../a.
 - At the start, a bad manifest ends `watch`, and so does a diff file that can't be written the first time. Later, those and unreadable files remove the diff file, and are tried again every 5 seconds.

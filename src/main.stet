@@ -47,7 +47,7 @@ UnusableManifest is Shown {
 const program = "manifest-differ"
 
 // A file is only ever replaced whole, and by these two, whose own claims say with what.
-claim never uses files except [files.read, io.save, io.remove]
+claim never uses files except [files.read, io.save, io.remove, published.adopt]
 claim never uses io.save except [Display.show, published.adopt]
 
 // Only the diff file is ever removed, as these two claim.
@@ -83,7 +83,8 @@ fn is_within(path: Path, folder: Path) -> Bool {
   }
 }
 
-// Where an adoption would save. `is_within` doesn't follow a link to a file that isn't there yet.
+// Where the manifest is read from. `is_within` doesn't follow a link to a file that isn't there
+// yet.
 fn manifest_target(options: Options) -> Path {
   path = options.manifest.path()
   file_details.resolve_link(path) catch _ { path }  // Whatever opens it will say what's wrong.

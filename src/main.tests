@@ -881,9 +881,13 @@ test "a link that takes the manifest's place during an adoption is left alone" w
     write_file("out/app", "v2")
     var replaced_at = List<Int>()
     for operation in 1..=80 {
-      remove_file("published")
-      write_file("published", release)
-      on_machine(() => file_details.make_symlink("release-1.0", "link"))
+      on_machine(() => {
+        io.remove("published")
+        io.save("published", release)
+        io.remove("link")
+        file_details.make_symlink("release-1.0", "link")
+      })
+
       (adoption, interference) = sim.pause_at_file_operation(
         operation,
         1m,
@@ -891,7 +895,6 @@ test "a link that takes the manifest's place during an adoption is left alone" w
         _ => on_machine(() => io.rename("link", "published")),
       )
 
-      remove_file("link")
       expect read_file("release-1.0") == release
       if operation == 80 { expect interference is none }  // So no operation was left out.
       if adoption.exit_code != 0 {

@@ -1,8 +1,10 @@
 // The file that holds the last published manifest.
+import file_changes { Writer }
 import file_details
 import io
 import logging
 import manifest { Manifest }
+import system
 import manifest/format
 import manifest/temporary
 import watch/stamp { Version, version_of }
@@ -17,6 +19,14 @@ pub type Published {
   claim if @content is :manifest(manifest) { identical(manifest.patterns, @patterns) }
 
 pub type Content = manifest(Manifest) | unusable(LogLine)
+
+pub data IsLink { path: Path }
+
+pub IsLink is Shown {
+  fn text(self) -> LogLine {
+    "{@path.display()} is a symbolic link, so give the manifest's own path"
+  }
+}
 
 pub fn Published.load(path: Path, patterns: temporary.Patterns) -> Published {
   // This comes first, so that a write during the read is seen as a newer version.
@@ -52,12 +62,51 @@ spec fn is_no_link(path: Path) -> Bool {
 }
 
 pub fn adopt(path: Path, current: Manifest) {
+  // The manifest's text is saved, and nothing else.
   claim before io.save(to, text, _) { to == path and format.lists(text, current.entries()) }
-  claim if succeeds { io.save returned _ }
+  claim before file_changes.save_by_writer(to, _, _) { to == path }
+  claim before Writer.add(_, text) {
+    Writer.add never called and format.lists(text, current.entries())
+  }
+
+  claim if succeeds {
+    io.save returned _ or (file_changes.save_by_writer returned _ and Writer.add returned _)
+  }
+
+  claim never uses files except [
+    files.read,
+    io.save,
+    file_changes.save_by_writer,
+    Writer.add,
+    Writer.sync,
+  ]
 
   // A save would follow a link, so the name itself has been looked at first.
   claim before io.save(to, _, _) { is_no_link(to) }
+  claim before file_changes.save_by_writer(to, _, _) { is_no_link(to) }
 
-  io.save(path, format.write(current))
+  text = format.write(current)
+  if refuse_link(path) == :char_device {
+    io.save(path, text)  // Only this can write to /dev/null.
+  } else {
+    file_changes.save_by_writer(path, (edit draft) => {
+      draft.add(text)
+
+      // A link may come while the disk is busy, and the rename that follows would replace it.
+      draft.sync()
+      _ = refuse_link(path)
+    }) catch io.Error(e) {
+      _ = refuse_link(path)  // One that came as the save began is only reported as denied.
+      fail e
+    }
+  }
+
   logging.log(:info, "adopted the tree as the manifest", numbers: [("files", current.files.size)])
+}
+
+// A link such as `latest` may lead to an earlier release's manifest. Returns what else is there.
+fn refuse_link(path: Path) -> system.FileKind? {
+  kind = io.stat_no_follow(path)?.kind
+  if kind == :link { fail IsLink { path } }
+  kind
 }

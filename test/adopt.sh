@@ -14,3 +14,17 @@ mkfifo out/pipe
 "$PROGRAM" adopt --tree out --manifest published --temp '*.tmp'
 
 plain_manifest | diff - published
+
+"$PROGRAM" adopt --tree out --manifest /dev/null
+
+echo "A link is refused, however it's spelled"
+cp published before
+echo new > out/app
+ln -s published latest
+for spelling in latest ./latest "$PWD/latest" latest/ latest/.; do
+  status=0
+  "$PROGRAM" adopt --tree out --manifest "$spelling" --quiet 10ms || status=$?
+  test "$status" = 1
+  test "$(readlink latest)" = published
+  cmp before published
+done
