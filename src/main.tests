@@ -2,6 +2,7 @@
 import file_details
 import sim
 import system { Disks }
+import unix
 import server/scenarios {
   HostProcess, check_all_or_nothing, check_concurrent, main_host, read_file, read_file_bytes,
   remove_file, run_command, start_command, wait, write_file,
@@ -907,5 +908,27 @@ test "a link that takes the manifest's place during an adoption is left alone" w
 
     // No rename can spare a link, so that leaves the last sync and the rename itself.
     expect replaced_at.size <= 2
+  })
+}
+
+table Stop | signal: unix.SignalKind | exit_code: Int {
+  term     | :term                   | 143
+  int      | :int                    | 130
+  hup      | :hup                    | 129
+}
+
+test "a stopped watcher leaves no diff, and drops an adoption that's waiting" with scenarios {
+  with_machine(() => {
+    before = read_file("published")
+    watcher = start_command("watch {options} --diff diff --quiet 2s")
+    wait(3s)
+    expect read_file("diff") == ""
+
+    stop = each(Stop.all)
+    write_file("out/app", "v2\n")
+    watcher.signal(:usr1)
+    watcher.signal(stop.signal)
+    expect watcher.wait_for_exit(2s) == stop.exit_code
+    expect read_file("diff") is none and read_file("published") == before
   })
 }
