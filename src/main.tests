@@ -932,3 +932,46 @@ test "a stopped watcher leaves no diff, and drops an adoption that's waiting" wi
     expect read_file("diff") is none and read_file("published") == before
   })
 }
+
+test "whenever a watcher is stopped, it leaves a whole manifest and nothing else" (
+  stop: Stop,
+  change: Edit,
+) with scenarios {
+  set_time_limit(120s)
+  with_machine(() => {
+    var operation = 1
+    while stop_before(operation, stop, change) { operation += 1 }
+  })
+}
+
+// Takes a watcher through its start, a change and an adoption, and stops it before one of its file
+// operations. Returns false if it had got through all of that.
+fn stop_before(operation: Int, stop: Stop, change: Edit) -> Bool {
+  before = line("old", "")
+  write_file("published", before)
+  make_unheard([:clean, :write(:app, :v1), :write(:in_a, :v1)], () => {})
+  names = names_beside_tree()
+  watcher = start_command("watch {options} --diff diff --quiet 100ms")
+  (_, interference) = sim.pause_at_file_operation(
+    operation,
+    1m,
+    () => {
+      wait(200ms)
+      make_unheard([change], () => {})
+      watcher.signal(:usr1)
+      wait(600ms)
+    },
+    _ => watcher.signal(stop.signal),
+  )
+
+  if interference is none { watcher.signal(stop.signal) }
+  expect watcher.wait_for_exit(2s) == stop.exit_code
+  expect read_file("published") == before or read_file("published") == plain_manifest()
+  expect names_beside_tree() == names
+  interference is not none
+}
+
+fn names_beside_tree() -> List<Text> {
+  names = main_host().run_function(() => io.list_names(".") catch e { panic("{e}") })
+  names.filter(name => name != "out")
+}

@@ -65,3 +65,17 @@ dd if=/dev/zero of=pipe oflag=nonblock bs=1 2> /dev/null || true
 echo v3 > out/app
 expect_right_diff
 expect_stop TERM 143
+
+# Reading, comparing and writing out such a manifest take seconds, with no wait between.
+seq -f "$(sha256sum < /dev/null | cut -d' ' -f1) 0 objects/%.0f.o" 2000000 > large
+for delay in 0.4 1.5 3; do
+  echo "It's $delay s into the work on a large manifest"
+  cp before published
+  start_under > /dev/null 2> log
+  ln large next
+  mv next published
+  sleep "$delay"
+  expect_stop TERM 143
+  test -z "$(find . -maxdepth 1 -name '.?*')"
+  rm published
+done
