@@ -4,7 +4,6 @@
 - **What if the published manifest lists a path that matches a temporary pattern?** Showing it as removed would put a temporary path in the diff, and hiding it would give a diff that doesn't lead to the tree. So that manifest is refused, with the line at fault.
 - **What if the tree is never quiet?** The spec gives no longest wait, so the diff stays as it is until the build pauses. Writes to temporary names don't hold it back, unless they change an included file through a hard link.
 - **What about a write that Linux doesn't report,** such as one through a hard link outside the tree? Rule 1 is then false until the next scan, or for a file that stays mapped in memory, the next rescan. Only reading the tree on a timer would find it, and the spec asks for a watcher, so that isn't done.
-- **Should a stopped watcher leave its diff file?** It's left, as the build's last diff, so a script can't tell from the file that nothing is watching. Removing it at SIGTERM would tell, though not after a kill.
 - **Should a manifest that vanishes or is emptied count as having no files?** It does, as before the first build. So one that's replaced by `rm` and `cp`, or rewritten in place, can briefly show every file as added. The alternative is to have no diff file until it's back.
 - **Are symbolic links output files?** They have no content of their own, so they're neither listed nor followed. Nor are pipes, sockets, devices or empty folders listed.
 
@@ -18,6 +17,7 @@
 7. A script never reads half a diff, and adopting never leaves half a manifest.
 8. `watch` never removes or replaces what it finds at `--diff` when it starts, unless that's a diff. It accepts every diff that it could have written.
 9. Adopting never writes to a manifest that's given as a symbolic link, and never replaces the link.
+10. A watcher that ends at SIGTERM, SIGINT or SIGHUP leaves no diff of its own behind.
 
 ## Other rules
 - A scan that overlaps a write is thrown away, and done again once the tree is quiet.
@@ -36,4 +36,5 @@
 - A replaced manifest is noticed within 250 ms, or when the current scan ends. It's compared with the tree as it was when last quiet.
 - While nobody reads its output, `watch` carries on. It keeps the latest diff and 1,000 lines of the log for the reader, and says how many lines it dropped. If standard output is closed, the next diff that it prints ends it, and removes the diff file.
 - The diff file is only rewritten when its content has to change. If something else removes or changes it, it's put back within 250 ms, or when the current scan ends.
-- When a signal stops `watch`, the diff file stays as it was last written. The next `watch` removes it as it starts, even if that run then gives up. Only a command line that can't be parsed, or whose `--diff` is refused or can't be read, leaves it.
+- At one of those three signals, the diff file goes at once, but `watch` only ends when a save that's under way has. On a very slow disk that can take over two seconds, and after a minute, or at a second Ctrl-C, it ends anyway. A signal that comes before the file at `--diff` has been found to be a diff leaves it.
+- `watch` removes an earlier run's diff as it starts, even if that run then gives up. Only a command line that can't be parsed, or whose `--diff` is refused or can't be read, leaves it.

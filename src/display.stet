@@ -6,6 +6,7 @@ import system
 import diff/report
 import watch/stamp { Version, version_of }
 import ./output { Output }
+import ./saves
 
 // The diff, or the reason that there's none.
 pub type Status = diff(List<Difference>) | trouble(LogLine)
@@ -122,7 +123,11 @@ pub fn Display.show(edit self, status: Status) {
 // A file that's already right is left alone, so a script can poll its modification time.
 fn Display.save(edit self, text: Str) {
   saved: List<u8>? = io.read(@diff_path) catch io.Error { reason: :missing, .. } { none }
-  if saved != text.bytes { io.save(@diff_path, text) }
+  if saved != text.bytes {
+    _permit = saves.permit()
+    io.save(@diff_path, text)
+  }
+
   if @trouble is not none { logging.info("the diff file is back") }
   @trouble = none
   @last_saved = version_of(@diff_path)
@@ -138,4 +143,12 @@ pub fn Display.withdraw(edit self, reason: LogLine) {
 
   @trouble = reason
   io.remove(@diff_path)
+}
+
+// Removes the diff file as the program ends. A sync could take seconds on a build's busy disk.
+pub fn Display.abandon(self) {
+  claim before io.remove(removed, _) { removed == @diff_path }
+  claim io.remove(@diff_path, _) called
+
+  io.remove(@diff_path, durable: false)
 }

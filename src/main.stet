@@ -8,6 +8,7 @@ import watch/tree { Tree }
 import ./display { Display, NotADiff }
 import ./published { Published }
 import ./session
+import ./stop
 
 // Compares a build's output tree with the last published manifest.
 data Options {
@@ -50,8 +51,8 @@ const program = "manifest-differ"
 claim never uses files except [files.read, io.save, io.remove, published.adopt]
 claim never uses io.save except [Display.show, published.adopt]
 
-// Only the diff file is ever removed, as these two claim.
-claim never uses io.remove except [Display.start, Display.withdraw]
+// Only the diff file is ever removed, as these three claim.
+claim never uses io.remove except [Display.start, Display.withdraw, Display.abandon]
 
 // No diff that's shown has a path that the command line's patterns cover.
 claim before Display.show(_, status) {
@@ -113,11 +114,13 @@ fn watch(options: Options, diff_path: Path, adoption_requests: sockets.SignalQue
   // This comes before all else that can fail, so that a run that gives up leaves no earlier diff.
   display = Display.start(diff_path) catch NotADiff(_) { refuse("the file at --diff isn't a diff") }
 
-  patterns = check_options(options)
-  tree = Tree.watch(top, patterns, options.quiet)
-  last = Published.load(options.manifest.path(), patterns)
-  if last.content is :unusable(reason) { fail UnusableManifest { reason } }
-  session.run(tree, last, display, adoption_requests)
+  stop.at_signal(display, () => {
+    patterns = check_options(options)
+    tree = Tree.watch(top, patterns, options.quiet)
+    last = Published.load(options.manifest.path(), patterns)
+    if last.content is :unusable(reason) { fail UnusableManifest { reason } }
+    session.run(tree, last, display, adoption_requests)
+  })
 }
 
 fn adopt(options: Options) {

@@ -8,6 +8,7 @@ import system
 import manifest/format
 import manifest/temporary
 import watch/stamp { Version, version_of }
+import ./saves
 
 // Keeps up with the file, which anyone may publish again at any time.
 pub type Published {
@@ -86,6 +87,7 @@ pub fn adopt(path: Path, current: Manifest) {
   claim before file_changes.save_by_writer(to, _, _) { is_no_link(to) }
 
   text = format.write(current)
+  _permit = saves.permit()
   if refuse_link(path) == :char_device {
     io.save(path, text)  // Only this can write to /dev/null.
   } else {

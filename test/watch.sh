@@ -71,7 +71,7 @@ wait $jobs
 expect_right_diff
 
 echo "A run that gives up doesn't leave the diff of the one before"
-kill "$watcher"
+kill -KILL "$watcher"
 wait "$watcher" || true
 watcher=
 test -s diff
