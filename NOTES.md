@@ -1,11 +1,7 @@
 # Notes
 
 ## Open questions about the spec
-- **What if the published manifest lists a path that matches a temporary pattern?** Showing it as removed would put a temporary path in the diff, and hiding it would give a diff that doesn't lead to the tree. So that manifest is refused, with the line at fault.
-- **What if the tree is never quiet?** The spec gives no longest wait, so the diff stays as it is until the build pauses. Writes to temporary names don't hold it back, unless they change an included file through a hard link.
-- **What about a write that Linux doesn't report,** such as one through a hard link outside the tree? Rule 1 is then false until the next scan, or for a file that stays mapped in memory, the next rescan. Only reading the tree on a timer would find it, and the spec asks for a watcher, so that isn't done.
-- **Should a manifest that vanishes or is emptied count as having no files?** It does, as before the first build. So one that's replaced by `rm` and `cp`, or rewritten in place, can briefly show every file as added. The alternative is to have no diff file until it's back.
-- **Are symbolic links output files?** They have no content of their own, so they're neither listed nor followed. Nor are pipes, sockets, devices or empty folders listed.
+- **Is a link, a folder or a device at `--diff` "a file that isn't a diff", for exit code 2?** It's left alone unread, and `watch` exits with 1, as for a file that can't be read.
 
 ## Rules that must always hold
 1. Applying the diff to the published manifest gives exactly the included files in the tree.
@@ -25,10 +21,14 @@
 - A scan that fails, or finds that a folder's names changed within the quiet interval, is only believed if it agrees with the scan before. Otherwise the tree is listed again.
 - Lost events don't start the quiet interval again, since they may all be for temporary files. Change times then show whether the tree is quiet, and two scans that have to agree are an interval apart. While events keep being lost, each scan reads every file.
 - A file under its final name is included even if a program still has it open.
-- With no manifest file, every file counts as added.
+- A manifest that's missing or empty has no files, mid-run too, since a fresh watcher would say the same.
+- A manifest that lists a temporary path is refused, with the line at fault.
+- The tree isn't read on a timer. So after a write that Linux doesn't report, rule 1 is false until the next scan, or for a file that stays mapped in memory, the next rescan.
+- A tree that's never quiet gets no new diff. Writes to temporary names don't hold it back, unless they change an included file through a hard link.
+- Symbolic links in the tree are neither listed nor followed. Nor are pipes, sockets, devices or empty folders listed.
 - The tree has to exist, and its top has to be readable, at the start. If it's removed later, every file counts as removed until it's back. If its top can't be reached or read, there's no diff file until it can.
 - A missing or partly unreadable tree is never adopted. An adoption that fails is logged and isn't tried again.
-- The manifest and the diff file can't be inside the tree, or be the same file, even through a link. That's a mistake in the options, so it exits with 2 before a link is refused as such. A link, a folder or a device at `--diff` isn't read, and `watch` exits with 1.
+- The manifest and the diff file can't be inside the tree, or be the same file, even through a link. That's a mistake in the options, so it exits with 2 before a link is refused as such.
 - An earlier diff's lines are read as a manifest's are, so a path such as ../a, or a CR at a line's end, means that it isn't a diff. It may repeat a path.
 - A manifest may be unsorted, but is refused if it repeats a path, lacks its last newline, or has a path such as ./a or ../a.
 - At the start, a bad manifest ends `watch`, and so does a diff file that can't be written the first time. Later, those and unreadable files remove the diff file, and are tried again every 5 seconds.

@@ -975,3 +975,12 @@ fn names_beside_tree() -> List<Text> {
   names = main_host().run_function(() => io.list_names(".") catch e { panic("{e}") })
   names.filter(name => name != "out")
 }
+
+test "a manifest that's removed or emptied mid-run has no files" with scenarios {
+  with_machine(() => {
+    _ = start_watching()
+    if each(true, false) { remove_file("published") } else { write_file("published", "") }
+    settle()
+    expect read_file("diff") == "added {line("app", "v1")}added {line("lib/core.so", "core")}"
+  })
+}
