@@ -1,19 +1,22 @@
 # Notes
 
 ## Open questions about the spec
-- **Is a link, a folder or a device at `--diff` "a file that isn't a diff", for exit code 2?** It's left alone unread, and `watch` exits with 1, as for a file that can't be read.
+- **Should the terminal say when a busy tree has gone quiet with the same diff as before?** Nothing is printed then, so a `busy:` line can stay the last one.
 
 ## Rules that must always hold
 1. Applying the diff to the published manifest gives exactly the included files in the tree.
-2. A diff or a manifest has each path once, in sorted order.
-3. A temporary path never appears in a diff or a manifest.
+2. A diff, a preview or a manifest has each path once, in sorted order.
+3. A temporary path never appears in a diff, a preview or a manifest.
 4. A file is only reported as changed if its size or its digest differs. Touching it changes nothing.
 5. The diff doesn't move until the tree has been quiet for the whole interval.
 6. After lost events, the diff is the same as one computed from scratch.
-7. A script never reads half a diff, and adopting never leaves half a manifest.
-8. `watch` never removes or replaces what it finds at `--diff` when it starts, unless that's a diff. It accepts every diff that it could have written.
+7. A script never reads half a diff or half a preview, and adopting never leaves half a manifest.
+8. `watch` never removes or replaces what it finds at `--diff` when it starts, unless that's a diff. It accepts every diff that it could have written. The same goes for `--preview` and a preview.
 9. Adopting never writes to a manifest that's given as a symbolic link, and never replaces the link.
-10. A watcher that ends at SIGTERM, SIGINT or SIGHUP leaves no diff of its own behind.
+10. A watcher that ends at SIGTERM, SIGINT or SIGHUP leaves no diff or preview of its own behind.
+11. A preview never guesses. An `added` or `changed` line gives what the file held for a whole quiet interval, a `removed` file was gone, and a path with no line matched the manifest when it was looked at.
+12. A busy file holds back no other file's line in the preview.
+13. Diffs and manifests are what they'd be without `--preview`.
 
 ## Other rules
 - A scan that overlaps a write is thrown away, and done again once the tree is quiet.
@@ -28,13 +31,21 @@
 - Symbolic links in the tree are neither listed nor followed. Nor are pipes, sockets, devices or empty folders listed.
 - The tree has to exist, and its top has to be readable, at the start. If it's removed later, every file counts as removed until it's back. If its top can't be reached or read, there's no diff file until it can.
 - A missing or partly unreadable tree is never adopted. An adoption that fails is logged and isn't tried again.
-- The manifest and the diff file can't be inside the tree, or be the same file, even through a link. That's a mistake in the options, so it exits with 2 before a link is refused as such.
+- The manifest, the diff file and the preview can't be inside the tree, and no two can be the same file, even through a link. That's a mistake in the options, so it exits with 2 before a link is refused as such.
 - An earlier diff's lines are read as a manifest's are, so a path such as ../a, or a CR at a line's end, means that it isn't a diff. It may repeat a path.
 - A manifest may be unsorted, but is refused if it repeats a path, lacks its last newline, or has a path such as ./a or ../a.
 - At the start, a bad manifest ends `watch`, and so does a diff file that can't be written the first time. Later, those and unreadable files remove the diff file, and are tried again every 5 seconds.
 - Temporary folders are watched too. Running out of the system's watches ends `watch`, and removes the diff file.
 - A replaced manifest is noticed within 250 ms, or when the current scan ends. It's compared with the tree as it was when last quiet.
-- While nobody reads its output, `watch` carries on. It keeps the latest diff and 1,000 lines of the log for the reader, and says how many lines it dropped. If standard output is closed, the next diff that it prints ends it, and removes the diff file.
+- While nobody reads its output, `watch` carries on. It keeps the latest diff, the latest `busy:` line since then and 1,000 lines of the log for the reader, and says how many lines it dropped. If standard output is closed, the next diff or `busy:` line that it prints ends it, and removes the diff file.
 - The diff file is only rewritten when its content has to change. If something else removes or changes it, it's put back within 250 ms, or when the current scan ends.
 - At SIGTERM, SIGINT or SIGHUP, the diff file goes at once, but `watch` only ends when a save that's under way has. On a very slow disk that can take over two seconds, and after a minute, or at a second Ctrl-C, it ends anyway. A signal that comes before the file at `--diff` has been found to be a diff leaves it.
 - `watch` removes an earlier run's diff as it starts, even if that run then gives up. Only a command line that can't be parsed, or whose `--diff` is refused or can't be read, leaves it.
+- A link, a folder or a device at `--diff` or `--preview` is left alone unread, and `watch` exits with 1.
+- The rules above for the diff file's upkeep hold for the preview too. If one of the two is refused at the start, an earlier run's copy of the other is still removed.
+- The preview is only `busy` once something included is known to have changed. Lost events, SIGUSR1 and the start don't make it so by themselves. A change to an included folder or symbolic link holds the diff back, so it does, though it has no line.
+- The first look at a busy tree is `--every` after its first change, so a shorter burst goes from one `quiet` preview to the next. As `watch` starts, it looks at once.
+- A path is pending if it changed after one quiet interval before the look began, even during the look.
+- When events have been lost, or `watch` has just started, a file whose change time is in the future is pending for one quiet interval.
+- A file or folder that can't be read removes the preview until a later look can read it. A file that's pending isn't read, so it doesn't.
+- A manifest that's replaced while the preview is `busy` is compared with the latest look.
