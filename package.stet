@@ -8,4 +8,4 @@ folder src/watch trusted
 limits src/main.stet
   may read $--tree
   may edit $--manifest, $--diff
-  only src/display, src/published may use files except files.read
+  only src/polled, src/published may use files except files.read

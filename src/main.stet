@@ -5,7 +5,8 @@ import io
 import sockets
 import manifest/temporary
 import watch/tree { Tree }
-import ./display { Display, NotADiff }
+import ./display { Display }
+import ./polled { ForeignFile, PolledFile }
 import ./published { Published }
 import ./session
 import ./stop
@@ -52,7 +53,7 @@ claim never uses files except [files.read, io.save, io.remove, published.adopt]
 claim never uses io.save except [Display.show, published.adopt]
 
 // Only the diff file is ever removed, as these three claim.
-claim never uses io.remove except [Display.start, Display.withdraw, Display.abandon]
+claim never uses io.remove except [PolledFile.start, PolledFile.withdraw, PolledFile.abandon]
 
 // No diff that's shown has a path that the command line's patterns cover.
 claim before Display.show(_, status) {
@@ -105,14 +106,18 @@ fn check_options(options: Options) -> temporary.Patterns {
 
 fn watch(options: Options, diff_path: Path, adoption_requests: sockets.SignalQueue) {
   // Unless the diff file itself is refused, a run that gives up has first tried to remove it.
-  claim if fails and Display.start never called { is_within returned true or is_within failed _ }
+  claim if fails and PolledFile.start never called { is_within returned true or is_within failed _ }
 
   top = options.tree.path()
   if is_within(diff_path, top) { refuse("--diff can't be inside the tree") }
   if is_within(diff_path, manifest_target(options)) { refuse("--diff can't be the manifest") }
 
   // This comes before all else that can fail, so that a run that gives up leaves no earlier diff.
-  display = Display.start(diff_path) catch NotADiff(_) { refuse("the file at --diff isn't a diff") }
+  diff_file = PolledFile.start(diff_path) catch ForeignFile(_) {
+    refuse("the file at --diff isn't a diff")
+  }
+
+  display = Display.new(diff_file)
 
   stop.at_signal(display, () => {
     patterns = check_options(options)

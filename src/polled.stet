@@ -1,0 +1,126 @@
+// A file that scripts poll, which is either right or missing.
+import io
+import logging
+import system
+import diff/report
+import watch/stamp { Version, version_of }
+import ./saves
+
+pub type PolledFile {
+  pub readonly path: Path,
+  name: LogLine,             // what the log calls it
+  trouble: LogLine? = none,  // why it's missing
+  last_saved: Version? = none,
+}
+
+// The file that's already there isn't one that `watch` could have written.
+pub data ForeignFile {}
+
+// Removes an earlier run's file, which a script would take for the current one.
+pub fn PolledFile.start(path: Path) -> PolledFile {
+  claim if succeeds {
+    io.remove(path, _) returned _ or io.stat_no_follow(path) returned none
+  }
+
+  claim before io.remove(removed, _) { removed == path }
+
+  // Whatever is removed has been read, and is a diff.
+  claim never uses files except [files.read, io.remove]
+  claim before io.remove(_, _) {
+    every contents: List<u8> {
+      if io.holds(path.display(), contents) { report.is_diff(contents) }
+    }
+  }
+
+  if io.stat_no_follow(path) is some(there) {
+    // Only a regular file is ours to remove, and not /dev/null or a link.
+    if there.kind != :file { fail io.error(path, :not_file) }
+    if not holds_a_diff(path) { fail ForeignFile {} }
+    io.remove(path)
+  }
+
+  PolledFile { path, name: "diff" }
+}
+
+// It stops at the first bad line, since a file that's given by mistake may not fit in memory.
+fn holds_a_diff(path: Path) -> Bool {
+  claim never uses files except [files.read]
+  claim every contents: List<u8> {
+    if succeeds and io.holds(path.display(), contents) { result == report.is_diff(contents) }
+  }
+
+  var input = io.reader(path)
+  loop {
+    invariant input.name == path.display() and input.end == system.no_limit
+    invariant every contents: List<u8> {
+      if io.holds(path.display(), contents) {
+        input.position() <= contents.size
+          and input.buffered().is_prefix_of(contents[input.position()..])
+          and report.is_diff(contents) == report.is_diff(contents[input.position()..])
+      }
+    }
+
+    proof report.reading_on(input.buffered())
+    (line, rest) = input.buffered().cut('\n')
+    size = line.size
+    if rest is not none {
+      if not report.is_line(line) { return false }
+      input.skip(size + 1)
+    } else if not report.could_begin_line(line) {
+      return false
+    } else if input.fill(2 * size + 1) == size {
+      return size == 0
+    }
+  }
+}
+
+pub fn PolledFile.has_trouble(self) -> Bool { @trouble is not none }
+
+// Whether something else has removed or changed the file since it was saved.
+pub fn PolledFile.is_disturbed(self) -> Bool {
+  if @trouble is not none { return false }
+  saved = @last_saved else return false
+  saved is :absent or version_of(@path) != saved
+}
+
+// Leaves this text in the file, or removes the file if that can't be done.
+pub fn PolledFile.update(edit self, text: Str) {
+  @save(text) catch e {
+    // If it has never worked, the path is probably wrong.
+    if @last_saved is none { fail e }
+    @withdraw("{e}")
+  }
+}
+
+// A file that's already right is left alone, so a script can poll its modification time.
+fn PolledFile.save(edit self, text: Str) {
+  saved: List<u8>? = io.read(@path) catch io.Error { reason: :missing, .. } { none }
+  if saved != text.bytes {
+    _permit = saves.permit()
+    io.save(@path, text)
+  }
+
+  if @trouble is not none { logging.info("the {@name} file is back") }
+  @trouble = none
+  @last_saved = version_of(@path)
+}
+
+// A script is better off with no file than with a wrong one.
+pub fn PolledFile.withdraw(edit self, reason: LogLine) {
+  claim before io.remove(removed, _) { removed == old @path }
+
+  if @trouble != reason {
+    logging.error("withdrawing the {@name} file", [("reason", reason)])
+  }
+
+  @trouble = reason
+  io.remove(@path)
+}
+
+// Removes the file as the program ends. A sync could take seconds on a build's busy disk.
+pub fn PolledFile.abandon(self) {
+  claim before io.remove(removed, _) { removed == @path }
+  claim io.remove(@path, _) called
+
+  io.remove(@path, durable: false)
+}
