@@ -113,7 +113,7 @@ fn watch(options: Options, diff_path: Path, adoption_requests: sockets.SignalQue
   if is_within(diff_path, manifest_target(options)) { refuse("--diff can't be the manifest") }
 
   // This comes before all else that can fail, so that a run that gives up leaves no earlier diff.
-  diff_file = PolledFile.start(diff_path) catch ForeignFile(_) {
+  diff_file = PolledFile.start(diff_path, :diff) catch ForeignFile(_) {
     refuse("the file at --diff isn't a diff")
   }
 

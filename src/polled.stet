@@ -2,13 +2,18 @@
 import io
 import logging
 import system
-import diff/report
+import diff/form { LineKind }
 import watch/stamp { Version, version_of }
 import ./saves
 
+pub table Kind | title: LogLine | first_line: LineKind {
+  diff         | "diff"         | :difference
+  preview      | "preview"      | :heading
+}
+
 pub type PolledFile {
   pub readonly path: Path,
-  name: LogLine,             // what the log calls it
+  kind: Kind,
   trouble: LogLine? = none,  // why it's missing
   last_saved: Version? = none,
 }
@@ -17,56 +22,63 @@ pub type PolledFile {
 pub data ForeignFile {}
 
 // Removes an earlier run's file, which a script would take for the current one.
-pub fn PolledFile.start(path: Path) -> PolledFile {
+pub fn PolledFile.start(path: Path, kind: Kind) -> PolledFile {
   claim if succeeds {
     io.remove(path, _) returned _ or io.stat_no_follow(path) returned none
   }
 
   claim before io.remove(removed, _) { removed == path }
 
-  // Whatever is removed has been read, and is a diff.
+  // Whatever is removed has been read, and is of this kind.
   claim never uses files except [files.read, io.remove]
   claim before io.remove(_, _) {
     every contents: List<u8> {
-      if io.holds(path.display(), contents) { report.is_diff(contents) }
+      if io.holds(path.display(), contents) {
+        match kind {
+          :diff => form.is_diff(contents)
+          :preview => form.is_preview(contents)
+        }
+      }
     }
   }
 
   if io.stat_no_follow(path) is some(there) {
     // Only a regular file is ours to remove, and not /dev/null or a link.
     if there.kind != :file { fail io.error(path, :not_file) }
-    if not holds_a_diff(path) { fail ForeignFile {} }
+    if not holds_lines(path, kind.first_line) { fail ForeignFile {} }
     io.remove(path)
   }
 
-  PolledFile { path, name: "diff" }
+  PolledFile { path, kind }
 }
 
 // It stops at the first bad line, since a file that's given by mistake may not fit in memory.
-fn holds_a_diff(path: Path) -> Bool {
+fn holds_lines(path: Path, first: LineKind) -> Bool {
   claim never uses files except [files.read]
   claim every contents: List<u8> {
-    if succeeds and io.holds(path.display(), contents) { result == report.is_diff(contents) }
+    if succeeds and io.holds(path.display(), contents) { result == form.has_lines(contents, first) }
   }
 
-  var input = io.reader(path)
+  var input = io.reader(path), expected = first
   loop {
     invariant input.name == path.display() and input.end == system.no_limit
     invariant every contents: List<u8> {
       if io.holds(path.display(), contents) {
         input.position() <= contents.size
           and input.buffered().is_prefix_of(contents[input.position()..])
-          and report.is_diff(contents) == report.is_diff(contents[input.position()..])
+          and form.has_lines(contents, first)
+            == form.has_lines(contents[input.position()..], expected)
       }
     }
 
-    proof report.reading_on(input.buffered())
+    proof form.reading_on(input.buffered(), expected)
     (line, rest) = input.buffered().cut('\n')
     size = line.size
     if rest is not none {
-      if not report.is_line(line) { return false }
+      if not form.is_line(line, expected) { return false }
+      expected = expected.next()
       input.skip(size + 1)
-    } else if not report.could_begin_line(line) {
+    } else if not form.could_begin_line(line, expected) {
       return false
     } else if input.fill(2 * size + 1) == size {
       return size == 0
@@ -100,7 +112,7 @@ fn PolledFile.save(edit self, text: Str) {
     io.save(@path, text)
   }
 
-  if @trouble is not none { logging.info("the {@name} file is back") }
+  if @trouble is not none { logging.info("the {@kind.title} file is back") }
   @trouble = none
   @last_saved = version_of(@path)
 }
@@ -110,7 +122,7 @@ pub fn PolledFile.withdraw(edit self, reason: LogLine) {
   claim before io.remove(removed, _) { removed == old @path }
 
   if @trouble != reason {
-    logging.error("withdrawing the {@name} file", [("reason", reason)])
+    logging.error("withdrawing the {@kind.title} file", [("reason", reason)])
   }
 
   @trouble = reason

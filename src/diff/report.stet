@@ -4,6 +4,7 @@ pub module
 import manifest { FilePath, Manifest, is_plain }
 import manifest/format
 import ./diff { Difference }
+import ./form
 
 // Each line is a word and then a manifest's line, which is the old one for a removed file and the
 // new one otherwise.
@@ -85,59 +86,11 @@ pub proof fn the_text_leads_to_the_current_files(
     == listed_in(current, path)
 }
 
-// Whether `text` has only whole lines in the diff's form, in any order.
-pub spec fn is_diff(text: [u8]) -> Bool {
-  (first, some(rest)) = text.cut('\n') else return text.size == 0
-  has_form(first) and is_diff(rest)
-}
-
-pub spec fn has_form(text: [u8]) -> Bool {
-  word_on(text) is "added" | "changed" | "removed"
-    and file_on(text) is some(file)
-    and file.digest.size == 32
-    and 0 <= file.size <= 1 << 56
-    and file.path.size <= Size.max_items()
-    and is_plain(file.path)
-}
-
-// Whether `text` is a line of a diff, without its newline.
-pub fn is_line(text: [u8]) -> Bool {
-  claim result == has_form(text)
-
-  ("added" | "changed" | "removed", some(rest)) = text.cut(' ') else return false
-  entry = format.parse_line(rest) catch _ { return false }
-  is_plain(entry.path)
-}
-
-// Rules out most other files by the start of a line, whose end may be gigabytes away.
-pub fn could_begin_line(start: [u8]) -> Bool {
-  claim every text: List<u8> {
-    if start.is_prefix_of(text) and has_form(text) { result }
-  }
-
-  not start.has(0)
-    and (start.size <= "changed".size or start.cut(' ').0 is "added" | "changed" | "removed")
-}
-
-// What the start of a text shows about whether all of it is a diff.
-pub proof fn reading_on(start: [u8]) {
-  claim every text: List<u8> {
-    if start.is_prefix_of(text) {
-      match start.cut('\n') {
-        (first, some(_)) => is_diff(text) == (has_form(first) and is_diff(text[first.size + 1..]))
-        (_, none) => if is_diff(text) and text.size > 0 {
-          start.size < text.size and could_begin_line(start)
-        }
-      }
-    }
-  }
-}
-
 // So a later run accepts whatever an earlier one wrote, with any manifest and any patterns.
 pub proof fn every_text_is_a_diff(published: Manifest, current: Manifest) {
   require identical(published.patterns, current.patterns)
 
-  claim is_diff(for_scripts(diff.between(published, current)))
+  claim form.is_diff(for_scripts(diff.between(published, current)))
 
   differences = diff.between(published, current)
   lines_make_a_diff(for_scripts(differences), differences)
@@ -146,7 +99,7 @@ pub proof fn every_text_is_a_diff(published: Manifest, current: Manifest) {
 proof fn lines_make_a_diff(text: [u8], differences: [Difference]) {
   require tells(text, differences), every difference in differences { is_plain(difference.path) }
 
-  claim is_diff(text)
+  claim form.is_diff(text)
 
   if text.cut('\n').1 is some(rest) { lines_make_a_diff(rest, differences[1..]) }
 }

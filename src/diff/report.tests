@@ -25,10 +25,3 @@ test "a person gets the sizes and the totals" {
   ]
   expect for_terminal([]) == "No differences from the published manifest\n"
 }
-
-test "a line needs one of the words, a digest, a size and a plain path" {
-  digest = "ab".repeat(32)
-  expect is_line("{each("added", "changed", "removed")} {digest} 3 {each("a", "a b/%FF%25")}")
-  expect not is_line("{each("", "Added", "add", "added ")} {digest} 3 a")
-  expect not is_line("added {digest} {each("3", "3 ", "3 ../a", "3 /a", "3 a\r", "-3 a", "a")}")
-}

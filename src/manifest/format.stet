@@ -244,7 +244,7 @@ fn parse_digest(text: [u8]) -> [u8; 32]? {
 
 fn parse_size(text: [u8]) -> Size? { Size.of(try text.parse_digits(10)) }
 
-fn parse_path(text: [u8]) -> FilePath {
+pub fn parse_path(text: [u8]) -> FilePath fails Problem {
   // Otherwise a manifest with CR LF endings would be read as a list of files that end in CR.
   if text.any(byte => byte < ' ') { fail Problem.bad_escape }
   text.percent_decode() else fail Problem.bad_escape
