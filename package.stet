@@ -7,5 +7,5 @@ folder src/watch trusted
 // All that this program may access. If its code needs more, stet check says what to add.
 limits src/main.stet
   may read $--tree
-  may edit $--manifest, $--diff
+  may edit $--manifest, $--diff, $--preview
   only src/polled, src/published may use files except files.read

@@ -1,6 +1,7 @@
-// Shows the diff in the terminal, and keeps it in the file that scripts poll.
+// Shows the diff and its preview in the terminal, and keeps them in the files that scripts poll.
 import diff { Difference }
 import io
+import diff/preview { Preview }
 import diff/report
 import ./output { Output }
 import ./polled { PolledFile }
@@ -8,13 +9,25 @@ import ./polled { PolledFile }
 // The diff, or the reason that there's none.
 pub type Status = diff(List<Difference>) | trouble(LogLine)
 
-pub type Display { diff_file: PolledFile, on_screen: List<Difference>? = none }
+pub type Display {
+  diff_file: PolledFile,
+  preview_file: PolledFile?,
+  on_screen: List<Difference>? = none,
+}
 
-pub fn Display.new(take diff_file: PolledFile) -> Display { Display { diff_file } }
+pub fn Display.new(take diff_file: PolledFile, take preview_file: PolledFile?) -> Display {
+  Display { diff_file, preview_file }
+}
 
-pub fn Display.has_trouble(self) -> Bool { @diff_file.has_trouble() }
+pub fn Display.has_trouble(self) -> Bool {
+  @diff_file.has_trouble() or (@preview_file is some(file) and file.has_trouble())
+}
 
-pub fn Display.is_disturbed(self) -> Bool { @diff_file.is_disturbed() }
+// A file that something else has removed or changed since it was saved.
+pub fn Display.disturbed_file(self) -> polled.Kind? {
+  if @diff_file.is_disturbed() { return :diff }
+  if @preview_file is some(file) and file.is_disturbed() { :preview } else { none }
+}
 
 pub fn Display.show(edit self, status: Status) {
   // All that's saved is the text of this diff.
@@ -44,10 +57,26 @@ pub fn Display.show(edit self, status: Status) {
   }
 }
 
-pub fn Display.withdraw(edit self, reason: LogLine) { @diff_file.withdraw(reason) }
+pub fn Display.show_preview(edit self, shown: Preview) {
+  edit file = @preview_file else return
+  file.update(preview.for_scripts(shown))
+}
 
+pub fn Display.withdraw_preview(edit self, reason: LogLine) {
+  if edit @preview_file is some(file) { file.withdraw(reason) }
+}
+
+pub fn Display.withdraw_diff(edit self, reason: LogLine) { @diff_file.withdraw(reason) }
+
+// Removes both files as the program ends.
 pub fn Display.abandon(self) {
   claim io.remove(@diff_file.path, _) called
+  claim if @preview_file is some(file) { io.remove(file.path, _) called }
 
-  @diff_file.abandon()
+  @diff_file.abandon() catch e {
+    @preview_file?.abandon()
+    fail e
+  }
+
+  @preview_file?.abandon()
 }

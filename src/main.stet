@@ -27,10 +27,11 @@ type Command =
   | adopt                // publish the tree as the new manifest
 
 data WatchOptions {
-  diff: cli.File,  // where to keep the diff, for scripts to poll
+  diff: cli.File,      // where to keep the diff, for scripts to poll
+  preview: cli.File?,  // where to keep a preview, which moves while the tree is still busy
 }
 
-WatchOptions is cli.Cli { diff as "--diff FILE" }
+WatchOptions is cli.Cli { diff as "--diff FILE", preview as "--preview FILE" }
 
 Options is cli.Cli {
   tree as "--tree FOLDER"
@@ -48,11 +49,11 @@ UnusableManifest is Shown {
 
 const program = "manifest-differ"
 
-// A file is only ever replaced whole, and by these two, whose own claims say with what.
+// A file is only ever replaced whole, and by these three, whose own claims say with what.
 claim never uses files except [files.read, io.save, io.remove, published.adopt]
-claim never uses io.save except [Display.show, published.adopt]
+claim never uses io.save except [Display.show, Display.show_preview, published.adopt]
 
-// Only the diff file is ever removed, as these three claim.
+// Only the diff file and the preview are ever removed, as these three claim.
 claim never uses io.remove except [PolledFile.start, PolledFile.withdraw, PolledFile.abandon]
 
 // No diff that's shown has a path that the command line's patterns cover.
@@ -104,24 +105,38 @@ fn check_options(options: Options) -> temporary.Patterns {
   patterns
 }
 
-fn watch(options: Options, diff_path: Path, adoption_requests: sockets.SignalQueue) {
-  // Unless the diff file itself is refused, a run that gives up has first tried to remove it.
-  claim if fails and PolledFile.start never called { is_within returned true or is_within failed _ }
+// Removes what an earlier run left at this path, unless the path or the file there is refused.
+fn take_over(path: Path, kind: polled.Kind, options: Options) -> PolledFile {
+  claim PolledFile.start(path, kind) called or is_within returned true or is_within failed _
 
-  top = options.tree.path()
-  if is_within(diff_path, top) { refuse("--diff can't be inside the tree") }
-  if is_within(diff_path, manifest_target(options)) { refuse("--diff can't be the manifest") }
+  if is_within(path, options.tree.path()) { refuse("--{kind.title} can't be inside the tree") }
+  if is_within(path, manifest_target(options)) { refuse("--{kind.title} can't be the manifest") }
+  PolledFile.start(path, kind) catch ForeignFile(_) {
+    refuse("the file at --{kind.title} isn't a {kind.title}")
+  }
+}
 
-  // This comes before all else that can fail, so that a run that gives up leaves no earlier diff.
-  diff_file = PolledFile.start(diff_path, :diff) catch ForeignFile(_) {
-    refuse("the file at --diff isn't a diff")
+fn take_over_preview(options: Options, watching: WatchOptions) -> PolledFile? {
+  path = (try watching.preview).path()
+  if is_within(path, watching.diff.path()) { refuse("--preview can't be the diff file") }
+  take_over(path, :preview, options)
+}
+
+fn watch(options: Options, watching: WatchOptions, adoption_requests: sockets.SignalQueue) {
+  // Unless a file itself is refused, a run that gives up has first tried to remove it.
+  claim take_over(_, :diff, _) called and take_over_preview called
+
+  // This comes before all else that can fail, so that a run that gives up leaves no earlier file.
+  diff_file = take_over(watching.diff.path(), :diff, options) catch e {
+    // Only the first mistake is reported.
+    _ = take_over_preview(options, watching) catch _ { none }
+    fail e
   }
 
-  display = Display.new(diff_file)
-
+  display = Display.new(diff_file, take_over_preview(options, watching))
   stop.at_signal(display, () => {
     patterns = check_options(options)
-    tree = Tree.watch(top, patterns, options.quiet)
+    tree = Tree.watch(options.tree.path(), patterns, options.quiet)
     last = Published.load(options.manifest.path(), patterns)
     if last.content is :unusable(reason) { fail UnusableManifest { reason } }
     session.run(tree, last, display, adoption_requests)
@@ -137,8 +152,8 @@ fn run() {
   options = cli.read<Options>(program)
   match options.command {
     // SIGUSR1 is caught from the start, since it would otherwise end the program.
-    :watch(WatchOptions { diff }) =>
-      sockets.receive_signals([:usr1], requests => watch(options, diff.path(), requests))
+    :watch(watching) =>
+      sockets.receive_signals([:usr1], requests => watch(options, watching, requests))
     :adopt => adopt(options)
   }
 }

@@ -61,7 +61,9 @@ fn Session.keep_up(edit self, adoption_requests: sockets.SignalQueue) {
   loop {
     if adoption_requests.next(wait: 0s) is not none { @request_adoption() }
     @step() catch e {
-      @display.withdraw("the watcher is stopping") catch also { logging.error("{also}") }
+      reason: LogLine = "the watcher is stopping"
+      @display.withdraw_diff(reason) catch also { logging.error("{also}") }
+      @display.withdraw_preview(reason) catch also { logging.error("{also}") }
       fail e
     }
   }
@@ -89,8 +91,8 @@ fn Session.step(edit self) {
     needs_refresh = true
   }
 
-  if @display.is_disturbed() {
-    logging.warn("something else has changed the diff file")
+  if @display.disturbed_file() is some(kind) {
+    logging.warn("something else has changed the {kind.title} file")
     needs_refresh = true
   }
 
@@ -126,7 +128,15 @@ fn Session.refresh(edit self) {
   }
 
   view = @view else return
-  @display.show(compare(@published.content, view))
+  status = compare(@published.content, view)
+  @display.show(status)
+
+  // This comes second, since `quiet` says that the diff file is up to date.
+  match take status {
+    :diff(differences) => @display.show_preview(:quiet(differences))
+    :trouble(reason) => @display.withdraw_preview(reason)
+  }
+
   @retry_at = if @display.has_trouble() { Clock.monotonic() + retry_interval } else { none }
 }
 

@@ -1,4 +1,4 @@
-// Ends `watch` at SIGTERM, SIGINT or SIGHUP, and takes its diff file away first.
+// Ends `watch` at SIGTERM, SIGINT or SIGHUP, and takes its diff and its preview away first.
 import cores
 import error
 import logging
@@ -36,14 +36,14 @@ fn wait_for_signal(level: Int, display: Display) {
 }
 
 fn end_by(signal: unix.SignalKind, display: Display) {
-  // The program only ends once no save can come, and it has then tried to remove the file.
+  // The program only ends once no save can come, and it has then tried to remove the files.
   claim before tasks.Exit.quit(_) {
     Signals.exit_with_signal(signal) called
       and Saves.forbid returned true
       and after Saves.forbid() returned _ { Display.abandon called }
   }
 
-  // The file goes at once, and again after a save that may have put it back.
+  // The files go at once, and again after a save that may have put one back.
   while not Saves.forbid() {
     display.abandon() catch _ {}
     _ = tasks.sleep(save_poll_interval)
