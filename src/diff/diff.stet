@@ -35,7 +35,7 @@ pub fn between(published: Manifest, current: Manifest) -> List<Difference> {
   in_path_order(changes_by_path(published, current))
 }
 
-fn changes_by_path(published: Manifest, current: Manifest) -> Map<FilePath, Change> {
+internal fn changes_by_path(published: Manifest, current: Manifest) -> Map<FilePath, Change> {
   claim every path: FilePath {
     result.has(path) == (published.files.get(path) != current.files.get(path))
   }

@@ -24,7 +24,7 @@ pub fn for_scripts(differences: [Difference]) -> Text {
   text
 }
 
-fn line(difference: Difference) -> Text {
+internal fn line(difference: Difference) -> Text {
   claim says(result, difference) and not result.bytes.has('\n')
 
   match difference.change {

@@ -1,0 +1,16 @@
+// What one look at a busy tree found.
+pub module
+
+import ./manifest { FilePath, Manifest, is_plain }
+
+pub data Glimpse {
+  settled: Manifest,        // the files that had been still for a whole quiet interval
+  changing: Set<FilePath>,  // the tree's other files
+  recent: Set<FilePath>,    // paths that are known to have changed within it, present or not
+  is_absence_new: Bool,     // whether any file that's missing may have gone within it
+} where every path in changing { is_plain(path) and not settled.patterns.cover(path) }
+
+// Whether it's too soon to say what's at this path.
+pub fn Glimpse.is_unsettled(self, path: [u8]) -> Bool {
+  @changing.has(path) or @recent.has(path) or (@is_absence_new and not @settled.files.has(path))
+}
