@@ -21,17 +21,36 @@ pub data Scan {
   saw_busy_folder: Bool,
 }
 
+// What a busy tree has. Those that are `changing` haven't been read.
+pub data Survey { settled: Manifest, changing: Set<FilePath> }
+
+pub fn Survey.empty(patterns: temporary.Patterns) -> Survey {
+  Survey { settled: Manifest.empty(patterns), changing: Set() }
+}
+
+// What it takes for a file to count as still.
+pub data Stillness {
+  quiet_since: Moment,
+  // Give up on a file as soon as it changes, or reading a huge one would hold up the preview.
+  is_previewing: Bool = false,
+  // Don't accept a change time in the future, since the events that would tell may be lost.
+  doubts_future: Bool = false,
+}
+
+type FileState = still(Fingerprint) | changing | gone
+
 // Lists the whole tree, and reads each file that the cache can't vouch for.
 // A file that disappears during the scan is left out, but one that can't be read fails it.
-// So does one that has changed after `quiet_since`.
+// So does one that isn't still.
 pub fn scan(
   top: io.Folder,
   patterns: temporary.Patterns,
-  quiet_since: Moment,
+  stillness: Stillness,
   edit cache: Cache,
 ) -> Scan fails io.Error | Unsettled {
   claim if succeeds { identical(result.files.patterns, patterns) }
 
+  quiet_since = stillness.quiet_since
   var found = Manifest.empty(patterns), saw_busy_folder = false
   file_trees.walk_in(top, entry => {
     if not tasks.yield_now() { fail file_trees.error_at(entry, :canceled) }
@@ -40,7 +59,7 @@ pub fn scan(
     if entry.event is :failed(reason) { fail file_trees.error_at(entry, reason) }
     if entry.event is :leaving(_) and is_busy(top, path, quiet_since) { saw_busy_folder = true }
     if entry.event is :found(:file)
-        and fingerprint_of(entry, quiet_since, edit cache) is some(fingerprint) {
+        and fingerprint_of(entry, stillness, edit cache) is some(fingerprint) {
       found.add(path, fingerprint) catch refusal {
         match refusal {
           :not_plain => panic("a walk gives plain paths")
@@ -66,39 +85,106 @@ fn is_busy(top: io.Folder, folder: [u8], quiet_since: Moment) -> Bool {
   metadata.changed.moment() > quiet_since
 }
 
+// Like `scan`, for a busy tree. A file that isn't still, or is in `recent`, is only listed.
+pub fn survey(
+  top: io.Folder,
+  patterns: temporary.Patterns,
+  stillness: Stillness,
+  recent: Set<FilePath>,
+  edit cache: Cache,
+) -> Survey fails io.Error {
+  claim if succeeds { identical(result.settled.patterns, patterns) }
+
+  var found = Survey.empty(patterns)
+  file_trees.walk_in(top, entry => {
+    if not tasks.yield_now() { fail file_trees.error_at(entry, :canceled) }
+    path = entry.relative_path
+    if patterns.cover(path) { return :skip }
+    if entry.event is :failed(reason) and not has_gone(reason) {
+      fail file_trees.error_at(entry, reason)
+    }
+
+    if entry.event is not :found(:file) { return :enter }
+    state: FileState = if recent.has(path) {
+      :changing
+    } else {
+      state_of(entry, stillness, edit cache)
+    }
+
+    match state {
+      :still(fingerprint) => found.settled.add(path, fingerprint) catch refusal {
+        match refusal {
+          :not_plain => panic("a walk gives plain paths")
+          :temporary => panic("temporary paths were skipped above")
+          :repeated => found.changing.add(path)  // It was made again while its folder was read.
+        }
+      }
+      :changing => found.changing.add(path)
+      :gone => {}
+    }
+
+    :enter
+  })
+
+  cache.keep_only(found.settled.files)
+  found
+}
+
+// Whether a folder couldn't be read only because it's no longer there.
+pub fn has_gone(reason: system.FsError) -> Bool { reason is :missing | :not_folder | :link }
+
+fn state_of(entry: file_trees.WalkEntry, stillness: Stillness, edit cache: Cache) -> FileState {
+  fingerprint = fingerprint_of(entry, stillness, edit cache) catch e {
+    io.Error(error) = e else return :changing
+
+    // Reading also fails if the file is cut short or replaced meanwhile.
+    now = file_trees.metadata_of(entry) else return :gone
+    if error.reason is :busy or not stillness.allows(now) { return :changing }
+    fail error
+  }
+
+  if fingerprint is some(found) { :still(found) } else { :gone }
+}
+
 // Returns none if the entry is no longer a regular file.
 fn fingerprint_of(
   entry: file_trees.WalkEntry,
-  quiet_since: Moment,
+  stillness: Stillness,
   edit cache: Cache,
 ) -> Fingerprint? {
+  path = entry.relative_path
   listed = try file_trees.metadata_of(entry)
-  check_settled(entry, listed, quiet_since)
-  if cache.recall(entry.relative_path, Stamp.of(listed)) is some(known) { return known }
+  if not stillness.allows(listed) { fail Unsettled { path } }
+  if cache.recall(path, Stamp.of(listed)) is some(known) { return known }
 
   file = try file_trees.open_entry(entry)
   opened = file_details.metadata_of(file)
   if opened.kind != :file { return none }
-  fingerprint = read_fingerprint(file)
-  check_settled(entry, file_details.metadata_of(file), quiet_since)
-  cache.remember(entry.relative_path, Reading { stamp: Stamp.of(opened), fingerprint })
+  stamp = Stamp.of(opened)
+  fingerprint = read_fingerprint(file, () => {
+    if stillness.is_previewing and Stamp.of(file_details.metadata_of(file)) != stamp {
+      fail Unsettled { path }
+    }
+  })
+
+  if not stillness.allows(file_details.metadata_of(file)) { fail Unsettled { path } }
+  cache.remember(path, Reading { stamp, fingerprint })
   fingerprint
 }
 
 // A time in the future comes from a clock that's wrong, and waiting for it could take years.
-fn check_settled(entry: file_trees.WalkEntry, metadata: unix.Metadata, quiet_since: Moment) {
+fn Stillness.allows(self, metadata: unix.Metadata) -> Bool {
   changed = metadata.changed.moment()
-  if changed > quiet_since and changed <= Clock.now() {
-    fail Unsettled { path: entry.relative_path }
-  }
+  changed <= @quiet_since or (changed > Clock.now() and not @doubts_future)
 }
 
-fn read_fingerprint(file: io.File) -> Fingerprint {
+fn read_fingerprint<E>(file: io.File, after_each_chunk: fn() fails E) -> Fingerprint {
   var hash = sha256.Sha256.new(), size = 0
   file.read_with(chunk => {
     if not tasks.yield_now() { fail file.error(:canceled) }
     hash.add(chunk)
     size += chunk.size
+    after_each_chunk()
   })
 
   Fingerprint { size, digest: hash.digest() }

@@ -12,7 +12,12 @@ with Fs, Disk, FileInfo, FileControl =
 
 fn scanned() -> Manifest {
   var cache = Cache.new()
-  scan(io.Folder.open_to_read("out"), patterns(), Clock.now(), edit cache).files
+  scan(
+    io.Folder.open_to_read("out"),
+    patterns(),
+    Stillness { quiet_since: Clock.now() },
+    edit cache,
+  ).files
 }
 
 fn first_files() -> Manifest { manifest_of([("a", "one"), ("lib/b", "")]) }
@@ -40,4 +45,30 @@ test "links, pipes and empty folders are left out" {
 test "a file or a folder that can't be read isn't taken for a missing one" {
   file_details.chmod("out/{each("a", "lib")}", 0)
   expect scanned() fails io.Error { reason: :denied, .. }
+}
+
+// Surveys the tree with a quiet interval of a second.
+fn surveyed(recent: [Str] = [], doubts_future: Bool = false) -> Survey {
+  var cache = Cache.new()
+  stillness = Stillness { quiet_since: Clock.now() - 1s, is_previewing: true, doubts_future }
+  paths = Set<FilePath>.of(recent.map(path => copy path.bytes))
+  survey(io.Folder.open_to_read("out"), patterns(), stillness, paths, edit cache)
+}
+
+test "a survey only lists a file that has just changed, and reads the others" {
+  file_details.chmod("out/a", 0)
+  Fs.write_file("out/a.tmp", "half")
+  is_heard = each(true, false)
+  _ = tasks.sleep(2s)
+  if not is_heard { file_details.chmod("out/a", 0) }
+
+  found = surveyed(if is_heard { ["a", "gone"] } else { [] })
+  expect found.settled.files == manifest_of([("lib/b", "")]).files
+  expect found.changing.keys() == ["a".bytes]
+}
+
+test "a survey doesn't take a file or a folder that can't be read for a missing one" {
+  file_details.chmod("out/{each("a", "lib")}", 0)
+  _ = tasks.sleep(2s)
+  expect surveyed() fails io.Error { reason: :denied, .. }
 }

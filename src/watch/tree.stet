@@ -151,7 +151,7 @@ fn look(top: Path, patterns: temporary.Patterns, quiet: Duration, edit cache: Ca
   found = scan.scan(
     io.Folder.open_to_read(top),
     patterns,
-    Clock.now() - quiet,
+    scan.Stillness { quiet_since: Clock.now() - quiet },
     edit cache,
   ) catch e {
     match e {
