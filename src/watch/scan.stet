@@ -28,6 +28,8 @@ pub fn Survey.empty(patterns: temporary.Patterns) -> Survey {
   Survey { settled: Manifest.empty(patterns), changing: Set() }
 }
 
+pub fn Survey.has(self, path: [u8]) -> Bool { @settled.files.has(path) or @changing.has(path) }
+
 // What it takes for a file to count as still.
 pub data Stillness {
   quiet_since: Moment,
