@@ -7,6 +7,7 @@ import system
 import tasks
 import unix
 import manifest/temporary
+import ./activity { Activity }
 import ./burst { Burst }
 import ./cache { Doubt }
 
@@ -19,13 +20,18 @@ pub type Listener {
   doubt: Doubt = :paths(Set()),
   suspects_change: Bool = false,               // something may have changed that no event has named
   pub readonly has_lost_events: Bool = false,  // in this burst
+  pub activity: Activity?,                     // only kept for a preview
 }
 
 type Watch { events: file_watch.TreeWatch, folder: io.Stat }
 
 // It starts in a burst, since a build may already be in the middle of one.
-pub fn Listener.start(top: Path, patterns: temporary.Patterns) -> Listener {
-  var listener = Listener { top, patterns, burst: Burst.new(Clock.monotonic()) }
+pub fn Listener.start(
+  top: Path,
+  patterns: temporary.Patterns,
+  take activity: Activity?,
+) -> Listener {
+  var listener = Listener { top, patterns, activity, burst: Burst.new(Clock.monotonic()) }
   listener.watch = listener.open_watch()
   listener
 }
@@ -96,6 +102,7 @@ fn Listener.note(edit self, change: unix.Change) {
         | :moved_here | :unreadable => {
       if @patterns.cover(change.name) { return @note_temporary(change) }
       if edit @doubt is :paths(paths) { paths.add(change.name) }
+      if edit @activity is some(activity) { activity.hear(change, Clock.monotonic()) }
       @note_event()
     }
   }
@@ -144,6 +151,7 @@ pub fn Listener.rescan(edit self, reason: LogLine) {
 fn Listener.doubt_everything(edit self, reason: LogLine) {
   if @doubt is not :everything { logging.info("rescanning the tree", [("reason", reason)]) }
   @doubt = :everything
+  if edit @activity is some(activity) { activity.note_lost_events(Clock.monotonic()) }
 }
 
 fn Listener.drop_watch(edit self) {
@@ -159,11 +167,16 @@ pub fn Listener.note_event(edit self) {
 
 pub fn Listener.begin_burst(edit self) {
   if @burst is none { @burst = Burst.new(Clock.monotonic()) }
+  if edit @activity is some(activity) { activity.ask_for_look(Clock.monotonic()) }
+}
+
+pub fn Listener.time_to_look(self) -> Duration {
+  @activity?.time_to_look(Clock.monotonic()) else forever
 }
 
 pub fn Listener.is_watching(self) -> Bool { @watch is not none }
 
-// Returns what may have changed since the last call. Call it as a scan begins.
+// Returns what may have changed since the last call. Call it as a scan or a look begins.
 pub fn Listener.take_doubt(edit self) -> Doubt {
   @suspects_change = false
   replace(edit @doubt, :paths(Set()))

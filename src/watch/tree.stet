@@ -3,13 +3,15 @@ pub module
 
 import io
 import logging
-import manifest { Manifest }
+import manifest { FilePath, Manifest }
 import tasks
 import manifest/format
+import manifest/glimpse { Glimpse }
 import manifest/temporary
+import ./activity { Activity }
 import ./cache { Cache }
 import ./listener { Listener }
-import ./scan
+import ./scan { Stillness, Survey }
 
 pub type Tree {
   top: Path,
@@ -23,6 +25,9 @@ pub type Tree {
 // What was in the tree at a moment when it was quiet.
 pub type View = files(Manifest) | missing | unreadable(io.Error)
 
+// What was in the tree when it was looked at while busy.
+pub type BusyView = files(Glimpse) | unreadable(io.Error)
+
 // What one scan says, before it's known whether to believe it.
 type Look = sure(View) | unsure(View) | unsettled
 
@@ -35,8 +40,21 @@ const poll_interval = 250ms
 // How long to listen after a scan, for the events of its last moments.
 const late_events_wait = 10ms
 
-pub fn Tree.watch(top: Path, patterns: temporary.Patterns, quiet: Duration) -> Tree {
-  Tree { top, patterns, quiet, listener: Listener.start(top, patterns), cache: Cache.new() }
+// With a `look_interval`, it's also to be looked at that often while it's busy.
+pub fn Tree.watch(
+  top: Path,
+  patterns: temporary.Patterns,
+  quiet: Duration,
+  look_interval: Duration? = none,
+) -> Tree {
+  activity = look_interval.map(interval => Activity.new(quiet, interval, Clock.monotonic()))
+  Tree {
+    top,
+    patterns,
+    quiet,
+    listener: Listener.start(top, patterns, activity),
+    cache: Cache.new(),
+  }
 }
 
 // Waits briefly for events, and reads the tree if a burst has ended. Call it in a loop.
@@ -44,7 +62,7 @@ pub fn Tree.next(edit self) -> View? {
   claim identical(@patterns, old @patterns)
   claim if succeeds and result is some(:files(found)) { identical(found.patterns, @patterns) }
 
-  @listener.listen(min(poll_interval, @time_left()))
+  @listener.listen(min(poll_interval, min(@time_left(), @listener.time_to_look())))
   @listener.follow_top()
   if @time_left() > 0s { return none }
 
@@ -68,6 +86,14 @@ pub fn Tree.next(edit self) -> View? {
       @listener.note_event()
       return none
     }
+  }
+
+  if edit @listener.activity is some(activity) {
+    activity.settle(match view {
+      :files(found) => found.files
+      :missing => Map()
+      :unreadable(_) => none
+    })
   }
 
   if @listener.end_burst() is some(burst) and burst.events > 0 {
@@ -135,9 +161,14 @@ fn Tree.time_left(self) -> Duration {
 // A scan can take minutes, and the system's queue of events would overflow if nobody read it.
 fn Tree.read_while_listening(edit self) -> Look {
   @cache.forget(@listener.take_doubt())
+  stillness = Stillness {
+    quiet_since: Clock.now() - @quiet,
+    is_previewing: @listener.activity is not none,
+  }
+
   seen = tasks.cancel_when_with(
     edit @listener,
-    () => look(@top, @patterns, @quiet, edit @cache),
+    () => look(@top, @patterns, stillness, edit @cache),
     (edit listener) => listener.listen_during_scan(),
   )
 
@@ -147,13 +178,8 @@ fn Tree.read_while_listening(edit self) -> Look {
 }
 
 // It's unsettled if a file's own change time shows that the tree hasn't been quiet for long enough.
-fn look(top: Path, patterns: temporary.Patterns, quiet: Duration, edit cache: Cache) -> Look {
-  found = scan.scan(
-    io.Folder.open_to_read(top),
-    patterns,
-    scan.Stillness { quiet_since: Clock.now() - quiet },
-    edit cache,
-  ) catch e {
+fn look(top: Path, patterns: temporary.Patterns, stillness: Stillness, edit cache: Cache) -> Look {
+  found = scan.scan(io.Folder.open_to_read(top), patterns, stillness, edit cache) catch e {
     match e {
       // A folder that's replaced while it's read gives an error too.
       io.Error(error) => return :unsure(:unreadable(error))
@@ -165,4 +191,68 @@ fn look(top: Path, patterns: temporary.Patterns, quiet: Duration, edit cache: Ca
   }
 
   if found.saw_busy_folder { :unsure(:files(found.files)) } else { :sure(:files(found.files)) }
+}
+
+// Looks at the tree if that's due. Call it whenever `next` has no view. It's none if the look only
+// found the tree as it was, as after an event for a temporary name.
+pub fn Tree.look_while_busy(edit self) -> BusyView? {
+  claim identical(@patterns, old @patterns)
+  claim if succeeds and result is some(:files(seen)) { identical(seen.settled.patterns, @patterns) }
+
+  if @listener.time_to_look() > 0s { return none }
+  began = Clock.monotonic()
+  found = @survey_while_listening(began)
+  @listener.follow_top()
+
+  edit activity = @listener.activity else panic("only an activity asks for a look")
+  view: BusyView = match take found {
+    :listed(files) => :files(activity.interpret(files, began, Clock.monotonic()))
+    :unreadable(e) => :unreadable(e)
+  }
+
+  activity.end_look(Clock.monotonic())
+  if activity.is_busy or view is :unreadable(_) { view } else { none }
+}
+
+type Surveyed = listed(Survey) | unreadable(io.Error)
+
+fn Tree.survey_while_listening(edit self, began: MonotonicTime) -> Surveyed {
+  edit activity = @listener.activity else panic("only an activity asks for a look")
+  recent = activity.begin_look(began)
+  stillness = Stillness {
+    quiet_since: Clock.now() - @quiet,
+    is_previewing: true,
+    doubts_future: activity.was_deaf_lately(began),
+  }
+
+  if @listener.obstacle is some(e) { return :unreadable(e) }
+  if not @listener.is_watching() { return :listed(Survey.empty(@patterns)) }
+
+  @cache.forget(@listener.take_doubt())
+  found = tasks.cancel_when_with(
+    edit @listener,
+    () => survey(@top, @patterns, stillness, recent, edit @cache),
+    (edit listener) => listener.listen_during_scan(),
+  )
+
+  @listener.listen(late_events_wait)
+  found
+}
+
+fn survey(
+  top: Path,
+  patterns: temporary.Patterns,
+  stillness: Stillness,
+  recent: Set<FilePath>,
+  edit cache: Cache,
+) -> Surveyed {
+  folder = io.Folder.open_to_read(top) catch e {
+    return if scan.has_gone(e.reason) { :listed(Survey.empty(patterns)) } else { :unreadable(e) }
+  }
+
+  found = scan.survey(folder, patterns, stillness, recent, edit cache) catch e {
+    return :unreadable(e)
+  }
+
+  :listed(found)
 }

@@ -226,3 +226,85 @@ test "temporary writes that keep overflowing the queue of events don't hold the 
 
   expect views is [:files(found), ..] and found.files == manifest_of([("a", "two")]).files
 }
+
+// The quiet interval is a second, and a busy tree is looked at every 200 ms.
+fn previewed_tree() -> Tree {
+  _ = tasks.sleep(1m)
+  var tree = Tree.watch("out", patterns(), 1s, 200ms)
+  expect tree.looks_during(2s).is_empty()
+  tree
+}
+
+fn Tree.looks_during(edit self, time: Duration) -> List<Glimpse> {
+  var looks = List<Glimpse>()
+  start = Clock.monotonic()
+  while Clock.monotonic() - start < time {
+    if @next() is none and @look_while_busy() is some(view) {
+      :files(seen) = view else panic("the tree is readable")
+      looks.push(seen)
+    }
+  }
+
+  looks
+}
+
+// Keeps the tree busy for two seconds, and returns the last look at it.
+fn Tree.look_through_noise(edit self) -> Glimpse {
+  var looks = List<Glimpse>()
+  for _ in 0..8 {
+    write("log", "line")
+    looks.append(@looks_during(200ms))
+  }
+
+  looks.last() else panic("there was no look")
+}
+
+test "a finished file is read once, for the looks and the view together" {
+  var tree = previewed_tree()
+  write("b", "new")
+  seen = tree.look_through_noise()
+  expect seen.settled.files == manifest_of([("a", "one"), ("b", "new")]).files
+  expect seen.changing.keys() == ["log".bytes]
+
+  // This would show if the file were read again.
+  Fs.files["out/b"] = "NEW".bytes
+  expect tree.look_through_noise().settled.files == seen.settled.files
+  tree.expect_one_view([("a", "one"), ("b", "new"), ("log", "line")])
+}
+
+test "lost events make the next look read every file again" {
+  var tree = previewed_tree()
+  _ = tree.look_through_noise()
+  change_unseen()
+  Watch.emit(-1, :events_lost, false, 0, [])
+  expect tree.look_through_noise().settled.files == manifest_of([("a", "two")]).files
+}
+
+test "a quiet tree isn't looked at on a timer" {
+  var tree = previewed_tree()
+  _ = tree.look_through_noise()
+  _ = tree.looks_during(2s)
+  before = Disk.open.calls.size
+  expect tree.looks_during(1m).is_empty() and Disk.open.calls.size == before
+}
+
+test "temporary names, lost events and a rescan don't make the tree busy" {
+  var tree = previewed_tree()
+  for _ in 0..10 {
+    write("b.tmp", "scratch")
+    io.remove("out/b.tmp")
+    Watch.emit(-1, :events_lost, false, 0, [])
+    expect tree.looks_during(200ms).is_empty()
+  }
+
+  tree.rescan("it's a test")
+  expect tree.looks_during(1m).is_empty()
+}
+
+test "a write through a temporary hard link makes the tree busy at the first look" {
+  io.rename("out/a", "out/a.tmp")
+  file_details.make_hard_link("out/a.tmp", "out/a")
+  var tree = previewed_tree()
+  write("a.tmp", "two")
+  expect tree.looks_during(250ms) is [seen, ..] and seen.changing.keys() == ["a".bytes]
+}
