@@ -13,6 +13,7 @@ pub type Display {
   diff_file: PolledFile,
   preview_file: PolledFile?,
   on_screen: List<Difference>? = none,
+  last_preview: Text? = none,
 }
 
 pub fn Display.new(take diff_file: PolledFile, take preview_file: PolledFile?) -> Display {
@@ -59,10 +60,17 @@ pub fn Display.show(edit self, status: Status) {
 
 pub fn Display.show_preview(edit self, shown: Preview) {
   edit file = @preview_file else return
-  file.update(preview.for_scripts(shown))
+  text = preview.for_scripts(shown)
+  file.update(text)
+  if shown is :busy(lines) and @last_preview != text {
+    Output.print_progress(preview.for_terminal(lines))
+  }
+
+  @last_preview = text
 }
 
 pub fn Display.withdraw_preview(edit self, reason: LogLine) {
+  @last_preview = none
   if edit @preview_file is some(file) { file.withdraw(reason) }
 }
 

@@ -13,25 +13,32 @@ import ./stop
 
 // Compares a build's output tree with the last published manifest.
 data Options {
-  tree: cli.File,        // the build's output folder
-  manifest: cli.File,    // the published manifest
-  temp: List<Text>,      // ignore the files and folders that match this, as in '*.tmp'
-  quiet: Quiet = 500ms,  // how long the tree has to be quiet before it's read
+  tree: cli.File,           // the build's output folder
+  manifest: cli.File,       // the published manifest
+  temp: List<Text>,         // ignore the files and folders that match this, as in '*.tmp'
+  quiet: Interval = 500ms,  // how long the tree has to be quiet before it's read
   command: Command,
 }
 
-type Quiet = Duration where it > 0s, "has to be more than 0s"
+type Interval = Duration where it > 0s, "has to be more than 0s"
 
 type Command =
   | watch(WatchOptions)  // keep a running diff, and adopt the tree at SIGUSR1
   | adopt                // publish the tree as the new manifest
 
 data WatchOptions {
-  diff: cli.File,      // where to keep the diff, for scripts to poll
-  preview: cli.File?,  // where to keep a preview, which moves while the tree is still busy
+  diff: cli.File,            // where to keep the diff, for scripts to poll
+  preview: cli.File?,        // where to keep a preview, which moves while the tree is still busy
+  look_interval: Interval?,  // how long to wait between looks at a busy tree (default: 2s)
+} where look_interval is none or preview is not none, "--every needs --preview"
+
+WatchOptions is cli.Cli {
+  diff as "--diff FILE"
+  preview as "--preview FILE"
+  look_interval as "--every TIME"
 }
 
-WatchOptions is cli.Cli { diff as "--diff FILE", preview as "--preview FILE" }
+const default_look_interval = 2s
 
 Options is cli.Cli {
   tree as "--tree FOLDER"
@@ -136,7 +143,9 @@ fn watch(options: Options, watching: WatchOptions, adoption_requests: sockets.Si
   display = Display.new(diff_file, take_over_preview(options, watching))
   stop.at_signal(display, () => {
     patterns = check_options(options)
-    tree = Tree.watch(options.tree.path(), patterns, options.quiet)
+    look_interval: Duration? =
+      watching.preview.map(_ => watching.look_interval else default_look_interval)
+    tree = Tree.watch(options.tree.path(), patterns, options.quiet, look_interval)
     last = Published.load(options.manifest.path(), patterns)
     if last.content is :unusable(reason) { fail UnusableManifest { reason } }
     session.run(tree, last, display, adoption_requests)

@@ -8,11 +8,20 @@ import tasks
 const max_waiting_lines = 1000
 const added = tasks.Notify.new()
 
-pub shared port Output = Backlog { print, log, next_screen, next_lines, close, is_closed }
+pub shared port Output = Backlog {
+  print,
+  print_progress,
+  log,
+  next_screen,
+  next_lines,
+  close,
+  is_closed,
+}
 
 // What's waiting to be written.
 pub type Backlog {
   screen: Text? = none,
+  progress: Text? = none,  // to follow the screen
   lines: List<LogLine> = [],
   dropped_lines: Int = 0,
   is_screen_closed: Bool = false,
@@ -20,9 +29,16 @@ pub type Backlog {
 
 pub fn Backlog.new() -> Backlog { Backlog {} }
 
-// It takes the place of a text that's still waiting, which is out of date.
+// It takes the place of the texts that are still waiting, which are out of date.
 pub fn Backlog.print(edit self, take text: Text) {
   @screen = text
+  @progress = none
+  added.wake_all()
+}
+
+// It only takes the place of earlier progress, so the reader still gets the latest diff.
+pub fn Backlog.print_progress(edit self, take text: Text) {
+  @progress = text
   added.wake_all()
 }
 
@@ -31,7 +47,7 @@ pub fn Backlog.log(edit self, take line: LogLine) {
   added.wake_all()
 }
 
-fn Backlog.next_screen(edit self) -> Text? { @screen.take() }
+fn Backlog.next_screen(edit self) -> Text? { @screen.take() else @progress.take() }
 
 fn Backlog.next_lines(edit self) -> List<LogLine>? {
   if @lines.is_empty() { return none }
@@ -98,4 +114,14 @@ test "only the latest screen is kept, and the log says how many lines it had no 
   expect lines.size == 1001 and lines[999] == "line 1000"
   expect lines[1000] == "warn: the log wasn't being read dropped_lines=2"
   expect backlog.next_lines() is none
+}
+
+test "progress never takes the place of a screen" {
+  var backlog = Backlog.new()
+  backlog.print_progress("first")
+  backlog.print("screen")
+  backlog.print_progress("second")
+  backlog.print_progress("third")
+  expect backlog.next_screen() == "screen" and backlog.next_screen() == "third"
+  expect backlog.next_screen() is none
 }

@@ -1,9 +1,11 @@
 // These tests run `watch --preview` on a simulated machine. The numbered cases are the owner's.
 import file_details
 import io
+import sim
 import server/scenarios {
   HostProcess, main_host, read_file, remove_file, start_command, wait, write_file,
 }
+import ./machine { line }
 import ./main
 
 const v1 = "2d27fbdf4e8ca207afbfa388ca9172fbcc6c70e534af2476b3b704f87debadcf 3"
@@ -31,7 +33,7 @@ fn stat(path: Path) -> io.Stat? {
 }
 
 fn start_watching(more_options: Str = "") -> HostProcess {
-  watcher = start_command("{with_preview} {more_options}")
+  watcher = start_command("{with_preview} --every 200ms {more_options}")
   wait(4s)
   expect read_file("preview") == "quiet\n"
   watcher
@@ -58,6 +60,130 @@ test "case 1: a quiet preview has the diff's lines, and temporary files leave it
   })
 }
 
+// Waits, while a line is added to the log every 50 ms. Returns each preview that was seen.
+fn make_noise(time: Duration) -> List<Text?> {
+  var seen = List<Text?>()
+  start = Clock.monotonic()
+  while Clock.monotonic() - start < time {
+    on_machine(() => {
+      log = io.open_to_write("out/log")
+      log.add("line\n")
+      log.close()
+    })
+
+    wait(50ms)
+    seen.push_unique(read_file("preview"))
+  }
+
+  seen
+}
+
+test "case 2: finished files show while another is busy" with scenarios {
+  with_machine(() => {
+    watcher = start_watching()
+    _ = make_noise(100ms)
+    write_file("out/app", "v2\n")
+    write_file("out/new.tmp", "v1\n")
+    on_machine(() => io.rename("out/new.tmp", "out/new"))
+    remove_file("out/old")
+    write_file("out/x.tmp", "half")
+    _ = make_noise(750ms)
+    expect read_file("preview")
+      == "busy\nchanged {v2} app\npending log\nadded {v1} new\nremoved {v1} old\n"
+    expect read_file("diff") == ""
+    expect watcher.stdout().lines()[2..] == [
+      "busy: 0 added, 0 removed, 0 changed, 4 pending",
+      "busy: 1 added, 1 removed, 1 changed, 1 pending",
+    ]
+
+    remove_file("out/log")
+    wait(1s)
+    lines = "changed {v2} app\nadded {v1} new\nremoved {v1} old\n"
+    expect read_file("preview") == "quiet\n{lines}" and read_file("diff") == lines
+  })
+}
+
+test "case 3: a path is pending for the quiet interval, whatever it holds" with scenarios {
+  with_machine(() => {
+    _ = start_watching("--quiet 3s")
+    remove_file("out/old")
+    write_file("out/app", "v1\n")
+    write_file("out/a\nb", "v1\n")
+    var seen = make_noise(1s)
+    expect read_file("preview") == "busy\npending a%0Ab\npending app\npending log\npending old\n"
+
+    write_file("out/old", "v1\n")
+    seen.append(make_noise(5s))
+    expect read_file("preview") == "busy\nadded {v1} a%0Ab\npending log\n"
+    expect seen.all(text => text is some(lines) and not lines.contains("removed"))
+  })
+}
+
+fn publish(text: Str) { on_machine(() => io.save("published", text)) }
+
+test "case 4: it starts in the middle of a build, and follows the manifest" with scenarios {
+  with_machine(() => {
+    write_file("out/app", "v2\n")
+    _ = make_noise(100ms)
+    watcher = start_command("{with_preview} --every 200ms")
+    _ = make_noise(750ms)
+    expect read_file("preview") == "busy\nchanged {v2} app\npending log\n"
+    expect read_file("diff") is none
+
+    publish("junk\n")
+    _ = make_noise(300ms)
+    expect read_file("preview") is none
+
+    replacement = "{v2} app\n{v1} old\n"
+    publish(replacement)
+    _ = make_noise(300ms)
+    expect read_file("preview") == "busy\npending log\n"
+
+    watcher.signal(:usr1)
+    expect make_noise(2s) == ["busy\npending log\n"] and read_file("published") == replacement
+
+    wait(1s)
+    log = read_file("out/log") else panic("no log")
+    expect read_file("published") == "{v2} app\n{line("log", log)}{v1} old\n"
+    expect read_file("diff") == "" and read_file("preview") == "quiet\n"
+  })
+}
+
+test "case 6: a busy preview is left alone, put back, and removed at the end" with scenarios {
+  with_machine(() => {
+    watcher = start_watching()
+    _ = make_noise(1s)
+    (file, screen) = (stat("preview"), watcher.stdout())
+    expect make_noise(2s) == ["busy\npending log\n"] and stat("preview") == file
+
+    remove_file("preview")
+    _ = make_noise(300ms)
+    expect read_file("preview") == "busy\npending log\n" and watcher.stdout() == screen
+
+    watcher.signal(:term)
+    expect watcher.wait_for_exit(2s) == 143
+    expect read_file("preview") is none and read_file("diff") is none
+  })
+}
+
+test "by default, a busy tree is looked at every two seconds" with scenarios {
+  sim.set_max_delay(0ms)
+  with_machine(() => {
+    _ = start_command(with_preview)
+    wait(1m)
+    remove_file("out/old")
+    expect make_noise(1950ms) == ["quiet\n"]
+    _ = make_noise(100ms)
+    first = "busy\npending log\nremoved {v1} old\n"
+    expect read_file("preview") == first
+
+    write_file("out/app", "v2\n")
+    expect make_noise(1900ms) == [first]
+    _ = make_noise(150ms)
+    expect read_file("preview") == "busy\nchanged {v2} app\npending log\nremoved {v1} old\n"
+  })
+}
+
 fn expect_refused(more_options: Str, exit_code: Int, message: Str) {
   watcher = start_command("{without_preview} {more_options}")
   expect watcher.wait_for_exit(2s) == exit_code
@@ -70,6 +196,8 @@ test "case 7: a mistake in the preview's options is refused" with scenarios {
     expect_refused("--preview out/p", 2, "--preview can't be inside the tree")
     expect_refused("--preview {each("diff", "./diff")}", 2, "--preview can't be the diff file")
     expect_refused("--preview published", 2, "--preview can't be the manifest")
+    expect_refused("--preview preview --every 0s", 2, "has to be more than 0s")
+    expect_refused("--every 1s", 2, "--every needs --preview")
   })
 }
 

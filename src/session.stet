@@ -4,7 +4,8 @@ import logging
 import manifest { Manifest }
 import sockets
 import tasks
-import watch/tree { Tree, View }
+import diff/preview
+import watch/tree { BusyView, Tree, View }
 import ./display { Display, Status }
 import ./output { Output }
 import ./published { Content, Published }
@@ -13,13 +14,15 @@ type Session {
   tree: Tree,
   published: Published,
   display: Display,
-  view: View? = none,  // the latest one
+  view: View? = none,           // the latest one
+  busy_view: BusyView? = none,  // the latest one, unless the tree has been quiet since
   wants_adoption: Bool = false,
   retry_at: MonotonicTime? = none,
 }
   // The two sides of the diff leave out the same paths.
   claim identical(@published.patterns, @tree.patterns)
   claim if @view is some(:files(found)) { identical(found.patterns, @tree.patterns) }
+  claim if @busy_view is some(:files(seen)) { identical(seen.settled.patterns, @tree.patterns) }
 
 pub data OutputClosed {}
 
@@ -78,11 +81,15 @@ fn Session.request_adoption(edit self) {
 fn Session.step(edit self) {
   if Output.is_closed() { fail OutputClosed {} }
 
-  var needs_refresh = false
+  var needs_refresh = false, has_looked = false
   if @tree.next() is some(view) {
     if @wants_adoption { @adopt(view) }
     @view = view
+    @busy_view = none
     needs_refresh = true
+  } else if @tree.look_while_busy() is some(view) {
+    @busy_view = view
+    has_looked = true
   }
 
   // The manifest may have been replaced during the scan, so this comes before any diff is shown.
@@ -103,6 +110,12 @@ fn Session.step(edit self) {
   }
 
   if needs_refresh { @refresh() }
+  if needs_refresh or has_looked { @refresh_busy_preview() }
+
+  // Looks mustn't put off a retry, or it would never come while the tree is busy.
+  if needs_refresh or @retry_at is none {
+    @retry_at = if @display.has_trouble() { Clock.monotonic() + retry_interval } else { none }
+  }
 }
 
 // A request that fails is dropped, or it could publish some later state that nobody asked for.
@@ -130,14 +143,22 @@ fn Session.refresh(edit self) {
   view = @view else return
   status = compare(@published.content, view)
   @display.show(status)
+  if @busy_view is not none { return }
 
   // This comes second, since `quiet` says that the diff file is up to date.
   match take status {
     :diff(differences) => @display.show_preview(:quiet(differences))
     :trouble(reason) => @display.withdraw_preview(reason)
   }
+}
 
-  @retry_at = if @display.has_trouble() { Clock.monotonic() + retry_interval } else { none }
+fn Session.refresh_busy_preview(edit self) {
+  view = @busy_view else return
+  match (@published.content, view) {
+    (:unusable(reason), _) => @display.withdraw_preview(reason)
+    (_, :unreadable(e)) => @display.withdraw_preview("{e}")
+    (:manifest(before), :files(seen)) => @display.show_preview(:busy(preview.between(before, seen)))
+  }
 }
 
 fn compare(content: Content, view: View) -> Status {
