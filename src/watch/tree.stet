@@ -19,6 +19,7 @@ pub type Tree {
   quiet: Duration,
   listener: Listener,
   cache: Cache,
+  fresh_cache: Cache? = none,     // takes its place in scans, but not in looks, during a `rescan`
   last_unsure: Sighting? = none,  // what the last scan found, if it was unsure
 }
 
@@ -88,6 +89,7 @@ pub fn Tree.next(edit self) -> View? {
     }
   }
 
+  if @fresh_cache.take() is some(fresh) { @cache = fresh }
   if edit @listener.activity is some(activity) {
     activity.settle(match view {
       :files(found) => found.files
@@ -136,7 +138,20 @@ fn agree(first: View, second: View) -> Bool {
 pub fn Tree.look_again(edit self) { @listener.begin_burst() }
 
 // Like `look_again`, but the next view reads every file afresh.
-pub fn Tree.rescan(edit self, reason: LogLine) { @listener.rescan(reason) }
+pub fn Tree.rescan(edit self, reason: LogLine) {
+  if @listener.activity is none { return @listener.rescan(reason) }
+
+  // That view may be hours away, so it can't use what's read for a preview meanwhile.
+  logging.info("rescanning the tree", [("reason", reason)])
+  @fresh_cache = Cache.new()
+  @listener.note_event()
+}
+
+fn Tree.forget_what_changed(edit self) {
+  doubt = @listener.take_doubt()
+  @cache.forget(doubt)
+  if edit @fresh_cache is some(fresh) { fresh.forget(doubt) }
+}
 
 pub fn Tree.files_once_quiet(edit self) -> Manifest fails io.Error {
   loop {
@@ -160,7 +175,8 @@ fn Tree.time_left(self) -> Duration {
 
 // A scan can take minutes, and the system's queue of events would overflow if nobody read it.
 fn Tree.read_while_listening(edit self) -> Look {
-  @cache.forget(@listener.take_doubt())
+  @forget_what_changed()
+  edit cache = @fresh_cache else @cache
   stillness = Stillness {
     quiet_since: Clock.now() - @quiet,
     is_previewing: @listener.activity is not none,
@@ -168,7 +184,7 @@ fn Tree.read_while_listening(edit self) -> Look {
 
   seen = tasks.cancel_when_with(
     edit @listener,
-    () => look(@top, @patterns, stillness, edit @cache),
+    () => look(@top, @patterns, stillness, edit cache),
     (edit listener) => listener.listen_during_scan(),
   )
 
@@ -228,7 +244,7 @@ fn Tree.survey_while_listening(edit self, began: MonotonicTime) -> Surveyed {
   if @listener.obstacle is some(e) { return :unreadable(e) }
   if not @listener.is_watching() { return :listed(Survey.empty(@patterns)) }
 
-  @cache.forget(@listener.take_doubt())
+  @forget_what_changed()
   found = tasks.cancel_when_with(
     edit @listener,
     () => survey(@top, @patterns, stillness, recent, edit @cache),

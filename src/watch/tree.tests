@@ -308,3 +308,16 @@ test "a write through a temporary hard link makes the tree busy at the first loo
   write("a.tmp", "two")
   expect tree.looks_during(250ms) is [seen, ..] and seen.changing.keys() == ["a".bytes]
 }
+
+test "a rescan is for the next view, which trusts nothing that a look has read" {
+  var tree = previewed_tree()
+  tree.rescan("it's to be adopted")
+  change_unseen()
+  write("b", "new")
+  expect tree.look_through_noise().settled.files == manifest_of([("a", "one"), ("b", "new")]).files
+
+  Fs.files["out/b"] = "NEW".bytes
+  afresh = [("a", "two"), ("b", "NEW")]
+  tree.expect_one_view(afresh + [("log", "line")])
+  expect tree.look_through_noise().settled.files == manifest_of(afresh).files
+}
