@@ -3,10 +3,12 @@
 watcher=
 trap '[ -z "$watcher" ] || kill -KILL "$watcher" 2> /dev/null || true' EXIT
 
-# The argument is the quiet interval.
+# The arguments are the quiet interval, and then any more options.
 start_watcher() {
+  interval=${1:-100ms}
+  [ $# = 0 ] || shift
   "$PROGRAM" watch --tree out --manifest published --diff diff --temp '*.tmp' --temp lib/x \
-    --quiet "${1:-100ms}" > screen 2> log &
+    --quiet "$interval" "$@" > screen 2> log &
   watcher=$!
   eventually test -e diff
 }
