@@ -87,7 +87,7 @@ fn Session.step(edit self) {
     @view = view
     @busy_view = none
     needs_refresh = true
-  } else if @tree.look_while_busy() is some(view) {
+  } else if @tree.take_busy_view() is some(view) {
     @busy_view = view
     has_looked = true
   }

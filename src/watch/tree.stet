@@ -21,7 +21,9 @@ pub type Tree {
   cache: Cache,
   fresh_cache: Cache? = none,     // takes its place in scans, but not in looks, during a `rescan`
   last_unsure: Sighting? = none,  // what the last scan found, if it was unsure
+  busy_view: BusyView? = none,    // what a look has found in the last call of `next`
 }
+  claim if @busy_view is some(:files(seen)) { identical(seen.settled.patterns, @patterns) }
 
 // What was in the tree at a moment when it was quiet.
 pub type View = files(Manifest) | missing | unreadable(io.Error)
@@ -58,15 +60,27 @@ pub fn Tree.watch(
   }
 }
 
-// Waits briefly for events, and reads the tree if a burst has ended. Call it in a loop.
+// Waits briefly for events, and reads the tree if a burst has ended. Failing that, it takes a look
+// if one is due. Call it in a loop.
 pub fn Tree.next(edit self) -> View? {
   claim identical(@patterns, old @patterns)
   claim if succeeds and result is some(:files(found)) { identical(found.patterns, @patterns) }
 
   @listener.listen(min(poll_interval, min(@time_left(), @listener.time_to_look())))
   @listener.follow_top()
-  if @time_left() > 0s { return none }
+  view: View? = if @time_left() > 0s { none } else { @read_once_quiet() }
+  @busy_view = if view is none and @listener.time_to_look() == 0s {
+    @look_while_busy()
+  } else {
+    none
+  }
 
+  view
+}
+
+pub fn Tree.take_busy_view(edit self) -> BusyView? { @busy_view.take() }
+
+fn Tree.read_once_quiet(edit self) -> View? {
   events_before = @listener.burst?.events
   started = Clock.monotonic()
   seen: Look = match @listener.obstacle {
@@ -209,13 +223,8 @@ fn look(top: Path, patterns: temporary.Patterns, stillness: Stillness, edit cach
   if found.saw_busy_folder { :unsure(:files(found.files)) } else { :sure(:files(found.files)) }
 }
 
-// Looks at the tree if that's due. Call it whenever `next` has no view. It's none if the look only
-// found the tree as it was, as after an event for a temporary name.
-pub fn Tree.look_while_busy(edit self) -> BusyView? {
-  claim identical(@patterns, old @patterns)
-  claim if succeeds and result is some(:files(seen)) { identical(seen.settled.patterns, @patterns) }
-
-  if @listener.time_to_look() > 0s { return none }
+// It's none if the look only found the tree as it was, as after an event for a temporary name.
+fn Tree.look_while_busy(edit self) -> BusyView? {
   began = Clock.monotonic()
   found = @survey_while_listening(began)
   @listener.follow_top()

@@ -239,7 +239,7 @@ fn Tree.looks_during(edit self, time: Duration) -> List<Glimpse> {
   var looks = List<Glimpse>()
   start = Clock.monotonic()
   while Clock.monotonic() - start < time {
-    if @next() is none and @look_while_busy() is some(view) {
+    if @next() is none and @take_busy_view() is some(view) {
       :files(seen) = view else panic("the tree is readable")
       looks.push(seen)
     }
