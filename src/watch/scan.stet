@@ -163,15 +163,19 @@ fn fingerprint_of(
   opened = file_details.metadata_of(file)
   if opened.kind != :file { return none }
   stamp = Stamp.of(opened)
-  fingerprint = read_fingerprint(file, () => {
-    if stillness.is_previewing and Stamp.of(file_details.metadata_of(file)) != stamp {
-      fail Unsettled { path }
-    }
-  })
 
-  if not stillness.allows(file_details.metadata_of(file)) { fail Unsettled { path } }
-  cache.remember(path, Reading { stamp, fingerprint })
-  fingerprint
+  // A scan that gives way to a look finishes this file first, or it would be read twice.
+  tasks.uncanceled(forever, () => {
+    fingerprint = read_fingerprint(file, () => {
+      if stillness.is_previewing and Stamp.of(file_details.metadata_of(file)) != stamp {
+        fail Unsettled { path }
+      }
+    })
+
+    if not stillness.allows(file_details.metadata_of(file)) { fail Unsettled { path } }
+    cache.remember(path, Reading { stamp, fingerprint })
+    fingerprint
+  })
 }
 
 // A time in the future comes from a clock that's wrong, and waiting for it could take years.

@@ -199,7 +199,7 @@ fn Tree.read_while_listening(edit self) -> Look {
   seen = tasks.cancel_when_with(
     edit @listener,
     () => look(@top, @patterns, stillness, edit cache),
-    (edit listener) => listener.listen_during_scan(),
+    (edit listener) => listener.listen_during_scan(ends_for_look: true),
   )
 
   @listener.listen(late_events_wait)

@@ -321,3 +321,19 @@ test "a rescan is for the next view, which trusts nothing that a look has read" 
   tree.expect_one_view(afresh + [("log", "line")])
   expect tree.look_through_noise().settled.files == manifest_of(afresh).files
 }
+
+test "a long scan that has overlapped a write gives way to a look, and is taken up again" {
+  // Each call of the fake disk takes time, so reading these takes over a second.
+  for number in 0..200 { write("object-{number}", "code") }
+  var tree = Tree.watch("out", patterns(), 5s, 200ms)
+  files = tree.files_once_quiet().files
+  tree.rescan("it's to be adopted")
+  Watch.after(5100ms, :written, "out/a")
+  start = Clock.monotonic()
+  expect tree.looks_during(4s).is_empty()
+
+  opens = Disk.open.calls.size
+  while Clock.monotonic() - start < 5100ms { expect tree.next() is none }
+  expect tree.take_busy_view() is some(:files(_)) and Disk.open.calls.size - opens < 100
+  expect tree.files_once_quiet().files == files
+}
