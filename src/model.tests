@@ -163,16 +163,18 @@ pub fn plain_manifest(patterns: Patterns = :by_name) -> Text {
     )
 }
 
-fn path_in(manifest_line: Str) -> Str { manifest_line.split(' ').get(2) else panic("no path") }
+pub fn path_in(manifest_line: Str) -> Str { manifest_line.split(' ').get(2) else panic("no path") }
 
 // Applies the diff file to the manifest file, as a script would, and checks each line on the way.
-pub fn apply_diff() -> Text {
+pub fn apply_diff() -> Text { apply(read_file("diff") else panic("no diff")) }
+
+pub fn apply(diff: Str) -> Text {
   var lines = Map<Text, Text>(), previous = ""
   for listed in (read_file("published") else panic("no manifest")).lines() {
     lines[path_in(listed)] = listed
   }
 
-  for change in (read_file("diff") else panic("no diff")).lines() {
+  for change in diff.lines() {
     (word, some(listed)) = change.cut(' ') else panic("no word")
     path = path_in(listed)
     expect previous < path

@@ -7,6 +7,9 @@ import server/scenarios {
 }
 import ./machine { line }
 import ./main
+import ./model {
+  Edit, Patterns, Step, apply, apply_diff, make_unheard, overflow, path_in, perform, plain_manifest,
+}
 
 const v1 = "2d27fbdf4e8ca207afbfa388ca9172fbcc6c70e534af2476b3b704f87debadcf 3"
 const v2 = "81db67b6a5702b9b68f0016f061c409bf3fb16d062fc854d1b424bb4e9c28c56 3"
@@ -288,5 +291,217 @@ test "a quiet preview is put back if it's disturbed, or once it can be written" 
     main_host().edit_disk(disk => { disk.free_bytes = 1_000_000 })
     wait(6s)
     expect read_file("preview") == "quiet\nchanged {v2} app\n"
+  })
+}
+
+fn resume_noise() {
+  on_machine(() => io.make_folders("out"))
+  _ = make_noise(50ms)
+}
+
+type Steps = List<Step> where it.size <= 12
+
+// The log is pending, and the other lines lead from the manifest to the tree's other files.
+fn expect_all_but_the_log(patterns: Patterns) {
+  text = read_file("preview") else panic("no preview")
+  expect text.starts_with("busy\n") and text.count("pending log\n") == 1
+  others = plain_manifest(patterns).lines().filter(listed => path_in(listed) != "log")
+  expect apply(text.trim_prefix("busy\n").replace("pending log\n", "")).lines() == others
+}
+
+test "whatever a build does while the log is busy, the preview comes to have it" (
+  patterns: Patterns,
+  steps: Steps,
+) with scenarios {
+  set_time_limit(120s)
+  with_machine(() => {
+    watcher = start_command(
+      "watch --tree out --manifest published --diff diff --quiet 1s {patterns.options} --preview preview --every 200ms"
+    )
+    _ = make_noise(100ms)
+    for step in steps + [:check] {
+      match step {
+        :build(change) => perform(watcher, change)
+        // Edits take time, and the log mustn't fall quiet meanwhile.
+        :overflow(changes) => for batch in changes.chunks(8) {
+          overflow(watcher, batch)
+          resume_noise()
+        }
+        :pause => { _ = make_noise(600ms) }
+        :adopt => watcher.signal(:usr1)
+        :check => {
+          _ = make_noise(2s)
+          expect_all_but_the_log(patterns)
+        }
+      }
+
+      resume_noise()
+    }
+
+    expect read_file("diff") is none and read_file("published") == adopted
+    wait(3s)
+    expect apply_diff() == plain_manifest(patterns)
+    expect read_file("preview") == "quiet\n{read_file("diff") else panic("no diff")}"
+    expect read_file("published")
+      == if steps.has(:adopt) { plain_manifest(patterns) } else { adopted }
+  })
+}
+
+// The tree's manifest from one edit to the next. The times err on the long side.
+type Period { from: MonotonicTime, to: MonotonicTime?, files: Text }
+
+fn line_for(path: Str, manifest: Str) -> Text? {
+  manifest.lines().first_where(listed => path_in(listed) == path).map(listed => "{listed}")
+}
+
+// Whether the path had this line, or none, for that long and until the last half second.
+fn was_held(history: [Period], path: Str, listed: Text?, time: Duration) -> Bool {
+  now = Clock.monotonic()
+  history.chunks_by(period => line_for(path, period.files) == listed).any(run => {
+    end = run[run.size - 1].to else now
+    line_for(path, run[0].files) == listed and end - run[0].from >= time and now - end < 500ms
+  })
+}
+
+fn expect_no_guess(text: Str, history: [Period]) {
+  var shown = Set<Text>()
+  for verdict in text.lines()[1..] {
+    (word, some(rest)) = verdict.cut(' ') else panic("no word")
+    path = if word == "pending" { rest } else { path_in(rest) }
+    expect shown.add(path) and not path.contains(".tmp")
+    if word is "added" | "changed" { expect was_held(history, path, rest, 1s) }
+    if word == "removed" { expect was_held(history, path, none, 1s) }
+  }
+
+  for listed in (adopted + history[history.size - 1].files).lines() {
+    path = path_in(listed)
+    expect shown.has(path) or was_held(history, path, line_for(path, adopted), 0s)
+  }
+}
+
+type Ticks = Int where 0 <= it <= 15
+type TimedEdits = List<(Edit, Ticks)> where it.size <= 12
+
+test "at no time does a preview guess" (edits: TimedEdits) with scenarios {
+  set_time_limit(120s)
+  with_machine(() => {
+    var history = [Period { from: Clock.monotonic(), to: none, files: adopted }].list()
+    watcher = start_watching("--quiet 1s")
+    for (change, ticks) in edits {
+      from = Clock.monotonic()
+      perform(watcher, change)
+      history[history.size - 1].to = Clock.monotonic()
+      history.push(Period { from, to: none, files: plain_manifest() })
+      for _ in 0..ticks {
+        // A folder keeps the tree busy, and has no line.
+        on_machine(() => {
+          io.make_folders("out/noise")
+          io.remove("out/noise")
+        })
+
+        wait(100ms)
+        expect_no_guess(read_file("preview") else panic("no preview"), history)
+      }
+    }
+  })
+}
+
+type FewEdits = List<Edit> where it.size <= 4
+
+test "whatever a build does during a look, a finished file keeps its line" (changes: FewEdits)
+    with scenarios {
+  set_time_limit(120s)
+  edit_during_each_look(changes)
+}
+
+test "a file or a folder that goes or is replaced during a look holds back no other"
+    with scenarios {
+  edit_during_each_look(
+    each(
+      [Edit.remove(:app), Edit.remove(:a)],
+      [Edit.write(:app, :longer), Edit.write(:in_a, :v2)],
+      [Edit.remove(:a), Edit.rename(:lib, :a)],
+      [Edit.remove(:a), Edit.write(:a, :v1)],
+      [Edit.remove(:app), Edit.rename(:lib, :app)],
+    )
+  )
+}
+
+// Makes the edits, with no events, before each file operation of a watcher's first look in turn.
+fn edit_during_each_look(changes: [Edit]) {
+  with_machine(() => {
+    var operation = 1
+    while edit_before(operation, changes.filter(change => change != :clean)) { operation += 1 }
+  })
+}
+
+// Returns false if the watcher had got through its first look.
+fn edit_before(operation: Int, changes: [Edit]) -> Bool {
+  make_unheard([:clean, :write(:app, :v1), :write(:in_a, :v1), :write(:a_in_lib, :v1)], () => {})
+  write_file("out/zip", "finished")
+  wait(2m)
+  before = plain_manifest()
+  write_file("out/log", "line")
+  watcher = start_command("{with_preview} --quiet 1m --every 1m")
+  (_, interference) = sim.pause_at_file_operation(
+    operation,
+    1m,
+    () => wait(200ms),
+    _ => make_unheard(changes, () => {}),
+  )
+
+  wait(200ms)
+  text = read_file("preview") else panic("no preview")
+  expect text.contains("pending log\n") and text.ends_with("added {line("zip", "finished")}")
+
+  // A folder's move may give a file that was already there another path.
+  for verdict in text.lines()[1..].filter(verdict => not verdict.starts_with("pending ")) {
+    expect verdict.split(' ').list() is ["added" | "changed", digest, ..]
+      and before.contains(digest)
+  }
+
+  watcher.signal(:term)
+  expect watcher.wait_for_exit(2s) == 143
+  interference is not none
+}
+
+test "a file that can't be read takes a busy preview away, once it's no longer pending"
+    with scenarios {
+  with_machine(() => {
+    _ = start_watching()
+    on_machine(() => file_details.chmod("out/app", 0))
+    _ = make_noise(400ms)
+    expect read_file("preview") == "busy\npending app\npending log\n"
+    _ = make_noise(1s)
+    expect read_file("preview") is none and read_file("diff") == ""
+
+    on_machine(() => file_details.chmod("out/app", 0o644))
+    _ = make_noise(1s)
+    expect read_file("preview") == "busy\npending log\n"
+  })
+}
+
+test "looks don't put off the retry of a diff that couldn't be written" with scenarios {
+  with_machine(() => {
+    _ = start_watching()
+    main_host().edit_disk(disk => { disk.free_bytes = 0 })
+    remove_file("out/old")
+    wait(1s)
+    expect read_file("diff") is none
+
+    main_host().edit_disk(disk => { disk.free_bytes = 1_000_000 })
+    _ = make_noise(6s)
+    expect read_file("diff") == "removed {v1} old\n"
+  })
+}
+
+test "with a clock that's wrong, a file is still pending for one quiet interval" with scenarios {
+  with_machine(() => {
+    write_file("out/app", "v2\n")
+    main_host().move_clock(-24h)
+    _ = start_command("{with_preview} --every 200ms")
+    expect make_noise(450ms).all(seen => not (seen else "").contains("changed"))
+    _ = make_noise(500ms)
+    expect read_file("preview") == "busy\nchanged {v2} app\npending log\n"
   })
 }

@@ -97,13 +97,16 @@ pub fn survey(
 ) -> Survey fails io.Error {
   claim if succeeds { identical(result.settled.patterns, patterns) }
 
-  var found = Survey.empty(patterns)
+  var found = Survey.empty(patterns), last_folder = FilePath()
   file_trees.walk_in(top, entry => {
     if not tasks.yield_now() { fail file_trees.error_at(entry, :canceled) }
     path = entry.relative_path
     if patterns.cover(path) { return :skip }
+    if entry.event is :found(:folder) { last_folder = path }
     if entry.event is :failed(reason) and not has_gone(reason) {
-      fail file_trees.error_at(entry, reason)
+      // A folder that's busy as it's opened has just been replaced. Later, that would mean that a
+      // very deep walk has left out the rest of it.
+      if reason is not :busy or path != last_folder { fail file_trees.error_at(entry, reason) }
     }
 
     if entry.event is not :found(:file) { return :enter }
