@@ -7,7 +7,7 @@ import ./scan { Survey }
 pub type Activity {
   quiet: Duration,
   look_interval: Duration,
-  next_look: MonotonicTime?,
+  pub readonly next_look: MonotonicTime?,
   // Whether something included is known to have changed since the tree was last quiet.
   pub readonly is_busy: Bool = false,
   deaf_until: MonotonicTime,  // events from before this may be missing

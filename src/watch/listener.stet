@@ -89,19 +89,15 @@ pub fn Listener.listen(edit self, limit: Duration) {
 
 // Listens until the task is canceled. After lost events it only waits, since each overflow has
 // the whole tree watched afresh, which would leave no time for the scan that runs beside this.
-// With `ends_for_look`, it also returns if an event has spoiled the scan and a look is due.
-pub fn Listener.listen_during_scan(edit self, ends_for_look: Bool = false) {
+// Once an event has spoiled the scan, `on_spoiled` is told when the next look is due.
+pub fn Listener.listen_during_scan(edit self, on_spoiled: fn(MonotonicTime?)) {
   events_before = @burst?.events
-  while not tasks.is_canceled() {
-    limit = if ends_for_look and @burst?.events != events_before {
-      @time_to_look()
-    } else {
-      forever
-    }
-
-    if limit == 0s { return }
-    if @doubt is :everything { _ = tasks.sleep(limit) } else { @listen(limit) }
+  while not tasks.is_canceled() and @doubt is not :everything {
+    @listen(forever)
+    if @burst?.events != events_before { on_spoiled(@activity?.next_look) }
   }
+
+  _ = tasks.sleep(forever)
 }
 
 fn Listener.note(edit self, change: unix.Change) {

@@ -43,19 +43,20 @@ type FileState = still(Fingerprint) | changing | gone
 
 // Lists the whole tree, and reads each file that the cache can't vouch for.
 // A file that disappears during the scan is left out, but one that can't be read fails it.
-// So does one that isn't still.
+// So does one that isn't still. `should_stop` is only asked between files, so no reading is wasted.
 pub fn scan(
   top: io.Folder,
   patterns: temporary.Patterns,
   stillness: Stillness,
   edit cache: Cache,
+  should_stop: fn() -> Bool,
 ) -> Scan fails io.Error | Unsettled {
   claim if succeeds { identical(result.files.patterns, patterns) }
 
   quiet_since = stillness.quiet_since
   var found = Manifest.empty(patterns), saw_busy_folder = false
   file_trees.walk_in(top, entry => {
-    if not tasks.yield_now() { fail file_trees.error_at(entry, :canceled) }
+    if not tasks.yield_now() or should_stop() { fail file_trees.error_at(entry, :canceled) }
     path = entry.relative_path
     if patterns.cover(path) { return :skip }
     if entry.event is :failed(reason) { fail file_trees.error_at(entry, reason) }
@@ -166,19 +167,15 @@ fn fingerprint_of(
   opened = file_details.metadata_of(file)
   if opened.kind != :file { return none }
   stamp = Stamp.of(opened)
-
-  // A scan that gives way to a look finishes this file first, or it would be read twice.
-  tasks.uncanceled(forever, () => {
-    fingerprint = read_fingerprint(file, () => {
-      if stillness.is_previewing and Stamp.of(file_details.metadata_of(file)) != stamp {
-        fail Unsettled { path }
-      }
-    })
-
-    if not stillness.allows(file_details.metadata_of(file)) { fail Unsettled { path } }
-    cache.remember(path, Reading { stamp, fingerprint })
-    fingerprint
+  fingerprint = read_fingerprint(file, () => {
+    if stillness.is_previewing and Stamp.of(file_details.metadata_of(file)) != stamp {
+      fail Unsettled { path }
+    }
   })
+
+  if not stillness.allows(file_details.metadata_of(file)) { fail Unsettled { path } }
+  cache.remember(path, Reading { stamp, fingerprint })
+  fingerprint
 }
 
 // A time in the future comes from a clock that's wrong, and waiting for it could take years.

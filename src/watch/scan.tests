@@ -17,6 +17,7 @@ fn scanned() -> Manifest {
     patterns(),
     Stillness { quiet_since: Clock.now() },
     edit cache,
+    () => false,
   ).files
 }
 

@@ -37,6 +37,15 @@ type Look = sure(View) | unsure(View) | unsettled
 // A view that every scan has found since that time.
 type Sighting { view: View, since: MonotonicTime }
 
+// When a scan that will be thrown away has to give way to a look.
+shared port GiveWay = Deadline { set, time }
+
+type Deadline { due: MonotonicTime? = none }
+
+fn Deadline.set(edit self, due: MonotonicTime?) { @due = due }
+
+fn Deadline.time(self) -> MonotonicTime? { @due }
+
 // How often to check what no event reports.
 const poll_interval = 250ms
 
@@ -196,11 +205,13 @@ fn Tree.read_while_listening(edit self) -> Look {
     is_previewing: @listener.activity is not none,
   }
 
-  seen = tasks.cancel_when_with(
-    edit @listener,
-    () => look(@top, @patterns, stillness, edit cache),
-    (edit listener) => listener.listen_during_scan(ends_for_look: true),
-  )
+  seen = with GiveWay = Deadline {} {
+    tasks.cancel_when_with(
+      edit @listener,
+      () => look(@top, @patterns, stillness, edit cache),
+      (edit listener) => listener.listen_during_scan(due => GiveWay.set(due)),
+    )
+  }
 
   @listener.listen(late_events_wait)
   @listener.follow_top()
@@ -209,7 +220,13 @@ fn Tree.read_while_listening(edit self) -> Look {
 
 // It's unsettled if a file's own change time shows that the tree hasn't been quiet for long enough.
 fn look(top: Path, patterns: temporary.Patterns, stillness: Stillness, edit cache: Cache) -> Look {
-  found = scan.scan(io.Folder.open_to_read(top), patterns, stillness, edit cache) catch e {
+  found = scan.scan(
+    io.Folder.open_to_read(top),
+    patterns,
+    stillness,
+    edit cache,
+    () => GiveWay.time() is some(due) and Clock.monotonic() >= due,
+  ) catch e {
     match e {
       // A folder that's replaced while it's read gives an error too.
       io.Error(error) => return :unsure(:unreadable(error))
@@ -257,7 +274,7 @@ fn Tree.survey_while_listening(edit self, began: MonotonicTime) -> Surveyed {
   found = tasks.cancel_when_with(
     edit @listener,
     () => survey(@top, @patterns, stillness, recent, edit @cache),
-    (edit listener) => listener.listen_during_scan(),
+    (edit listener) => listener.listen_during_scan(_ => {}),
   )
 
   @listener.listen(late_events_wait)
