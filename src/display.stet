@@ -59,6 +59,18 @@ pub fn Display.show(edit self, status: Status) {
 }
 
 pub fn Display.show_preview(edit self, shown: Preview) {
+  // All that's saved is the text of this preview.
+  claim before io.save(to, text, _) {
+    old @preview_file is some(file) and to == file.path and preview.shows(text, shown)
+  }
+
+  // An earlier preview isn't left in place: the file has that text, or it has been removed.
+  claim if succeeds and old @preview_file is some(file) {
+    io.save returned _
+      or io.remove(file.path, _) returned _
+      or any io.read(from, _) returned text { from == file.path and preview.shows(text, shown) }
+  }
+
   edit file = @preview_file else return
   text = preview.for_scripts(shown)
   file.update(text)

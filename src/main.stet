@@ -75,6 +75,20 @@ claim before Display.show(_, status) {
   }
 }
 
+// Nor does a preview.
+claim before Display.show_preview(_, shown) {
+  any cli.read<Options>(_, _, _, _, _) returned options {
+    any temporary.Patterns.read(texts) returned patterns {
+      texts == options.temp and match shown {
+        :quiet(differences) => every difference in differences {
+          not patterns.cover(difference.path)
+        }
+        :busy(lines) => every line in lines { not patterns.cover(line.path) }
+      }
+    }
+  }
+}
+
 // Nor does a manifest that's adopted.
 claim before published.adopt(_, adopted) {
   any cli.read<Options>(_, _, _, _, _) returned options {
@@ -124,6 +138,10 @@ fn take_over(path: Path, kind: polled.Kind, options: Options) -> PolledFile {
 }
 
 fn take_over_preview(options: Options, watching: WatchOptions) -> PolledFile? {
+  claim if watching.preview is not none {
+    take_over(_, :preview, _) called or is_within returned true or is_within failed _
+  }
+
   path = (try watching.preview).path()
   if is_within(path, watching.diff.path()) { refuse("--preview can't be the diff file") }
   take_over(path, :preview, options)

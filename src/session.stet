@@ -45,8 +45,9 @@ pub fn run(
   claim never uses Console except [output.keep_writing]
   claim never uses Stderr
 
-  // So every diff meets the claim of `refresh`.
+  // So every diff and every preview meets the claims of these two.
   claim never uses Display.show except [Session.refresh]
+  claim never uses Display.show_preview except [Session.refresh, Session.refresh_busy_preview]
 
   var session = Session { tree, published, display }
   with Output = output.Backlog.new() {
@@ -140,6 +141,13 @@ fn Session.refresh(edit self) {
     }
   }
 
+  // A quiet preview has the diff that has just been shown.
+  claim before Display.show_preview(_, shown) {
+    shown is :quiet(differences)
+      and last Display.show(_, status) returned _
+      and status == :diff(differences)
+  }
+
   view = @view else return
   status = compare(@published.content, view)
   @display.show(status)
@@ -153,6 +161,13 @@ fn Session.refresh(edit self) {
 }
 
 fn Session.refresh_busy_preview(edit self) {
+  // A busy preview is the one from the manifest that was last read to the latest look.
+  claim before Display.show_preview(_, shown) {
+    old @published.content is :manifest(before)
+      and old @busy_view is some(:files(seen))
+      and shown == :busy(preview.between(before, seen))
+  }
+
   view = @busy_view else return
   match (@published.content, view) {
     (:unusable(reason), _) => @display.withdraw_preview(reason)

@@ -96,7 +96,7 @@ pub proof fn every_text_is_a_diff(published: Manifest, current: Manifest) {
   lines_make_a_diff(for_scripts(differences), differences)
 }
 
-proof fn lines_make_a_diff(text: [u8], differences: [Difference]) {
+internal proof fn lines_make_a_diff(text: [u8], differences: [Difference]) {
   require tells(text, differences), every difference in differences { is_plain(difference.path) }
 
   claim form.is_diff(text)
