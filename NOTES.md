@@ -2,6 +2,7 @@
 
 ## Open questions about the spec
 - **Should the terminal say when a busy tree has gone quiet with the same diff as before?** Nothing is printed then, so a `busy:` line can stay the last one.
+- **May the diff use a look's reading of a file that's still mapped in memory?** It does, since a file isn't to be read twice and Linux doesn't report such writes. So until that file is closed and unmapped, the diff can have an older reading than it would without `--preview`. Adopting isn't affected.
 
 ## Rules that must always hold
 1. Applying the diff to the published manifest gives exactly the included files in the tree.
@@ -49,3 +50,5 @@
 - When events have been lost, or `watch` has just started, a file whose change time is in the future is pending for one quiet interval.
 - A file or folder that can't be read removes the preview until a later look can read it. A file that's pending isn't read, so it doesn't.
 - A manifest that's replaced while the preview is `busy` is compared with the latest look.
+- SIGUSR1 doesn't make a look read any file again. Only the adoption does.
+- A look that's due waits for a scan that's under way. If a write has spoiled that scan, it only waits for the file that's being read.
