@@ -1,8 +1,7 @@
 # Notes
 
 ## Open questions about the spec
-- **Should the terminal say when a busy tree has gone quiet with the same diff as before?** Nothing is printed then, so a `busy:` line can stay the last one.
-- **May the diff use a look's reading of a file that's still mapped in memory?** It does, since a file isn't to be read twice and Linux doesn't report such writes. So until that file is closed and unmapped, the diff can have an older reading than it would without `--preview`. Adopting isn't affected.
+- **Should `--follow-links` list a link that leads to a temporary file, or through a temporary name?** It does, under its own path, since the ticket leaves out no such link, and a hard link to a temporary file is listed too. So a manifest can have the digest of a file that was left half-written, and writes to that file hold the diff back.
 
 ## Rules that must always hold
 1. Applying the diff to the published manifest gives exactly the included files in the tree.
@@ -17,7 +16,9 @@
 10. A watcher that ends at SIGTERM, SIGINT or SIGHUP leaves no diff or preview of its own behind.
 11. A preview never guesses. An `added` or `changed` line gives what the file held for a whole quiet interval, a `removed` file was gone, and a path with no line matched the manifest when it was looked at.
 12. A busy file holds back no other file's line in the preview.
-13. Diffs and manifests are what they'd be without `--preview`.
+13. Diffs and manifests are what they'd be without `--preview`, except that the diff may use a look's reading of a file that's still mapped in memory.
+14. No file outside the tree is ever read or listed through a link in it.
+15. Without `--follow-links`, symbolic links in the tree are neither listed nor followed, and the option costs no time.
 
 ## Other rules
 - A scan that overlaps a write is thrown away, and done again once the tree is quiet.
@@ -28,8 +29,11 @@
 - A manifest that's missing or empty has no files, mid-run too, since a fresh watcher would say the same.
 - A manifest that lists a temporary path is refused, with the line at fault.
 - The tree isn't read on a timer. So after a write that Linux doesn't report, rule 1 is false until the next scan, or for a file that stays mapped in memory, the next rescan.
-- A tree that's never quiet gets no new diff. Writes to temporary names don't hold it back, unless they change an included file through a hard link.
-- Symbolic links in the tree are neither listed nor followed. Nor are pipes, sockets, devices or empty folders listed.
+- A tree that's never quiet gets no new diff. Writes to temporary names don't hold it back, unless they change an included file through a hard link, or what a followed link leads to.
+- Pipes, sockets, devices and empty folders aren't listed.
+- With `--follow-links`, a symbolic link that leads to a regular file in the tree is an included file, unless its own path is temporary. One that leads anywhere else, by an absolute target or above the top, is left out with no error.
+- A link's way is read as Linux reads it: `..` after a link to a folder goes to that folder's parent, `file/` and `missing/..` lead nowhere, and more than 40 links count as a loop.
+- A link whose file or way can't be read counts as an unreadable file, even if what can't be read is temporary.
 - The tree has to exist, and its top has to be readable, at the start. If it's removed later, every file counts as removed until it's back. If its top can't be reached or read, there's no diff file until it can.
 - A missing or partly unreadable tree is never adopted. An adoption that fails is logged and isn't tried again.
 - The manifest, the diff file and the preview can't be inside the tree, and no two can be the same file, even through a link. That's a mistake in the options, so it exits with 2 before a link is refused as such.
@@ -38,17 +42,19 @@
 - At the start, a bad manifest ends `watch`, and so does a diff file that can't be written the first time. Later, those and unreadable files remove the diff file, and are tried again every 5 seconds.
 - Temporary folders are watched too. Running out of the system's watches ends `watch`, and removes the diff file.
 - A replaced manifest is noticed within 250 ms, or when the current scan ends. It's compared with the tree as it was when last quiet.
-- While nobody reads its output, `watch` carries on. It keeps the latest diff, the latest `busy:` line since then and 1,000 lines of the log for the reader, and says how many lines it dropped. If standard output is closed, the next diff or `busy:` line that it prints ends it, and removes the diff file.
+- While nobody reads its output, `watch` carries on. It keeps the latest diff, the latest `busy:` line since then, any `quiet:` line after that, and 1,000 lines of the log for the reader, and says how many lines it dropped. If standard output is closed, the next diff or line that it prints ends it, and removes the diff file.
 - The diff file is only rewritten when its content has to change. If something else removes or changes it, it's put back within 250 ms, or when the current scan ends.
 - At SIGTERM, SIGINT or SIGHUP, the diff file goes at once, but `watch` only ends when a save that's under way has. On a very slow disk that can take over two seconds, and after a minute, or at a second Ctrl-C, it ends anyway. A signal that comes before the file at `--diff` has been found to be a diff leaves it.
 - `watch` removes an earlier run's diff as it starts, even if that run then gives up. Only a command line that can't be parsed, or whose `--diff` is refused or can't be read, leaves it.
 - A link, a folder or a device at `--diff` or `--preview` is left alone unread, and `watch` exits with 1.
 - The rules above for the diff file's upkeep hold for the preview too. If one of the two is refused at the start, an earlier run's copy of the other is still removed.
-- The preview is only `busy` once something included is known to have changed. Lost events, SIGUSR1 and the start don't make it so by themselves. A change to an included folder or symbolic link holds the diff back, so it does, though it has no line.
+- The preview is only `busy` once something included is known to have changed. Lost events, SIGUSR1 and the start don't make it so by themselves. A change to an included folder or symbolic link holds the diff back, so it does, even if it has no line.
 - The first look at a busy tree is `--every` after its first change, so a shorter burst goes from one `quiet` preview to the next. As `watch` starts, it looks at once.
 - A path is pending if it changed after one quiet interval before the look began, even during the look.
+- A followed link is pending if it, its file, or a link on its way has changed, or a folder on its way has come or gone. One that stops leading to a file is pending for a quiet interval from when that's first found.
 - When events have been lost, or `watch` has just started, a file whose change time is in the future is pending for one quiet interval.
 - A file or folder that can't be read removes the preview until a later look can read it. A file that's pending isn't read, so it doesn't.
 - A manifest that's replaced while the preview is `busy` is compared with the latest look.
 - SIGUSR1 doesn't make a look read any file again. Only the adoption does.
 - A look that's due waits for a scan that's under way. If a write has spoiled that scan, it only waits for the file that's being read.
+- When the last line on standard output is a `busy:` line, and the tree goes quiet with the diff that was last printed, `quiet: the diff is as before` is printed once.
