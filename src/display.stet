@@ -74,8 +74,10 @@ pub fn Display.show_preview(edit self, shown: Preview) {
   edit file = @preview_file else return
   text = preview.for_scripts(shown)
   file.update(text)
-  if shown is :busy(lines) and @last_preview != text {
-    Output.print_progress(preview.for_terminal(lines))
+  match shown {
+    :busy(lines) => if @last_preview != text { Output.print_progress(preview.for_terminal(lines)) }
+    // A diff that wasn't as before has just been printed, and then this prints nothing.
+    :quiet(_) => Output.end_progress("quiet: the diff is as before\n")
   }
 
   @last_preview = text

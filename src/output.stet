@@ -11,6 +11,7 @@ const added = tasks.Notify.new()
 pub shared port Output = Backlog {
   print,
   print_progress,
+  end_progress,
   log,
   next_screen,
   next_lines,
@@ -22,6 +23,7 @@ pub shared port Output = Backlog {
 pub type Backlog {
   screen: Text? = none,
   progress: Text? = none,  // to follow the screen
+  is_progress_last: Bool = false,
   lines: List<LogLine> = [],
   dropped_lines: Int = 0,
   is_screen_closed: Bool = false,
@@ -33,12 +35,22 @@ pub fn Backlog.new() -> Backlog { Backlog {} }
 pub fn Backlog.print(edit self, take text: Text) {
   @screen = text
   @progress = none
+  @is_progress_last = false
   added.wake_all()
 }
 
 // It only takes the place of earlier progress, so the reader still gets the latest diff.
 pub fn Backlog.print_progress(edit self, take text: Text) {
   @progress = text
+  @is_progress_last = true
+  added.wake_all()
+}
+
+// Prints `text` only if progress was the last thing printed. It follows any that's still waiting.
+pub fn Backlog.end_progress(edit self, text: Str) {
+  if not @is_progress_last { return }
+  @progress = (@progress.take() else "") + text
+  @is_progress_last = false
   added.wake_all()
 }
 
@@ -124,4 +136,19 @@ test "progress never takes the place of a screen" {
   backlog.print_progress("third")
   expect backlog.next_screen() == "screen" and backlog.next_screen() == "third"
   expect backlog.next_screen() is none
+}
+
+test "progress is ended once, and only if nothing has been printed since" {
+  var backlog = Backlog.new()
+  backlog.print_progress("busy ")
+  is_read = each(true, false)
+  if is_read { expect backlog.next_screen() == "busy " }
+  backlog.end_progress("quiet")
+  backlog.end_progress("again")
+  expect backlog.next_screen() == if is_read { "quiet" } else { "busy quiet" }
+
+  backlog.print_progress("busy ")
+  backlog.print("screen")
+  backlog.end_progress("quiet")
+  expect backlog.next_screen() == "screen" and backlog.next_screen() is none
 }

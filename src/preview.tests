@@ -169,6 +169,34 @@ test "case 6: a busy preview is left alone, put back, and removed at the end" wi
   })
 }
 
+test "the terminal says once when a busy tree has gone quiet with the same diff" with scenarios {
+  with_machine(() => {
+    watcher = start_watching()
+    is_kept = each(false, true)
+    for _ in 0..2 {
+      before = watcher.stdout()
+      while watcher.stdout() == before { _ = make_noise(50ms) }
+      if not is_kept { remove_file("out/log") }
+      wait(2s)
+      screen = watcher.stdout()
+      if is_kept {
+        expect screen.ends_with("1 added, 0 removed, 0 changed\n\n")
+          and not screen.contains("quiet:")
+      } else {
+        expect screen[before.size..].lines() == [
+          "busy: 0 added, 0 removed, 0 changed, 1 pending",
+          "busy: 0 added, 0 removed, 0 changed, 0 pending",
+          "quiet: the diff is as before",
+        ]
+      }
+
+      remove_file("preview")  // So that the quiet preview is shown again.
+      wait(2s)
+      expect watcher.stdout() == screen
+    }
+  })
+}
+
 test "by default, a busy tree is looked at every two seconds" with scenarios {
   sim.set_max_delay(0ms)
   with_machine(() => {
