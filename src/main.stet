@@ -17,6 +17,7 @@ data Options {
   manifest: cli.File,       // the published manifest
   temp: List<Text>,         // ignore the files and folders that match this, as in '*.tmp'
   quiet: Interval = 500ms,  // how long the tree has to be quiet before it's read
+  follow_links: Bool,       // list the symbolic links that lead to files in the tree
   command: Command,
 }
 
@@ -163,7 +164,8 @@ fn watch(options: Options, watching: WatchOptions, adoption_requests: sockets.Si
     patterns = check_options(options)
     look_interval: Duration? =
       watching.preview.map(_ => watching.look_interval else default_look_interval)
-    tree = Tree.watch(options.tree.path(), patterns, options.quiet, look_interval)
+    tree =
+      Tree.watch(options.tree.path(), patterns, options.quiet, look_interval, options.follow_links)
     last = Published.load(options.manifest.path(), patterns)
     if last.content is :unusable(reason) { fail UnusableManifest { reason } }
     session.run(tree, last, display, adoption_requests)
@@ -171,7 +173,8 @@ fn watch(options: Options, watching: WatchOptions, adoption_requests: sockets.Si
 }
 
 fn adopt(options: Options) {
-  var tree = Tree.watch(options.tree.path(), check_options(options), options.quiet)
+  patterns = check_options(options)
+  var tree = Tree.watch(options.tree.path(), patterns, options.quiet, none, options.follow_links)
   published.adopt(options.manifest.path(), tree.files_once_quiet())
 }
 

@@ -2,7 +2,7 @@
 import file_details
 import io
 import system { Disks }
-import unix
+import unix { FileControl }
 import server/scenarios { HostProcess, main_host, read_file, wait }
 import ./machine { line }
 
@@ -137,6 +137,16 @@ fn make(change: Edit) {
     :link(from, to) => file_details.make_hard_link(in_tree(from), in_tree(to))
     :clean => io.remove_tree("out")
   }
+}
+
+// Puts a symbolic link at this path of the tree, in place of any file or link that's there.
+pub fn point(path: Str, target: Str) {
+  tree = io.Folder.open_to_edit("out")
+  if path.cut_last('/') is (folder, some(_)) { tree.make_folders(folder) }
+  tree.remove(path)
+  tree.with_parent(path, (folder, name) => {
+    expect FileControl.any_link_in(target, folder.handle, name) == :done
+  })
 }
 
 fn in_tree(place: Place) -> Path {

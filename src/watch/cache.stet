@@ -39,7 +39,7 @@ pub fn Cache.forget(edit self, doubt: Doubt) {
   }
 }
 
-// Drops the files that are no longer in the tree.
-pub fn Cache.keep_only(edit self, files: Map<FilePath, Fingerprint>) {
-  @readings.retain((path, _) => files.has(path))
+// Drops the files that are no longer in the tree. A link's file may be a temporary one.
+pub fn Cache.keep_only(edit self, files: Map<FilePath, Fingerprint>, linked: Set<FilePath>) {
+  @readings.retain((path, _) => files.has(path) or linked.has(path))
 }

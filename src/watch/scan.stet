@@ -9,7 +9,9 @@ import tasks
 import unix
 import manifest/temporary
 import ./cache { Cache, Reading }
+import ./links { Followed }
 import ./stamp { Stamp }
+import ./way
 
 // The tree isn't quiet after all, since this file has just changed.
 pub data Unsettled { path: FilePath }
@@ -44,10 +46,12 @@ type FileState = still(Fingerprint) | changing | gone
 // Lists the whole tree, and reads each file that the cache can't vouch for.
 // A file that disappears during the scan is left out, but one that can't be read fails it.
 // So does one that isn't still. `should_stop` is only asked between files, so no reading is wasted.
+// Symbolic links are left out if `followed` is none.
 pub fn scan(
   top: io.Folder,
   patterns: temporary.Patterns,
   stillness: Stillness,
+  edit followed: Followed?,
   edit cache: Cache,
   should_stop: fn() -> Bool,
 ) -> Scan fails io.Error | Unsettled {
@@ -61,8 +65,15 @@ pub fn scan(
     if patterns.cover(path) { return :skip }
     if entry.event is :failed(reason) { fail file_trees.error_at(entry, reason) }
     if entry.event is :leaving(_) and is_busy(top, path, quiet_since) { saw_busy_folder = true }
-    if entry.event is :found(:file)
-        and fingerprint_of(entry, stillness, edit cache) is some(fingerprint) {
+    content: Fingerprint? = if entry.event is :found(:file) {
+      fingerprint_of(entry, stillness, edit cache)
+    } else if entry.event is :found(:link) and edit followed is some(so_far) {
+      fingerprint_through(top, path, stillness, edit so_far, edit cache)
+    } else {
+      none
+    }
+
+    if content is some(fingerprint) {
       found.add(path, fingerprint) catch refusal {
         match refusal {
           :not_plain => panic("a walk gives plain paths")
@@ -76,8 +87,14 @@ pub fn scan(
     :enter
   })
 
-  cache.keep_only(found.files)
-  Scan { files: found, saw_busy_folder: saw_busy_folder or is_busy(top, "", quiet_since) }
+  on_ways = followed?.paths() else Set()
+  cache.keep_only(found.files, on_ways)
+
+  // A link's way may go through folders that the walk had already left, or never entered.
+  var folders = Set<FilePath>.of([FilePath()])
+  for path in on_ways { folders.add(way.split_path(path).0) }
+  if folders.any(folder => is_busy(top, folder, quiet_since)) { saw_busy_folder = true }
+  Scan { files: found, saw_busy_folder }
 }
 
 // Ask this once all of the folder has been read. One that has gone, or whose path is too long to
@@ -132,7 +149,7 @@ pub fn survey(
     :enter
   })
 
-  cache.keep_only(found.settled.files)
+  cache.keep_only(found.settled.files, Set())
   found
 }
 
@@ -158,12 +175,42 @@ fn fingerprint_of(
   stillness: Stillness,
   edit cache: Cache,
 ) -> Fingerprint? {
-  path = entry.relative_path
   listed = try file_trees.metadata_of(entry)
+  recall_or_read(
+    entry.relative_path,
+    listed,
+    stillness,
+    edit cache,
+    () => file_trees.open_entry(entry),
+  )
+}
+
+// Returns none if the link leads to no regular file in the tree. The file is remembered under its
+// own path, so it's read once however many links lead to it.
+fn fingerprint_through(
+  top: io.Folder,
+  link: [u8],
+  stillness: Stillness,
+  edit followed: Followed,
+  edit cache: Cache,
+) -> Fingerprint? {
+  found = followed.follow(top, link)
+  file = try found.file
+  if not found.links.all(each_link => stillness.allows(each_link)) { fail Unsettled { path: link } }
+  recall_or_read(file.path, file.metadata, stillness, edit cache, () => file.open(top))
+}
+
+fn recall_or_read(
+  path: [u8],
+  listed: unix.Metadata,
+  stillness: Stillness,
+  edit cache: Cache,
+  open: fn() -> io.File? fails io.Error,
+) -> Fingerprint? {
   if not stillness.allows(listed) { fail Unsettled { path } }
   if cache.recall(path, Stamp.of(listed)) is some(known) { return known }
 
-  file = try file_trees.open_entry(entry)
+  file = try open()
   opened = file_details.metadata_of(file)
   if opened.kind != :file { return none }
   stamp = Stamp.of(opened)

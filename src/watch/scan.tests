@@ -10,12 +10,14 @@ fn disk_with(files: [(Str, Str)]) -> FakeDisk {
 with Fs, Disk, FileInfo, FileControl =
   disk_with([("out/a", "one"), ("out/lib/b", ""), ("elsewhere/c", "three")])
 
-fn scanned() -> Manifest {
+fn scanned(follows_links: Bool = false) -> Manifest {
   var cache = Cache.new()
+  var followed: Followed? = if follows_links { Followed.new() } else { none }
   scan(
     io.Folder.open_to_read("out"),
     patterns(),
     Stillness { quiet_since: Clock.now() },
+    edit followed,
     edit cache,
     () => false,
   ).files
@@ -41,6 +43,17 @@ test "links, pipes and empty folders are left out" {
   file_details.make_pipe("out/pipe", 0x1a4)
   io.make_folders("out/empty")
   expect scanned().files == first_files().files
+}
+
+test "following links reads no file twice, and none outside the tree" {
+  file_details.make_symlink("a", "out/0")
+  file_details.make_symlink("a", "out/z")
+  file_details.make_symlink("../elsewhere/c", "out/outside")
+  _ = scanned()
+  reads = Disk.read_at_yielding.calls.size
+  expect scanned(follows_links: true).files
+    == manifest_of([("0", "one"), ("a", "one"), ("lib/b", ""), ("z", "one")]).files
+  expect Disk.read_at_yielding.calls.size == 2 * reads and reads > 0
 }
 
 test "a file or a folder that can't be read isn't taken for a missing one" {

@@ -10,6 +10,7 @@ import manifest/glimpse { Glimpse }
 import manifest/temporary
 import ./activity { Activity }
 import ./cache { Cache }
+import ./links { Followed }
 import ./listener { Listener }
 import ./scan { Stillness, Survey }
 
@@ -17,6 +18,7 @@ pub type Tree {
   top: Path,
   pub readonly patterns: temporary.Patterns,
   quiet: Duration,
+  follows_links: Bool,
   listener: Listener,
   cache: Cache,
   fresh_cache: Cache? = none,     // takes its place in scans, but not in looks, during a `rescan`
@@ -58,12 +60,14 @@ pub fn Tree.watch(
   patterns: temporary.Patterns,
   quiet: Duration,
   look_interval: Duration? = none,
+  follows_links: Bool = false,
 ) -> Tree {
   activity = look_interval.map(interval => Activity.new(quiet, interval, Clock.monotonic()))
   Tree {
     top,
     patterns,
     quiet,
+    follows_links,
     listener: Listener.start(top, patterns, activity),
     cache: Cache.new(),
   }
@@ -205,10 +209,11 @@ fn Tree.read_while_listening(edit self) -> Look {
     is_previewing: @listener.activity is not none,
   }
 
+  var followed: Followed? = if @follows_links { Followed.new() } else { none }
   seen = with GiveWay = Deadline {} {
     tasks.cancel_when_with(
       edit @listener,
-      () => look(@top, @patterns, stillness, edit cache),
+      () => look(@top, @patterns, stillness, edit followed, edit cache),
       (edit listener) => listener.listen_during_scan(due => GiveWay.set(due)),
     )
   }
@@ -219,11 +224,18 @@ fn Tree.read_while_listening(edit self) -> Look {
 }
 
 // It's unsettled if a file's own change time shows that the tree hasn't been quiet for long enough.
-fn look(top: Path, patterns: temporary.Patterns, stillness: Stillness, edit cache: Cache) -> Look {
+fn look(
+  top: Path,
+  patterns: temporary.Patterns,
+  stillness: Stillness,
+  edit followed: Followed?,
+  edit cache: Cache,
+) -> Look {
   found = scan.scan(
     io.Folder.open_to_read(top),
     patterns,
     stillness,
+    edit followed,
     edit cache,
     () => GiveWay.time() is some(due) and Clock.monotonic() >= due,
   ) catch e {

@@ -56,6 +56,10 @@ pub fn trace_link(top: io.Folder, link: [u8]) -> Way fails io.Error {
   way
 }
 
+pub fn Target.open(self, top: io.Folder) -> io.File fails io.Error {
+  reach(top, @path, (above, rest) => above.open(rest))
+}
+
 // The folder, which is empty for the top, and the name.
 pub fn split_path(path: [u8]) -> ([u8], [u8]) {
   if path.cut_last('/') is (folder, some(name)) { (folder, name) } else { (path[..0], path) }

@@ -1,0 +1,143 @@
+// These tests run the real main with --follow-links. The numbered cases are the owner's.
+import file_details
+import io
+import server/scenarios {
+  HostProcess, main_host, read_file, remove_file, run_command, start_command, wait, write_file,
+}
+import ./main
+import ./model { point }
+
+const v1 = "2d27fbdf4e8ca207afbfa388ca9172fbcc6c70e534af2476b3b704f87debadcf 3"
+const v2 = "81db67b6a5702b9b68f0016f061c409bf3fb16d062fc854d1b424bb4e9c28c56 3"
+const libraries = "{v1} libz.so.1\n{v2} libz.so.2\n"
+const adopted = "{v1} libz.so\n{libraries}"
+
+const without_links = "--tree out --manifest published --temp *.tmp"
+const with_links = "{without_links} --follow-links"
+
+fn with_machine(scene: fn()) {
+  files = [
+    ("out/libz.so.1", "v1\n".bytes),
+    ("out/libz.so.2", "v2\n".bytes),
+    ("published", adopted.bytes),
+  ]
+  scenarios.run(main.main, autostart: false, files: files, () => {
+    link("libz.so", "libz.so.1")
+    wait(1m)  // So that those are old.
+    scene()
+  })
+}
+
+// Acts as another program on the machine.
+fn on_machine(action: fn() fails io.Error) {
+  main_host().run_function(() => action() catch e { panic("{e}") })
+}
+
+fn link(path: Str, target: Str) { on_machine(() => point(path, target)) }
+
+fn adopt(options: Str = with_links) -> Text? {
+  expect run_command("adopt {options}").exit_code == 0
+  read_file("published")
+}
+
+fn start_watching(options: Str = with_links) -> HostProcess {
+  watcher = start_command("watch {options} --diff diff")
+  wait(2s)
+  watcher
+}
+
+fn settled_diff() -> Text? {
+  wait(2s)
+  read_file("diff")
+}
+
+test "case 1: a link is only listed with --follow-links" with scenarios {
+  with_machine(() => {
+    expect adopt(without_links) == libraries
+    expect adopt() == adopted
+  })
+}
+
+test "case 2: the diff follows a link that's pointed elsewhere, removed and replaced"
+    with scenarios {
+  with_machine(() => {
+    watcher = start_watching()
+    link("libz.so", "libz.so.2")
+    expect settled_diff() == "changed {v2} libz.so\n"
+    expect watcher.stdout().lines().has("~ libz.so (3 -> 3 bytes)")
+
+    on_machine(() => io.remove("out/libz.so"))
+    expect settled_diff() == "removed {v1} libz.so\n"
+    write_file("out/libz.so", "v1\n")
+    expect settled_diff() == ""
+  })
+}
+
+test "case 3: a way may go through several links, but nothing is listed below one" with scenarios {
+  with_machine(() => {
+    write_file("out/v/2/tool", "v2\n")
+    link("bin/z", "../libz.so")
+    link("current", "v/2")
+    link("tool", "current/tool")
+    expect adopt() == "{v1} bin/z\n{adopted}{v2} tool\n{v2} v/2/tool\n"
+  })
+}
+
+test "case 4: a link that leads to no file, or not within the tree, is left out" with scenarios {
+  with_machine(() => {
+    write_file("secret", "secret")
+    on_machine(() => file_details.make_pipe("out/pipe", 0o644))
+    for (path, target) in [
+      ("gone", "nothing"),
+      ("a", "b"),
+      ("b", "a"),
+      ("here", "."),
+      ("p", "pipe"),
+      ("out", "../secret"),
+      ("back", "../out/libz.so.1"),
+      ("abs", "/here/out/libz.so.1"),
+      ("via", "abs"),
+    ] {
+      link(path, target)
+    }
+
+    remove_file("published")
+    expect adopt() == adopted
+  })
+}
+
+test "case 5: a manifest doesn't record the option" with scenarios {
+  with_machine(() => {
+    _ = adopt(without_links)
+    watcher = start_watching()
+    expect read_file("diff") == "added {v1} libz.so\n"
+    watcher.signal(:usr1)
+    expect settled_diff() == "" and read_file("published") == adopted
+
+    watcher.signal(:term)
+    expect watcher.wait_for_exit(2s) == 143
+    _ = start_watching(without_links)
+    expect read_file("diff") == "removed {v1} libz.so\n"
+  })
+}
+
+test "a link changes with its file, and not when it's pointed at the same content" with scenarios {
+  with_machine(() => {
+    _ = start_watching()
+    write_file("out/libz.so.1", "v2\n")
+    expect settled_diff() == "changed {v2} libz.so\nchanged {v2} libz.so.1\n"
+    remove_file("out/libz.so.1")
+    expect settled_diff() == "removed {v1} libz.so\nremoved {v1} libz.so.1\n"
+    write_file("out/libz.so.2", "v1\n")
+    link("libz.so", "libz.so.2")
+    expect settled_diff() == "removed {v1} libz.so.1\nchanged {v1} libz.so.2\n"
+  })
+}
+
+test "a link with a temporary name isn't listed" with scenarios {
+  with_machine(() => {
+    link("next.tmp", "libz.so.2")
+    link("stage.tmp/next", "../libz.so.2")
+    expect adopt() == adopted
+  })
+}
