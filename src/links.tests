@@ -141,3 +141,50 @@ test "a link with a temporary name isn't listed" with scenarios {
     expect adopt() == adopted
   })
 }
+
+test "a link follows a temporary file, from before it's made until it has gone" with scenarios {
+  with_machine(() => {
+    target = each("z.tmp", "stage.tmp/z")
+    link("z", target)
+    _ = start_watching()
+    write_file("out/{target}", "v1\n")
+    expect settled_diff() == "added {v1} z\n"
+    write_file("out/{target}", "v2\n")
+    expect settled_diff() == "added {v2} z\n"
+    remove_file("out/{target}")
+    expect settled_diff() == ""
+  })
+}
+
+test "a link follows a temporary link on its way" with scenarios {
+  with_machine(() => {
+    link("z", "next.tmp")
+    _ = start_watching()
+    link("next.tmp", "libz.so.1")
+    expect settled_diff() == "added {v1} z\n"
+  })
+}
+
+test "changes to a linked temporary file hold the diff back, until the link has gone"
+    with scenarios {
+  with_machine(() => {
+    link("z", "z.tmp")
+    _ = start_watching()
+    write_file("out/new", "v1\n")
+    is_removed = each(false, true)
+    for turn in 0..10 {
+      write_file("out/z.tmp", "{turn}")
+      if is_removed { remove_file("out/z.tmp") }
+      wait(400ms)
+      expect read_file("diff") == ""
+    }
+
+    on_machine(() => io.remove("out/z"))
+    for turn in 0..10 {
+      write_file("out/z.tmp", "{turn}")
+      wait(200ms)
+    }
+
+    expect read_file("diff") == "added {v1} new\n"
+  })
+}

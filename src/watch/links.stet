@@ -1,12 +1,11 @@
 // What's kept about symbolic links, with --follow-links.
 import io
 import manifest { FilePath }
+import unix
 import ./way { Way }
 
 // The links that one scan has followed, including those that lead to no file.
 pub type Followed { ways: Map<FilePath, List<FilePath>> = Map() }
-
-pub fn Followed.new() -> Followed { Followed {} }
 
 pub fn Followed.follow(edit self, top: io.Folder, link: [u8]) -> Way fails io.Error {
   found = way.trace_link(top, link)
@@ -19,4 +18,36 @@ pub fn Followed.paths(self) -> Set<FilePath> {
   var paths = Set<FilePath>()
   for _, on_way in @ways { paths.extend(on_way) }
   paths
+}
+
+// No event names a link when something on its way changes, and that may have a temporary name.
+pub type Tracker {
+  quiet: Duration,
+  on_ways: Set<FilePath> = Set(),                    // as of the last scan
+  changed_at: Map<FilePath, MonotonicTime> = Map(),  // any path may turn out to be on a way
+}
+
+pub fn Tracker.new(quiet: Duration) -> Tracker { Tracker { quiet } }
+
+pub fn Tracker.hear(edit self, change: unix.Change, now: MonotonicTime) {
+  // Touching a folder changes no way through it.
+  if change.is_folder and change.kind is :metadata_changed { return }
+  @changed_at[change.name] = now
+}
+
+pub fn Tracker.was_on_a_way(self, path: [u8]) -> Bool { @on_ways.has(path) }
+
+pub fn Tracker.begin_walk(edit self, now: MonotonicTime) -> Followed {
+  @changed_at.retain((_, changed) => now - changed < @quiet)
+  Followed {}
+}
+
+// Returns the links whose ways have changed since one quiet interval before the walk began.
+pub fn Tracker.end_walk(edit self, followed: Followed) -> List<FilePath> {
+  @on_ways = followed.paths()
+  followed.ways.filter_map((link, paths) => if paths.any(path => @changed_at.has(path)) {
+    copy link
+  } else {
+    none
+  })
 }

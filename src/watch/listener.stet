@@ -10,6 +10,7 @@ import manifest/temporary
 import ./activity { Activity }
 import ./burst { Burst }
 import ./cache { Doubt }
+import ./links { Tracker }
 
 pub type Listener {
   top: Path,
@@ -21,6 +22,7 @@ pub type Listener {
   suspects_change: Bool = false,               // something may have changed that no event has named
   pub readonly has_lost_events: Bool = false,  // in this burst
   pub activity: Activity?,                     // only kept for a preview
+  pub links: Tracker?,                         // only kept if links are followed
 }
 
 type Watch { events: file_watch.TreeWatch, folder: io.Stat }
@@ -30,8 +32,9 @@ pub fn Listener.start(
   top: Path,
   patterns: temporary.Patterns,
   take activity: Activity?,
+  take links: Tracker?,
 ) -> Listener {
-  var listener = Listener { top, patterns, activity, burst: Burst.new(Clock.monotonic()) }
+  var listener = Listener { top, patterns, activity, links, burst: Burst.new(Clock.monotonic()) }
   listener.watch = listener.open_watch()
   listener
 }
@@ -106,6 +109,7 @@ fn Listener.note(edit self, change: unix.Change) {
     :events_lost => @note_lost_events()
     :created | :removed | :written | :closed_after_write | :metadata_changed | :moved_away
         | :moved_here | :unreadable => {
+      if edit @links is some(tracker) { tracker.hear(change, Clock.monotonic()) }
       if @patterns.cover(change.name) { return @note_temporary(change) }
       if edit @doubt is :paths(paths) { paths.add(change.name) }
       if edit @activity is some(activity) { activity.hear(change, Clock.monotonic()) }
@@ -123,6 +127,14 @@ fn Listener.note_lost_events(edit self) {
 
 // Linux only reports a write under the name that was used, which may be a temporary hard link.
 fn Listener.note_temporary(edit self, change: unix.Change) {
+  if @links is some(tracker) {
+    // The cache may have this file, if a link leads to it.
+    if edit @doubt is :paths(paths) { paths.add(change.name) }
+
+    // This mustn't put off the scan, which is what would find that the link has since gone.
+    if tracker.was_on_a_way(change.name) { return @suspect_change() }
+  }
+
   if not @suspects_change and @could_hide_a_write(change) { @suspect_change() }
 }
 

@@ -10,9 +10,14 @@ fn disk_with(files: [(Str, Str)]) -> FakeDisk {
 with Fs, Disk, FileInfo, FileControl =
   disk_with([("out/a", "one"), ("out/lib/b", ""), ("elsewhere/c", "three")])
 
+fn followed_links() -> Followed {
+  var tracker = links.Tracker.new(1s)
+  tracker.begin_walk(Clock.monotonic())
+}
+
 fn scanned(follows_links: Bool = false) -> Manifest {
   var cache = Cache.new()
-  var followed: Followed? = if follows_links { Followed.new() } else { none }
+  var followed: Followed? = if follows_links { followed_links() } else { none }
   scan(
     io.Folder.open_to_read("out"),
     patterns(),

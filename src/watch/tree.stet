@@ -10,7 +10,7 @@ import manifest/glimpse { Glimpse }
 import manifest/temporary
 import ./activity { Activity }
 import ./cache { Cache }
-import ./links { Followed }
+import ./links { Followed, Tracker }
 import ./listener { Listener }
 import ./scan { Stillness, Survey }
 
@@ -18,7 +18,6 @@ pub type Tree {
   top: Path,
   pub readonly patterns: temporary.Patterns,
   quiet: Duration,
-  follows_links: Bool,
   listener: Listener,
   cache: Cache,
   fresh_cache: Cache? = none,     // takes its place in scans, but not in looks, during a `rescan`
@@ -63,12 +62,12 @@ pub fn Tree.watch(
   follows_links: Bool = false,
 ) -> Tree {
   activity = look_interval.map(interval => Activity.new(quiet, interval, Clock.monotonic()))
+  links: Tracker? = if follows_links { Tracker.new(quiet) } else { none }
   Tree {
     top,
     patterns,
     quiet,
-    follows_links,
-    listener: Listener.start(top, patterns, activity),
+    listener: Listener.start(top, patterns, activity, links),
     cache: Cache.new(),
   }
 }
@@ -203,13 +202,13 @@ fn Tree.time_left(self) -> Duration {
 // A scan can take minutes, and the system's queue of events would overflow if nobody read it.
 fn Tree.read_while_listening(edit self) -> Look {
   @forget_what_changed()
+  var followed = @begin_following(Clock.monotonic())
   edit cache = @fresh_cache else @cache
   stillness = Stillness {
     quiet_since: Clock.now() - @quiet,
     is_previewing: @listener.activity is not none,
   }
 
-  var followed: Followed? = if @follows_links { Followed.new() } else { none }
   seen = with GiveWay = Deadline {} {
     tasks.cancel_when_with(
       edit @listener,
@@ -220,7 +219,19 @@ fn Tree.read_while_listening(edit self) -> Look {
 
   @listener.listen(late_events_wait)
   @listener.follow_top()
-  seen
+  if @end_following(followed).is_empty() { seen } else { :unsettled }
+}
+
+// It's none unless links are followed.
+fn Tree.begin_following(edit self, now: MonotonicTime) -> Followed? {
+  edit tracker = @listener.links else return none
+  tracker.begin_walk(now)
+}
+
+// Returns the links that haven't been still for a whole quiet interval.
+fn Tree.end_following(edit self, followed: Followed?) -> List<FilePath> {
+  edit tracker = @listener.links else return []
+  tracker.end_walk(followed else panic("the tracker began the walk"))
 }
 
 // It's unsettled if a file's own change time shows that the tree hasn't been quiet for long enough.

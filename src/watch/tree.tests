@@ -337,3 +337,27 @@ test "a long scan that has overlapped a write gives way to a look, and is taken 
   expect tree.take_busy_view() is some(:files(_)) and Disk.open.calls.size - opens < 100
   expect tree.files_once_quiet().files == files
 }
+
+// The link b leads to the temporary file b.tmp.
+fn tree_with_followed_link() -> Tree {
+  write("b.tmp", "old")
+  file_details.make_symlink("b.tmp", "out/b")
+  var tree = Tree.watch("out", patterns(), 1s, follows_links: true)
+  tree.expect_one_view([("a", "one"), ("b", "old")])
+  tree
+}
+
+test "a linked temporary file is only read again after an event for it" {
+  var tree = tree_with_followed_link()
+  Fs.files["out/b.tmp"] = "new".bytes
+  write("a", "two")
+  tree.expect_one_view([("a", "two"), ("b", "old")])
+  Watch.after(1ms, :closed_after_write, "out/b.tmp")
+  tree.expect_one_view([("a", "two"), ("b", "new")])
+}
+
+test "writes to a temporary file that no link leads to cause no scan" {
+  var tree = tree_with_followed_link()
+  write("c.tmp", "half")
+  expect tree.views_during(1m).is_empty()
+}
