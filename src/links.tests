@@ -5,7 +5,7 @@ import server/scenarios {
   HostProcess, main_host, read_file, remove_file, run_command, start_command, wait, write_file,
 }
 import ./main
-import ./model { point }
+import ./model { overflow, point }
 
 const v1 = "2d27fbdf4e8ca207afbfa388ca9172fbcc6c70e534af2476b3b704f87debadcf 3"
 const v2 = "81db67b6a5702b9b68f0016f061c409bf3fb16d062fc854d1b424bb4e9c28c56 3"
@@ -186,5 +186,98 @@ test "changes to a linked temporary file hold the diff back, until the link has 
     }
 
     expect read_file("diff") == "added {v1} new\n"
+  })
+}
+
+const with_preview = "{with_links} --preview preview --every 200ms"
+
+// Waits, while the log is written every 50 ms, and returns the preview.
+fn make_noise(time: Duration) -> Text? {
+  start = Clock.monotonic()
+  while Clock.monotonic() - start < time {
+    write_file("out/log", "line\n")
+    wait(50ms)
+  }
+
+  read_file("preview")
+}
+
+test "case 6: the terminal says when the diff is as before, with links too" with scenarios {
+  with_machine(() => {
+    watcher = start_watching(with_preview)
+    while not watcher.stdout().contains("busy:") { _ = make_noise(50ms) }
+    is_kept = each(false, true)
+    if not is_kept { remove_file("out/log") }
+    wait(1s)
+    screen = watcher.stdout()
+    expect screen.ends_with("\nquiet: the diff is as before\n") == not is_kept
+    expect screen.contains("+ log") == is_kept
+      and screen.count("quiet:") == if is_kept { 0 } else { 1 }
+    wait(2s)
+    expect watcher.stdout() == screen
+  })
+}
+
+test "a link is pending while its file is, and holds back no other" with scenarios {
+  with_machine(() => {
+    _ = start_watching(with_preview)
+    link("latest", "log")
+    link("libz.so", "libz.so.2")
+    expect make_noise(400ms) == "busy\npending latest\npending libz.so\npending log\n"
+    expect make_noise(1s) == "busy\npending latest\nchanged {v2} libz.so\npending log\n"
+  })
+}
+
+test "a link is pending once a link on its way is pointed elsewhere, even unheard" with scenarios {
+  with_machine(() => {
+    write_file("out/1/tool", "v1\n")
+    write_file("out/2/tool", "v2\n")
+    current = each("current", "current.tmp")
+    link(current, "1")
+    link("tool", "{current}/tool")
+    _ = adopt()
+    watcher = start_watching(with_preview)
+    _ = make_noise(1s)
+    if each(true, false) {
+      link(current, "2")
+    } else {
+      watcher.signal(:stop)
+      link(current, "2")
+      overflow(watcher, [])
+    }
+
+    expect make_noise(400ms) == "busy\npending log\npending tool\n"
+    expect make_noise(1s) == "busy\npending log\nchanged {v2} tool\n"
+  })
+}
+
+test "a link is pending once a temporary folder on its way has come or gone" with scenarios {
+  with_machine(() => {
+    write_file("out/next.tmp/z", "v2\n")
+    link("libz.so", "stage.tmp/z")
+    _ = start_watching("{with_preview} --quiet 1s")
+    on_machine(() => io.rename("out/next.tmp", "out/stage.tmp"))
+    wait(400ms)
+    expect read_file("preview") == "busy\npending libz.so\n"
+    expect make_noise(1s) == "busy\nchanged {v2} libz.so\npending log\n"
+
+    on_machine(() => io.rename("out/stage.tmp", "out/next.tmp"))
+    expect make_noise(900ms) == "busy\npending libz.so\npending log\n"
+    expect make_noise(1s) == "busy\nremoved {v1} libz.so\npending log\n"
+  })
+}
+
+test "a link whose temporary file can't be read isn't taken for a missing one" with scenarios {
+  with_machine(() => {
+    write_file("out/stage.tmp/z", "v1\n")
+    link("libz.so", "stage.tmp/z")
+    _ = start_watching(with_preview)
+    path: Path = each("out/stage.tmp", "out/stage.tmp/z")
+    on_machine(() => file_details.chmod(path, 0))
+    expect make_noise(1s) is none and settled_diff() is none
+
+    remove_file("out/log")
+    on_machine(() => file_details.chmod(path, 0o755))
+    expect settled_diff() == "" and read_file("preview") == "quiet\n"
   })
 }

@@ -65,12 +65,14 @@ fn Activity.recent_paths(self, look_began: MonotonicTime) -> Set<FilePath> {
   Set.of(@changed_at.filter((_, changed) => look_began - changed < @quiet).keys())
 }
 
-// Adds what's known of the times to what a look has found.
+// Adds what's known of the times to what a look has found. `changed_links` are the symbolic links
+// whose ways have changed lately.
 pub fn Activity.interpret(
   edit self,
   take found: Survey,
   look_began: MonotonicTime,
   now: MonotonicTime,
+  changed_links: [FilePath] = [],
 ) -> Glimpse {
   var missing = @others.filter(path => not found.has(path))
   if @last_settled is some(before) {
@@ -81,10 +83,11 @@ pub fn Activity.interpret(
   }
 
   for path in missing { @changed_at[path] = @time_gone(path) else now }
-  recent = @recent_paths(look_began)
+  var recent = @recent_paths(look_began)
   @changed_at.retain((path, _) => recent.has(path))
   @went_at.retain((_, went) => went >= look_began)
-  if not found.changing.is_empty() { @is_busy = true }
+  recent.extend(changed_links)
+  if not found.changing.is_empty() or not changed_links.is_empty() { @is_busy = true }
   @last_settled = found.settled.files
   @others = found.changing
 

@@ -4,13 +4,20 @@ import manifest { FilePath }
 import unix
 import ./way { Way }
 
-// The links that one scan has followed, including those that lead to no file.
-pub type Followed { ways: Map<FilePath, List<FilePath>> = Map() }
+// The links that one scan or look has followed, including those that lead to no file.
+pub type Followed {
+  recent: Set<FilePath>,  // the paths that were heard to change in the quiet interval before it
+  ways: Map<FilePath, List<FilePath>> = Map(),
+}
 
 pub fn Followed.follow(edit self, top: io.Folder, link: [u8]) -> Way fails io.Error {
   found = way.trace_link(top, link)
   @ways[link] = found.paths
   found
+}
+
+pub fn Followed.has_recent_change(self, found: Way) -> Bool {
+  found.paths.any(path => @recent.has(path))
 }
 
 // Every path that's on a link's way.
@@ -23,7 +30,7 @@ pub fn Followed.paths(self) -> Set<FilePath> {
 // No event names a link when something on its way changes, and that may have a temporary name.
 pub type Tracker {
   quiet: Duration,
-  on_ways: Set<FilePath> = Set(),                    // as of the last scan
+  on_ways: Set<FilePath> = Set(),                    // as of the last walk
   changed_at: Map<FilePath, MonotonicTime> = Map(),  // any path may turn out to be on a way
 }
 
@@ -39,7 +46,7 @@ pub fn Tracker.was_on_a_way(self, path: [u8]) -> Bool { @on_ways.has(path) }
 
 pub fn Tracker.begin_walk(edit self, now: MonotonicTime) -> Followed {
   @changed_at.retain((_, changed) => now - changed < @quiet)
-  Followed {}
+  Followed { recent: Set.of(@changed_at.keys()) }
 }
 
 // Returns the links whose ways have changed since one quiet interval before the walk began.

@@ -111,6 +111,7 @@ pub fn survey(
   patterns: temporary.Patterns,
   stillness: Stillness,
   recent: Set<FilePath>,
+  edit followed: Followed?,
   edit cache: Cache,
 ) -> Survey fails io.Error {
   claim if succeeds { identical(result.settled.patterns, patterns) }
@@ -127,11 +128,12 @@ pub fn survey(
       if reason is not :busy or path != last_folder { fail file_trees.error_at(entry, reason) }
     }
 
-    if entry.event is not :found(:file) { return :enter }
-    state: FileState = if recent.has(path) {
-      :changing
+    state: FileState = if entry.event is :found(:file) {
+      if recent.has(path) { :changing } else { state_of(entry, stillness, edit cache) }
+    } else if entry.event is :found(:link) and edit followed is some(so_far) {
+      state_through(top, path, stillness, edit so_far, edit cache)
     } else {
-      state_of(entry, stillness, edit cache)
+      return :enter
     }
 
     match state {
@@ -149,7 +151,7 @@ pub fn survey(
     :enter
   })
 
-  cache.keep_only(found.settled.files, Set())
+  cache.keep_only(found.settled.files, followed?.paths() else Set())
   found
 }
 
@@ -167,6 +169,31 @@ fn state_of(entry: file_trees.WalkEntry, stillness: Stillness, edit cache: Cache
   }
 
   if fingerprint is some(found) { :still(found) } else { :gone }
+}
+
+fn state_through(
+  top: io.Folder,
+  link: [u8],
+  stillness: Stillness,
+  edit followed: Followed,
+  edit cache: Cache,
+) -> FileState {
+  fingerprint = fingerprint_through(top, link, stillness, edit followed, edit cache) catch e {
+    io.Error(error) = e else return :changing
+    if was_replaced(error.reason) { return :changing }
+
+    // Reading also fails if the file is cut short meanwhile.
+    now = way.trace_link(top, link).file else return :gone
+    if not stillness.allows(now.metadata) { return :changing }
+    fail error
+  }
+
+  if fingerprint is some(found) { :still(found) } else { :gone }
+}
+
+// Whether a name on a link's way is no longer what it has just been seen to be.
+fn was_replaced(reason: system.FsError) -> Bool {
+  has_gone(reason) or reason is :busy | :invalid | :is_folder | :not_file
 }
 
 // Returns none if the entry is no longer a regular file.
@@ -196,7 +223,10 @@ fn fingerprint_through(
 ) -> Fingerprint? {
   found = followed.follow(top, link)
   file = try found.file
-  if not found.links.all(each_link => stillness.allows(each_link)) { fail Unsettled { path: link } }
+  if followed.has_recent_change(found) or found.links.any(step => not stillness.allows(step)) {
+    fail Unsettled { path: link }
+  }
+
   recall_or_read(file.path, file.metadata, stillness, edit cache, () => file.open(top))
 }
 

@@ -69,9 +69,10 @@ test "a file or a folder that can't be read isn't taken for a missing one" {
 // Surveys the tree with a quiet interval of a second.
 fn surveyed(recent: [Str] = [], doubts_future: Bool = false) -> Survey {
   var cache = Cache.new()
+  var followed: Followed? = none
   stillness = Stillness { quiet_since: Clock.now() - 1s, is_previewing: true, doubts_future }
   paths = Set<FilePath>.of(recent.map(path => copy path.bytes))
-  survey(io.Folder.open_to_read("out"), patterns(), stillness, paths, edit cache)
+  survey(io.Folder.open_to_read("out"), patterns(), stillness, paths, edit followed, edit cache)
 }
 
 test "a survey only lists a file that has just changed, and reads the others" {

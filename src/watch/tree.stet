@@ -266,12 +266,14 @@ fn look(
 // It's none if the look only found the tree as it was, as after an event for a temporary name.
 fn Tree.look_while_busy(edit self) -> BusyView? {
   began = Clock.monotonic()
-  found = @survey_while_listening(began)
+  var followed = @begin_following(began)
+  found = @survey_while_listening(began, edit followed)
+  changed_links = @end_following(followed)
   @listener.follow_top()
 
   edit activity = @listener.activity else panic("only an activity asks for a look")
   view: BusyView = match take found {
-    :listed(files) => :files(activity.interpret(files, began, Clock.monotonic()))
+    :listed(files) => :files(activity.interpret(files, began, Clock.monotonic(), changed_links))
     :unreadable(e) => :unreadable(e)
   }
 
@@ -281,7 +283,11 @@ fn Tree.look_while_busy(edit self) -> BusyView? {
 
 type Surveyed = listed(Survey) | unreadable(io.Error)
 
-fn Tree.survey_while_listening(edit self, began: MonotonicTime) -> Surveyed {
+fn Tree.survey_while_listening(
+  edit self,
+  began: MonotonicTime,
+  edit followed: Followed?,
+) -> Surveyed {
   edit activity = @listener.activity else panic("only an activity asks for a look")
   recent = activity.begin_look(began)
   stillness = Stillness {
@@ -296,7 +302,7 @@ fn Tree.survey_while_listening(edit self, began: MonotonicTime) -> Surveyed {
   @forget_what_changed()
   found = tasks.cancel_when_with(
     edit @listener,
-    () => survey(@top, @patterns, stillness, recent, edit @cache),
+    () => survey(@top, @patterns, stillness, recent, edit followed, edit @cache),
     (edit listener) => listener.listen_during_scan(_ => {}),
   )
 
@@ -309,13 +315,14 @@ fn survey(
   patterns: temporary.Patterns,
   stillness: Stillness,
   recent: Set<FilePath>,
+  edit followed: Followed?,
   edit cache: Cache,
 ) -> Surveyed {
   folder = io.Folder.open_to_read(top) catch e {
     return if scan.has_gone(e.reason) { :listed(Survey.empty(patterns)) } else { :unreadable(e) }
   }
 
-  found = scan.survey(folder, patterns, stillness, recent, edit cache) catch e {
+  found = scan.survey(folder, patterns, stillness, recent, edit followed, edit cache) catch e {
     return :unreadable(e)
   }
 
