@@ -9,8 +9,8 @@ import server/scenarios {
 }
 import ./machine { line, options }
 import ./model {
-  Edit, Noise, Patterns, Place, Step, apply_diff, make_noise, make_unheard, overflow, perform,
-  plain_manifest,
+  Edit, Noise, Patterns, Place, Step, apply_diff, first_links, make_noise, make_unheard, overflow,
+  perform, plain_manifest,
 }
 
 // The tree starts with two files, which are both in the published manifest.
@@ -408,6 +408,22 @@ test "each edit reaches the diff by itself" (patterns: Patterns, changes: List<E
   })
 }
 
+test "whatever a build does to symbolic links and their ways, the diff follows" (
+  steps: List<Step>,
+  is_each_checked: Bool,
+) with scenarios {
+  set_time_limit(120s)
+  with_machine(() => {
+    watcher = start_with(:with_links)
+    follow_build(watcher, :with_links, first_links.map(change => Step.build(change)))
+    if is_each_checked {
+      for step in steps { follow_build(watcher, :with_links, [step]) }
+    } else {
+      follow_build(watcher, :with_links, steps)
+    }
+  })
+}
+
 test "a write through any hard link reaches the diff" with scenarios {
   with_machine(() => {
     link = each(Place.all)
@@ -589,6 +605,19 @@ test "files that are removed, or a folder that's replaced, during the scan don't
   )
 }
 
+test "a link's way that changes during the scan doesn't spoil an adoption" with scenarios {
+  adopt_with_edits_at_each_point(
+    :with_links,
+    each(
+      [Edit.remove(:in_temp)],
+      [Edit.write(:in_temp, :longer)],
+      [Edit.point(:in_temp, :absolute)],
+      [Edit.point(:a_in_lib, :above)],
+      [Edit.remove(:temp), Edit.rename(:a, :temp)],
+    ),
+  )
+}
+
 // Makes the edits before each of the program's file operations in turn.
 fn adopt_with_edits_at_each_point(patterns: Patterns, changes: [Edit]) {
   with_machine(() => {
@@ -600,6 +629,10 @@ fn adopt_with_edits_at_each_point(patterns: Patterns, changes: [Edit]) {
 // Returns false if the program ended before that operation.
 fn adopt_while_editing(patterns: Patterns, changes: [Edit], operation: Int) -> Bool {
   make_unheard([:clean, :write(:app, :v1), :write(:in_a, :v1), :write(:a_in_lib, :v1)], () => {})
+  if patterns is :with_links {
+    make_unheard(first_links, () => {})
+  }
+
   wait(1s)
   (before, published) = (plain_manifest(patterns), read_file("published"))
   (adoption, interference) = sim.pause_at_file_operation(

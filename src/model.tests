@@ -27,18 +27,38 @@ pub table Patterns | options: Str {
   top_folder       | "--temp /a"
   second_level     | "--temp */x --temp b.tmp/*"
   nothing          | ""
+  with_links       | "--temp *.tmp --follow-links"
 }
 
 // What each of those means, without globs.
 fn Patterns.hide(self, path: Str) -> Bool {
   names = path.split('/').list()
   match self {
-    :by_name => path.contains(".tmp")
+    :by_name | :with_links => path.contains(".tmp")
     :one_path => path.contains(".tmp") or names is ["a", "x", ..]
     :top_folder => names[0] == "a"
     :second_level => names is [_, "x", ..] | ["b.tmp", _, ..]
     :nothing => false
   }
+}
+
+// What a symbolic link may hold. Most lead somewhere from the top, and some from a folder.
+pub table Target | text: Str {
+  app            | "app"
+  a              | "a"
+  in_a           | "a/x"
+  beside_a       | "a.o"
+  temp           | "b.tmp"
+  in_temp        | "b.tmp/x"
+  lib            | "lib"
+  a_in_lib       | "lib/a"
+  x              | "x"
+  temp_x         | "x.tmp"
+  above          | ".."
+  app_above      | "../app"
+  through_a      | "a/../app"
+  out_and_back   | "../out/app"
+  absolute       | "/here/out/app"
 }
 
 pub type Content = v1 | v2 | longer
@@ -48,7 +68,18 @@ pub type Edit =
   | remove(Place)
   | rename(Place, Place)
   | link(Place, Place)
+  | point(Place, Target)
   | clean
+
+// Symbolic links for a build to start with, whose ways most edits cross.
+pub const first_links: List<Edit> = [
+  :write(:in_temp, :v1),
+  :write(:in_a, :v2),
+  :point(:a_in_lib, :app_above),
+  :point(:temp_in_a, :x),
+  :point(:beside_a, :a_in_lib),
+  :point(:app, :in_temp),
+]
 
 pub type Step =
   | build(Edit)
@@ -115,7 +146,11 @@ pub fn make_unheard(changes: [Edit], report: fn()) {
 
 fn has_several_names(place: Place) -> Bool {
   main_host().run_function(() => {
-    found = file_details.metadata(in_tree(place), false) catch e { panic("{e}") }
+    found = file_details.metadata(in_tree(place), false) catch e {
+      // A symbolic link above it loops or leaves the tree, so the write will fail too.
+      if e.reason is :invalid | :denied { none } else { panic("{e}") }
+    }
+
     found is some(file) and file.kind is :file and file.links > 1
   })
 }
@@ -135,6 +170,7 @@ fn make(change: Edit) {
     :remove(place) => tree.remove_tree(place.path)
     :rename(from, to) => tree.rename(from.path, to.path)
     :link(from, to) => file_details.make_hard_link(in_tree(from), in_tree(to))
+    :point(place, target) => point(place.path, target.text)
     :clean => io.remove_tree("out")
   }
 }
@@ -156,21 +192,47 @@ fn in_tree(place: Place) -> Path {
 
 // The manifest that the tree should have, worked out with none of the program's code.
 pub fn plain_manifest(patterns: Patterns = :by_name) -> Text {
-  main_host()
-    .run_function(
-      () => {
-        io
-            .walk("out", _ => true)
-            .filter(entry => entry.stat.kind is :file and not patterns.hide(entry.name))
-            .sorted_by(entry => entry.name[..])
-            .map(entry => line(entry.name, io.read_text(entry.path) catch e { panic("{e}") }))
-            .join("") catch io.Error { reason: :missing, .. } {
-          ""
-        }
-      } catch e {
-        panic("{e}")
-      }
-    )
+  main_host().run_function(() => plain_lines(patterns) catch e { panic("{e}") })
+}
+
+fn plain_lines(patterns: Patterns) -> Text {
+  if not io.exists("out") { return "" }
+  io
+    .walk("out", _ => true)
+    .filter(entry => counts_as_file(entry, patterns) and not patterns.hide(entry.name))
+    .sorted_by(entry => entry.name[..])
+    .map(entry => line(entry.name, io.read_text(entry.path)))
+    .join("")
+}
+
+fn counts_as_file(entry: io.WalkEntry, patterns: Patterns) -> Bool {
+  if patterns is not :with_links { return entry.stat.kind is :file }
+  tree = io.Folder.open_to_read("out")
+  end = end_of_way(tree, [], entry.name, 0) else return false
+  tree.stat(end.join("/"))?.kind == :file
+}
+
+// The names of the place that `way` leads to from a folder, unless it's a way that's left out.
+fn end_of_way(tree: io.Folder, folder: [Text], way: Str, depth: Int) -> List<Text>? fails io.Error {
+  if way.starts_with("/") or depth > 40 { return none }
+  var place = copy folder
+  for name in way.split('/') {
+    if tree.stat(place.join("/"))?.kind != :folder { return none }
+    if name == ".." {
+      _ = try place.pop()
+      continue
+    }
+
+    next = (place + ["{name}"]).join("/")
+    if tree.stat(next)?.kind == :link {
+      target = file_details.link_target_in(tree, next).utf8_lossy()
+      place = try end_of_way(tree, place, target, depth + 1)
+    } else {
+      place.push(name)
+    }
+  }
+
+  place
 }
 
 pub fn path_in(manifest_line: Str) -> Str { manifest_line.split(' ').get(2) else panic("no path") }

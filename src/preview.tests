@@ -8,7 +8,8 @@ import server/scenarios {
 import ./machine { line }
 import ./main
 import ./model {
-  Edit, Patterns, Step, apply, apply_diff, make_unheard, overflow, path_in, perform, plain_manifest,
+  Edit, Patterns, Step, apply, apply_diff, first_links, make_unheard, overflow, path_in, perform,
+  plain_manifest,
 }
 
 const v1 = "2d27fbdf4e8ca207afbfa388ca9172fbcc6c70e534af2476b3b704f87debadcf 3"
@@ -412,14 +413,23 @@ type TimedEdits = List<(Edit, Ticks)> where it.size <= 12
 
 test "at no time does a preview guess" (edits: TimedEdits) with scenarios {
   set_time_limit(120s)
+  expect_no_guesses(:by_name, edits)
+}
+
+test "nor does it guess about symbolic links" (edits: TimedEdits) with scenarios {
+  set_time_limit(120s)
+  expect_no_guesses(:with_links, first_links.map(change => (change, Ticks(3))) + edits)
+}
+
+fn expect_no_guesses(patterns: Patterns, edits: [(Edit, Ticks)]) {
   with_machine(() => {
     var history = [Period { from: Clock.monotonic(), to: none, files: adopted }].list()
-    watcher = start_watching("--quiet 1s")
+    watcher = start_watching("--quiet 1s {patterns.options}")
     for (change, ticks) in edits {
       from = Clock.monotonic()
       perform(watcher, change)
       history[history.size - 1].to = Clock.monotonic()
-      history.push(Period { from, to: none, files: plain_manifest() })
+      history.push(Period { from, to: none, files: plain_manifest(patterns) })
       for _ in 0..ticks {
         // A folder keeps the tree busy, and has no line.
         on_machine(() => {
@@ -439,38 +449,60 @@ type FewEdits = List<Edit> where it.size <= 4
 test "whatever a build does during a look, a finished file keeps its line" (changes: FewEdits)
     with scenarios {
   set_time_limit(120s)
-  edit_during_each_look(changes)
+  edit_during_each_look(:by_name, changes)
 }
 
 test "a file or a folder that goes or is replaced during a look holds back no other"
     with scenarios {
   edit_during_each_look(
+    :by_name,
     each(
       [Edit.remove(:app), Edit.remove(:a)],
       [Edit.write(:app, :longer), Edit.write(:in_a, :v2)],
       [Edit.remove(:a), Edit.rename(:lib, :a)],
       [Edit.remove(:a), Edit.write(:a, :v1)],
+      [Edit.remove(:lib), Edit.point(:lib, :temp_x)],
       [Edit.remove(:app), Edit.rename(:lib, :app)],
-    )
+    ),
+  )
+}
+
+test "a link's way that changes during a look holds back no other" with scenarios {
+  edit_during_each_look(
+    :with_links,
+    each(
+      [Edit.remove(:temp)],
+      [Edit.write(:in_temp, :longer)],
+      [Edit.point(:in_temp, :absolute)],
+      [Edit.remove(:app), Edit.write(:app, :v2)],
+      [Edit.remove(:temp), Edit.point(:temp, :a)],
+      [Edit.remove(:in_temp), Edit.rename(:a, :in_temp)],
+    ),
   )
 }
 
 // Makes the edits, with no events, before each file operation of a watcher's first look in turn.
-fn edit_during_each_look(changes: [Edit]) {
+fn edit_during_each_look(patterns: Patterns, changes: [Edit]) {
   with_machine(() => {
     var operation = 1
-    while edit_before(operation, changes.filter(change => change != :clean)) { operation += 1 }
+    while edit_before(operation, patterns, changes.filter(change => change != :clean)) {
+      operation += 1
+    }
   })
 }
 
 // Returns false if the watcher had got through its first look.
-fn edit_before(operation: Int, changes: [Edit]) -> Bool {
+fn edit_before(operation: Int, patterns: Patterns, changes: [Edit]) -> Bool {
   make_unheard([:clean, :write(:app, :v1), :write(:in_a, :v1), :write(:a_in_lib, :v1)], () => {})
+  if patterns is :with_links {
+    make_unheard(first_links, () => {})
+  }
+
   write_file("out/zip", "finished")
   wait(2m)
-  before = plain_manifest()
+  before = plain_manifest(patterns)
   write_file("out/log", "line")
-  watcher = start_command("{with_preview} --quiet 1m --every 1m")
+  watcher = start_command("{with_preview} --quiet 1m --every 1m {patterns.options}")
   (_, interference) = sim.pause_at_file_operation(
     operation,
     1m,

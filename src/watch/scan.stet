@@ -125,7 +125,8 @@ pub fn survey(
     if entry.event is :failed(reason) and not has_gone(reason) {
       // A folder that's busy as it's opened has just been replaced. Later, that would mean that a
       // very deep walk has left out the rest of it.
-      if reason is not :busy or path != last_folder { fail file_trees.error_at(entry, reason) }
+      is_replaced = path == last_folder and (reason is :busy or is_link(top, path))
+      if not is_replaced { fail file_trees.error_at(entry, reason) }
     }
 
     state: FileState = if entry.event is :found(:file) {
@@ -153,6 +154,12 @@ pub fn survey(
 
   cache.keep_only(found.settled.files, followed?.paths() else Set())
   found
+}
+
+// The walk says that a folder is denied if a symbolic link has taken its place.
+fn is_link(top: io.Folder, path: [u8]) -> Bool {
+  metadata = way.metadata_at(top, path) catch _ { return false }
+  metadata?.kind == :link
 }
 
 // Whether a folder couldn't be read only because it's no longer there.

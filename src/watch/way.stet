@@ -66,7 +66,7 @@ pub fn split_path(path: [u8]) -> ([u8], [u8]) {
 }
 
 // It's none if nothing is there, which includes a name that's too long for the disk.
-fn metadata_at(top: io.Folder, path: [u8]) -> unix.Metadata? fails io.Error {
+pub fn metadata_at(top: io.Folder, path: [u8]) -> unix.Metadata? fails io.Error {
   reach(
     top,
     path,
