@@ -4,15 +4,6 @@
 set -eu
 . "$(dirname "$0")/common.sh"
 
-state=${SEED:-1}
-
-# Sets `picked` to one of its arguments.
-pick() {
-  state=$(((state * 1103515245 + 12345) % 2147483648))
-  shift $((state / 65536 % $#))
-  picked=$1
-}
-
 # Renaming a to lib hides a/x, since lib/x is temporary.
 pick_place() { pick app app a a/x a/x.tmp app.tmp app.tmp b.tmp b.tmp/x lib lib/x; }
 

@@ -26,6 +26,15 @@ eventually() {
   done
 }
 
+state=${SEED:-1}
+
+# Sets `picked` to one of its arguments.
+pick() {
+  state=$(((state * 1103515245 + 12345) % 2147483648))
+  shift $((state / 65536 % $#))
+  picked=$1
+}
+
 # Prints the manifest that the tree should have, using none of the program's code.
 plain_manifest() {
   [ -d out ] || return 0
