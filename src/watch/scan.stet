@@ -57,6 +57,9 @@ pub fn scan(
 ) -> Scan fails io.Error | Unsettled {
   claim if succeeds { identical(result.files.patterns, patterns) }
 
+  // Without the option, no link is followed.
+  claim if old followed is none { fingerprint_through never called }
+
   quiet_since = stillness.quiet_since
   var found = Manifest.empty(patterns), saw_busy_folder = false
   file_trees.walk_in(top, entry => {
@@ -115,6 +118,7 @@ pub fn survey(
   edit cache: Cache,
 ) -> Survey fails io.Error {
   claim if succeeds { identical(result.settled.patterns, patterns) }
+  claim if old followed is none { fingerprint_through never called }
 
   var found = Survey.empty(patterns), last_folder = FilePath()
   file_trees.walk_in(top, entry => {
@@ -228,6 +232,17 @@ fn fingerprint_through(
   edit followed: Followed,
   edit cache: Cache,
 ) -> Fingerprint? {
+  // Nothing outside the tree is read. Each of these starts from a folder or a file that's already
+  // open, and none follows a link or takes `..`.
+  claim never uses files except [
+    file_details.metadata_in,
+    file_details.metadata_of,
+    file_details.link_target_in,
+    io.Folder.subfolder,
+    io.Folder.open,
+    io.File.read_with,
+  ]
+
   found = followed.follow(top, link)
   file = try found.file
   if followed.has_recent_change(found) or found.links.any(step => not stillness.allows(step)) {

@@ -24,6 +24,11 @@ const max_path_bytes = 4095
 
 // Fails if a folder on the way can't be read, or if part of the way is replaced meanwhile.
 pub fn trace_link(top: io.Folder, link: [u8]) -> Way fails io.Error {
+  // A link only counts if it ends at a regular file, and none of its targets was absolute.
+  claim if succeeds and result.file is some(end) {
+    end.metadata.kind is :file and every target_at returned target { not target.starts_with("/") }
+  }
+
   (start, first) = split_path(link)
   var way = Way {}, folder = copy start, names = [copy first].list()  // The next name is the last.
   while names.pop() is some(name) {
@@ -41,7 +46,7 @@ pub fn trace_link(top: io.Folder, link: [u8]) -> Way fails io.Error {
       :folder => folder = path
       :link => {
         way.links.push(found)
-        target = reach(top, path, (above, rest) => file_details.link_target_in(above, rest))
+        target = target_at(top, path)
         if target.starts_with("/") or way.links.size > max_links { break }
         names.extend(target.split('/').map(next => copy next).reversed())
       }
@@ -74,6 +79,10 @@ pub fn metadata_at(top: io.Folder, path: [u8]) -> unix.Metadata? fails io.Error 
   ) catch io.Error { reason: :invalid, .. } {
     none
   }
+}
+
+fn target_at(top: io.Folder, link: [u8]) -> List<u8> fails io.Error {
+  reach(top, link, (above, rest) => file_details.link_target_in(above, rest))
 }
 
 // Calls `f` with a folder and a path from there that's short enough, however deep `path` is.
