@@ -4,11 +4,10 @@ import io
 import server/scenarios {
   HostProcess, main_host, read_file, remove_file, run_command, start_command, wait, write_file,
 }
+import ./machine { on_machine, v1, v2 }
 import ./main
 import ./model { overflow, point }
 
-const v1 = "2d27fbdf4e8ca207afbfa388ca9172fbcc6c70e534af2476b3b704f87debadcf 3"
-const v2 = "81db67b6a5702b9b68f0016f061c409bf3fb16d062fc854d1b424bb4e9c28c56 3"
 const libraries = "{v1} libz.so.1\n{v2} libz.so.2\n"
 const adopted = "{v1} libz.so\n{libraries}"
 
@@ -26,11 +25,6 @@ fn with_machine(scene: fn()) {
     wait(1m)  // So that those are old.
     scene()
   })
-}
-
-// Acts as another program on the machine.
-fn on_machine(action: fn() fails io.Error) {
-  main_host().run_function(() => action() catch e { panic("{e}") })
 }
 
 fn link(path: Str, target: Str) { on_machine(() => point(path, target)) }

@@ -7,7 +7,7 @@ import server/scenarios {
   HostProcess, check_all_or_nothing, check_concurrent, main_host, read_file, read_file_bytes,
   remove_file, run_command, start_command, wait, write_file,
 }
-import ./machine { line, options }
+import ./machine { line, on_machine, options }
 import ./model {
   Edit, Noise, Patterns, Place, Step, apply_diff, first_links, make_noise, make_unheard, overflow,
   perform, plain_manifest,
@@ -141,11 +141,6 @@ fn start_watching() -> HostProcess {
   watcher = start_command("watch {options} --diff diff --quiet 1s")
   settle()
   watcher
-}
-
-// Acts as another program on the machine.
-fn on_machine(action: fn() fails io.Error) {
-  main_host().run_function(() => action() catch e { panic("{e}") })
 }
 
 fn diff_file() -> io.Stat? {

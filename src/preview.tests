@@ -5,15 +5,13 @@ import sim
 import server/scenarios {
   HostProcess, main_host, read_file, remove_file, start_command, wait, write_file,
 }
-import ./machine { line }
+import ./machine { line, on_machine, stat, v1, v2 }
 import ./main
 import ./model {
   Edit, Patterns, Step, apply, apply_diff, first_links, make_unheard, overflow, path_in, perform,
   plain_manifest,
 }
 
-const v1 = "2d27fbdf4e8ca207afbfa388ca9172fbcc6c70e534af2476b3b704f87debadcf 3"
-const v2 = "81db67b6a5702b9b68f0016f061c409bf3fb16d062fc854d1b424bb4e9c28c56 3"
 const adopted = "{v1} app\n{v1} old\n"
 
 const without_preview = "watch --tree out --manifest published --temp *.tmp --diff diff"
@@ -25,15 +23,6 @@ fn with_machine(scene: fn()) {
     wait(1m)  // So that those files are old.
     scene()
   })
-}
-
-// Acts as another program on the machine.
-fn on_machine(action: fn() fails io.Error) {
-  main_host().run_function(() => action() catch e { panic("{e}") })
-}
-
-fn stat(path: Path) -> io.Stat? {
-  main_host().run_function(() => io.stat_no_follow(path) catch e { panic("{e}") })
 }
 
 fn start_watching(more_options: Str = "") -> HostProcess {
