@@ -1,0 +1,68 @@
+// These tests run the real main, while other programs meddle with the diff file and the preview.
+import file_details
+import server/scenarios { HostProcess, read_file, start_command, wait, write_file }
+import ./machine { on_machine, options, stat, v1, v2 }
+import ./main
+
+const adopted = "{v1} app\n"
+const watch_command = "watch {options} --diff diff --preview preview"
+
+fn with_machine(scene: fn()) {
+  files = [
+    ("out/app", "v1\n".bytes),
+    ("published", adopted.bytes),
+    ("archive/r1.txt", "precious".bytes),
+  ]
+  scenarios.run(main.main, autostart: false, files: files, scene)
+}
+
+fn start_watching() -> HostProcess {
+  watcher = start_command(watch_command)
+  wait(2s)
+  expect_polled_files("")
+  watcher
+}
+
+fn expect_polled_files(diff: Str) {
+  expect stat("diff")?.kind == :file and stat("preview")?.kind == :file
+  expect read_file("diff") == diff and read_file("preview") == "quiet\n{diff}"
+}
+
+fn Kind.path(self) -> Path {
+  if self is :diff { "diff" } else { "preview" }
+}
+
+// Does what `ln -sf` does.
+fn put_link(target: Path, at: Path) {
+  on_machine(() => {
+    file_details.make_symlink(target, "link")
+    io.rename("link", at, durable: false)
+  })
+}
+
+test "a link that's put at either path is replaced, and its target is left alone" with scenarios {
+  with_machine(() => {
+    _ = start_watching()
+    target: Path = each("archive/r1.txt", "published", "out/app", "nothing")
+    put_link(target, each(Kind.all).path())
+    wait(300ms)
+    expect_polled_files("")
+    expect read_file("out/app") == "v1\n"
+
+    write_file("out/app", "v2\n")
+    wait(1s)
+    expect_polled_files("changed {v2} app\n")
+    expect read_file("archive/r1.txt") == "precious" and read_file("published") == adopted
+    expect stat("nothing") is none
+  })
+}
+
+test "a link that's at either path from the start is refused as one" with scenarios {
+  with_machine(() => {
+    path = each(Kind.all).path()
+    put_link("archive/r1.txt", path)
+    watcher = start_command(watch_command)
+    expect watcher.wait_for_exit(2s) == 1 and watcher.stderr().contains("symbolic link")
+    expect stat(path)?.kind == :link and read_file(path.display()) == "precious"
+  })
+}
