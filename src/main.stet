@@ -3,6 +3,8 @@ import cli
 import file_details
 import io
 import sockets
+import system { Disk }
+import unix { FileInfo }
 import manifest/temporary
 import watch/tree { Tree }
 import ./display { Display }
@@ -60,6 +62,21 @@ const program = "manifest-differ"
 // A file is only ever replaced whole, and by these three, whose own claims say with what.
 claim never uses files except [files.read, io.save, io.remove, published.adopt]
 claim never uses io.save except [Display.show, Display.show_preview, published.adopt]
+
+// No file is changed through a link at the diff file or the preview. Each of these acts on a name
+// itself, or on the draft that's to take that name.
+claim never uses files except [
+  files.read,
+  FileInfo.open_parent,
+  Disk.draft,
+  io.File.add,
+  io.File.sync,
+  Disk.publish,
+  Disk.unlink,
+  io.sync_parent,
+  io.remove,
+  published.adopt,
+]
 
 // Only the diff file and the preview are ever removed, as these three claim.
 claim never uses io.remove except [PolledFile.start, PolledFile.withdraw, PolledFile.abandon]

@@ -1,6 +1,7 @@
 // These tests run the real main, while other programs meddle with the diff file and the preview.
 import file_details
-import server/scenarios { HostProcess, read_file, start_command, wait, write_file }
+import sim
+import server/scenarios { HostProcess, read_file, remove_file, start_command, wait, write_file }
 import ./machine { on_machine, options, stat, v1, v2 }
 import ./main
 
@@ -64,5 +65,43 @@ test "a link that's at either path from the start is refused as one" with scenar
     watcher = start_command(watch_command)
     expect watcher.wait_for_exit(2s) == 1 and watcher.stderr().contains("symbolic link")
     expect stat(path)?.kind == :link and read_file(path.display()) == "precious"
+  })
+}
+
+// Takes a watcher through its start, a change and a stop, and calls `meddle` before one of its file
+// operations. Returns false if it had got through all of that.
+fn meddle_before(operation: Int, meddle: concurrent fn()) -> Bool {
+  for kind in Kind.all { on_machine(() => io.remove(kind.path())) }
+  write_file("out/app", "v1\n")
+  (_, interference) = sim.pause_at_file_operation(
+    operation,
+    1m,
+    () => {
+      watcher = start_command("{watch_command} --quiet 100ms")
+      wait(200ms)
+      write_file("out/app", "v2\n")
+      wait(400ms)
+      watcher.signal(:term)
+      expect watcher.wait_for_exit(2s) is not none
+    },
+    _ => meddle(),
+  )
+
+  interference is not none
+}
+
+test "whenever a link comes, no file is changed, made or removed through it" with scenarios {
+  set_time_limit(120s)
+  with_machine(() => {
+    // As it starts, `watch` would remove a file with this text if it were at either path.
+    write_file("archive/empty", "")
+    target: Path = each("archive/r1.txt", "archive/empty", "archive/nothing", "archive")
+    path = each(Kind.all).path()
+    before = (stat("archive"), stat(target))
+    var operation = 1
+    while meddle_before(operation, () => put_link(target, path)) {
+      expect (stat("archive"), stat(target)) == before
+      operation += 1
+    }
   })
 }
