@@ -19,6 +19,7 @@
 13. Diffs and manifests are what they'd be without `--preview`, except that the diff may use a look's reading of a file that's still mapped in memory.
 14. No file outside the tree is ever read or listed through a link in it.
 15. Without `--follow-links`, symbolic links in the tree are neither listed nor followed, and the option costs no time.
+16. `watch` never changes, makes or removes a file through a link at `--diff` or `--preview`.
 
 ## Other rules
 - A scan that overlaps a write is thrown away, and done again once the tree is quiet.
@@ -46,7 +47,7 @@
 - The diff file is only rewritten when its content has to change. If something else removes or changes it, it's put back within 250 ms, or when the current scan ends.
 - At SIGTERM, SIGINT or SIGHUP, the diff file goes at once, but `watch` only ends when a save that's under way has. On a very slow disk that can take over two seconds, and after a minute, or at a second Ctrl-C, it ends anyway. A signal that comes before the file at `--diff` has been found to be a diff leaves it.
 - `watch` removes an earlier run's diff as it starts, even if that run then gives up. Only a command line that can't be parsed, or whose `--diff` is refused or can't be read, leaves it.
-- A link, a folder or a device at `--diff` or `--preview` is left alone unread, and `watch` exits with 1.
+- A link, a folder or a device at `--diff` or `--preview` as `watch` starts is left alone unread, and it exits with 1. Later, a link, a pipe or an empty folder there is replaced, and a folder with files in it ends `watch`. So does anything but a link or a file that's in the way of the first save.
 - The rules above for the diff file's upkeep hold for the preview too. If one of the two is refused at the start, an earlier run's copy of the other is still removed.
 - The preview is only `busy` once something included is known to have changed. Lost events, SIGUSR1 and the start don't make it so by themselves. A change to an included folder or symbolic link holds the diff back, so it does, even if it has no line.
 - The first look at a busy tree is `--every` after its first change, so a shorter burst goes from one `quiet` preview to the next. As `watch` starts, it looks at once.

@@ -8,4 +8,4 @@ folder src/watch trusted
 limits src/main.stet
   may read $--tree
   may edit $--manifest, $--diff, $--preview
-  only src/polled, src/published may use files except files.read
+  only src/named, src/polled, src/published may use files except files.read

@@ -3,6 +3,7 @@ import diff { Difference }
 import io
 import diff/preview { Preview }
 import diff/report
+import ./named
 import ./output { Output }
 import ./polled { PolledFile }
 
@@ -32,15 +33,15 @@ pub fn Display.disturbed_file(self) -> polled.Kind? {
 
 pub fn Display.show(edit self, status: Status) {
   // All that's saved is the text of this diff.
-  claim before io.save(to, text, _) {
+  claim before named.save(to, text, _, _) {
     to == old @diff_file.path and status is :diff(differences) and report.tells(text, differences)
   }
 
   // An earlier diff isn't left in place: the file has that text, or it has been removed.
   claim if succeeds {
-    io.save returned _
+    named.save returned _
       or io.remove(old @diff_file.path, _) returned _
-      or any io.read(from, _) returned text {
+      or any named.holds(from, text) returned true {
         from == @diff_file.path and status is :diff(differences) and report.tells(text, differences)
       }
   }
@@ -60,15 +61,17 @@ pub fn Display.show(edit self, status: Status) {
 
 pub fn Display.show_preview(edit self, shown: Preview) {
   // All that's saved is the text of this preview.
-  claim before io.save(to, text, _) {
+  claim before named.save(to, text, _, _) {
     old @preview_file is some(file) and to == file.path and preview.shows(text, shown)
   }
 
   // An earlier preview isn't left in place: the file has that text, or it has been removed.
   claim if succeeds and old @preview_file is some(file) {
-    io.save returned _
+    named.save returned _
       or io.remove(file.path, _) returned _
-      or any io.read(from, _) returned text { from == file.path and preview.shows(text, shown) }
+      or any named.holds(from, text) returned true {
+        from == file.path and preview.shows(text, shown)
+      }
   }
 
   edit file = @preview_file else return

@@ -4,10 +4,10 @@ import file_details
 import io
 import sockets
 import system { Disk }
-import unix { FileInfo }
 import manifest/temporary
 import watch/tree { Tree }
 import ./display { Display }
+import ./named
 import ./polled { ForeignFile, PolledFile }
 import ./published { Published }
 import ./session
@@ -60,14 +60,14 @@ UnusableManifest is Shown {
 const program = "manifest-differ"
 
 // A file is only ever replaced whole, and by these three, whose own claims say with what.
-claim never uses files except [files.read, io.save, io.remove, published.adopt]
-claim never uses io.save except [Display.show, Display.show_preview, published.adopt]
+claim never uses files except [files.read, named.holds, named.save, io.remove, published.adopt]
+claim never uses named.save except [Display.show, Display.show_preview, published.adopt]
 
 // No file is changed through a link at the diff file or the preview. Each of these acts on a name
 // itself, or on the draft that's to take that name.
 claim never uses files except [
   files.read,
-  FileInfo.open_parent,
+  Disk.open_to_change,
   Disk.draft,
   io.File.add,
   io.File.sync,

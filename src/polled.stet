@@ -4,6 +4,7 @@ import logging
 import system
 import diff/form { LineKind }
 import watch/stamp { Version, version_of }
+import ./named
 import ./saves
 
 pub table Kind | title: LogLine | first_line: LineKind {
@@ -20,6 +21,12 @@ pub type PolledFile {
 
 // The file that's already there isn't one that `watch` could have written.
 pub data ForeignFile {}
+
+pub data IsLink { path: Path }
+
+pub IsLink is Shown {
+  fn text(self) -> LogLine { "{@path.display()} is a symbolic link, so give another path" }
+}
 
 // Removes an earlier run's file, which a script would take for the current one.
 pub fn PolledFile.start(path: Path, kind: Kind) -> PolledFile {
@@ -44,6 +51,7 @@ pub fn PolledFile.start(path: Path, kind: Kind) -> PolledFile {
 
   if io.stat_no_follow(path) is some(there) {
     // Only a regular file is ours to remove, and not /dev/null or a link.
+    if there.kind == :link { fail IsLink { path } }
     if there.kind != :file { fail io.error(path, :not_file) }
     if not holds_lines(path, kind.first_line) { fail ForeignFile {} }
     io.remove(path)
@@ -92,7 +100,7 @@ pub fn PolledFile.has_trouble(self) -> Bool { @trouble is not none }
 pub fn PolledFile.is_disturbed(self) -> Bool {
   if @trouble is not none { return false }
   saved = @last_saved else return false
-  saved is :absent or version_of(@path) != saved
+  saved is :absent or version_of(@path, follow: false) != saved
 }
 
 // Leaves this text in the file, or removes the file if that can't be done.
@@ -101,20 +109,23 @@ pub fn PolledFile.update(edit self, text: Str) {
     // If it has never worked, the path is probably wrong.
     if @last_saved is none { fail e }
     @withdraw("{e}")
+
+    // What has just been removed may have been in the way, as a pipe is.
+    @save(text) catch _ {}
   }
 }
 
-// A file that's already right is left alone, so a script can poll its modification time.
 fn PolledFile.save(edit self, text: Str) {
-  saved: List<u8>? = io.read(@path) catch io.Error { reason: :missing, .. } { none }
-  if saved != text.bytes {
+  // A file that's already right is left alone, so a script can poll its modification time.
+  is_right = named.holds(@path, text) catch _ { false }
+  if not is_right {
     _permit = saves.permit()
-    io.save(@path, text)
+    named.save(@path, text, :link, () => {})
   }
 
   if @trouble is not none { logging.info("the {@kind.title} file is back") }
   @trouble = none
-  @last_saved = version_of(@path)
+  @last_saved = version_of(@path, follow: false)
 }
 
 // A script is better off with no file than with a wrong one.

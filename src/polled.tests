@@ -64,7 +64,7 @@ test "a link that's at either path from the start is refused as one" with scenar
     put_link("archive/r1.txt", path)
     watcher = start_command(watch_command)
     expect watcher.wait_for_exit(2s) == 1 and watcher.stderr().contains("symbolic link")
-    expect stat(path)?.kind == :link and read_file(path.display()) == "precious"
+    expect stat(path)?.kind == :link and read_file("archive/r1.txt") == "precious"
   })
 }
 
@@ -103,5 +103,38 @@ test "whenever a link comes, no file is changed, made or removed through it" wit
       expect (stat("archive"), stat(target)) == before
       operation += 1
     }
+  })
+}
+
+test "a pipe or an empty folder that's put at either path is replaced too" with scenarios {
+  with_machine(() => {
+    _ = start_watching()
+    (path, is_pipe) = (each(Kind.all).path(), each(true, false))
+    on_machine(() => {
+      io.remove(path, durable: false)
+      if is_pipe { file_details.make_pipe(path, 0o644) } else { io.make_folders(path) }
+    })
+
+    wait(300ms)
+    expect_polled_files("")
+  })
+}
+
+test "a save keeps the file's mode" with scenarios {
+  with_machine(() => {
+    _ = start_watching()
+    on_machine(() => file_details.chmod("diff", 0o640))
+    write_file("out/app", "v2\n")
+    wait(1s)
+    expect_polled_files("changed {v2} app\n")
+    on_machine(() => { expect file_details.metadata("diff", false)?.mode == 0o640 })
+  })
+}
+
+test "a slash after a name isn't a way to save over its file" with scenarios {
+  with_machine(() => {
+    watcher = start_command("watch {options} --diff archive/{each("r1.txt", "nothing")}/")
+    expect watcher.wait_for_exit(2s) == 1
+    expect read_file("archive/r1.txt") == "precious" and stat("archive/nothing") is none
   })
 }

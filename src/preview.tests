@@ -239,7 +239,8 @@ test "case 8: a link, a folder or a device at --preview is left alone" with scen
       io.make_folders("folder")
     })
 
-    expect_refused("--preview {each("link", "folder", "/dev/null")}", 1, "a device")
+    path = each("link", "folder", "/dev/null")
+    expect_refused("--preview {path}", 1, if path == "link" { "symbolic link" } else { "a device" })
     expect stat("link")?.kind == :link and stat("folder")?.kind == :folder
     expect read_file("earlier") == "quiet\n"
   })

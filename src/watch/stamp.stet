@@ -22,7 +22,7 @@ pub fn Stamp.of(metadata: unix.Metadata) -> Stamp {
 // What's at a path. Poll it to notice that another program has changed the file.
 pub type Version = stamp(Stamp) | absent | unknown(system.FsError)
 
-pub fn version_of(path: Path) -> Version {
-  metadata = file_details.metadata(path, true) catch e { return :unknown(e.reason) }
+pub fn version_of(path: Path, follow: Bool = true) -> Version {
+  metadata = file_details.metadata(path, follow) catch e { return :unknown(e.reason) }
   if metadata is some(found) { :stamp(Stamp.of(found)) } else { :absent }
 }
