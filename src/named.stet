@@ -21,7 +21,7 @@ pub fn holds(path: Path, text: Str) -> Bool fails io.Error {
 
 // Saves atomically and durably, as `io.save` does. `overwrite` says whether a link is replaced or
 // refused. `last_check` runs once the text is on the disk, and can call the save off by failing.
-pub fn save<E>(path: Path, text: Str, overwrite: Overwrite, last_check: fn() fails E)
+pub fn save<E>(path: Path, text: Str, overwrite: Overwrite, last_check: fn() fails E | io.Error)
     fails E | io.Error {
   // The draft is for this name, and only takes it once it has the text, on the disk.
   claim before Disk.open_to_change(at) { at is :path(opened) and opened == path }
@@ -34,7 +34,7 @@ pub fn save<E>(path: Path, text: Str, overwrite: Overwrite, last_check: fn() fai
   claim if succeeds { Disk.publish returned :done }
 
   name = path.name() else fail io.error(path, :invalid)
-  if path.display().ends_with("/") { fail io.error(path, :not_folder) }
+  if path.display().ends_with("/") { fail io.error(path, :invalid) }
 
   folder = folder_of(path)
   draft = match Disk.draft(folder, name.bytes, overwrite, none) {

@@ -1,5 +1,4 @@
 // The file that holds the last published manifest.
-import file_changes { Writer }
 import file_details
 import io
 import logging
@@ -8,6 +7,7 @@ import system
 import manifest/format
 import manifest/temporary
 import watch/stamp { Version, version_of }
+import ./named
 import ./saves
 
 // Keeps up with the file, which anyone may publish again at any time.
@@ -65,39 +65,21 @@ spec fn is_no_link(path: Path) -> Bool {
 pub fn adopt(path: Path, current: Manifest) {
   // The manifest's text is saved, and nothing else.
   claim before io.save(to, text, _) { to == path and format.lists(text, current.entries()) }
-  claim before file_changes.save_by_writer(to, _, _) { to == path }
-  claim before Writer.add(_, text) {
-    Writer.add never called and format.lists(text, current.entries())
-  }
+  claim before named.save(to, text, _, _) { to == path and format.lists(text, current.entries()) }
+  claim if succeeds { io.save returned _ or named.save returned _ }
+  claim never uses files except [files.read, io.save, named.save]
 
-  claim if succeeds {
-    io.save returned _ or (file_changes.save_by_writer returned _ and Writer.add returned _)
-  }
-
-  claim never uses files except [
-    files.read,
-    io.save,
-    file_changes.save_by_writer,
-    Writer.add,
-    Writer.sync,
-  ]
-
-  // A save would follow a link, so the name itself has been looked at first.
+  // The name itself has been looked at first, and wasn't a link.
   claim before io.save(to, _, _) { is_no_link(to) }
-  claim before file_changes.save_by_writer(to, _, _) { is_no_link(to) }
+  claim before named.save(to, _, _, _) { is_no_link(to) }
 
   text = format.write(current)
   _permit = saves.permit()
   if refuse_link(path) == :char_device {
     io.save(path, text)  // Only this can write to /dev/null.
   } else {
-    file_changes.save_by_writer(path, (edit draft) => {
-      draft.add(text)
-
-      // A link may come while the disk is busy, and the rename that follows would replace it.
-      draft.sync()
-      _ = refuse_link(path)
-    }) catch io.Error(e) {
+    // A link may come while the disk is busy, and the rename that follows would replace it.
+    named.save(path, text, :writable, () => { _ = refuse_link(path) }) catch io.Error(e) {
       _ = refuse_link(path)  // One that came as the save began is only reported as denied.
       fail e
     }
