@@ -1,7 +1,7 @@
 // These tests run the real main, while other programs meddle with the diff file and the preview.
 import file_details
 import sim
-import server/scenarios { HostProcess, read_file, remove_file, start_command, wait, write_file }
+import server/scenarios { HostProcess, main_host, read_file, start_command, wait, write_file }
 import ./machine { on_machine, options, stat, v1, v2 }
 import ./main
 
@@ -136,5 +136,49 @@ test "a slash after a name isn't a way to save over its file" with scenarios {
     watcher = start_command("watch {options} --diff archive/{each("r1.txt", "nothing")}/")
     expect watcher.wait_for_exit(2s) == 1
     expect read_file("archive/r1.txt") == "precious" and stat("archive/nothing") is none
+  })
+}
+
+type Meddling = remove | empty | append | overwrite | overwrite_in_same_tick | link | pipe
+
+fn Meddling.spoil(self, path: Path) {
+  match self {
+    :remove => on_machine(() => io.remove(path, durable: false))
+    :empty => on_machine(() => io.open_to_write(path, durable: false).resize(0))
+    :append => on_machine(() => io.open_to_write(path, durable: false).add("junk\n"))
+    :overwrite => on_machine(() => io.open_to_write(path, durable: false).write_at(0, "junk"))
+    // A disk's clock may not have moved since the save, and then the size and times stay the same.
+    :overwrite_in_same_tick => main_host().edit_disk(disk => {
+      if edit disk.files.get(path.display()) is some(contents) { contents.reverse() }
+    })
+    :link => put_link("archive/r1.txt", path)
+    :pipe => on_machine(() => {
+      io.remove(path, durable: false)
+      file_details.make_pipe(path, 0o644)
+    })
+  }
+}
+
+test "whatever is done to either file, however soon after a save, it's put back" with scenarios {
+  set_time_limit(120s)
+  with_machine(() => {
+    watcher = start_watching()
+    (meddling, path) = (each(Meddling.all), each(Kind.all).path())
+    var operation = 1
+    loop {
+      write_file("out/app", "v2\n")
+      wait(450ms)
+      (_, interference) =
+        sim.pause_at_file_operation(operation, 1m, () => wait(500ms), _ => meddling.spoil(path))
+      wait(500ms)
+      expect_polled_files("changed {v2} app\n")
+      if interference is none { break }
+
+      write_file("out/app", "v1\n")
+      wait(1s)
+      operation += 1
+    }
+
+    expect watcher.stderr().contains("something else has changed")
   })
 }
