@@ -44,7 +44,7 @@
 - Temporary folders are watched too. Running out of the system's watches ends `watch`, and removes the diff file.
 - A replaced manifest is noticed within 250 ms, or when the current scan ends. It's compared with the tree as it was when last quiet.
 - While nobody reads its output, `watch` carries on. It keeps the latest diff, the latest `busy:` line since then, any `quiet:` line after that, and 1,000 lines of the log for the reader, and says how many lines it dropped. If standard output is closed, the next diff or line that it prints ends it, and removes the diff file.
-- The diff file is only rewritten when its content has to change. If something else removes or changes it, it's put back within 250 ms, or when the current scan ends.
+- The diff file is only rewritten when its content has to change. If something else removes or changes it, however soon after a save, it's put back in about 250 ms, or when the current scan ends. On a disk that keeps times in whole seconds, a change that keeps its size can take 2 seconds.
 - At SIGTERM, SIGINT or SIGHUP, the diff file goes at once, but `watch` only ends when a save that's under way has. On a very slow disk that can take over two seconds, and after a minute, or at a second Ctrl-C, it ends anyway. A signal that comes before the file at `--diff` has been found to be a diff leaves it.
 - `watch` removes an earlier run's diff as it starts, even if that run then gives up. Only a command line that can't be parsed, or whose `--diff` is refused or can't be read, leaves it.
 - A link, a folder or a device at `--diff` or `--preview` as `watch` starts is left alone unread, and it exits with 1. Later, a link, a pipe or an empty folder there is replaced, and a folder with files in it ends `watch`. So does anything but a link or a file that's in the way of the first save.

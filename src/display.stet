@@ -26,9 +26,9 @@ pub fn Display.has_trouble(self) -> Bool {
 }
 
 // A file that something else has removed or changed since it was saved.
-pub fn Display.disturbed_file(self) -> polled.Kind? {
+pub fn Display.disturbed_file(edit self) -> polled.Kind? {
   if @diff_file.is_disturbed() { return :diff }
-  if @preview_file is some(file) and file.is_disturbed() { :preview } else { none }
+  if edit @preview_file is some(file) and file.is_disturbed() { :preview } else { none }
 }
 
 pub fn Display.show(edit self, status: Status) {

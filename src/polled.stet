@@ -17,7 +17,15 @@ pub type PolledFile {
   kind: Kind,
   trouble: LogLine? = none,  // why it's missing
   last_saved: Version? = none,
+  unconfirmed: Unconfirmed? = none,
 }
+
+// A text that has still to be read back, at these times. The version that's taken after a save may
+// already be of something else's change, and one in the same tick of the disk's clock may not show.
+type Unconfirmed { text: Text, due: List<MonotonicTime> }
+
+// These outlast a tick on most disks, and on the coarsest.
+const read_back_delays = [20ms, 2s]
 
 // The file that's already there isn't one that `watch` could have written.
 pub data ForeignFile {}
@@ -97,10 +105,22 @@ fn holds_lines(path: Path, first: LineKind) -> Bool {
 pub fn PolledFile.has_trouble(self) -> Bool { @trouble is not none }
 
 // Whether something else has removed or changed the file since it was saved.
-pub fn PolledFile.is_disturbed(self) -> Bool {
+pub fn PolledFile.is_disturbed(edit self) -> Bool {
   if @trouble is not none { return false }
   saved = @last_saved else return false
-  saved is :absent or version_of(@path, follow: false) != saved
+  if saved is :absent or version_of(@path, follow: false) != saved { return true }
+
+  edit unconfirmed = @unconfirmed else return false
+  now = Clock.monotonic()
+  if unconfirmed.due.all(time => time > now) { return false }
+  if not has_text(@path, unconfirmed.text) { return true }
+  unconfirmed.due.retain(time => time > now)
+  if unconfirmed.due.is_empty() { @unconfirmed = none }
+  false
+}
+
+fn has_text(path: Path, text: Str) -> Bool {
+  named.holds(path, text) catch _ { false }
 }
 
 // Leaves this text in the file, or removes the file if that can't be done.
@@ -117,8 +137,7 @@ pub fn PolledFile.update(edit self, text: Str) {
 
 fn PolledFile.save(edit self, text: Str) {
   // A file that's already right is left alone, so a script can poll its modification time.
-  is_right = named.holds(@path, text) catch _ { false }
-  if not is_right {
+  if not has_text(@path, text) {
     _permit = saves.permit()
     named.save(@path, text, :link, () => {})
   }
@@ -126,6 +145,8 @@ fn PolledFile.save(edit self, text: Str) {
   if @trouble is not none { logging.info("the {@kind.title} file is back") }
   @trouble = none
   @last_saved = version_of(@path, follow: false)
+  now = Clock.monotonic()
+  @unconfirmed = Unconfirmed { text, due: read_back_delays.map(delay => now + delay) }
 }
 
 // A script is better off with no file than with a wrong one.

@@ -170,7 +170,9 @@ test "whatever is done to either file, however soon after a save, it's put back"
       wait(450ms)
       (_, interference) =
         sim.pause_at_file_operation(operation, 1m, () => wait(500ms), _ => meddling.spoil(path))
-      wait(500ms)
+
+      // Only on the coarsest disk could a tick last until the latest of these operations.
+      wait(if meddling is :overwrite_in_same_tick { 2s } else { 500ms })
       expect_polled_files("changed {v2} app\n")
       if interference is none { break }
 
