@@ -361,3 +361,25 @@ test "writes to a temporary file that no link leads to cause no scan" {
   write("c.tmp", "half")
   expect tree.views_during(1m).is_empty()
 }
+
+// Changes a file's size until it's canceled, with no event and no new times, as one long call does.
+fn keep_resizing(path: Str, step: Int) {
+  while tasks.sleep(1ms) is :woke {
+    Fs.files[path] = List.filled(Fs.files[path].size + step, u8('x'))
+  }
+}
+
+test "no view comes while a file's size changes as it's read" {
+  is_linked = each(false, true)
+  path = if is_linked { "out/b.tmp" } else { "out/b" }
+  Fs.write_file(path, "x".repeat(5000))
+  if is_linked { file_details.make_symlink("b.tmp", "out/b") }
+  _ = tasks.sleep(1m)
+
+  var tree = Tree.watch("out", patterns(), 1s, each(none, 200ms), is_linked)
+  if each(false, true) { tree.rescan("it's to be adopted") }
+  step = each(1, -1)
+  views = tasks.cancel_when(() => tree.views_during(3500ms), () => keep_resizing(path, step))
+  expect views.is_empty()
+  tree.expect_one_view([("a", "one"), ("b", "x".repeat(Fs.files[path].size))])
+}
