@@ -22,7 +22,7 @@
 16. `watch` never changes, makes or removes a file through a link at `--diff` or `--preview`.
 
 ## Other rules
-- A scan that overlaps a write is thrown away, and done again once the tree is quiet.
+- A scan that overlaps a write is thrown away, and done again once the tree is quiet. So is one in which a file's size changes while it's read.
 - A scan is also thrown away if a file's change time is within the quiet interval, even with no event for it. So is one in which a followed link, or a link on its way, is that new. A change time in the future doesn't count.
 - A scan that fails, or finds that a folder's names changed within the quiet interval, is only believed if it agrees with the scan before. Otherwise the tree is listed again.
 - Lost events don't start the quiet interval again, since they may all be for temporary files. Change times then show whether the tree is quiet, and two scans that have to agree are an interval apart. While events keep being lost, each scan reads every file.

@@ -265,16 +265,22 @@ fn recall_or_read(
   file = try open()
   opened = file_details.metadata_of(file)
   if opened.kind != :file { return none }
-  stamp = Stamp.of(opened)
+  if not stillness.allows(opened) { fail Unsettled { path } }
   fingerprint = read_fingerprint(file, () => {
-    if stillness.is_previewing and Stamp.of(file_details.metadata_of(file)) != stamp {
-      fail Unsettled { path }
-    }
-  })
+    if stillness.is_previewing { check_unchanged(path, file, opened) }
+  }) catch io.Error(e) {
+    check_unchanged(path, file, opened)  // Reading fails if the file is cut short.
+    fail e
+  }
 
-  if not stillness.allows(file_details.metadata_of(file)) { fail Unsettled { path } }
-  cache.remember(path, Reading { stamp, fingerprint })
+  check_unchanged(path, file, opened)
+  cache.remember(path, Reading { stamp: Stamp.of(opened), fingerprint })
   fingerprint
+}
+
+// One long write sets the times as it begins and is reported as it ends, so only the size shows it.
+fn check_unchanged(path: [u8], file: io.File, opened: unix.Metadata) {
+  if Stamp.of(file_details.metadata_of(file)) != Stamp.of(opened) { fail Unsettled { path } }
 }
 
 // A time in the future comes from a clock that's wrong, and waiting for it could take years.
@@ -283,7 +289,7 @@ fn Stillness.allows(self, metadata: unix.Metadata) -> Bool {
   changed <= @quiet_since or (changed > Clock.now() and not @doubts_future)
 }
 
-fn read_fingerprint<E>(file: io.File, after_each_chunk: fn() fails E) -> Fingerprint {
+fn read_fingerprint<E>(file: io.File, after_each_chunk: fn() fails E | io.Error) -> Fingerprint {
   var hash = sha256.Sha256.new(), size = 0
   file.read_with(chunk => {
     if not tasks.yield_now() { fail file.error(:canceled) }
