@@ -383,3 +383,133 @@ test "no view comes while a file's size changes as it's read" {
   expect views.is_empty()
   tree.expect_one_view([("a", "one"), ("b", "x".repeat(Fs.files[path].size))])
 }
+
+// A tree that takes over a second to read, in the order of its paths. The first two and the last
+// have a temporary hard link, and the symbolic link c leads to a temporary file.
+fn large_tree(look_interval: Duration?) -> Tree {
+  for number in 0..200 { write("object-{number}", "code") }
+  for name in ["b", "d", "z"] {
+    write("{name}.tmp", "old")
+    file_details.make_hard_link("out/{name}.tmp", "out/{name}")
+  }
+
+  write("c.tmp", "old")
+  file_details.make_symlink("c.tmp", "out/c")
+  file_details.make_symlink("work.tmp", "out/e")
+  var tree = Tree.watch("out", patterns(), 1s, look_interval, follows_links: true)
+  _ = tree.files_once_quiet()
+  _ = tasks.sleep(1m)
+  tree
+}
+
+// What shows that a tree isn't quiet.
+type Interruption =
+  | write
+  | write_early_hard_link
+  | write_late_hard_link
+  | write_link_target
+  | remove_link_target
+  | write_with_events_lost
+  | remove_with_events_lost
+
+fn Interruption.make(self) {
+  match self {
+    :write => write("object-0", "code")
+    :write_early_hard_link => write("b.tmp", "old")
+    :write_late_hard_link => write("z.tmp", "old")
+    :write_link_target => write("c.tmp", "old")
+    :remove_link_target => io.remove("out/c.tmp")
+    :write_with_events_lost => lose_events(() => write("object-0", "code"))
+    :remove_with_events_lost => lose_events(() => io.remove("out/object-0"))
+  }
+}
+
+fn lose_events(action: fn() fails io.Error) {
+  action()
+  for queue in 0..1000 {
+    if Disks.is_watcher(queue) { _ = Disks.take_changes(queue) }
+  }
+
+  Watch.emit(-1, :events_lost, false, 0, [])
+}
+
+// Asks for an adoption, and calls `work` meanwhile. Its first scan begins after a second.
+fn Tree.adopt_during(edit self, work: concurrent fn() fails io.Error) -> Manifest {
+  @rescan("it's to be adopted")
+  tasks.cancel_when(
+    () => @files_once_quiet(),
+    () => {
+      work() catch e {
+        if not tasks.is_canceled() { panic("{e}") }
+      }
+
+      _ = tasks.sleep(forever)
+    },
+  )
+}
+
+test "whatever interrupts an adoption, it has what the files held after the tree went quiet" {
+  set_time_limit(120s)
+  var tree = large_tree(each(none, 200ms))
+  (interruption, delay) = (each(Interruption.all), each(900ms, 1300ms, 1900ms))
+  has_busy_folder = each(false, true)
+  found = tree.adopt_during(() => {
+    _ = tasks.sleep(delay)
+    interruption.make()
+    if has_busy_folder { write("new.tmp", "half") }
+
+    // The tree isn't quiet yet.
+    _ = tasks.sleep(800ms)
+    change_unseen()
+  })
+
+  expect found.files.get("a") == manifest_of([("a", "two")]).files.get("a")
+}
+
+// What a build may do that changes no included file.
+type Noise = write | make_and_remove | hard_link | folder_behind_link
+
+fn Noise.make(self) {
+  match self {
+    :write => write("x.tmp", "half")
+    :make_and_remove => {
+      write("x.tmp", "half")
+      io.remove("out/x.tmp")
+    }
+    :hard_link => {
+      file_details.make_hard_link("out/d", "out/x.tmp")
+      io.remove("out/x.tmp")
+    }
+    :folder_behind_link => {
+      io.make_folders("out/work.tmp")
+      io.remove("out/work.tmp")
+    }
+  }
+}
+
+// How many times over an adoption reads the tree, to the nearest.
+fn Tree.readings_to_adopt(edit self, work: concurrent fn() fails io.Error) -> Int {
+  before = Disk.read_at_yielding.calls.size
+  _ = @adopt_during(() => {})
+  for_one = Disk.read_at_yielding.calls.size - before
+  _ = @adopt_during(work)
+  (Disk.read_at_yielding.calls.size - before - for_one).mul_div(1, for_one, :half_even) else 0
+}
+
+test "temporary names don't make an adoption read the tree again" {
+  var tree = large_tree(each(none, 200ms))
+  (noise, gap) = (each(Noise.all), each(1300ms, 1900ms))
+  readings = tree.readings_to_adopt(() => while tasks.sleep(gap) is :woke { noise.make() })
+  expect readings == 1
+}
+
+test "temporary names that keep overflowing the queue cost an adoption one more reading at most" {
+  var tree = large_tree(none)
+  noise = each(Noise.write, Noise.make_and_remove)
+  write("x.tmp", "half")
+  readings = tree.readings_to_adopt(
+    () => while tasks.sleep(100ms) is :woke { lose_events(() => noise.make()) }
+  )
+
+  expect readings == if noise is :write { 1 } else { 2 }
+}
