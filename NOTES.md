@@ -20,12 +20,17 @@
 14. No file outside the tree is ever read or listed through a link in it.
 15. Without `--follow-links`, symbolic links in the tree are neither listed nor followed, and the option costs no time.
 16. `watch` never changes, makes or removes a file through a link at `--diff` or `--preview`.
+17. An adopted manifest has what the files held after the tree last went quiet.
+18. An ordinary burst only reads the files that were written.
 
 ## Other rules
 - A scan that overlaps a write is thrown away, and done again once the tree is quiet. So is one in which a file's size changes while it's read.
 - A scan is also thrown away if a file's change time is within the quiet interval, even with no event for it. So is one in which a followed link, or a link on its way, is that new. A change time in the future doesn't count.
 - A scan that fails, or finds that a folder's names changed within the quiet interval, is only believed if it agrees with the scan before. Otherwise the tree is listed again.
 - Lost events don't start the quiet interval again, since they may all be for temporary files. Change times then show whether the tree is quiet, and two scans that have to agree are an interval apart. While events keep being lost, each scan reads every file.
+- An adoption reads every file again after anything that shows that the tree wasn't quiet: an event for an included path, a file's new modification time or size, or two of its scans that differ. Until it's done, the diff doesn't move either.
+- Temporary names don't make an adoption read the tree again, except once where they can't be told from an included change, since rule 17 comes first. That's when events were lost in the quiet interval before its first scan and a folder is busy, or when the way of a link changes that no earlier scan has found to be left out.
+- If a temporary name or lost events could have hidden a write while an adoption read the tree, it lists the tree once more before it saves.
 - A file under its final name is included even if a program still has it open.
 - A manifest that's missing or empty has no files, mid-run too, since a fresh watcher would say the same.
 - A manifest that lists a temporary path is refused, with the line at fault.

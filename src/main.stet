@@ -192,6 +192,7 @@ fn watch(options: Options, watching: WatchOptions, adoption_requests: sockets.Si
 fn adopt(options: Options) {
   patterns = check_options(options)
   var tree = Tree.watch(options.tree.path(), patterns, options.quiet, none, options.follow_links)
+  tree.read_afresh()
   published.adopt(options.manifest.path(), tree.files_once_quiet())
 }
 

@@ -8,11 +8,13 @@ import ./way { Way }
 pub type Followed {
   recent: Set<FilePath>,  // the paths that were heard to change in the quiet interval before it
   ways: Map<FilePath, List<FilePath>> = Map(),
+  left_out: Set<FilePath> = Set(),
 }
 
 pub fn Followed.follow(edit self, top: io.Folder, link: [u8]) -> Way fails io.Error {
   found = way.trace_link(top, link)
   @ways[link] = found.paths
+  if found.file is none { @left_out.add(link) }
   found
 }
 
@@ -31,6 +33,7 @@ pub fn Followed.paths(self) -> Set<FilePath> {
 pub type Tracker {
   quiet: Duration,
   on_ways: Set<FilePath> = Set(),                    // as of the last walk
+  left_out: Set<FilePath> = Set(),                   // the links that it found to lead to no file
   changed_at: Map<FilePath, MonotonicTime> = Map(),  // any path may turn out to be on a way
 }
 
@@ -49,12 +52,21 @@ pub fn Tracker.begin_walk(edit self, now: MonotonicTime) -> Followed {
   Followed { recent: Set.of(@changed_at.keys()) }
 }
 
-// Returns the links whose ways have changed since one quiet interval before the walk began.
-pub fn Tracker.end_walk(edit self, followed: Followed) -> List<FilePath> {
-  @on_ways = followed.paths()
-  followed.ways.filter_map((link, paths) => if paths.any(path => @changed_at.has(path)) {
+// The links whose ways have changed since one quiet interval before a walk began.
+pub data ChangedWays {
+  links: List<FilePath> = [],
+  are_all_left_out: Bool = true,  // by that walk and the one before
+}
+
+pub fn Tracker.end_walk(edit self, followed: Followed) -> ChangedWays {
+  links = followed.ways.filter_map((link, paths) => if paths.any(path => @changed_at.has(path)) {
     copy link
   } else {
     none
   })
+
+  are_all_left_out = links.all(link => @left_out.has(link) and followed.left_out.has(link))
+  @on_ways = followed.paths()
+  @left_out = followed.left_out
+  ChangedWays { links, are_all_left_out }
 }

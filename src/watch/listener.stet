@@ -19,10 +19,11 @@ pub type Listener {
   pub readonly obstacle: io.Error? = none,  // why there's no watch, unless the tree is just missing
   pub readonly burst: Burst? = none,
   doubt: Doubt = :paths(Set()),
-  suspects_change: Bool = false,               // something may have changed that no event has named
+  pub readonly stirred_at: MonotonicTime,  // when something included changed, or events were lost
+  pub readonly suspects_change: Bool = false,  // something may have changed that no event has named
   pub readonly has_lost_events: Bool = false,  // in this burst
-  pub activity: Activity?,                     // only kept for a preview
-  pub links: Tracker?,                         // only kept if links are followed
+  pub activity: Activity?,  // only kept for a preview
+  pub links: Tracker?,  // only kept if links are followed
 }
 
 type Watch { events: file_watch.TreeWatch, folder: io.Stat }
@@ -34,7 +35,8 @@ pub fn Listener.start(
   take activity: Activity?,
   take links: Tracker?,
 ) -> Listener {
-  var listener = Listener { top, patterns, activity, links, burst: Burst.new(Clock.monotonic()) }
+  now = Clock.monotonic()
+  var listener = Listener { top, patterns, activity, links, burst: Burst.new(now), stirred_at: now }
   listener.watch = listener.open_watch()
   listener
 }
@@ -122,6 +124,7 @@ fn Listener.note(edit self, change: unix.Change) {
 fn Listener.note_lost_events(edit self) {
   @doubt_everything("events were lost")
   @has_lost_events = true
+  @stirred_at = Clock.monotonic()
   @suspect_change()
 }
 
@@ -179,6 +182,12 @@ fn Listener.drop_watch(edit self) {
 }
 
 pub fn Listener.note_event(edit self) {
+  @stirred_at = Clock.monotonic()
+  @put_off()
+}
+
+// Starts the quiet interval again, though nothing included is known to have changed.
+pub fn Listener.put_off(edit self) {
   @begin_burst()
   if edit @burst is some(burst) { burst.add_event(Clock.monotonic()) }
 }

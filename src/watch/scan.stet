@@ -14,7 +14,10 @@ import ./stamp { Stamp }
 import ./way
 
 // The tree isn't quiet after all, since this file has just changed.
-pub data Unsettled { path: FilePath }
+pub data Unsettled {
+  path: FilePath,
+  was_written: Bool = true,  // if not, it may only have gained or lost a temporary hard link
+}
 
 pub data Scan {
   files: Manifest,
@@ -35,6 +38,8 @@ pub fn Survey.has(self, path: [u8]) -> Bool { @settled.files.has(path) or @chang
 // What it takes for a file to count as still.
 pub data Stillness {
   quiet_since: Moment,
+  // An adoption's earlier scans only count if no file has been written since it began.
+  unwritten_since: Moment? = none,
   // Give up on a file as soon as it changes, or reading a huge one would hold up the preview.
   is_previewing: Bool = false,
   // Don't accept a change time in the future, since the events that would tell may be lost.
@@ -245,10 +250,8 @@ fn fingerprint_through(
 
   found = followed.follow(top, link)
   file = try found.file
-  if followed.has_recent_change(found) or found.links.any(step => not stillness.allows(step)) {
-    fail Unsettled { path: link }
-  }
-
+  if followed.has_recent_change(found) { fail Unsettled { path: link } }
+  for step in found.links { stillness.check(link, step) }
   recall_or_read(file.path, file.metadata, stillness, edit cache, () => file.open(top))
 }
 
@@ -259,13 +262,13 @@ fn recall_or_read(
   edit cache: Cache,
   open: fn() -> io.File? fails io.Error,
 ) -> Fingerprint? {
-  if not stillness.allows(listed) { fail Unsettled { path } }
+  stillness.check(path, listed)
   if cache.recall(path, Stamp.of(listed)) is some(known) { return known }
 
   file = try open()
   opened = file_details.metadata_of(file)
   if opened.kind != :file { return none }
-  if not stillness.allows(opened) { fail Unsettled { path } }
+  stillness.check(path, opened)
   fingerprint = read_fingerprint(file, () => {
     if stillness.is_previewing { check_unchanged(path, file, opened) }
   }) catch io.Error(e) {
@@ -280,7 +283,18 @@ fn recall_or_read(
 
 // One long write sets the times as it begins and is reported as it ends, so only the size shows it.
 fn check_unchanged(path: [u8], file: io.File, opened: unix.Metadata) {
-  if Stamp.of(file_details.metadata_of(file)) != Stamp.of(opened) { fail Unsettled { path } }
+  now = file_details.metadata_of(file)
+  if Stamp.of(now) != Stamp.of(opened) {
+    fail Unsettled { path, was_written: now.size != opened.size or now.modified != opened.modified }
+  }
+}
+
+fn Stillness.check(self, path: [u8], metadata: unix.Metadata) {
+  if @unwritten_since is some(since) and since < metadata.modified.moment() <= Clock.now() {
+    fail Unsettled { path }
+  }
+
+  if not @allows(metadata) { fail Unsettled { path, was_written: false } }
 }
 
 // A time in the future comes from a clock that's wrong, and waiting for it could take years.

@@ -9,8 +9,9 @@ import manifest/format
 import manifest/glimpse { Glimpse }
 import manifest/temporary
 import ./activity { Activity }
+import ./attempt { Attempt }
 import ./cache { Cache }
-import ./links { Followed, Tracker }
+import ./links { ChangedWays, Followed, Tracker }
 import ./listener { Listener }
 import ./scan { Stillness, Survey }
 
@@ -20,7 +21,8 @@ pub type Tree {
   quiet: Duration,
   listener: Listener,
   cache: Cache,
-  fresh_cache: Cache? = none,     // takes its place in scans, but not in looks, during a `rescan`
+  reads_afresh: Bool = false,     // for the next view
+  attempt: Attempt? = none,       // at that view, whose cache is for its scans but not for looks
   last_unsure: Sighting? = none,  // what the last scan found, if it was unsure
   busy_view: BusyView? = none,    // what a look has found in the last call of `next`
 }
@@ -33,12 +35,16 @@ pub type View = files(Manifest) | missing | unreadable(io.Error)
 pub type BusyView = files(Glimpse) | unreadable(io.Error)
 
 // What one scan says, before it's known whether to believe it.
-type Look = sure(View) | unsure(View) | unsettled
+type Look =
+  | sure(View)
+  | unsure(View)
+  | changed    // something included has changed, though no event has said so
+  | unsettled  // it's too soon to tell, though only temporary names may have changed
 
 // A view that every scan has found since that time.
 type Sighting { view: View, since: MonotonicTime }
 
-// When a scan that will be thrown away has to give way to a look.
+// When a scan that will be thrown away has to give way to a look, or to another attempt.
 shared port GiveWay = Deadline { set, time }
 
 type Deadline { due: MonotonicTime? = none }
@@ -97,7 +103,7 @@ fn Tree.read_once_quiet(edit self) -> View? {
   started = Clock.monotonic()
   seen: Look = match @listener.obstacle {
     some(e) => :sure(:unreadable(e))
-    none => if @listener.is_watching() { @read_while_listening() } else { :sure(:missing) }
+    none => if @listener.is_watching() { @read_files() } else { :sure(:missing) }
   }
 
   earlier = @last_unsure.take()
@@ -109,13 +115,18 @@ fn Tree.read_once_quiet(edit self) -> View? {
     :sure(found) => found
     :unsure(found) => if @confirm(found, started, earlier) { found } else { return none }
     // A file has been written with no event, as when that's done through another of its hard links.
-    :unsettled => {
+    :changed => {
       @listener.note_event()
+      return none
+    }
+    :unsettled => {
+      @listener.put_off()
       return none
     }
   }
 
-  if @fresh_cache.take() is some(fresh) { @cache = fresh }
+  @reads_afresh = false
+  if @attempt.take() is some(finished) { @cache = take finished.cache }
   if edit @listener.activity is some(activity) {
     activity.settle(match view {
       :files(found) => found.files
@@ -148,7 +159,7 @@ fn Tree.confirm(edit self, found: View, started: MonotonicTime, earlier: Sightin
   if not @listener.has_lost_events { return same_since is not none }
   if same_since is some(since) and started - since >= @quiet { return true }
 
-  @listener.note_event()
+  @listener.put_off()
   false
 }
 
@@ -163,20 +174,23 @@ fn agree(first: View, second: View) -> Bool {
 // Asks for another view once the tree is quiet, even if no event comes.
 pub fn Tree.look_again(edit self) { @listener.begin_burst() }
 
+// Makes the next view have only what's read after the tree has last gone quiet.
+pub fn Tree.read_afresh(edit self) { @reads_afresh = true }
+
 // Like `look_again`, but the next view reads every file afresh.
 pub fn Tree.rescan(edit self, reason: LogLine) {
+  @read_afresh()
   if @listener.activity is none { return @listener.rescan(reason) }
 
-  // That view may be hours away, so it can't use what's read for a preview meanwhile.
+  // That view may be hours away, so the looks meanwhile keep what they've read.
   logging.info("rescanning the tree", [("reason", reason)])
-  @fresh_cache = Cache.new()
   @listener.note_event()
 }
 
 fn Tree.forget_what_changed(edit self) {
   doubt = @listener.take_doubt()
   @cache.forget(doubt)
-  if edit @fresh_cache is some(fresh) { fresh.forget(doubt) }
+  if edit @attempt is some(current) { current.cache.forget(doubt) }
 }
 
 pub fn Tree.files_once_quiet(edit self) -> Manifest fails io.Error {
@@ -199,27 +213,56 @@ fn Tree.time_left(self) -> Duration {
   burst.time_left(@quiet, Clock.monotonic())
 }
 
-// A scan can take minutes, and the system's queue of events would overflow if nobody read it.
-fn Tree.read_while_listening(edit self) -> Look {
+fn Tree.read_files(edit self) -> Look {
   @forget_what_changed()
+  if not @reads_afresh { return @scan_while_listening() }
+
+  current = attempt.resume(@attempt.take(), @listener.stirred_at, @quiet, Clock.monotonic())
+  had_read_all = current.has_read_all()
+  @attempt = current
+  seen = @scan_while_listening()
+  may_be_believed = seen is :sure(_) or (seen is :unsure(_) and @last_unsure is not none)
+  if had_read_all or not may_be_believed or not @listener.suspects_change { return seen }
+
+  // A write may have gone unheard during the long reading. A later scan would mend a diff, but not
+  // a manifest, so the tree is listed once more.
+  again = @scan_while_listening()
+  if again is :sure(:files(_)) | :unsure(:files(_)) { seen } else { again }
+}
+
+// A scan can take minutes, and the system's queue of events would overflow if nobody read it.
+fn Tree.scan_while_listening(edit self) -> Look {
   var followed = @begin_following(Clock.monotonic())
-  edit cache = @fresh_cache else @cache
+  reads_afresh = @reads_afresh
   stillness = Stillness {
     quiet_since: Clock.now() - @quiet,
+    unwritten_since: @attempt?.quiet_since,
     is_previewing: @listener.activity is not none,
   }
 
+  edit cache = if edit @attempt is some(current) { current.cache } else { @cache }
   seen = with GiveWay = Deadline {} {
     tasks.cancel_when_with(
       edit @listener,
       () => look(@top, @patterns, stillness, edit followed, edit cache),
-      (edit listener) => listener.listen_during_scan(due => GiveWay.set(due)),
+      (edit listener) => listener.listen_during_scan(due => {
+        // What a spoiled attempt went on to read would only be read again.
+        GiveWay.set(if reads_afresh { Clock.monotonic() } else { due })
+      }),
     )
   }
 
   @listener.listen(late_events_wait)
   @listener.follow_top()
-  if @end_following(followed).is_empty() { seen } else { :unsettled }
+  changed_ways = @end_following(followed)
+  if seen is :changed or not changed_ways.are_all_left_out { return :changed }
+  if seen is :sure(:files(found)) | :unsure(:files(found))
+      and edit @attempt is some(current)
+      and not current.agrees_with(found) {
+    return :changed
+  }
+
+  if changed_ways.links.is_empty() { seen } else { :unsettled }
 }
 
 // It's none unless links are followed.
@@ -228,9 +271,8 @@ fn Tree.begin_following(edit self, now: MonotonicTime) -> Followed? {
   tracker.begin_walk(now)
 }
 
-// Returns the links that haven't been still for a whole quiet interval.
-fn Tree.end_following(edit self, followed: Followed?) -> List<FilePath> {
-  edit tracker = @listener.links else return []
+fn Tree.end_following(edit self, followed: Followed?) -> ChangedWays {
+  edit tracker = @listener.links else return ChangedWays {}
   tracker.end_walk(followed else panic("the tracker began the walk"))
 }
 
@@ -255,7 +297,7 @@ fn look(
       io.Error(error) => return :unsure(:unreadable(error))
       scan.Unsettled(unsettled) => {
         logging.info("a file is still changing", [("path", "{format.path_text(unsettled.path)}")])
-        return :unsettled
+        return if unsettled.was_written { :changed } else { :unsettled }
       }
     }
   }
@@ -268,7 +310,7 @@ fn Tree.look_while_busy(edit self) -> BusyView? {
   began = Clock.monotonic()
   var followed = @begin_following(began)
   found = @survey_while_listening(began, edit followed)
-  changed_links = @end_following(followed)
+  changed_links = @end_following(followed).links
   @listener.follow_top()
 
   edit activity = @listener.activity else panic("only an activity asks for a look")

@@ -323,14 +323,16 @@ test "a rescan is for the next view, which trusts nothing that a look has read" 
 }
 
 test "a long scan that has overlapped a write gives way to a look, and is taken up again" {
-  // Each call of the fake disk takes time, so reading these takes over a second.
+  // Each call of the fake disk takes time, so reading these takes most of a second.
   for number in 0..200 { write("object-{number}", "code") }
   var tree = Tree.watch("out", patterns(), 5s, 200ms)
   files = tree.files_once_quiet().files
-  tree.rescan("it's to be adopted")
-  Watch.after(5100ms, :written, "out/a")
+  for delay in [0ms, 5100ms] {
+    for number in 0..200 { Watch.after(delay, :written, "out/object-{number}") }
+  }
+
   start = Clock.monotonic()
-  expect tree.looks_during(4s).is_empty()
+  expect tree.looks_during(4s).all(seen => seen.changing.size == 200)
 
   opens = Disk.open.calls.size
   while Clock.monotonic() - start < 5100ms { expect tree.next() is none }
@@ -384,10 +386,10 @@ test "no view comes while a file's size changes as it's read" {
   tree.expect_one_view([("a", "one"), ("b", "x".repeat(Fs.files[path].size))])
 }
 
-// A tree that takes over a second to read, in the order of its paths. The first two and the last
-// have a temporary hard link, and the symbolic link c leads to a temporary file.
+// A tree that takes over a second to read, in the order of its paths. The files b, d and z each
+// have a temporary hard link. The symbolic link c leads to a temporary file, and e to nothing.
 fn large_tree(look_interval: Duration?) -> Tree {
-  for number in 0..200 { write("object-{number}", "code") }
+  for number in 0..300 { write("object-{number}", "code") }
   for name in ["b", "d", "z"] {
     write("{name}.tmp", "old")
     file_details.make_hard_link("out/{name}.tmp", "out/{name}")
@@ -466,6 +468,16 @@ test "whatever interrupts an adoption, it has what the files held after the tree
   expect found.files.get("a") == manifest_of([("a", "two")]).files.get("a")
 }
 
+test "an adoption stops reading when it's interrupted" {
+  var tree = large_tree(each(none, 1m))
+  readings = tree.readings_to_adopt(() => {
+    _ = tasks.sleep(1200ms)
+    Interruption.write.make()
+  })
+
+  expect readings == 1
+}
+
 // What a build may do that changes no included file.
 type Noise = write | make_and_remove | hard_link | folder_behind_link
 
@@ -512,4 +524,17 @@ test "temporary names that keep overflowing the queue cost an adoption one more 
   )
 
   expect readings == if noise is :write { 1 } else { 2 }
+}
+
+test "events that were lost before the tree went quiet don't make an adoption read it twice" {
+  var tree = large_tree(none)
+  readings = tree.readings_to_adopt(() => {
+    _ = tasks.sleep(100ms)
+    lose_events(() => {})
+    _ = tasks.sleep(100ms)
+    Interruption.write.make()
+    while tasks.sleep(100ms) is :woke { Noise.make_and_remove.make() }
+  })
+
+  expect readings == 1
 }

@@ -1,0 +1,35 @@
+// One try at reading every file afresh, for an adoption. A write through a memory map may leave no
+// trace, so nothing that was read before the tree last went quiet can be trusted.
+import manifest { FilePath, Fingerprint, Manifest }
+import ./cache { Cache }
+
+// It may take several scans, as when temporary names keep a folder busy.
+pub type Attempt {
+  pub readonly began: MonotonicTime,
+  pub readonly quiet_since: Moment,
+  pub cache: Cache,
+  first_found: Map<FilePath, Fingerprint>? = none,
+}
+
+// The attempt that a scan should go on with. `stirred_at` is when the tree may last have changed.
+pub fn resume(
+  take earlier: Attempt?,
+  stirred_at: MonotonicTime,
+  quiet: Duration,
+  now: MonotonicTime,
+) -> Attempt {
+  // No reading is kept unless the tree had gone quiet before it, and has stayed so.
+  claim result.cache.readings.is_empty() or result.began - stirred_at >= quiet
+
+  if take earlier is some(attempt) and attempt.began - stirred_at >= quiet { return attempt }
+  Attempt { began: now, quiet_since: Clock.now() - quiet, cache: Cache.new() }
+}
+
+pub fn Attempt.has_read_all(self) -> Bool { @first_found is not none }
+
+// Whether a scan has found what the first whole one did. If not, the tree hasn't stayed quiet.
+pub fn Attempt.agrees_with(edit self, found: Manifest) -> Bool {
+  if @first_found is some(first) { return first == found.files }
+  @first_found = found.files
+  true
+}
