@@ -46,6 +46,7 @@
 - An earlier diff's lines are read as a manifest's are, so a path such as ../a, or a CR at a line's end, means that it isn't a diff. It may repeat a path.
 - A manifest may be unsorted, but is refused if it repeats a path, lacks its last newline, or has a path such as ./a or ../a.
 - At the start, a bad manifest ends `watch`, and so does a diff file that can't be written the first time. Later, those and unreadable files remove the diff file, and are tried again every 5 seconds.
+- If a folder came or changed while one above it couldn't be entered, opening that one again counts as lost events, so the whole tree is watched and read afresh. So does a change to an included folder's mode or times while the watch is being set up.
 - Temporary folders are watched too. Running out of the system's watches ends `watch`, and removes the diff file.
 - A replaced manifest is noticed within 250 ms, or when the current scan ends. It's compared with the tree as it was when last quiet.
 - While nobody reads its output, `watch` carries on. It keeps the latest diff, the latest `busy:` line since then, any `quiet:` line after that, and 1,000 lines of the log for the reader, and says how many lines it dropped. If standard output is closed, the next diff or line that it prints ends it, and removes the diff file.

@@ -96,6 +96,7 @@ test "whatever is done while folders are closed, each is followed once they're o
 test "a folder that's closed for a moment as the watch starts hides none below it" with scenarios {
   set_time_limit(120s)
   (closed, mode) = (each(Closed.pkg, Closed.lib), each(Mode.all))
+  preview = each("", "--preview preview")
   with_machine(() => {
     var operation = 1
     loop {
@@ -103,7 +104,7 @@ test "a folder that's closed for a moment as the watch starts hides none below i
         operation,
         1m,
         () => {
-          started = start_command(watch_command)
+          started = start_command("{watch_command} {preview}")
           wait(50ms)
           started
         },

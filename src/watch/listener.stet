@@ -10,6 +10,7 @@ import manifest/temporary
 import ./activity { Activity }
 import ./burst { Burst }
 import ./cache { Doubt }
+import ./gaps { Gaps }
 import ./links { Tracker }
 
 pub type Listener {
@@ -26,7 +27,7 @@ pub type Listener {
   pub links: Tracker?,  // only kept if links are followed
 }
 
-type Watch { events: file_watch.TreeWatch, folder: io.Stat }
+type Watch { events: file_watch.TreeWatch, folder: io.Stat, gaps: Gaps }
 
 // It starts in a burst, since a build may already be in the middle of one.
 pub fn Listener.start(
@@ -46,7 +47,7 @@ fn Listener.open_watch(self) -> Watch {
   folder = io.stat(@top) else fail io.error(@top, :missing)
 
   // Temporary folders are watched too, since a file there may be a hard link to an included one.
-  Watch { events: file_watch.watch_tree(@top, []), folder }
+  Watch { events: file_watch.watch_tree(@top, []), folder, gaps: Gaps.new() }
 }
 
 // Moves the watch to the folder that's now at the tree's path, if any. No event says that a clean
@@ -89,7 +90,13 @@ pub fn Listener.listen(edit self, limit: Duration) {
     return
   }
 
-  for change in changes else [] { @note(change) }
+  // A wait that's over before it begins doesn't show that there were no events.
+  if changes is none and (limit == 0s or tasks.is_canceled()) { return }
+  batch = changes else []
+
+  // The watch then reports lost events, as there may have been in those folders.
+  if watch.gaps.can_be_filled(batch, @top, @patterns) { watch.events.rescan() }
+  for change in batch { @note(change) }
 }
 
 // Listens until the task is canceled. After lost events it only waits, since each overflow has

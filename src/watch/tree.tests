@@ -538,3 +538,18 @@ test "events that were lost before the tree went quiet don't make an adoption re
 
   expect readings == 1
 }
+
+test "a folder's mode or times make no file be read again, unless it hid another folder" {
+  io.make_folders("out/lib")
+  var tree = settled_tree()
+  for_one_file = tree.opens_after_writing(["a"])
+  file_details.make_folder("out/lib/private.tmp", 0)
+  for mode in [0o644, 0o755] {
+    _ = tree.views_during(2s)
+    file_details.chmod("out/lib", mode)
+  }
+
+  _ = tree.views_during(2s)
+  expect tree.opens_after_writing(["a"]) == for_one_file
+  expect not Log.lines.any(line => line.contains("rescanning"))
+}
