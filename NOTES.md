@@ -1,7 +1,7 @@
 # Notes
 
 ## Open questions about the spec
-- **Should `--follow-links` list a link that leads to a temporary file, or through a temporary name?** It does, under its own path, since the ticket leaves out no such link, and a hard link to a temporary file is listed too. So a manifest can have the digest of a file that was left half-written, and writes to that file hold the diff back.
+- **May an adoption read the tree once more when it can't tell temporary names from an included change?** It does, since rule 17 seems to matter more than that temporary names add no delay. That's when events were lost in the quiet interval before its first scan and a folder's names have just changed, or when the way of a link changes before any scan has found that link to be left out.
 
 ## Rules that must always hold
 1. Applying the diff to the published manifest gives exactly the included files in the tree.
@@ -29,13 +29,13 @@
 - A scan that fails, or finds that a folder's names changed within the quiet interval, is only believed if it agrees with the scan before. Otherwise the tree is listed again.
 - Lost events don't start the quiet interval again, since they may all be for temporary files. Change times then show whether the tree is quiet, and two scans that have to agree are an interval apart. While events keep being lost, each scan reads every file.
 - An adoption reads every file again after anything that shows that the tree wasn't quiet: an event for an included path, a file's new modification time or size, or two of its scans that differ. Until it's done, the diff doesn't move either.
-- Temporary names don't make an adoption read the tree again, except once where they can't be told from an included change, since rule 17 comes first. That's when events were lost in the quiet interval before its first scan and a folder is busy, or when the way of a link changes that no earlier scan has found to be left out.
+- Temporary names don't make an adoption read the tree again, except by lost events or as in the open question. Nor does a new change time alone, which a temporary hard link can cause.
 - If a temporary name or lost events could have hidden a write while an adoption read the tree, it lists the tree once more before it saves.
 - A file under its final name is included even if a program still has it open.
 - A manifest that's missing or empty has no files, mid-run too, since a fresh watcher would say the same.
 - A manifest that lists a temporary path is refused, with the line at fault.
 - The tree isn't read on a timer. So after a write that Linux doesn't report, rule 1 is false until the next scan, or for a file that stays mapped in memory, the next rescan.
-- A tree that's never quiet gets no new diff. Writes to temporary names don't hold it back, unless they change an included file through a hard link, or what a followed link leads to.
+- A tree that's never quiet gets no new diff. Writes to temporary names don't hold it back, unless they change an included file through a hard link, or the way of a symbolic link with `--follow-links`.
 - Pipes, sockets, devices and empty folders aren't listed.
 - With `--follow-links`, a symbolic link that leads to a regular file in the tree is an included file, unless its own path is temporary. One that leads anywhere else, by an absolute target or above the top, is left out with no error.
 - A link's way is read as Linux reads it: `..` after a link to a folder goes to that folder's parent, `file/` and `missing/..` lead nowhere, and more than 40 links count as a loop.
