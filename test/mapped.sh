@@ -57,8 +57,10 @@ wait "$build"
 diff expected published
 
 echo "The build pauses after SIGUSR1"
+mv out/image image  # So that it starts at once.
 start_watcher 500ms
 start_build
+mv image out/image
 kill -USR1 "$watcher"
 wait "$build"
 diff expected published
