@@ -1,9 +1,12 @@
 // These tests keep an adoption waiting on a simulated machine. The numbered cases are the owner's.
+import file_details
+import io
 import server/scenarios {
   HostProcess, main_host, read_file, remove_file, start_command, wait, write_file,
 }
-import ./machine { line, options, v1 }
+import ./machine { line, on_machine, options, v1 }
 import ./main
+import ./model { Edit, Noise, Patterns, apply_diff, make_noise, overflow, perform, plain_manifest }
 
 const watch = "watch {options} --diff diff"
 
@@ -40,8 +43,8 @@ fn build_slowly(check: fn(Int)) {
 }
 
 // The lines for that many of the slow build's files.
-fn objects(count: Int, prefix: Str = "") -> Text {
-  List.filled_by(count, index => "{prefix}{v1} {index + 1}.o\n").join("")
+fn objects(count: Int, prefix: Str = "", stem: Str = "") -> Text {
+  List.filled_by(count, index => "{prefix}{v1} {stem}{index + 1}.o\n").join("")
 }
 
 fn expect_adopted(manifest: Str) {
@@ -82,8 +85,13 @@ test "case 3: an adoption doesn't hold back a watcher's first diff" with scenari
     watcher = start_command("{watch} {each("", "--preview preview")}")
     wait(200ms)
     watcher.signal(:usr1)
-    wait(each(0s, 600ms))
-    build_slowly(number => if number >= 3 { expect read_file("diff") == objects(number, "added ") })
+
+    // The first scan ends in time for that file, as it does without the signal.
+    (delay, first) = each((0s, 3), (600ms, 2))
+    wait(delay)
+    build_slowly(number => if number >= first {
+      expect read_file("diff") == objects(number, "added ")
+    })
 
     expect_adopted(objects(5) + images)
   })
@@ -117,13 +125,159 @@ test "case 6: temporary files don't make an adoption wait for a second reading" 
     remove_file("published")
     watcher = start_watching()
     watcher.signal(:usr1)
-    start = Clock.monotonic()
-    while Clock.monotonic() - start < 3500ms {
-      write_file("out/x.tmp", "half")
-      remove_file("out/x.tmp")
-      wait(50ms)
+    churn(3500ms)
+    expect read_file("published") == images
+  })
+}
+
+// Waits, while a temporary file comes and goes every 50 ms.
+fn churn(time: Duration) {
+  start = Clock.monotonic()
+  while Clock.monotonic() - start < time {
+    write_file("out/x.tmp", "half")
+    remove_file("out/x.tmp")
+    wait(50ms)
+  }
+}
+
+test "the diff follows a slow build among temporary files that come and go" with scenarios {
+  with_machine(image_count, images => {
+    watcher = start_watching(each("", "--preview preview"))
+    watcher.signal(:usr1)
+    for number in 1..=5 {
+      // There's only one event, and a scan comes to this file last.
+      write_file("out/next.tmp", "v1\n")
+      on_machine(() => io.rename("out/next.tmp", "out/z{number}.o"))
+      churn(1s)
+      expect read_file("diff") == objects(number, "added ", "z")
+      churn(500ms)
     }
 
-    expect read_file("published") == images
+    churn(2s)
+    expect read_file("published") == images + objects(5, stem: "z")
+  })
+}
+
+// An edit, and what's done in the pause after it.
+type Turn { change: Edit, noise: Noise, is_signaled: Bool, pause: Pause }
+type Turns = List<Turn> where it.size <= 5
+type Pause = Int where 0 <= it <= 9  // in steps of 50 ms
+
+test "whatever a build does, a waiting adoption leaves the diff as it is without the signal" (
+  patterns: Patterns,
+  has_preview: Bool,
+  turns: Turns,
+) with scenarios {
+  set_time_limit(120s)
+  with_machine(image_count / 2, images => {
+    shared_options = "watch --tree out --manifest published --quiet 200ms {patterns.options}"
+    preview = if has_preview { "--preview preview" } else { "" }
+    watcher = start_command("{shared_options} --diff diff {preview}")
+    _ = start_command("{shared_options} --diff unsignaled")
+    wait(3s)
+    watcher.signal(:usr1)
+    for number, turn in turns {
+      perform(watcher, turn.change)
+      if turn.change is :clean {
+        // A new top folder is found by polling, so either watcher may find it first.
+        on_machine(() => io.make_folders("out"))
+        wait(250ms)
+      }
+
+      write_file("out/log", "turn {number}")  // So the burst has an event, whatever the edit was.
+      wait(150ms)
+      if turn.is_signaled { watcher.signal(:usr1) }
+      wait(170ms)
+      if read_file("published") != images { break }  // The build has removed the images.
+
+      expected = read_file("unsignaled") else panic("no diff")
+      expect read_file("diff") == expected
+      if has_preview { expect read_file("preview") == "quiet\n{expected}" }
+
+      // Lost events take a whole reading with or without the signal, and have a test below.
+      if turn.noise is not :overflow { make_noise(watcher, turn.noise) }
+      wait(50ms * turn.pause)
+    }
+
+    wait(3s)
+    expect read_file("published") != images or turns.is_empty()
+    expect apply_diff() == plain_manifest(patterns)
+  })
+}
+
+test "signals that keep coming don't hold the diff back" with scenarios {
+  with_machine(1, _ => {
+    watcher = start_watching()
+    write_file("out/1.o", "v1\n")
+    for _ in 0..3 {
+      watcher.signal(:usr1)
+      wait(200ms)
+    }
+
+    expect read_file("diff") == objects(1, "added ")
+  })
+}
+
+test "a signal doesn't put off the scan for a write through a temporary hard link" with scenarios {
+  with_machine(image_count, images => {
+    write_file("out/b.tmp", "v1")
+    on_machine(() => file_details.make_hard_link("out/b.tmp", "out/app"))
+    write_file("published", line("app", "v1") + images)
+    watcher = start_watching()
+    write_file("out/b.tmp", "v2")
+    wait(100ms)
+    watcher.signal(:usr1)
+    wait(500ms)
+    expect read_file("diff") == "changed {line("app", "v2")}"
+  })
+}
+
+// Ways to change `app` with no event for that name, and how long after the signal its line is due.
+table Unnamed | due: Duration {
+  hard_link   | 3200ms
+  link_target | 3200ms
+  events_lost | 5700ms  // the diff has to read every file too
+}
+
+test "a change that no event names only waits for the adoption's reading to end" with scenarios {
+  with_machine(image_count, images => {
+    way = each(Unnamed.all)
+    write_file("out/b.tmp", "v1")
+    on_machine(() => match way {
+      :hard_link => file_details.make_hard_link("out/b.tmp", "out/app")
+      :link_target => file_details.make_symlink("b.tmp", "out/app")
+      :events_lost => io.rename("out/b.tmp", "out/app")
+    })
+
+    write_file("published", line("app", "v1") + images)
+    watcher = start_watching("--follow-links")
+    watcher.signal(:usr1)
+    delay = each(1s, 2s)
+    wait(delay)
+    if way is :events_lost {
+      overflow(watcher, [:write(:app, :v2)])
+    } else {
+      write_file("out/b.tmp", "v2")
+    }
+
+    wait(way.due - delay)
+    expect read_file("diff") == "changed {line("app", "v2")}"
+    expect_adopted(line("app", "v2") + images)
+  })
+}
+
+test "the diff gets its turn while events keep being lost and a file keeps changing"
+    with scenarios {
+  with_machine(image_count, images => {
+    write_file("out/app", "v1")
+    write_file("published", line("app", "v1") + images)
+    watcher = start_watching()
+    watcher.signal(:usr1)
+    for _ in 0..6 {
+      wait(2s)
+      overflow(watcher, [:write(:app, :v2)])
+    }
+
+    expect read_file("diff") == "changed {line("app", "v2")}"
   })
 }
