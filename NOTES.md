@@ -1,7 +1,7 @@
 # Notes
 
 ## Open questions about the spec
-- **May an adoption read the tree once more when it can't tell temporary names from an included change?** It does, since rule 17 seems to matter more than that temporary names add no delay. That's when events were lost in the quiet interval before its first scan and a folder's names have just changed, or when the way of a link changes before any scan has found that link to be left out.
+None.
 
 ## Rules that must always hold
 1. Applying the diff to the published manifest gives exactly the included files in the tree.
@@ -22,14 +22,20 @@
 16. `watch` never changes, makes or removes a file through a link at `--diff` or `--preview`.
 17. An adopted manifest has what the files held after the tree last went quiet.
 18. An ordinary burst only reads the files that were written.
+19. An adoption that's waiting never keeps the diff from following a tree that has gone quiet.
+20. If the diff is up to date and nothing included changes, SIGUSR1 reads each file once, apart from the exceptions for temporary names below.
 
 ## Other rules
 - A scan that overlaps a write is thrown away, and done again once the tree is quiet. So is one in which a file's size changes while it's read.
 - A scan is also thrown away if a file's change time is within the quiet interval, even with no event for it. So is one in which a followed link, or a link on its way, is that new. A change time in the future doesn't count.
 - A scan that fails, or finds that a folder's names changed within the quiet interval, is only believed if it agrees with the scan before. Otherwise the tree is listed again.
 - Lost events don't start the quiet interval again, since they may all be for temporary files. Change times then show whether the tree is quiet, and two scans that have to agree are an interval apart. While events keep being lost, each scan reads every file.
-- An adoption reads every file again after anything that shows that the tree wasn't quiet: an event for an included path, a file's new modification time or size, or two of its scans that differ. Until it's done, the diff doesn't move either.
-- Temporary names don't make an adoption read the tree again, except by lost events or as in the open question. Nor does a new change time alone, which a temporary hard link can cause.
+- An adoption reads every file again after anything that shows that the tree wasn't quiet: an event for an included path, a file's new modification time or size, or two of its scans that differ.
+- After each burst the diff comes first, with the terminal and the preview, and a waiting adoption then reads the tree. If the diff has to read every file anyway, as at the start or after lost events, one reading does for both.
+- A burst may wait for the one file that an adoption is reading. A change that no event names may wait for that reading of the tree to end. So may one whose event is lost or comes after lost events, or that only names a temporary path on a link's way.
+- SIGUSR1 doesn't start the diff's quiet interval again, but nothing is adopted until that long after it. A second signal makes a waiting adoption read afresh.
+- Temporary names don't make an adoption read the tree again, except by lost events, or when the way of a link changes before any scan has found that link to be left out. Nor does a new change time alone, which a temporary hard link can cause.
+- Events that were lost in the quiet interval before an adoption's first scan cost it one more reading if a folder's names have just changed.
 - If a temporary name or lost events could have hidden a write while an adoption read the tree, it lists the tree once more before it saves.
 - A file under its final name is included even if a program still has it open.
 - A manifest that's missing or empty has no files, mid-run too, since a fresh watcher would say the same.
@@ -62,6 +68,6 @@
 - When events have been lost, or `watch` has just started, a file whose change time is in the future is pending for one quiet interval.
 - A file or folder that can't be read removes the preview until a later look can read it. A file that's pending isn't read, so it doesn't.
 - A manifest that's replaced while the preview is `busy` is compared with the latest look.
-- SIGUSR1 doesn't make a look read any file again. Only the adoption does.
+- SIGUSR1 doesn't make a look, or a scan for the diff, read any file again. Only the adoption does.
 - A look that's due waits for a scan that's under way. If a write has spoiled that scan, it only waits for the file that's being read.
 - When the last line on standard output is a `busy:` line, and the tree goes quiet with the diff that was last printed, `quiet: the diff is as before` is printed once.

@@ -16,7 +16,6 @@ type Session {
   display: Display,
   view: View? = none,           // the latest one
   busy_view: BusyView? = none,  // the latest one, unless the tree has been quiet since
-  wants_adoption: Bool = false,
   retry_at: MonotonicTime? = none,
 }
   // The two sides of the diff leave out the same paths.
@@ -74,17 +73,15 @@ fn Session.keep_up(edit self, adoption_requests: sockets.SignalQueue) {
 }
 
 // A manifest outlasts this run, so it's made from the files themselves and not from the cache.
-fn Session.request_adoption(edit self) {
-  @wants_adoption = true
-  @tree.rescan("it's to be adopted once it's quiet")
-}
+fn Session.request_adoption(edit self) { @tree.rescan("it's to be adopted once it's quiet") }
 
 fn Session.step(edit self) {
   if Output.is_closed() { fail OutputClosed {} }
 
   var needs_refresh = false, has_looked = false
+  wants_adoption = @tree.is_reading_afresh()
   if @tree.next() is some(view) {
-    if @wants_adoption { @adopt(view) }
+    if wants_adoption and not @tree.is_reading_afresh() { @adopt(view) }
     @view = view
     @busy_view = none
     needs_refresh = true
@@ -121,7 +118,6 @@ fn Session.step(edit self) {
 
 // A request that fails is dropped, or it could publish some later state that nobody asked for.
 fn Session.adopt(edit self, view: View) {
-  @wants_adoption = false
   published.adopt(@published.path, @tree.files_in(view)) catch e {
     logging.error("couldn't adopt the tree", [("reason", "{e}")])
   }

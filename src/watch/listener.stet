@@ -21,6 +21,7 @@ pub type Listener {
   pub readonly burst: Burst? = none,
   doubt: Doubt = :paths(Set()),
   pub readonly stirred_at: MonotonicTime,  // when something included changed, or events were lost
+  pub readonly is_stirred: Bool = true,  // that has happened since the last view, or there's none
   pub readonly suspects_change: Bool = false,  // something may have changed that no event has named
   pub readonly has_lost_events: Bool = false,  // in this burst
   pub activity: Activity?,  // only kept for a preview
@@ -103,10 +104,10 @@ pub fn Listener.listen(edit self, limit: Duration) {
 // the whole tree watched afresh, which would leave no time for the scan that runs beside this.
 // Once an event has spoiled the scan, `on_spoiled` is told when the next look is due.
 pub fn Listener.listen_during_scan(edit self, on_spoiled: fn(MonotonicTime?)) {
-  events_before = @burst?.events
+  events_before = @events()
   while not tasks.is_canceled() and @doubt is not :everything {
     @listen(forever)
-    if @burst?.events != events_before { on_spoiled(@activity?.next_look) }
+    if @events() != events_before { on_spoiled(@activity?.next_look) }
   }
 
   _ = tasks.sleep(forever)
@@ -131,7 +132,7 @@ fn Listener.note(edit self, change: unix.Change) {
 fn Listener.note_lost_events(edit self) {
   @doubt_everything("events were lost")
   @has_lost_events = true
-  @stirred_at = Clock.monotonic()
+  @stir()
   @suspect_change()
 }
 
@@ -171,7 +172,7 @@ fn Listener.is_only_link(self, name: [u8]) -> Bool {
 }
 
 // Makes the next scan read every file, once the tree is quiet.
-pub fn Listener.rescan(edit self, reason: LogLine) {
+fn Listener.rescan(edit self, reason: LogLine) {
   @doubt_everything(reason)
   @note_event()
 }
@@ -189,8 +190,15 @@ fn Listener.drop_watch(edit self) {
 }
 
 pub fn Listener.note_event(edit self) {
-  @stirred_at = Clock.monotonic()
+  @stir()
   @put_off()
+}
+
+// Notes that the tree may have changed, but doesn't put off a scan that's already due.
+pub fn Listener.stir(edit self) {
+  @stirred_at = Clock.monotonic()
+  @is_stirred = true
+  @begin_burst()
 }
 
 // Starts the quiet interval again, though nothing included is known to have changed.
@@ -210,6 +218,11 @@ pub fn Listener.time_to_look(self) -> Duration {
 
 pub fn Listener.is_watching(self) -> Bool { @watch is not none }
 
+// How many events this burst has had.
+pub fn Listener.events(self) -> Int { @burst?.events else 0 }
+
+pub fn Listener.doubts_everything(self) -> Bool { @doubt is :everything }
+
 // Returns what may have changed since the last call. Call it as a scan or a look begins.
 pub fn Listener.take_doubt(edit self) -> Doubt {
   @suspects_change = false
@@ -221,6 +234,7 @@ pub fn Listener.end_burst(edit self) -> Burst? {
 
   // A suspicion or a loss that came during the scan needs one more.
   @has_lost_events = @doubt is :everything
+  @is_stirred = @has_lost_events
   if @suspects_change { @begin_burst() }
   ended
 }

@@ -9,6 +9,7 @@ import manifest/format
 import manifest/glimpse { Glimpse }
 import manifest/temporary
 import ./activity { Activity }
+import ./adoption { Adoption, Purpose }
 import ./attempt { Attempt }
 import ./cache { Cache }
 import ./links { ChangedWays, Followed, Tracker }
@@ -21,8 +22,8 @@ pub type Tree {
   quiet: Duration,
   listener: Listener,
   cache: Cache,
-  reads_afresh: Bool = false,     // for the next view
-  attempt: Attempt? = none,       // at that view, whose cache is for its scans but not for looks
+  adoption: Adoption? = none,     // until the view that it asks for
+  attempt: Attempt? = none,       // at that view, with a cache of its own
   last_unsure: Sighting? = none,  // what the last scan found, if it was unsure
   busy_view: BusyView? = none,    // what a look has found in the last call of `next`
 }
@@ -44,7 +45,7 @@ type Look =
 // A view that every scan has found since that time.
 type Sighting { view: View, since: MonotonicTime }
 
-// When a scan that will be thrown away has to give way to a look, or to another attempt.
+// When a scan that will be thrown away has to give way to a look, or to another scan.
 shared port GiveWay = Deadline { set, time }
 
 type Deadline { due: MonotonicTime? = none }
@@ -78,8 +79,8 @@ pub fn Tree.watch(
   }
 }
 
-// Waits briefly for events, and reads the tree if a burst has ended. Failing that, it takes a look
-// if one is due. Call it in a loop.
+// Waits briefly for events, and reads the tree if a burst has ended or an adoption is due. Failing
+// that, it takes a look if one is due. Call it in a loop.
 pub fn Tree.next(edit self) -> View? {
   claim identical(@patterns, old @patterns)
   claim if succeeds and result is some(:files(found)) { identical(found.patterns, @patterns) }
@@ -99,24 +100,25 @@ pub fn Tree.next(edit self) -> View? {
 pub fn Tree.take_busy_view(edit self) -> BusyView? { @busy_view.take() }
 
 fn Tree.read_once_quiet(edit self) -> View? {
-  events_before = @listener.burst?.events
+  purpose = @purpose_of_scan()
+  events_before = @listener.events()
   started = Clock.monotonic()
   seen: Look = match @listener.obstacle {
     some(e) => :sure(:unreadable(e))
-    none => if @listener.is_watching() { @read_files() } else { :sure(:missing) }
+    none => if @listener.is_watching() { @read_files(purpose) } else { :sure(:missing) }
   }
 
   earlier = @last_unsure.take()
 
   // A scan that overlapped a write may show a state that the tree was never in.
-  if @listener.burst?.events != events_before { return none }
+  if @listener.events() != events_before { return none }
 
   view: View = match take seen {
     :sure(found) => found
     :unsure(found) => if @confirm(found, started, earlier) { found } else { return none }
     // A file has been written with no event, as when that's done through another of its hard links.
     :changed => {
-      @listener.note_event()
+      @note_unheard_change(purpose)
       return none
     }
     :unsettled => {
@@ -125,8 +127,12 @@ fn Tree.read_once_quiet(edit self) -> View? {
     }
   }
 
-  @reads_afresh = false
-  if @attempt.take() is some(finished) { @cache = take finished.cache }
+  if edit @adoption is some(waiting) { waiting.note_view() }
+  if purpose is not :diff and @adoption?.time_left(Clock.monotonic()) == 0s {
+    @adoption = none
+    if @attempt.take() is some(finished) { @cache = take finished.cache }
+  }
+
   if edit @listener.activity is some(activity) {
     activity.settle(match view {
       :files(found) => found.files
@@ -143,6 +149,22 @@ fn Tree.read_once_quiet(edit self) -> View? {
   }
 
   view
+}
+
+fn Tree.purpose_of_scan(self) -> Purpose {
+  waiting = @adoption else return :diff
+  must_read_all = @cache.readings.is_empty() or @listener.doubts_everything()
+  waiting.purpose(@listener.is_stirred, must_read_all, Clock.monotonic())
+}
+
+fn Tree.note_unheard_change(edit self, purpose: Purpose) {
+  if purpose is not :diff and edit @adoption is some(waiting) and waiting.keeps_diff {
+    // The change may be as old as the reading. The diff's own scan will tell if it's too new.
+    @listener.stir()
+    waiting.stand_back(Clock.monotonic() + @quiet)
+  } else {
+    @listener.note_event()
+  }
 }
 
 // The event for a rename or a removal may be queued behind thousands of others. So what such a
@@ -175,17 +197,17 @@ fn agree(first: View, second: View) -> Bool {
 pub fn Tree.look_again(edit self) { @listener.begin_burst() }
 
 // Makes the next view have only what's read after the tree has last gone quiet.
-pub fn Tree.read_afresh(edit self) { @reads_afresh = true }
+pub fn Tree.read_afresh(edit self) { @adoption = Adoption.alone(Clock.monotonic()) }
 
-// Like `look_again`, but the next view reads every file afresh.
+// Asks for such a view, no sooner than a quiet interval from now. It may be hours away, so other
+// views and looks come meanwhile as they would have. `is_reading_afresh` is true until it has come.
 pub fn Tree.rescan(edit self, reason: LogLine) {
-  @read_afresh()
-  if @listener.activity is none { return @listener.rescan(reason) }
-
-  // That view may be hours away, so the looks meanwhile keep what they've read.
   logging.info("rescanning the tree", [("reason", reason)])
-  @listener.note_event()
+  @adoption = Adoption.beside_diff(Clock.monotonic() + @quiet)
+  @attempt = none
 }
+
+pub fn Tree.is_reading_afresh(self) -> Bool { @adoption is not none }
 
 fn Tree.forget_what_changed(edit self) {
   doubt = @listener.take_doubt()
@@ -195,7 +217,7 @@ fn Tree.forget_what_changed(edit self) {
 
 pub fn Tree.files_once_quiet(edit self) -> Manifest fails io.Error {
   loop {
-    if @next() is some(view) { return @files_in(view) }
+    if @next() is some(view) and not @is_reading_afresh() { return @files_in(view) }
   }
 }
 
@@ -208,46 +230,67 @@ pub fn Tree.files_in(self, take view: View) -> Manifest fails io.Error {
   }
 }
 
+// How long it is until the next scan.
 fn Tree.time_left(self) -> Duration {
-  burst = @listener.burst else return forever
-  burst.time_left(@quiet, Clock.monotonic())
+  now = Clock.monotonic()
+  until_adoption = @adoption?.time_left(now) else forever
+  burst = @listener.burst else return until_adoption
+  until_quiet = burst.time_left(@quiet, now)
+
+  // An adoption needn't wait for a burst that's only a suspicion about temporary names.
+  if @listener.is_stirred or burst.events > 0 {
+    until_quiet
+  } else {
+    min(until_quiet, until_adoption)
+  }
 }
 
-fn Tree.read_files(edit self) -> Look {
+fn Tree.read_files(edit self, purpose: Purpose) -> Look {
   @forget_what_changed()
-  if not @reads_afresh { return @scan_while_listening() }
+  if purpose is :diff { return @scan_while_listening(purpose) }
 
+  seen = @read_for_adoption(purpose)
+
+  // The diff keeps these readings even if the adoption has to drop them.
+  if purpose is :both and @attempt is some(current) { @cache = current.cache }
+  seen
+}
+
+fn Tree.read_for_adoption(edit self, purpose: Purpose) -> Look {
   current = attempt.resume(@attempt.take(), @listener.stirred_at, @quiet, Clock.monotonic())
   had_read_all = current.has_read_all()
   @attempt = current
-  seen = @scan_while_listening()
+  events_before = @listener.events()
+  seen = @scan_while_listening(purpose)
+  if @listener.events() != events_before { return seen }  // It's spoiled, and the diff is waiting.
+
   may_be_believed = seen is :sure(_) or (seen is :unsure(_) and @last_unsure is not none)
   if had_read_all or not may_be_believed or not @listener.suspects_change { return seen }
 
   // A write may have gone unheard during the long reading. A later scan would mend a diff, but not
   // a manifest, so the tree is listed once more.
-  again = @scan_while_listening()
+  again = @scan_while_listening(purpose)
   if again is :sure(:files(_)) | :unsure(:files(_)) { seen } else { again }
 }
 
 // A scan can take minutes, and the system's queue of events would overflow if nobody read it.
-fn Tree.scan_while_listening(edit self) -> Look {
+fn Tree.scan_while_listening(edit self, purpose: Purpose) -> Look {
   var followed = @begin_following(Clock.monotonic())
-  reads_afresh = @reads_afresh
+  is_attempt = purpose is not :diff
   stillness = Stillness {
     quiet_since: Clock.now() - @quiet,
-    unwritten_since: @attempt?.quiet_since,
+    unwritten_since: if is_attempt { @attempt?.quiet_since } else { none },
     is_previewing: @listener.activity is not none,
   }
 
-  edit cache = if edit @attempt is some(current) { current.cache } else { @cache }
+  edit cache = if is_attempt and edit @attempt is some(current) { current.cache } else { @cache }
   seen = with GiveWay = Deadline {} {
     tasks.cancel_when_with(
       edit @listener,
       () => look(@top, @patterns, stillness, edit followed, edit cache),
       (edit listener) => listener.listen_during_scan(due => {
-        // What a spoiled attempt went on to read would only be read again.
-        GiveWay.set(if reads_afresh { Clock.monotonic() } else { due })
+        // Only the diff has any use for what a spoiled scan goes on to read.
+        GiveWay.set(if purpose is :adoption { Clock.monotonic() } else { due })
       }),
     )
   }
@@ -256,7 +299,8 @@ fn Tree.scan_while_listening(edit self) -> Look {
   @listener.follow_top()
   changed_ways = @end_following(followed)
   if seen is :changed or not changed_ways.are_all_left_out { return :changed }
-  if seen is :sure(:files(found)) | :unsure(:files(found))
+  if is_attempt
+      and seen is :sure(:files(found)) | :unsure(:files(found))
       and edit @attempt is some(current)
       and not current.agrees_with(found) {
     return :changed

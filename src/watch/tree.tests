@@ -34,11 +34,15 @@ fn Tree.views_during(edit self, time: Duration) -> List<View> {
   views
 }
 
-fn Tree.expect_one_view(edit self, files: [(Str, Str)]) {
+fn Tree.expect_views(edit self, expected: [List<(Str, Str)>]) {
   views = @views_during(2s)
-  expect views.size == 1
-  expect views[0] is :files(found) and found.files == manifest_of(files).files
+  expect views.size == expected.size
+  for index, files in expected {
+    expect views[index] is :files(found) and found.files == manifest_of(files).files
+  }
 }
+
+fn Tree.expect_one_view(edit self, files: [(Str, Str)]) { @expect_views([copy files]) }
 
 test "a burst gives one view, once it's over" {
   var tree = settled_tree()
@@ -309,7 +313,7 @@ test "a write through a temporary hard link makes the tree busy at the first loo
   expect tree.looks_during(250ms) is [seen, ..] and seen.changing.keys() == ["a".bytes]
 }
 
-test "a rescan is for the next view, which trusts nothing that a look has read" {
+test "a rescan's view follows the diff's, and trusts nothing that a look has read" {
   var tree = previewed_tree()
   tree.rescan("it's to be adopted")
   change_unseen()
@@ -318,7 +322,7 @@ test "a rescan is for the next view, which trusts nothing that a look has read" 
 
   Fs.files["out/b"] = "NEW".bytes
   afresh = [("a", "two"), ("b", "NEW")]
-  tree.expect_one_view(afresh + [("log", "line")])
+  tree.expect_views([[("a", "one"), ("b", "new"), ("log", "line")], afresh + [("log", "line")]])
   expect tree.look_through_noise().settled.files == manifest_of(afresh).files
 }
 
@@ -379,11 +383,16 @@ test "no view comes while a file's size changes as it's read" {
   _ = tasks.sleep(1m)
 
   var tree = Tree.watch("out", patterns(), 1s, each(none, 200ms), is_linked)
-  if each(false, true) { tree.rescan("it's to be adopted") }
+  is_adopting = each(false, true)
+  if is_adopting { tree.rescan("it's to be adopted") }
   step = each(1, -1)
   views = tasks.cancel_when(() => tree.views_during(3500ms), () => keep_resizing(path, step))
   expect views.is_empty()
-  tree.expect_one_view([("a", "one"), ("b", "x".repeat(Fs.files[path].size))])
+  content = "x".repeat(Fs.files[path].size)
+  tree.expect_views(List.filled(if is_adopting { 2 } else { 1 }, [
+    ("a", "one"),
+    ("b", content[..]),
+  ]))
 }
 
 // A tree that takes over a second to read, in the order of its paths. The files b, d and z each
@@ -466,6 +475,35 @@ test "whatever interrupts an adoption, it has what the files held after the tree
   })
 
   expect found.files.get("a") == manifest_of([("a", "two")]).files.get("a")
+}
+
+test "a reading that the diff needs anyway does for the adoption too" {
+  for number in 0..300 { write("object-{number}", "code") }
+  _ = tasks.sleep(1m)
+  var reads = List<Int>()
+  for is_adopting in [false, true] {
+    before = Disk.read_at_yielding.calls.size
+    var tree = Tree.watch("out", patterns(), 1s)
+    _ = tree.views_during(200ms)
+    if is_adopting { tree.rescan("it's to be adopted") }
+    _ = tree.files_once_quiet()
+    reads.push(Disk.read_at_yielding.calls.size - before)
+  }
+
+  expect reads[1] == reads[0]
+}
+
+test "an adoption waits for a quiet interval after each request, and reads afresh for each" {
+  var tree = Tree.watch("out", patterns(), 1s)
+  expect tree.views_during(500ms).is_empty()
+  tree.rescan("it's to be adopted")
+  expect tree.views_during(700ms).size == 1 and tree.is_reading_afresh()
+
+  change_unseen()
+  asked = Clock.monotonic()
+  tree.rescan("it's to be adopted")
+  expect tree.files_once_quiet().files == manifest_of([("a", "two")]).files
+  expect Clock.monotonic() - asked >= 1s
 }
 
 test "an adoption stops reading when it's interrupted" {
