@@ -31,6 +31,7 @@ None.
 - A scan that fails, or finds that a folder's names changed within the quiet interval, is only believed if it agrees with the scan before. Otherwise the tree is listed again.
 - Lost events don't start the quiet interval again, since they may all be for temporary files. Change times then show whether the tree is quiet, and two scans that have to agree are an interval apart. While events keep being lost, each scan reads every file.
 - An adoption reads every file again after anything that shows that the tree wasn't quiet: an event for an included path, a file's new modification time or size, or two of its scans that differ.
+- Each time that an adoption drops a reading that it has begun, because of a change or lost events, the log gets one line with `starting the adoption again`, without waiting for the tree to be quiet. A change before it begins to read gets none, and nor does a second SIGUSR1.
 - After each burst the diff comes first, with the terminal and the preview, and a waiting adoption then reads the tree. If the diff has to read every file anyway, as at the start or after lost events, one reading does for both.
 - A burst may wait for the one file that an adoption is reading. A change that no event names may wait for that reading of the tree to end. So may one whose event is lost or comes after lost events, or that only names a temporary path on a link's way.
 - SIGUSR1 doesn't start the diff's quiet interval again, but nothing is adopted until that long after it. A second signal makes a waiting adoption read afresh.

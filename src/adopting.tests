@@ -52,6 +52,8 @@ fn expect_adopted(manifest: Str) {
   expect read_file("published") == manifest and read_file("diff") == ""
 }
 
+fn restarts(process: HostProcess) -> Int { process.stderr().count("starting the adoption again") }
+
 test "case 1: the diff follows a slow build while an adoption waits" with scenarios {
   with_machine(image_count, images => {
     watcher = start_watching()
@@ -60,9 +62,11 @@ test "case 1: the diff follows a slow build while an adoption waits" with scenar
       expect read_file("diff") == objects(number, "added ")
       expect watcher.stdout().contains("+ {number}.o (3 bytes)")
       expect read_file("published") == images
+      expect restarts(watcher) == number - 1  // Nothing had been read before the first file.
     })
 
     expect_adopted(objects(5) + images)
+    expect restarts(watcher) == 4
   })
 }
 
@@ -120,13 +124,37 @@ test "case 4: the adoption has what a mapped file held after the last burst" wit
   })
 }
 
+test "case 5: adopt says each time that it starts again" with scenarios {
+  with_machine(image_count, images => {
+    adoption = start_command("adopt {options}")
+    build_slowly(number => { expect restarts(adoption) == number - 1 })
+    expect adoption.wait_for_exit(3s) == 0 and restarts(adoption) == 4
+    expect read_file("published") == objects(5) + images
+
+    undisturbed = start_command("adopt {options}")
+    expect undisturbed.wait_for_exit(3200ms) == 0 and restarts(undisturbed) == 0
+  })
+}
+
+test "an adoption says once that it starts again, even if the tree then stays busy" with scenarios {
+  with_machine(image_count, _ => {
+    adoption = start_command("adopt {options}")
+    wait(1s)
+    for number in 0..30 {
+      write_file("out/log", "line {number}")
+      wait(300ms)
+      expect restarts(adoption) == 1
+    }
+  })
+}
+
 test "case 6: temporary files don't make an adoption wait for a second reading" with scenarios {
   with_machine(image_count, images => {
     remove_file("published")
     watcher = start_watching()
     watcher.signal(:usr1)
     churn(3500ms)
-    expect read_file("published") == images
+    expect read_file("published") == images and restarts(watcher) == 0
   })
 }
 
@@ -263,6 +291,7 @@ test "a change that no event names only waits for the adoption's reading to end"
     wait(way.due - delay)
     expect read_file("diff") == "changed {line("app", "v2")}"
     expect_adopted(line("app", "v2") + images)
+    expect restarts(watcher) == 1
   })
 }
 

@@ -24,3 +24,5 @@ done
 
 eventually test ! -s diff
 sed -n 's/^added //p' expected | cat - images | cmp - published
+restarts=$(grep -c 'starting the adoption again' log)
+test "$restarts" -le 5

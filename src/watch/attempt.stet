@@ -21,8 +21,12 @@ pub fn resume(
   // No reading is kept unless the tree had gone quiet before it, and has stayed so.
   claim result.cache.readings.is_empty() or result.began - stirred_at >= quiet
 
-  if take earlier is some(attempt) and attempt.began - stirred_at >= quiet { return attempt }
+  if take earlier is some(attempt) and not attempt.is_spoiled(stirred_at, quiet) { return attempt }
   Attempt { began: now, quiet_since: Clock.now() - quiet, cache: Cache.new() }
+}
+
+pub fn Attempt.is_spoiled(self, stirred_at: MonotonicTime, quiet: Duration) -> Bool {
+  @began - stirred_at < quiet
 }
 
 pub fn Attempt.has_read_all(self) -> Bool { @first_found is not none }

@@ -87,6 +87,7 @@ pub fn Tree.next(edit self) -> View? {
 
   @listener.listen(min(poll_interval, min(@time_left(), @listener.time_to_look())))
   @listener.follow_top()
+  @drop_spoiled_attempt()
   view: View? = if @time_left() > 0s { none } else { @read_once_quiet() }
   @busy_view = if view is none and @listener.time_to_look() == 0s {
     @look_while_busy()
@@ -98,6 +99,14 @@ pub fn Tree.next(edit self) -> View? {
 }
 
 pub fn Tree.take_busy_view(edit self) -> BusyView? { @busy_view.take() }
+
+// This doesn't wait for the next attempt, since the tree may now be busy for hours.
+fn Tree.drop_spoiled_attempt(edit self) {
+  if @attempt is some(current) and current.is_spoiled(@listener.stirred_at, @quiet) {
+    logging.info("the tree may have changed, so starting the adoption again")
+    @attempt = none
+  }
+}
 
 fn Tree.read_once_quiet(edit self) -> View? {
   purpose = @purpose_of_scan()
