@@ -4,25 +4,28 @@ import io
 import server/scenarios {
   HostProcess, main_host, read_file, remove_file, start_command, wait, write_file,
 }
-import ./machine { line, on_machine, options, v1 }
-import ./main
+import ./machine { Machine, line, on_machine, options, v1, with_machine }
 import ./model { Edit, Noise, Patterns, apply_diff, make_noise, overflow, perform, plain_manifest }
 
 const watch = "watch {options} --diff diff"
 
-// The owner has 40 large files. Here it's their number that takes over two seconds to read.
+// It takes over two seconds to read this many files.
 const image_count = 600
+const many_images = machine_with_images(image_count)
+const images = manifest_of_images(image_count)
 
-// The scene gets the manifest of the images, which has been published.
-fn with_machine(images: Int, scene: fn(Str)) {
-  names = List.filled_by(images, number => "image-{number.zero_pad(3)}")
-  scenarios.run(main.main, autostart: false, () => {
-    for name in names { write_file("out/{name}", "0") }
-    adopted = names.map(name => line(name, "0")).join("")
-    write_file("published", adopted)
-    wait(1m)  // So that those files are old.
-    scene(adopted)
-  })
+fn image_names(count: Size) -> List<Text> {
+  List.filled_by(count, number => "image-{number.zero_pad(3)}")
+}
+
+fn manifest_of_images(count: Size) -> Text {
+  image_names(count).map(name => line(name, "0")).join("")
+}
+
+fn machine_with_images(count: Size) -> Machine {
+  var files: List<(Text, Text)> = [("published", manifest_of_images(count))]
+  for name in image_names(count) { files.push(("out/{name}", "0")) }
+  Machine { files, age: 1m }
 }
 
 fn start_watching(more_options: Str = "") -> HostProcess {
@@ -55,7 +58,7 @@ fn expect_adopted(manifest: Str) {
 fn restarts(process: HostProcess) -> Int { process.stderr().count("starting the adoption again") }
 
 test "case 1: the diff follows a slow build while an adoption waits" with scenarios {
-  with_machine(image_count, images => {
+  with_machine(many_images, () => {
     watcher = start_watching()
     watcher.signal(:usr1)
     build_slowly(number => {
@@ -71,7 +74,7 @@ test "case 1: the diff follows a slow build while an adoption waits" with scenar
 }
 
 test "case 2: so does the preview" with scenarios {
-  with_machine(image_count, images => {
+  with_machine(many_images, () => {
     watcher = start_watching("--preview preview")
     watcher.signal(:usr1)
     build_slowly(number => {
@@ -85,7 +88,7 @@ test "case 2: so does the preview" with scenarios {
 }
 
 test "case 3: an adoption doesn't hold back a watcher's first diff" with scenarios {
-  with_machine(image_count, images => {
+  with_machine(many_images, () => {
     watcher = start_command("{watch} {each("", "--preview preview")}")
     wait(200ms)
     watcher.signal(:usr1)
@@ -107,7 +110,7 @@ fn write_mapped(content: Str) {
 }
 
 test "case 4: the adoption has what a mapped file held after the last burst" with scenarios {
-  with_machine(image_count, images => {
+  with_machine(many_images, () => {
     write_file("out/db", "AAAA")
     write_file("published", line("db", "AAAA") + images)
     watcher = start_watching()
@@ -125,7 +128,7 @@ test "case 4: the adoption has what a mapped file held after the last burst" wit
 }
 
 test "case 5: adopt says each time that it starts again" with scenarios {
-  with_machine(image_count, images => {
+  with_machine(many_images, () => {
     adoption = start_command("adopt {options}")
     build_slowly(number => { expect restarts(adoption) == number - 1 })
     expect adoption.wait_for_exit(3s) == 0 and restarts(adoption) == 4
@@ -137,7 +140,7 @@ test "case 5: adopt says each time that it starts again" with scenarios {
 }
 
 test "an adoption says once that it starts again, even if the tree then stays busy" with scenarios {
-  with_machine(image_count, _ => {
+  with_machine(many_images, () => {
     adoption = start_command("adopt {options}")
     wait(1s)
     for number in 0..30 {
@@ -149,7 +152,7 @@ test "an adoption says once that it starts again, even if the tree then stays bu
 }
 
 test "case 6: temporary files don't make an adoption wait for a second reading" with scenarios {
-  with_machine(image_count, images => {
+  with_machine(many_images, () => {
     remove_file("published")
     watcher = start_watching()
     watcher.signal(:usr1)
@@ -169,7 +172,7 @@ fn churn(time: Duration) {
 }
 
 test "the diff follows a slow build among temporary files that come and go" with scenarios {
-  with_machine(image_count, images => {
+  with_machine(many_images, () => {
     watcher = start_watching(each("", "--preview preview"))
     watcher.signal(:usr1)
     for number in 1..=5 {
@@ -197,7 +200,8 @@ test "whatever a build does, a waiting adoption leaves the diff as it is without
   turns: Turns,
 ) with scenarios {
   set_time_limit(120s)
-  with_machine(image_count / 2, images => {
+  with_machine(machine_with_images(image_count / 2), () => {
+    before = read_file("published")
     shared_options = "watch --tree out --manifest published --quiet 200ms {patterns.options}"
     preview = if has_preview { "--preview preview" } else { "" }
     watcher = start_command("{shared_options} --diff diff {preview}")
@@ -216,7 +220,7 @@ test "whatever a build does, a waiting adoption leaves the diff as it is without
       wait(150ms)
       if turn.is_signaled { watcher.signal(:usr1) }
       wait(170ms)
-      if read_file("published") != images { break }  // The build has removed the images.
+      if read_file("published") != before { break }  // The build has removed the images.
 
       expected = read_file("unsignaled") else panic("no diff")
       expect read_file("diff") == expected
@@ -228,13 +232,13 @@ test "whatever a build does, a waiting adoption leaves the diff as it is without
     }
 
     wait(3s)
-    expect read_file("published") != images or turns.is_empty()
+    expect read_file("published") != before or turns.is_empty()
     expect apply_diff() == plain_manifest(patterns)
   })
 }
 
 test "signals that keep coming don't hold the diff back" with scenarios {
-  with_machine(1, _ => {
+  with_machine(machine_with_images(1), () => {
     watcher = start_watching()
     write_file("out/1.o", "v1\n")
     for _ in 0..3 {
@@ -247,7 +251,7 @@ test "signals that keep coming don't hold the diff back" with scenarios {
 }
 
 test "a signal doesn't put off the scan for a write through a temporary hard link" with scenarios {
-  with_machine(image_count, images => {
+  with_machine(many_images, () => {
     write_file("out/b.tmp", "v1")
     on_machine(() => file_details.make_hard_link("out/b.tmp", "out/app"))
     write_file("published", line("app", "v1") + images)
@@ -268,7 +272,7 @@ table Unnamed | due: Duration {
 }
 
 test "a change that no event names only waits for the adoption's reading to end" with scenarios {
-  with_machine(image_count, images => {
+  with_machine(many_images, () => {
     way = each(Unnamed.all)
     write_file("out/b.tmp", "v1")
     on_machine(() => match way {
@@ -297,7 +301,7 @@ test "a change that no event names only waits for the adoption's reading to end"
 
 test "the diff gets its turn while events keep being lost and a file keeps changing"
     with scenarios {
-  with_machine(image_count, images => {
+  with_machine(many_images, () => {
     write_file("out/app", "v1")
     write_file("published", line("app", "v1") + images)
     watcher = start_watching()

@@ -6,14 +6,12 @@ import system { Disks }
 import tasks
 import unix
 import server/scenarios { main_host, read_file, start_command, wait, write_file }
-import ./machine { line, on_machine }
-import ./main
+import ./machine { Machine, line, on_machine, with_machine }
 
 const watch_command = "watch --tree build/out --manifest published --diff diff --quiet 100ms"
 
-fn with_machine(scene: fn()) {
-  files = [("build/out/pkg/lib/old/deep/app", "".bytes), ("build/out/spare/deep/app", "".bytes)]
-  scenarios.run(main.main, autostart: false, files: files, scene)
+const nested_folders = Machine {
+  files: [("build/out/pkg/lib/old/deep/app", ""), ("build/out/spare/deep/app", "")],
 }
 
 // Any burst lists the whole tree, so each folder gets a write of its own.
@@ -64,7 +62,7 @@ test "whatever is done while folders are closed, each is followed once they're o
   loses_events: Bool,
 ) with scenarios {
   set_time_limit(120s)
-  with_machine(() => {
+  with_machine(nested_folders, () => {
     _ = start_command(watch_command)
     wait(1s)
     pause = if is_brief { 10ms } else { 1s }
@@ -97,7 +95,7 @@ test "a folder that's closed for a moment as the watch starts hides none below i
   set_time_limit(120s)
   (closed, mode) = (each(Closed.pkg, Closed.lib), each(Mode.all))
   preview = each("", "--preview preview")
-  with_machine(() => {
+  with_machine(nested_folders, () => {
     var operation = 1
     loop {
       (watcher, interference) = sim.pause_at_file_operation(

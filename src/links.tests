@@ -4,9 +4,8 @@ import io
 import server/scenarios {
   HostProcess, main_host, read_file, remove_file, run_command, start_command, wait, write_file,
 }
-import ./machine { on_machine, v1, v2 }
-import ./main
-import ./model { overflow, point }
+import ./machine { Machine, on_machine, point, v1, v2, with_machine }
+import ./model { overflow }
 
 const libraries = "{v1} libz.so.1\n{v2} libz.so.2\n"
 const adopted = "{v1} libz.so\n{libraries}"
@@ -14,17 +13,10 @@ const adopted = "{v1} libz.so\n{libraries}"
 const without_links = "--tree out --manifest published --temp *.tmp"
 const with_links = "{without_links} --follow-links"
 
-fn with_machine(scene: fn()) {
-  files = [
-    ("out/libz.so.1", "v1\n".bytes),
-    ("out/libz.so.2", "v2\n".bytes),
-    ("published", adopted.bytes),
-  ]
-  scenarios.run(main.main, autostart: false, files: files, () => {
-    link("libz.so", "libz.so.1")
-    wait(1m)  // So that those are old.
-    scene()
-  })
+const linked_library = Machine {
+  files: [("out/libz.so.1", "v1\n"), ("out/libz.so.2", "v2\n"), ("published", adopted)],
+  links: [("libz.so", "libz.so.1")],
+  age: 1m,
 }
 
 fn link(path: Str, target: Str) { on_machine(() => point(path, target)) }
@@ -46,7 +38,7 @@ fn settled_diff() -> Text? {
 }
 
 test "case 1: a link is only listed with --follow-links" with scenarios {
-  with_machine(() => {
+  with_machine(linked_library, () => {
     expect adopt(without_links) == libraries
     expect adopt() == adopted
   })
@@ -54,7 +46,7 @@ test "case 1: a link is only listed with --follow-links" with scenarios {
 
 test "case 2: the diff follows a link that's pointed elsewhere, removed and replaced"
     with scenarios {
-  with_machine(() => {
+  with_machine(linked_library, () => {
     watcher = start_watching()
     link("libz.so", "libz.so.2")
     expect settled_diff() == "changed {v2} libz.so\n"
@@ -68,7 +60,7 @@ test "case 2: the diff follows a link that's pointed elsewhere, removed and repl
 }
 
 test "case 3: a way may go through several links, but nothing is listed below one" with scenarios {
-  with_machine(() => {
+  with_machine(linked_library, () => {
     write_file("out/v/2/tool", "v2\n")
     link("bin/z", "../libz.so")
     link("current", "v/2")
@@ -78,7 +70,7 @@ test "case 3: a way may go through several links, but nothing is listed below on
 }
 
 test "case 4: a link that leads to no file, or not within the tree, is left out" with scenarios {
-  with_machine(() => {
+  with_machine(linked_library, () => {
     write_file("secret", "secret")
     on_machine(() => file_details.make_pipe("out/pipe", 0o644))
     for (path, target) in [
@@ -101,7 +93,7 @@ test "case 4: a link that leads to no file, or not within the tree, is left out"
 }
 
 test "case 5: a manifest doesn't record the option" with scenarios {
-  with_machine(() => {
+  with_machine(linked_library, () => {
     _ = adopt(without_links)
     watcher = start_watching()
     expect read_file("diff") == "added {v1} libz.so\n"
@@ -116,7 +108,7 @@ test "case 5: a manifest doesn't record the option" with scenarios {
 }
 
 test "a link changes with its file, and not when it's pointed at the same content" with scenarios {
-  with_machine(() => {
+  with_machine(linked_library, () => {
     _ = start_watching()
     write_file("out/libz.so.1", "v2\n")
     expect settled_diff() == "changed {v2} libz.so\nchanged {v2} libz.so.1\n"
@@ -129,7 +121,7 @@ test "a link changes with its file, and not when it's pointed at the same conten
 }
 
 test "a link with a temporary name isn't listed" with scenarios {
-  with_machine(() => {
+  with_machine(linked_library, () => {
     link("next.tmp", "libz.so.2")
     link("stage.tmp/next", "../libz.so.2")
     expect adopt() == adopted
@@ -137,7 +129,7 @@ test "a link with a temporary name isn't listed" with scenarios {
 }
 
 test "a link follows a temporary file, from before it's made until it has gone" with scenarios {
-  with_machine(() => {
+  with_machine(linked_library, () => {
     target = each("z.tmp", "stage.tmp/z")
     link("z", target)
     _ = start_watching()
@@ -151,7 +143,7 @@ test "a link follows a temporary file, from before it's made until it has gone" 
 }
 
 test "a link follows a temporary link on its way" with scenarios {
-  with_machine(() => {
+  with_machine(linked_library, () => {
     link("z", "next.tmp")
     _ = start_watching()
     link("next.tmp", "libz.so.1")
@@ -161,7 +153,7 @@ test "a link follows a temporary link on its way" with scenarios {
 
 test "changes to a linked temporary file hold the diff back, until the link has gone"
     with scenarios {
-  with_machine(() => {
+  with_machine(linked_library, () => {
     link("z", "z.tmp")
     _ = start_watching()
     write_file("out/new", "v1\n")
@@ -197,7 +189,7 @@ fn make_noise(time: Duration) -> Text? {
 }
 
 test "case 6: the terminal says when the diff is as before, with links too" with scenarios {
-  with_machine(() => {
+  with_machine(linked_library, () => {
     watcher = start_watching(with_preview)
     while not watcher.stdout().contains("busy:") { _ = make_noise(50ms) }
     is_kept = each(false, true)
@@ -213,7 +205,7 @@ test "case 6: the terminal says when the diff is as before, with links too" with
 }
 
 test "a link is pending while its file is, and holds back no other" with scenarios {
-  with_machine(() => {
+  with_machine(linked_library, () => {
     _ = start_watching(with_preview)
     link("latest", "log")
     link("libz.so", "libz.so.2")
@@ -223,7 +215,7 @@ test "a link is pending while its file is, and holds back no other" with scenari
 }
 
 test "a link is pending once a link on its way is pointed elsewhere, even unheard" with scenarios {
-  with_machine(() => {
+  with_machine(linked_library, () => {
     write_file("out/1/tool", "v1\n")
     write_file("out/2/tool", "v2\n")
     current = each("current", "current.tmp")
@@ -246,7 +238,7 @@ test "a link is pending once a link on its way is pointed elsewhere, even unhear
 }
 
 test "a link is pending once a temporary folder on its way has come or gone" with scenarios {
-  with_machine(() => {
+  with_machine(linked_library, () => {
     write_file("out/next.tmp/z", "v2\n")
     link("libz.so", "stage.tmp/z")
     _ = start_watching("{with_preview} --quiet 1s")
@@ -262,7 +254,7 @@ test "a link is pending once a temporary folder on its way has come or gone" wit
 }
 
 test "a link whose temporary file can't be read isn't taken for a missing one" with scenarios {
-  with_machine(() => {
+  with_machine(linked_library, () => {
     write_file("out/stage.tmp/z", "v1\n")
     link("libz.so", "stage.tmp/z")
     _ = start_watching(with_preview)

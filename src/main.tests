@@ -7,25 +7,14 @@ import server/scenarios {
   HostProcess, check_all_or_nothing, check_concurrent, main_host, read_file, read_file_bytes,
   remove_file, run_command, start_command, wait, write_file,
 }
-import ./machine { line, on_machine, options }
+import ./machine { app_and_library, line, on_machine, options, with_machine }
 import ./model {
   Edit, Noise, Patterns, Place, Step, apply_diff, first_links, make_noise, make_unheard, overflow,
   perform, plain_manifest,
 }
 
-// The tree starts with two files, which are both in the published manifest.
-fn with_machine(scene: fn()) {
-  published = line("app", "v1") + line("lib/core.so", "core")
-  files = [
-    ("out/app", "v1".bytes),
-    ("out/lib/core.so", "core".bytes),
-    ("published", published.bytes),
-  ]
-  scenarios.run(main, autostart: false, files: files, scene)
-}
-
 test "adopt publishes the tree, without its temporary files" with scenarios {
-  with_machine(() => {
+  with_machine(app_and_library, () => {
     write_file("out/app", "v2")
     write_file("out/next.tmp", "half")
     expect run_command("adopt {options}").exit_code == 0
@@ -34,7 +23,7 @@ test "adopt publishes the tree, without its temporary files" with scenarios {
 }
 
 test "adopt waits until the tree is quiet" with scenarios {
-  with_machine(() => {
+  with_machine(app_and_library, () => {
     adoption = start_command("adopt {options} --quiet 1s")
     for version in 2..=9 {
       wait(900ms)
@@ -47,14 +36,17 @@ test "adopt waits until the tree is quiet" with scenarios {
 }
 
 test "whatever fails, adopt leaves the old manifest or the new one" with scenarios {
-  with_machine(() => {
+  with_machine(app_and_library, () => {
     write_file("out/app", "v2")
     check_all_or_nothing("adopt {options}")
   })
 }
 
 test "two adoptions at once act as if one ran after the other" with scenarios {
-  with_machine(() => check_concurrent("adopt {options}", "adopt {options} --temp lib"))
+  with_machine(
+    app_and_library,
+    () => check_concurrent("adopt {options}", "adopt {options} --temp lib"),
+  )
 }
 
 // Runs a command that has to fail with this code and message, and leave the manifest as it was.
@@ -67,7 +59,7 @@ fn expect_refused(arguments: Str, exit_code: Int, message: Str) {
 }
 
 test "a mistake in the options is refused" with scenarios {
-  with_machine(() => {
+  with_machine(app_and_library, () => {
     expect_refused("adopt --tree typo --manifest published", 1, "no such file or folder")
     expect_refused("adopt --tree out/app --manifest published", 1, "folder")
     expect_refused("adopt --tree out --manifest out/list", 2, "--manifest can't be inside the tree")
@@ -81,7 +73,7 @@ test "a mistake in the options is refused" with scenarios {
 }
 
 test "a manifest that's damaged or has a temporary path is refused" with scenarios {
-  with_machine(() => {
+  with_machine(app_and_library, () => {
     expect_refused("watch {options} --diff diff --temp *.so", 1, "line 2: the path matches")
     write_file("published", "app\n")
     expect_refused("watch {options} --diff diff", 1, "line 1: expected a digest")
@@ -91,7 +83,7 @@ test "a manifest that's damaged or has a temporary path is refused" with scenari
 test "a run that gives up as it starts doesn't leave an earlier run's diff" with scenarios {
   // Damage can make these arguments valid, and then the watcher keeps running.
   set_time_limit(120s)
-  with_machine(() => {
+  with_machine(app_and_library, () => {
     write_file("damaged", "app\n")
     (arguments, exit_code, message) = each(
       ("--tree out --manifest damaged", 1, "line 1: expected a digest"),
@@ -110,7 +102,7 @@ test "a run that gives up as it starts doesn't leave an earlier run's diff" with
 }
 
 test "a manifest is judged by where its link leads, even if nothing is there yet" with scenarios {
-  with_machine(() => {
+  with_machine(app_and_library, () => {
     on_machine(() => {
       file_details.make_symlink("out/list", "into_tree")
       file_details.make_symlink("into_tree", "by_two_links")
@@ -128,7 +120,7 @@ test "a manifest is judged by where its link leads, even if nothing is there yet
 }
 
 test "a file of the tree that's given as the diff file isn't removed" with scenarios {
-  with_machine(() => {
+  with_machine(app_and_library, () => {
     expect_refused("watch {options} --diff out/app", 2, "--diff can't be inside the tree")
     expect read_file("out/app") == "v1"
   })
@@ -148,7 +140,7 @@ fn diff_file() -> io.Stat? {
 }
 
 test "the diff follows the tree, in the file and in the terminal" with scenarios {
-  with_machine(() => {
+  with_machine(app_and_library, () => {
     watcher = start_watching()
     expect read_file("diff") == ""
 
@@ -172,7 +164,7 @@ test "the diff follows the tree, in the file and in the terminal" with scenarios
 }
 
 test "a file or a folder only appears once it has its final name" with scenarios {
-  with_machine(() => {
+  with_machine(app_and_library, () => {
     _ = start_watching()
     write_file("out/tool.tmp", "tool")
     write_file("out/pkg.tmp/bin/run", "run")
@@ -194,7 +186,7 @@ test "a file or a folder only appears once it has its final name" with scenarios
 }
 
 test "touching or rewriting a file leaves the diff alone" with scenarios {
-  with_machine(() => {
+  with_machine(app_and_library, () => {
     write_file("out/app", "v2")
     watcher = start_watching()
     (file, screen) = (diff_file(), watcher.stdout())
@@ -209,7 +201,7 @@ test "touching or rewriting a file leaves the diff alone" with scenarios {
 }
 
 test "with no manifest everything is added, and with no tree everything is removed" with scenarios {
-  with_machine(() => {
+  with_machine(app_and_library, () => {
     first = start_watching()
     on_machine(() => io.remove_tree("out"))
     settle()
@@ -224,7 +216,7 @@ test "with no manifest everything is added, and with no tree everything is remov
 }
 
 test "an earlier run's diff isn't left for scripts while the tree is busy" with scenarios {
-  with_machine(() => {
+  with_machine(app_and_library, () => {
     write_file("diff", app_changed)
     _ = start_command("watch {options} --diff diff --quiet 1m")
     settle()
@@ -233,7 +225,7 @@ test "an earlier run's diff isn't left for scripts while the tree is busy" with 
 }
 
 test "there's no diff file while part of the tree can't be read" with scenarios {
-  with_machine(() => {
+  with_machine(app_and_library, () => {
     watcher = start_watching()
     path = each("app", "lib")
     on_machine(() => file_details.chmod("out/{path}", 0))
@@ -248,7 +240,7 @@ test "there's no diff file while part of the tree can't be read" with scenarios 
 }
 
 test "a file that couldn't be read is tried again without an event" with scenarios {
-  with_machine(() => {
+  with_machine(app_and_library, () => {
     _ = start_watching()
     write_file("out/app", "v2")
     wait(100ms)  // The simulated machine reports no event for a path that is already denied.
@@ -263,7 +255,7 @@ test "a file that couldn't be read is tried again without an event" with scenari
 }
 
 test "a full disk takes the old diff away, and the new one comes when there's room" with scenarios {
-  with_machine(() => {
+  with_machine(app_and_library, () => {
     watcher = start_watching()
     write_file("out/app", "v2")
     main_host().edit_disk(disk => { disk.free_bytes = 0 })
@@ -277,7 +269,7 @@ test "a full disk takes the old diff away, and the new one comes when there's ro
 }
 
 test "running out of watches ends the program, and leaves no diff" with scenarios {
-  with_machine(() => {
+  with_machine(app_and_library, () => {
     watcher = start_watching()
     main_host().edit_disk(disk => { disk.max_watches = 2 })
     write_file("out/third/file", "")
@@ -287,7 +279,7 @@ test "running out of watches ends the program, and leaves no diff" with scenario
 }
 
 test "a running watcher follows a manifest that someone else adopts" with scenarios {
-  with_machine(() => {
+  with_machine(app_and_library, () => {
     write_file("out/app", "v2")
     _ = start_watching()
     expect run_command("adopt {options}").exit_code == 0
@@ -301,7 +293,7 @@ test "a running watcher follows a manifest that someone else adopts" with scenar
 }
 
 test "there's no diff file while the manifest is damaged" with scenarios {
-  with_machine(() => {
+  with_machine(app_and_library, () => {
     watcher = start_watching()
     write_file("published", line("app", "v0")[..70])
     wait(1m)
@@ -315,7 +307,7 @@ test "there's no diff file while the manifest is damaged" with scenarios {
 }
 
 test "SIGUSR1 adopts the tree once it's quiet" with scenarios {
-  with_machine(() => {
+  with_machine(app_and_library, () => {
     watcher = start_watching()
     before = read_file("published")
     write_file("out/next.tmp", "half")
@@ -338,7 +330,7 @@ test "SIGUSR1 adopts the tree once it's quiet" with scenarios {
 }
 
 test "a tree that's missing or unreadable isn't adopted, then or later" with scenarios {
-  with_machine(() => {
+  with_machine(app_and_library, () => {
     watcher = start_watching()
     before = read_file("published")
     is_missing = each(true, false)
@@ -391,13 +383,13 @@ test "whatever a build does, the diff leads from the manifest to the tree" (
   patterns: Patterns,
   steps: List<Step>,
 ) with scenarios {
-  with_machine(() => follow_build(start_with(patterns), patterns, steps))
+  with_machine(app_and_library, () => follow_build(start_with(patterns), patterns, steps))
 }
 
 // Any burst lists the whole tree, so in a longer one an edit that was missed would be found anyway.
 test "each edit reaches the diff by itself" (patterns: Patterns, changes: List<Edit>)
     with scenarios {
-  with_machine(() => {
+  with_machine(app_and_library, () => {
     watcher = start_with(patterns)
     for change in changes { follow_build(watcher, patterns, [:build(change)]) }
   })
@@ -408,7 +400,7 @@ test "whatever a build does to symbolic links and their ways, the diff follows" 
   is_each_checked: Bool,
 ) with scenarios {
   set_time_limit(120s)
-  with_machine(() => {
+  with_machine(app_and_library, () => {
     watcher = start_with(:with_links)
     follow_build(watcher, :with_links, first_links.map(change => Step.build(change)))
     if is_each_checked {
@@ -420,7 +412,7 @@ test "whatever a build does to symbolic links and their ways, the diff follows" 
 }
 
 test "a write through any hard link reaches the diff" with scenarios {
-  with_machine(() => {
+  with_machine(app_and_library, () => {
     link = each(Place.all)
     patterns = each(Patterns.all)
     follow_build(start_with(patterns), patterns, [
@@ -435,7 +427,7 @@ test "a write through any hard link reaches the diff" with scenarios {
 }
 
 test "a folder that arrives while events are lost is followed from then on" with scenarios {
-  with_machine(() => {
+  with_machine(app_and_library, () => {
     place = each(Place.all)
     patterns = each(Patterns.all)
     follow_build(start_with(patterns), patterns, [
@@ -451,7 +443,7 @@ test "after lost events, the diff is that of a watcher that has just started" (
   seen: List<Edit>,
   lost: List<Edit>,
 ) with scenarios {
-  with_machine(() => {
+  with_machine(app_and_library, () => {
     watcher = start_with(patterns)
     follow_build(watcher, patterns, seen.map(change => Step.build(change)))
 
@@ -471,7 +463,7 @@ test "after lost events, the diff is that of a watcher that has just started" (
 }
 
 test "a build that writes during the scan never has half of its work adopted" with scenarios {
-  with_machine(() => {
+  with_machine(app_and_library, () => {
     before = read_file("published")
     operation = each(1..=60)
     (adoption, interference) = sim.pause_at_file_operation(
@@ -491,7 +483,7 @@ test "a build that writes during the scan never has half of its work adopted" wi
 }
 
 test "a new view isn't compared with a manifest that has been replaced" with scenarios {
-  with_machine(() => {
+  with_machine(app_and_library, () => {
     watcher = start_watching()
     screen = watcher.stdout()
     write_file("out/app", "v2")
@@ -505,7 +497,7 @@ test "a new view isn't compared with a manifest that has been replaced" with sce
 }
 
 test "a change time in the future doesn't hold the diff back" with scenarios {
-  with_machine(() => {
+  with_machine(app_and_library, () => {
     write_file("out/app", "v2")
     main_host().move_clock(-24h)
     _ = start_watching()
@@ -514,7 +506,7 @@ test "a change time in the future doesn't hold the diff back" with scenarios {
 }
 
 test "a file that's written with no event while it's read is never adopted in part" with scenarios {
-  with_machine(() => {
+  with_machine(app_and_library, () => {
     on_machine(() => {
       io.rename("out/app", "outside")
       file_details.make_hard_link("outside", "out/app")
@@ -536,7 +528,7 @@ test "a file that's written with no event while it's read is never adopted in pa
 }
 
 test "a write through a temporary hard link during a scan isn't missed" with scenarios {
-  with_machine(() => {
+  with_machine(app_and_library, () => {
     on_machine(() => {
       io.rename("out/app", "out/app.tmp")
       file_details.make_hard_link("out/app.tmp", "out/app")
@@ -561,7 +553,7 @@ test "a write through a temporary hard link during a scan isn't missed" with sce
 
 test "a folder that's renamed during the scan isn't left out when its event is late"
     with scenarios {
-  with_machine(() => {
+  with_machine(app_and_library, () => {
     before = read_file("published")
     operation = each(1..=60)
     (adoption, interference) = sim.pause_at_file_operation(
@@ -615,7 +607,7 @@ test "a link's way that changes during the scan doesn't spoil an adoption" with 
 
 // Makes the edits before each of the program's file operations in turn.
 fn adopt_with_edits_at_each_point(patterns: Patterns, changes: [Edit]) {
-  with_machine(() => {
+  with_machine(app_and_library, () => {
     var operation = 1
     while adopt_while_editing(patterns, changes, operation) { operation += 1 }
   })
@@ -654,7 +646,7 @@ test "however long a build works on temporary names, an edit reaches the diff" (
   noises: Noises,
   is_heard: Bool,
 ) with scenarios {
-  with_machine(() => {
+  with_machine(app_and_library, () => {
     write_file("out/a/x", "v1")
     watcher = start_watching()
     change = Edit.rename(:lib, :beside_a)
@@ -669,7 +661,7 @@ test "however long a build works on temporary names, an edit reaches the diff" (
 }
 
 test "edits whose events are lost still hold the diff back" with scenarios {
-  with_machine(() => {
+  with_machine(app_and_library, () => {
     watcher = start_watching()
     edits = each(
       [Edit.write(:app, :v2), Edit.write(:app, :longer), Edit.remove(:app)],
@@ -689,7 +681,7 @@ test "edits whose events are lost still hold the diff back" with scenarios {
 }
 
 test "a watcher whose output is closed ends, and leaves no diff" with scenarios {
-  with_machine(() => {
+  with_machine(app_and_library, () => {
     watcher = start_watching()
     watcher.close_output()
     write_file("out/app", "v2")
@@ -700,7 +692,7 @@ test "a watcher whose output is closed ends, and leaves no diff" with scenarios 
 }
 
 test "a second watcher that gives up doesn't leave the first with no diff file" with scenarios {
-  with_machine(() => {
+  with_machine(app_and_library, () => {
     write_file("out/app", "v2")
     _ = start_watching()
     expect_refused("watch --tree typo --manifest published --diff diff", 1, "no such file")
@@ -713,7 +705,7 @@ type Meddling = remove | empty | overwrite | move_away | replace | edit_tree(Edi
 
 test "whatever else is done to the diff file, it's soon right again" (meddlings: List<Meddling>)
     with scenarios {
-  with_machine(() => {
+  with_machine(app_and_library, () => {
     write_file("out/app", "v2")
     watcher = start_watching()
     for meddling in meddlings {
@@ -732,7 +724,7 @@ test "whatever else is done to the diff file, it's soon right again" (meddlings:
 }
 
 test "the watcher outlasts a top folder that can't be read for a while" with scenarios {
-  with_machine(() => {
+  with_machine(app_and_library, () => {
     _ = start_watching()
     on_machine(() => file_details.chmod("out", 0))
     wait(1m)
@@ -750,7 +742,7 @@ type Obstacle = locked_folder | nothing | file | looping_link | dangling_link
 test "whatever is in the way of the tree, the watcher follows it once that has gone" (
   obstacles: List<(Obstacle, Bool)>,
 ) with scenarios {
-  with_machine(() => {
+  with_machine(app_and_library, () => {
     write_file("build/out/app", "v1")
     _ = start_command("watch --tree build/out --manifest published --diff diff --quiet 1s")
     settle()
@@ -808,7 +800,7 @@ fn expect_not_a_diff(arguments: Str, diff: Str) {
 }
 
 test "swapping --manifest and --diff loses neither file" with scenarios {
-  with_machine(() => {
+  with_machine(app_and_library, () => {
     earlier: Text? = each(app_changed, none)
     if earlier is some(text) { write_file("diff", text) }
     expect_not_a_diff("--tree out --manifest diff --temp *.tmp", "published")
@@ -817,7 +809,7 @@ test "swapping --manifest and --diff loses neither file" with scenarios {
 }
 
 test "a file at --diff that isn't a diff is left alone" with scenarios {
-  with_machine(() => {
+  with_machine(app_and_library, () => {
     write_file(
       "diff",
       each("added support for zlib\n", "{app_changed}my notes\n", "{app_changed.trim_end()}", "\n"),
@@ -828,7 +820,7 @@ test "a file at --diff that isn't a diff is left alone" with scenarios {
 }
 
 test "a file at --diff that can't be read is left alone" with scenarios {
-  with_machine(() => {
+  with_machine(app_and_library, () => {
     write_file("diff", app_changed)
     on_machine(() => file_details.chmod("diff", 0))
     expect start_command("watch {options} --diff diff").wait_for_exit(2s) == 1
@@ -838,7 +830,7 @@ test "a file at --diff that can't be read is left alone" with scenarios {
 }
 
 test "an earlier diff may be empty or unsorted, or have this run's temporary paths" with scenarios {
-  with_machine(() => {
+  with_machine(app_and_library, () => {
     earlier = each("", "added {line("z.tmp", "z")}added {line("a%0Ab", "a")}{app_changed}")
     write_file("diff", earlier)
     write_file("junk", "junk\n")
@@ -860,7 +852,7 @@ fn link_at(path: Path) -> List<u8>? {
 }
 
 test "adopt refuses a manifest that's a link, wherever it leads" with scenarios {
-  with_machine(() => {
+  with_machine(app_and_library, () => {
     target: Path = each("published", "release-2.0", "latest", "typo/release")
     on_machine(() => file_details.make_symlink(target, "latest"))
     write_file("out/app", "v2\n")
@@ -871,7 +863,7 @@ test "adopt refuses a manifest that's a link, wherever it leads" with scenarios 
 }
 
 test "adopt follows a link among the folders above the manifest" with scenarios {
-  with_machine(() => {
+  with_machine(app_and_library, () => {
     on_machine(() => file_details.make_symlink(".", "here"))
     write_file("out/app", "v2\n")
     expect run_command("adopt --tree out --manifest here/published").exit_code == 0
@@ -880,7 +872,7 @@ test "adopt follows a link among the folders above the manifest" with scenarios 
 }
 
 test "a watcher reads a manifest through a link, but only adopts once it's a file" with scenarios {
-  with_machine(() => {
+  with_machine(app_and_library, () => {
     before = read_file("published") else panic("no manifest")
     on_machine(() => file_details.make_symlink("published", "latest"))
     watcher = start_command("watch --tree out --manifest latest --temp *.tmp --diff diff")
@@ -904,7 +896,7 @@ test "a watcher reads a manifest through a link, but only adopts once it's a fil
 }
 
 test "a link that takes the manifest's place during an adoption is left alone" with scenarios {
-  with_machine(() => {
+  with_machine(app_and_library, () => {
     release = read_file("published") else panic("no manifest")
     write_file("release-1.0", release)
     write_file("out/app", "v2")
@@ -946,7 +938,7 @@ table Stop | signal: unix.SignalKind | exit_code: Int {
 }
 
 test "a stopped watcher leaves no diff, and drops an adoption that's waiting" with scenarios {
-  with_machine(() => {
+  with_machine(app_and_library, () => {
     before = read_file("published")
     watcher = start_command("watch {options} --diff diff --quiet 2s")
     wait(3s)
@@ -966,7 +958,7 @@ test "whenever a watcher is stopped, it leaves a whole manifest and nothing else
   change: Edit,
 ) with scenarios {
   set_time_limit(120s)
-  with_machine(() => {
+  with_machine(app_and_library, () => {
     var operation = 1
     while stop_before(operation, stop, change) { operation += 1 }
   })
@@ -1005,7 +997,7 @@ fn names_beside_tree() -> List<Text> {
 }
 
 test "a manifest that's removed or emptied mid-run has no files" with scenarios {
-  with_machine(() => {
+  with_machine(app_and_library, () => {
     _ = start_watching()
     if each(true, false) { remove_file("published") } else { write_file("published", "") }
     settle()

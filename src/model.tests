@@ -4,7 +4,7 @@ import io
 import system { Disks }
 import unix { FileControl }
 import server/scenarios { HostProcess, main_host, read_file, wait }
-import ./machine { line }
+import ./machine { line, point }
 
 // So few names and contents that the steps often meet. Each of `a` and `b.tmp` may be a file or a
 // folder.
@@ -173,16 +173,6 @@ fn make(change: Edit) {
     :point(place, target) => point(place.path, target.text)
     :clean => io.remove_tree("out")
   }
-}
-
-// Puts a symbolic link at this path of the tree, in place of any file or link that's there.
-pub fn point(path: Str, target: Str) {
-  tree = io.Folder.open_to_edit("out")
-  if path.cut_last('/') is (folder, some(_)) { tree.make_folders(folder) }
-  tree.remove(path)
-  tree.with_parent(path, (folder, name) => {
-    expect FileControl.any_link_in(target, folder.handle, name) == :done
-  })
 }
 
 fn in_tree(place: Place) -> Path {

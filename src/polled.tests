@@ -2,19 +2,13 @@
 import file_details
 import sim
 import server/scenarios { HostProcess, main_host, read_file, start_command, wait, write_file }
-import ./machine { on_machine, options, stat, v1, v2 }
-import ./main
+import ./machine { Machine, on_machine, options, stat, v1, v2, with_machine }
 
 const adopted = "{v1} app\n"
 const watch_command = "watch {options} --diff diff --preview preview"
 
-fn with_machine(scene: fn()) {
-  files = [
-    ("out/app", "v1\n".bytes),
-    ("published", adopted.bytes),
-    ("archive/r1.txt", "precious".bytes),
-  ]
-  scenarios.run(main.main, autostart: false, files: files, scene)
+const app_and_archive = Machine {
+  files: [("out/app", "v1\n"), ("published", adopted), ("archive/r1.txt", "precious")],
 }
 
 fn start_watching() -> HostProcess {
@@ -42,7 +36,7 @@ fn put_link(target: Path, at: Path) {
 }
 
 test "a link that's put at either path is replaced, and its target is left alone" with scenarios {
-  with_machine(() => {
+  with_machine(app_and_archive, () => {
     _ = start_watching()
     target: Path = each("archive/r1.txt", "published", "out/app", "nothing")
     put_link(target, each(Kind.all).path())
@@ -59,7 +53,7 @@ test "a link that's put at either path is replaced, and its target is left alone
 }
 
 test "a link that's at either path from the start is refused as one" with scenarios {
-  with_machine(() => {
+  with_machine(app_and_archive, () => {
     path = each(Kind.all).path()
     put_link("archive/r1.txt", path)
     watcher = start_command(watch_command)
@@ -92,7 +86,7 @@ fn meddle_before(operation: Int, meddle: concurrent fn()) -> Bool {
 
 test "whenever a link comes, no file is changed, made or removed through it" with scenarios {
   set_time_limit(120s)
-  with_machine(() => {
+  with_machine(app_and_archive, () => {
     // As it starts, `watch` would remove a file with this text if it were at either path.
     write_file("archive/empty", "")
     target: Path = each("archive/r1.txt", "archive/empty", "archive/nothing", "archive")
@@ -107,7 +101,7 @@ test "whenever a link comes, no file is changed, made or removed through it" wit
 }
 
 test "a pipe or an empty folder that's put at either path is replaced too" with scenarios {
-  with_machine(() => {
+  with_machine(app_and_archive, () => {
     _ = start_watching()
     (path, is_pipe) = (each(Kind.all).path(), each(true, false))
     on_machine(() => {
@@ -121,7 +115,7 @@ test "a pipe or an empty folder that's put at either path is replaced too" with 
 }
 
 test "a save keeps the file's mode" with scenarios {
-  with_machine(() => {
+  with_machine(app_and_archive, () => {
     _ = start_watching()
     on_machine(() => file_details.chmod("diff", 0o640))
     write_file("out/app", "v2\n")
@@ -132,7 +126,7 @@ test "a save keeps the file's mode" with scenarios {
 }
 
 test "a slash after a name isn't a way to save over its file" with scenarios {
-  with_machine(() => {
+  with_machine(app_and_archive, () => {
     watcher = start_command("watch {options} --diff archive/{each("r1.txt", "nothing")}/")
     expect watcher.wait_for_exit(2s) == 1
     expect read_file("archive/r1.txt") == "precious" and stat("archive/nothing") is none
@@ -161,7 +155,7 @@ fn Meddling.spoil(self, path: Path) {
 
 test "whatever is done to either file, however soon after a save, it's put back" with scenarios {
   set_time_limit(120s)
-  with_machine(() => {
+  with_machine(app_and_archive, () => {
     watcher = start_watching()
     (meddling, path) = (each(Meddling.all), each(Kind.all).path())
     var operation = 1

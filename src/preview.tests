@@ -5,8 +5,7 @@ import sim
 import server/scenarios {
   HostProcess, main_host, read_file, remove_file, start_command, wait, write_file,
 }
-import ./machine { line, on_machine, stat, v1, v2 }
-import ./main
+import ./machine { Machine, line, on_machine, stat, v1, v2, with_machine }
 import ./model {
   Edit, Patterns, Step, apply, apply_diff, first_links, make_unheard, overflow, path_in, perform,
   plain_manifest,
@@ -17,12 +16,9 @@ const adopted = "{v1} app\n{v1} old\n"
 const without_preview = "watch --tree out --manifest published --temp *.tmp --diff diff"
 const with_preview = "{without_preview} --preview preview"
 
-fn with_machine(scene: fn()) {
-  files = [("out/app", "v1\n".bytes), ("out/old", "v1\n".bytes), ("published", adopted.bytes)]
-  scenarios.run(main.main, autostart: false, files: files, () => {
-    wait(1m)  // So that those files are old.
-    scene()
-  })
+const two_old_files = Machine {
+  files: [("out/app", "v1\n"), ("out/old", "v1\n"), ("published", adopted)],
+  age: 1m,
 }
 
 fn start_watching(more_options: Str = "") -> HostProcess {
@@ -34,7 +30,7 @@ fn start_watching(more_options: Str = "") -> HostProcess {
 
 test "case 1: a quiet preview has the diff's lines, and temporary files leave it alone"
     with scenarios {
-  with_machine(() => {
+  with_machine(two_old_files, () => {
     watcher = start_watching()
     write_file("out/app", "v2\n")
     wait(1s)
@@ -72,7 +68,7 @@ fn make_noise(time: Duration) -> List<Text?> {
 }
 
 test "case 2: finished files show while another is busy" with scenarios {
-  with_machine(() => {
+  with_machine(two_old_files, () => {
     watcher = start_watching()
     _ = make_noise(100ms)
     write_file("out/app", "v2\n")
@@ -97,7 +93,7 @@ test "case 2: finished files show while another is busy" with scenarios {
 }
 
 test "case 3: a path is pending for the quiet interval, whatever it holds" with scenarios {
-  with_machine(() => {
+  with_machine(two_old_files, () => {
     _ = start_watching("--quiet 3s")
     remove_file("out/old")
     write_file("out/app", "v1\n")
@@ -115,7 +111,7 @@ test "case 3: a path is pending for the quiet interval, whatever it holds" with 
 fn publish(text: Str) { on_machine(() => io.save("published", text)) }
 
 test "case 4: it starts in the middle of a build, and follows the manifest" with scenarios {
-  with_machine(() => {
+  with_machine(two_old_files, () => {
     write_file("out/app", "v2\n")
     _ = make_noise(100ms)
     watcher = start_command("{with_preview} --every 200ms")
@@ -143,7 +139,7 @@ test "case 4: it starts in the middle of a build, and follows the manifest" with
 }
 
 test "case 6: a busy preview is left alone, put back, and removed at the end" with scenarios {
-  with_machine(() => {
+  with_machine(two_old_files, () => {
     watcher = start_watching()
     _ = make_noise(1s)
     (file, screen) = (stat("preview"), watcher.stdout())
@@ -160,7 +156,7 @@ test "case 6: a busy preview is left alone, put back, and removed at the end" wi
 }
 
 test "the terminal says once when a busy tree has gone quiet with the same diff" with scenarios {
-  with_machine(() => {
+  with_machine(two_old_files, () => {
     watcher = start_watching()
     is_kept = each(false, true)
     for _ in 0..2 {
@@ -189,7 +185,7 @@ test "the terminal says once when a busy tree has gone quiet with the same diff"
 
 test "by default, a busy tree is looked at every two seconds" with scenarios {
   sim.set_max_delay(0ms)
-  with_machine(() => {
+  with_machine(two_old_files, () => {
     _ = start_command(with_preview)
     wait(1m)
     remove_file("out/old")
@@ -213,7 +209,7 @@ fn expect_refused(more_options: Str, exit_code: Int, message: Str) {
 }
 
 test "case 7: a mistake in the preview's options is refused" with scenarios {
-  with_machine(() => {
+  with_machine(two_old_files, () => {
     expect_refused("--preview out/p", 2, "--preview can't be inside the tree")
     expect_refused("--preview {each("diff", "./diff")}", 2, "--preview can't be the diff file")
     expect_refused("--preview published", 2, "--preview can't be the manifest")
@@ -223,7 +219,7 @@ test "case 7: a mistake in the preview's options is refused" with scenarios {
 }
 
 test "case 8: a file at --preview that isn't a preview is left alone" with scenarios {
-  with_machine(() => {
+  with_machine(two_old_files, () => {
     text = each("busy week\n", "changed {v2} app\n", "busy\nmy notes\n", "busy", "busy\nquiet\n")
     write_file("preview", text)
     expect_refused("--preview preview", 2, "the file at --preview isn't a preview")
@@ -232,7 +228,7 @@ test "case 8: a file at --preview that isn't a preview is left alone" with scena
 }
 
 test "case 8: a link, a folder or a device at --preview is left alone" with scenarios {
-  with_machine(() => {
+  with_machine(two_old_files, () => {
     write_file("earlier", "quiet\n")
     on_machine(() => {
       file_details.make_symlink("earlier", "link")
@@ -247,7 +243,7 @@ test "case 8: a link, a folder or a device at --preview is left alone" with scen
 }
 
 test "case 8: an earlier preview may be empty or unsorted, or have temporary paths" with scenarios {
-  with_machine(() => {
+  with_machine(two_old_files, () => {
     write_file("preview", each("busy\npending z.tmp\nchanged {v2} app\n", "", "quiet\n"))
     watcher = start_command(with_preview)
     wait(100ms)
@@ -259,7 +255,7 @@ test "case 8: an earlier preview may be empty or unsorted, or have temporary pat
 
 test "a run that gives up as it starts leaves neither an earlier diff nor a preview"
     with scenarios {
-  with_machine(() => {
+  with_machine(two_old_files, () => {
     refused = each("diff", "preview", "published")
     write_file("diff", "changed {v2} app\n")
     write_file("preview", "busy\n")
@@ -273,14 +269,14 @@ test "a run that gives up as it starts leaves neither an earlier diff nor a prev
 }
 
 test "a preview that can't be written the first time ends the watcher" with scenarios {
-  with_machine(() => {
+  with_machine(two_old_files, () => {
     expect_refused("--preview typo/preview", 1, "no such file or folder")
     expect read_file("diff") is none
   })
 }
 
 test "a watcher that's stopped or gives up leaves no preview" with scenarios {
-  with_machine(() => {
+  with_machine(two_old_files, () => {
     watcher = start_watching()
     if each(true, false) {
       watcher.signal(each(:term, :int, :hup))
@@ -295,7 +291,7 @@ test "a watcher that's stopped or gives up leaves no preview" with scenarios {
 }
 
 test "a quiet preview is put back if it's disturbed, or once it can be written" with scenarios {
-  with_machine(() => {
+  with_machine(two_old_files, () => {
     watcher = start_watching()
     if each(true, false) { remove_file("preview") } else { write_file("preview", "junk") }
     wait(300ms)
@@ -333,7 +329,7 @@ test "whatever a build does while the log is busy, the preview comes to have it"
   steps: Steps,
 ) with scenarios {
   set_time_limit(120s)
-  with_machine(() => {
+  with_machine(two_old_files, () => {
     watcher = start_command(
       "watch --tree out --manifest published --diff diff --quiet 1s {patterns.options} --preview preview --every 200ms"
     )
@@ -412,7 +408,7 @@ test "nor does it guess about symbolic links" (edits: TimedEdits) with scenarios
 }
 
 fn expect_no_guesses(patterns: Patterns, edits: [(Edit, Ticks)]) {
-  with_machine(() => {
+  with_machine(two_old_files, () => {
     var history = [Period { from: Clock.monotonic(), to: none, files: adopted }].list()
     watcher = start_watching("--quiet 1s {patterns.options}")
     for (change, ticks) in edits {
@@ -473,7 +469,7 @@ test "a link's way that changes during a look holds back no other" with scenario
 
 // Makes the edits, with no events, before each file operation of a watcher's first look in turn.
 fn edit_during_each_look(patterns: Patterns, changes: [Edit]) {
-  with_machine(() => {
+  with_machine(two_old_files, () => {
     var operation = 1
     while edit_before(operation, patterns, changes.filter(change => change != :clean)) {
       operation += 1
@@ -517,7 +513,7 @@ fn edit_before(operation: Int, patterns: Patterns, changes: [Edit]) -> Bool {
 
 test "a file that can't be read takes a busy preview away, once it's no longer pending"
     with scenarios {
-  with_machine(() => {
+  with_machine(two_old_files, () => {
     _ = start_watching()
     on_machine(() => file_details.chmod("out/app", 0))
     _ = make_noise(400ms)
@@ -532,7 +528,7 @@ test "a file that can't be read takes a busy preview away, once it's no longer p
 }
 
 test "looks don't put off the retry of a diff that couldn't be written" with scenarios {
-  with_machine(() => {
+  with_machine(two_old_files, () => {
     _ = start_watching()
     main_host().edit_disk(disk => { disk.free_bytes = 0 })
     remove_file("out/old")
@@ -546,7 +542,7 @@ test "looks don't put off the retry of a diff that couldn't be written" with sce
 }
 
 test "with a clock that's wrong, a file is still pending for one quiet interval" with scenarios {
-  with_machine(() => {
+  with_machine(two_old_files, () => {
     write_file("out/app", "v2\n")
     main_host().move_clock(-24h)
     _ = start_command("{with_preview} --every 200ms")
