@@ -4,10 +4,8 @@ import io
 import server/scenarios {
   HostProcess, main_host, read_file, remove_file, start_command, wait, write_file,
 }
-import ./machine { Machine, line, on_machine, options, v1, with_machine }
+import ./machine { Machine, line, on_machine, options, start_watching, v1, with_machine }
 import ./model { Edit, Noise, Patterns, apply_diff, make_noise, overflow, perform, plain_manifest }
-
-const watch = "watch {options} --diff diff"
 
 // It takes over two seconds to read this many files.
 const image_count = 600
@@ -26,13 +24,6 @@ fn machine_with_images(count: Size) -> Machine {
   var files: List<(Text, Text)> = [("published", manifest_of_images(count))]
   for name in image_names(count) { files.push(("out/{name}", "0")) }
   Machine { files, age: 1m }
-}
-
-fn start_watching(more_options: Str = "") -> HostProcess {
-  watcher = start_command("{watch} {more_options}")
-  wait(4s)
-  expect read_file("diff") is not none
-  watcher
 }
 
 // Finishes five files, 1.5 seconds apart. A second after each, `check` gets its number.
@@ -59,7 +50,7 @@ fn restarts(process: HostProcess) -> Int { process.stderr().count("starting the 
 
 test "case 1: the diff follows a slow build while an adoption waits" with scenarios {
   with_machine(many_images, () => {
-    watcher = start_watching()
+    watcher = start_watching(options, startup: 4s)
     watcher.signal(:usr1)
     build_slowly(number => {
       expect read_file("diff") == objects(number, "added ")
@@ -75,7 +66,7 @@ test "case 1: the diff follows a slow build while an adoption waits" with scenar
 
 test "case 2: so does the preview" with scenarios {
   with_machine(many_images, () => {
-    watcher = start_watching("--preview preview")
+    watcher = start_watching("{options} --preview preview", startup: 4s)
     watcher.signal(:usr1)
     build_slowly(number => {
       expect read_file("preview") == "quiet\n" + objects(number, "added ")
@@ -89,7 +80,7 @@ test "case 2: so does the preview" with scenarios {
 
 test "case 3: an adoption doesn't hold back a watcher's first diff" with scenarios {
   with_machine(many_images, () => {
-    watcher = start_command("{watch} {each("", "--preview preview")}")
+    watcher = start_command("watch {options} --diff diff {each("", "--preview preview")}")
     wait(200ms)
     watcher.signal(:usr1)
 
@@ -113,7 +104,7 @@ test "case 4: the adoption has what a mapped file held after the last burst" wit
   with_machine(many_images, () => {
     write_file("out/db", "AAAA")
     write_file("published", line("db", "AAAA") + images)
-    watcher = start_watching()
+    watcher = start_watching(options, startup: 4s)
     write_mapped("BBAA")
     watcher.signal(:usr1)
     build_slowly(number => if number == 4 { write_mapped("BBCC") })
@@ -154,7 +145,8 @@ test "an adoption says once that it starts again, even if the tree then stays bu
 test "case 6: temporary files don't make an adoption wait for a second reading" with scenarios {
   with_machine(many_images, () => {
     remove_file("published")
-    watcher = start_watching()
+    all_added = images.lines().map(listed => "added {listed}\n").join("")
+    watcher = start_watching(options, all_added, startup: 4s)
     watcher.signal(:usr1)
     churn(3500ms)
     expect read_file("published") == images and restarts(watcher) == 0
@@ -173,7 +165,7 @@ fn churn(time: Duration) {
 
 test "the diff follows a slow build among temporary files that come and go" with scenarios {
   with_machine(many_images, () => {
-    watcher = start_watching(each("", "--preview preview"))
+    watcher = start_watching("{options} {each("", "--preview preview")}", startup: 4s)
     watcher.signal(:usr1)
     for number in 1..=5 {
       // There's only one event, and a scan comes to this file last.
@@ -202,7 +194,7 @@ test "whatever a build does, a waiting adoption leaves the diff as it is without
   set_time_limit(120s)
   with_machine(machine_with_images(image_count / 2), () => {
     before = read_file("published")
-    shared_options = "watch --tree out --manifest published --quiet 200ms {patterns.options}"
+    shared_options = "watch {patterns.arguments(200ms)}"
     preview = if has_preview { "--preview preview" } else { "" }
     watcher = start_command("{shared_options} --diff diff {preview}")
     _ = start_command("{shared_options} --diff unsignaled")
@@ -239,7 +231,7 @@ test "whatever a build does, a waiting adoption leaves the diff as it is without
 
 test "signals that keep coming don't hold the diff back" with scenarios {
   with_machine(machine_with_images(1), () => {
-    watcher = start_watching()
+    watcher = start_watching(options, startup: 4s)
     write_file("out/1.o", "v1\n")
     for _ in 0..3 {
       watcher.signal(:usr1)
@@ -255,7 +247,7 @@ test "a signal doesn't put off the scan for a write through a temporary hard lin
     write_file("out/b.tmp", "v1")
     on_machine(() => file_details.make_hard_link("out/b.tmp", "out/app"))
     write_file("published", line("app", "v1") + images)
-    watcher = start_watching()
+    watcher = start_watching(options, startup: 4s)
     write_file("out/b.tmp", "v2")
     wait(100ms)
     watcher.signal(:usr1)
@@ -282,7 +274,7 @@ test "a change that no event names only waits for the adoption's reading to end"
     })
 
     write_file("published", line("app", "v1") + images)
-    watcher = start_watching("--follow-links")
+    watcher = start_watching("{options} --follow-links", startup: 4s)
     watcher.signal(:usr1)
     delay = each(1s, 2s)
     wait(delay)
@@ -304,7 +296,7 @@ test "the diff gets its turn while events keep being lost and a file keeps chang
   with_machine(many_images, () => {
     write_file("out/app", "v1")
     write_file("published", line("app", "v1") + images)
-    watcher = start_watching()
+    watcher = start_watching(options, startup: 4s)
     watcher.signal(:usr1)
     for _ in 0..6 {
       wait(2s)

@@ -6,7 +6,7 @@ import system { Disks }
 import tasks
 import unix
 import server/scenarios { main_host, read_file, start_command, wait, write_file }
-import ./machine { Machine, line, on_machine, with_machine }
+import ./machine { Machine, line, on_machine, stop_watching, with_machine }
 
 const watch_command = "watch --tree build/out --manifest published --diff diff --quiet 100ms"
 
@@ -112,8 +112,7 @@ test "a folder that's closed for a moment as the watch starts hides none below i
       on_machine(() => file_details.chmod(closed.place(), 0o755))
       wait(1s)
       expect_every_folder_followed("v{operation}")
-      watcher.signal(:term)
-      expect watcher.wait_for_exit(2s) == 143
+      stop_watching(watcher)
       if interference is none { break }
       operation += 1
     }

@@ -4,14 +4,16 @@ import io
 import server/scenarios {
   HostProcess, main_host, read_file, remove_file, run_command, start_command, wait, write_file,
 }
-import ./machine { Machine, on_machine, point, v1, v2, with_machine }
+import ./machine {
+  Machine, keep_busy, on_machine, options, point, settle, start_watching, stop_watching, v1, v2,
+  with_machine,
+}
 import ./model { overflow }
 
 const libraries = "{v1} libz.so.1\n{v2} libz.so.2\n"
 const adopted = "{v1} libz.so\n{libraries}"
 
-const without_links = "--tree out --manifest published --temp *.tmp"
-const with_links = "{without_links} --follow-links"
+const with_links = "{options} --follow-links"
 
 const linked_library = Machine {
   files: [("out/libz.so.1", "v1\n"), ("out/libz.so.2", "v2\n"), ("published", adopted)],
@@ -21,25 +23,19 @@ const linked_library = Machine {
 
 fn link(path: Str, target: Str) { on_machine(() => point(path, target)) }
 
-fn adopt(options: Str = with_links) -> Text? {
-  expect run_command("adopt {options}").exit_code == 0
+fn adopt(arguments: Str = with_links) -> Text? {
+  expect run_command("adopt {arguments}").exit_code == 0
   read_file("published")
 }
 
-fn start_watching(options: Str = with_links) -> HostProcess {
-  watcher = start_command("watch {options} --diff diff")
-  wait(2s)
-  watcher
-}
-
 fn settled_diff() -> Text? {
-  wait(2s)
+  settle()
   read_file("diff")
 }
 
 test "case 1: a link is only listed with --follow-links" with scenarios {
   with_machine(linked_library, () => {
-    expect adopt(without_links) == libraries
+    expect adopt(options) == libraries
     expect adopt() == adopted
   })
 }
@@ -47,7 +43,7 @@ test "case 1: a link is only listed with --follow-links" with scenarios {
 test "case 2: the diff follows a link that's pointed elsewhere, removed and replaced"
     with scenarios {
   with_machine(linked_library, () => {
-    watcher = start_watching()
+    watcher = start_watching(with_links)
     link("libz.so", "libz.so.2")
     expect settled_diff() == "changed {v2} libz.so\n"
     expect watcher.stdout().lines().has("~ libz.so (3 -> 3 bytes)")
@@ -94,22 +90,19 @@ test "case 4: a link that leads to no file, or not within the tree, is left out"
 
 test "case 5: a manifest doesn't record the option" with scenarios {
   with_machine(linked_library, () => {
-    _ = adopt(without_links)
-    watcher = start_watching()
-    expect read_file("diff") == "added {v1} libz.so\n"
+    _ = adopt(options)
+    watcher = start_watching(with_links, first_diff: "added {v1} libz.so\n")
     watcher.signal(:usr1)
     expect settled_diff() == "" and read_file("published") == adopted
 
-    watcher.signal(:term)
-    expect watcher.wait_for_exit(2s) == 143
-    _ = start_watching(without_links)
-    expect read_file("diff") == "removed {v1} libz.so\n"
+    stop_watching(watcher)
+    _ = start_watching(options, first_diff: "removed {v1} libz.so\n")
   })
 }
 
 test "a link changes with its file, and not when it's pointed at the same content" with scenarios {
   with_machine(linked_library, () => {
-    _ = start_watching()
+    _ = start_watching(with_links)
     write_file("out/libz.so.1", "v2\n")
     expect settled_diff() == "changed {v2} libz.so\nchanged {v2} libz.so.1\n"
     remove_file("out/libz.so.1")
@@ -132,7 +125,7 @@ test "a link follows a temporary file, from before it's made until it has gone" 
   with_machine(linked_library, () => {
     target = each("z.tmp", "stage.tmp/z")
     link("z", target)
-    _ = start_watching()
+    _ = start_watching(with_links)
     write_file("out/{target}", "v1\n")
     expect settled_diff() == "added {v1} z\n"
     write_file("out/{target}", "v2\n")
@@ -145,7 +138,7 @@ test "a link follows a temporary file, from before it's made until it has gone" 
 test "a link follows a temporary link on its way" with scenarios {
   with_machine(linked_library, () => {
     link("z", "next.tmp")
-    _ = start_watching()
+    _ = start_watching(with_links)
     link("next.tmp", "libz.so.1")
     expect settled_diff() == "added {v1} z\n"
   })
@@ -155,7 +148,7 @@ test "changes to a linked temporary file hold the diff back, until the link has 
     with scenarios {
   with_machine(linked_library, () => {
     link("z", "z.tmp")
-    _ = start_watching()
+    _ = start_watching(with_links)
     write_file("out/new", "v1\n")
     is_removed = each(false, true)
     for turn in 0..10 {
@@ -177,21 +170,15 @@ test "changes to a linked temporary file hold the diff back, until the link has 
 
 const with_preview = "{with_links} --preview preview --every 200ms"
 
-// Waits, while the log is written every 50 ms, and returns the preview.
-fn make_noise(time: Duration) -> Text? {
-  start = Clock.monotonic()
-  while Clock.monotonic() - start < time {
-    write_file("out/log", "line\n")
-    wait(50ms)
-  }
-
+fn busy_preview_after(time: Duration) -> Text? {
+  keep_busy(time)
   read_file("preview")
 }
 
 test "case 6: the terminal says when the diff is as before, with links too" with scenarios {
   with_machine(linked_library, () => {
     watcher = start_watching(with_preview)
-    while not watcher.stdout().contains("busy:") { _ = make_noise(50ms) }
+    while not watcher.stdout().contains("busy:") { keep_busy(50ms) }
     is_kept = each(false, true)
     if not is_kept { remove_file("out/log") }
     wait(1s)
@@ -209,8 +196,8 @@ test "a link is pending while its file is, and holds back no other" with scenari
     _ = start_watching(with_preview)
     link("latest", "log")
     link("libz.so", "libz.so.2")
-    expect make_noise(400ms) == "busy\npending latest\npending libz.so\npending log\n"
-    expect make_noise(1s) == "busy\npending latest\nchanged {v2} libz.so\npending log\n"
+    expect busy_preview_after(400ms) == "busy\npending latest\npending libz.so\npending log\n"
+    expect busy_preview_after(1s) == "busy\npending latest\nchanged {v2} libz.so\npending log\n"
   })
 }
 
@@ -223,7 +210,7 @@ test "a link is pending once a link on its way is pointed elsewhere, even unhear
     link("tool", "{current}/tool")
     _ = adopt()
     watcher = start_watching(with_preview)
-    _ = make_noise(1s)
+    keep_busy(1s)
     if each(true, false) {
       link(current, "2")
     } else {
@@ -232,8 +219,8 @@ test "a link is pending once a link on its way is pointed elsewhere, even unhear
       overflow(watcher, [])
     }
 
-    expect make_noise(400ms) == "busy\npending log\npending tool\n"
-    expect make_noise(1s) == "busy\npending log\nchanged {v2} tool\n"
+    expect busy_preview_after(400ms) == "busy\npending log\npending tool\n"
+    expect busy_preview_after(1s) == "busy\npending log\nchanged {v2} tool\n"
   })
 }
 
@@ -241,15 +228,15 @@ test "a link is pending once a temporary folder on its way has come or gone" wit
   with_machine(linked_library, () => {
     write_file("out/next.tmp/z", "v2\n")
     link("libz.so", "stage.tmp/z")
-    _ = start_watching("{with_preview} --quiet 1s")
+    _ = start_watching("{with_preview} --quiet 1s", first_diff: "removed {v1} libz.so\n")
     on_machine(() => io.rename("out/next.tmp", "out/stage.tmp"))
     wait(400ms)
     expect read_file("preview") == "busy\npending libz.so\n"
-    expect make_noise(1s) == "busy\nchanged {v2} libz.so\npending log\n"
+    expect busy_preview_after(1s) == "busy\nchanged {v2} libz.so\npending log\n"
 
     on_machine(() => io.rename("out/stage.tmp", "out/next.tmp"))
-    expect make_noise(900ms) == "busy\npending libz.so\npending log\n"
-    expect make_noise(1s) == "busy\nremoved {v1} libz.so\npending log\n"
+    expect busy_preview_after(900ms) == "busy\npending libz.so\npending log\n"
+    expect busy_preview_after(1s) == "busy\nremoved {v1} libz.so\npending log\n"
   })
 }
 
@@ -260,7 +247,7 @@ test "a link whose temporary file can't be read isn't taken for a missing one" w
     _ = start_watching(with_preview)
     path: Path = each("out/stage.tmp", "out/stage.tmp/z")
     on_machine(() => file_details.chmod(path, 0))
-    expect make_noise(1s) is none and settled_diff() is none
+    expect busy_preview_after(1s) is none and settled_diff() is none
 
     remove_file("out/log")
     on_machine(() => file_details.chmod(path, 0o755))

@@ -3,7 +3,7 @@ import codec
 import io
 import sha256
 import unix { FileControl }
-import server/scenarios { main_host, wait }
+import server/scenarios { HostProcess, main_host, read_file, run_command, start_command, wait }
 import ./main
 
 pub const options = "--tree out --manifest published --temp *.tmp"
@@ -41,6 +41,64 @@ pub const app_and_library = Machine {
     ("published", line("app", "v1") + line("lib/core.so", "core")),
   ],
 }
+
+// Long enough for a burst to end, and for its diff to be written.
+const settling_time = 2s
+
+pub fn settle() { wait(settling_time) }
+
+// Starts `watch`, which has to show `first_diff` once `startup` has passed.
+pub fn start_watching(
+  arguments: Str = "--tree out --manifest published --temp *.tmp --quiet 1s",
+  first_diff: Str = "",
+  startup: Duration = settling_time,
+) -> HostProcess {
+  watcher = start_command("watch {arguments} --diff diff")
+  wait(startup)
+  expect read_file("diff") == first_diff
+  if arguments.contains("--preview") { expect_polled_files(first_diff) }
+  watcher
+}
+
+pub fn expect_polled_files(diff: Str) {
+  expect stat("diff")?.kind == :file and stat("preview")?.kind == :file
+  expect read_file("diff") == diff and read_file("preview") == "quiet\n{diff}"
+}
+
+pub fn stop_watching(watcher: HostProcess) {
+  watcher.signal(:term)
+  expect watcher.wait_for_exit(2s) == 143
+}
+
+// Runs a command that has to fail promptly with this code and message, and leave the manifest as it
+// was.
+pub fn expect_refused(arguments: Str, exit_code: Int, message: Str) {
+  (before, start) = (read_file("published"), Clock.monotonic())
+  outcome = run_command(arguments)
+  expect outcome.exit_code == exit_code and Clock.monotonic() - start <= 2s
+  expect outcome.stderr.contains(message)
+  expect read_file("published") == before
+}
+
+// Waits, while a line is added to out/log every 50 ms. Returns each preview that was seen.
+pub fn previews_while_busy(time: Duration) -> List<Text?> {
+  var seen = List<Text?>()
+  start = Clock.monotonic()
+  while Clock.monotonic() - start < time {
+    on_machine(() => {
+      log = io.open_to_write("out/log")
+      log.add("line\n")
+      log.close()
+    })
+
+    wait(50ms)
+    seen.push_unique(read_file("preview"))
+  }
+
+  seen
+}
+
+pub fn keep_busy(time: Duration) { _ = previews_while_busy(time) }
 
 // Acts as another program on the machine.
 pub fn on_machine(action: fn() fails io.Error) {

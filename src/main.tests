@@ -7,7 +7,10 @@ import server/scenarios {
   HostProcess, check_all_or_nothing, check_concurrent, main_host, read_file, read_file_bytes,
   remove_file, run_command, start_command, wait, write_file,
 }
-import ./machine { app_and_library, line, on_machine, options, with_machine }
+import ./machine {
+  app_and_library, expect_refused, line, on_machine, options, settle, start_watching, stat,
+  with_machine,
+}
 import ./model {
   Edit, Noise, Patterns, Place, Step, apply_diff, first_links, make_noise, make_unheard, overflow,
   perform, plain_manifest,
@@ -47,15 +50,6 @@ test "two adoptions at once act as if one ran after the other" with scenarios {
     app_and_library,
     () => check_concurrent("adopt {options}", "adopt {options} --temp lib"),
   )
-}
-
-// Runs a command that has to fail with this code and message, and leave the manifest as it was.
-fn expect_refused(arguments: Str, exit_code: Int, message: Str) {
-  before = read_file("published")
-  outcome = run_command(arguments)
-  expect outcome.exit_code == exit_code
-  expect outcome.stderr.contains(message)
-  expect read_file("published") == before
 }
 
 test "a mistake in the options is refused" with scenarios {
@@ -113,9 +107,11 @@ test "a manifest is judged by where its link leads, even if nothing is there yet
     expect_refused("adopt --tree out --manifest {link}", 2, "--manifest can't be inside the tree")
     expect read_file("out/list") is none
 
-    watcher = start_command("watch --tree out --manifest to_diff --diff diff")
-    expect watcher.wait_for_exit(2s) == 2
-    expect watcher.stderr().contains("--diff can't be the manifest")
+    expect_refused(
+      "watch --tree out --manifest to_diff --diff diff",
+      2,
+      "--diff can't be the manifest",
+    )
   })
 }
 
@@ -124,19 +120,6 @@ test "a file of the tree that's given as the diff file isn't removed" with scena
     expect_refused("watch {options} --diff out/app", 2, "--diff can't be inside the tree")
     expect read_file("out/app") == "v1"
   })
-}
-
-// Long enough for a burst to end, and for its diff to be written.
-fn settle() { wait(2s) }
-
-fn start_watching() -> HostProcess {
-  watcher = start_command("watch {options} --diff diff --quiet 1s")
-  settle()
-  watcher
-}
-
-fn diff_file() -> io.Stat? {
-  main_host().run_function(() => io.stat("diff") catch e { panic("{e}") })
 }
 
 test "the diff follows the tree, in the file and in the terminal" with scenarios {
@@ -188,15 +171,15 @@ test "a file or a folder only appears once it has its final name" with scenarios
 test "touching or rewriting a file leaves the diff alone" with scenarios {
   with_machine(app_and_library, () => {
     write_file("out/app", "v2")
-    watcher = start_watching()
-    (file, screen) = (diff_file(), watcher.stdout())
+    watcher = start_watching(first_diff: "changed {line("app", "v2")}")
+    (file, screen) = (stat("diff"), watcher.stdout())
 
     write_file("out/app", "v2")
     write_file("out/lib/core.so", "core")
     on_machine(() => file_details.chmod("out/lib/core.so", 0x1ed))
     settle()
     expect read_file("diff") == "changed {line("app", "v2")}"
-    expect diff_file() == file and watcher.stdout() == screen
+    expect stat("diff") == file and watcher.stdout() == screen
   })
 }
 
@@ -210,8 +193,7 @@ test "with no manifest everything is added, and with no tree everything is remov
 
     remove_file("published")
     write_file("out/app", "v2")
-    _ = start_watching()
-    expect read_file("diff") == "added {line("app", "v2")}"
+    _ = start_watching(first_diff: "added {line("app", "v2")}")
   })
 }
 
@@ -281,7 +263,7 @@ test "running out of watches ends the program, and leaves no diff" with scenario
 test "a running watcher follows a manifest that someone else adopts" with scenarios {
   with_machine(app_and_library, () => {
     write_file("out/app", "v2")
-    _ = start_watching()
+    _ = start_watching(first_diff: "changed {line("app", "v2")}")
     expect run_command("adopt {options}").exit_code == 0
     settle()
     expect read_file("diff") == ""
@@ -352,15 +334,6 @@ test "a tree that's missing or unreadable isn't adopted, then or later" with sce
   })
 }
 
-fn start_with(patterns: Patterns, diff: Str = "diff") -> HostProcess {
-  watcher = start_command(
-    "watch --tree out --manifest published --diff {diff} --quiet 1s {patterns.options}"
-  )
-
-  settle()
-  watcher
-}
-
 // Runs the steps under a watcher, and compares its diff with the model at each check and at the
 // end.
 fn follow_build(watcher: HostProcess, patterns: Patterns, steps: [Step]) {
@@ -383,14 +356,17 @@ test "whatever a build does, the diff leads from the manifest to the tree" (
   patterns: Patterns,
   steps: List<Step>,
 ) with scenarios {
-  with_machine(app_and_library, () => follow_build(start_with(patterns), patterns, steps))
+  with_machine(
+    app_and_library,
+    () => follow_build(start_watching(patterns.arguments()), patterns, steps),
+  )
 }
 
 // Any burst lists the whole tree, so in a longer one an edit that was missed would be found anyway.
 test "each edit reaches the diff by itself" (patterns: Patterns, changes: List<Edit>)
     with scenarios {
   with_machine(app_and_library, () => {
-    watcher = start_with(patterns)
+    watcher = start_watching(patterns.arguments())
     for change in changes { follow_build(watcher, patterns, [:build(change)]) }
   })
 }
@@ -401,7 +377,7 @@ test "whatever a build does to symbolic links and their ways, the diff follows" 
 ) with scenarios {
   set_time_limit(120s)
   with_machine(app_and_library, () => {
-    watcher = start_with(:with_links)
+    watcher = start_watching(Patterns.with_links.arguments())
     follow_build(watcher, :with_links, first_links.map(change => Step.build(change)))
     if is_each_checked {
       for step in steps { follow_build(watcher, :with_links, [step]) }
@@ -415,7 +391,7 @@ test "a write through any hard link reaches the diff" with scenarios {
   with_machine(app_and_library, () => {
     link = each(Place.all)
     patterns = each(Patterns.all)
-    follow_build(start_with(patterns), patterns, [
+    follow_build(start_watching(patterns.arguments()), patterns, [
       :build(:write(:in_a, :v1)),
       :build(:write(:in_temp, :v1)),
       :build(:remove(link)),
@@ -430,7 +406,7 @@ test "a folder that arrives while events are lost is followed from then on" with
   with_machine(app_and_library, () => {
     place = each(Place.all)
     patterns = each(Patterns.all)
-    follow_build(start_with(patterns), patterns, [
+    follow_build(start_watching(patterns.arguments()), patterns, [
       :overflow([:write(:in_a, :v1), :rename(:lib, :temp), :write(:a_in_lib, :v1)]),
       :check,
       :build(:write(place, :v2)),
@@ -444,7 +420,7 @@ test "after lost events, the diff is that of a watcher that has just started" (
   lost: List<Edit>,
 ) with scenarios {
   with_machine(app_and_library, () => {
-    watcher = start_with(patterns)
+    watcher = start_watching(patterns.arguments())
     follow_build(watcher, patterns, seen.map(change => Step.build(change)))
 
     // Every file gets other bytes with the same stamp, so nothing that's remembered is right.
@@ -456,7 +432,8 @@ test "after lost events, the diff is that of a watcher that has just started" (
 
     overflow(watcher, lost)
     on_machine(() => io.make_folders("out"))
-    _ = start_with(patterns, "fresh")
+    _ = start_command("watch {patterns.arguments()} --diff fresh")
+    settle()
     expect read_file("diff") == read_file("fresh")
     expect apply_diff() == plain_manifest(patterns)
   })
@@ -500,8 +477,7 @@ test "a change time in the future doesn't hold the diff back" with scenarios {
   with_machine(app_and_library, () => {
     write_file("out/app", "v2")
     main_host().move_clock(-24h)
-    _ = start_watching()
-    expect read_file("diff") == "changed {line("app", "v2")}"
+    _ = start_watching(first_diff: "changed {line("app", "v2")}")
   })
 }
 
@@ -625,7 +601,7 @@ fn adopt_while_editing(patterns: Patterns, changes: [Edit], operation: Int) -> B
   (adoption, interference) = sim.pause_at_file_operation(
     operation,
     1m,
-    () => run_command("adopt --tree out --manifest published {patterns.options}"),
+    () => run_command("adopt {patterns.arguments(500ms)}"),
     _ => make_unheard(changes, () => {}),
   )
 
@@ -648,7 +624,7 @@ test "however long a build works on temporary names, an edit reaches the diff" (
 ) with scenarios {
   with_machine(app_and_library, () => {
     write_file("out/a/x", "v1")
-    watcher = start_watching()
+    watcher = start_watching(first_diff: "added {line("a/x", "v1")}")
     change = Edit.rename(:lib, :beside_a)
     if is_heard { perform(watcher, change) } else { overflow(watcher, [change]) }
     for turn in 0..10 {
@@ -694,7 +670,7 @@ test "a watcher whose output is closed ends, and leaves no diff" with scenarios 
 test "a second watcher that gives up doesn't leave the first with no diff file" with scenarios {
   with_machine(app_and_library, () => {
     write_file("out/app", "v2")
-    _ = start_watching()
+    _ = start_watching(first_diff: "changed {line("app", "v2")}")
     expect_refused("watch --tree typo --manifest published --diff diff", 1, "no such file")
     settle()
     expect read_file("diff") == "changed {line("app", "v2")}"
@@ -707,7 +683,7 @@ test "whatever else is done to the diff file, it's soon right again" (meddlings:
     with scenarios {
   with_machine(app_and_library, () => {
     write_file("out/app", "v2")
-    watcher = start_watching()
+    watcher = start_watching(first_diff: "changed {line("app", "v2")}")
     for meddling in meddlings {
       match meddling {
         :remove => remove_file("diff")
@@ -793,9 +769,7 @@ const app_changed =
 // Starts `watch`, which has to refuse what's at `diff` and leave it as it was.
 fn expect_not_a_diff(arguments: Str, diff: Str) {
   before = read_file_bytes(diff)
-  watcher = start_command("watch {arguments} --diff {diff}")
-  expect watcher.wait_for_exit(2s) == 2
-  expect watcher.stderr().contains("the file at --diff isn't a diff")
+  expect_refused("watch {arguments} --diff {diff}", 2, "the file at --diff isn't a diff")
   expect read_file_bytes(diff) == before
 }
 

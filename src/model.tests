@@ -30,7 +30,12 @@ pub table Patterns | options: Str {
   with_links       | "--temp *.tmp --follow-links"
 }
 
-// What each of those means, without globs.
+// The options that both commands take, with these patterns.
+pub fn Patterns.arguments(self, quiet: Duration = 1s) -> Text {
+  "--tree out --manifest published --quiet {quiet.ms()}ms {@options}"
+}
+
+// What each set of patterns means, without globs.
 fn Patterns.hide(self, path: Str) -> Bool {
   names = path.split('/').list()
   match self {

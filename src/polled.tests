@@ -2,25 +2,17 @@
 import file_details
 import sim
 import server/scenarios { HostProcess, main_host, read_file, start_command, wait, write_file }
-import ./machine { Machine, on_machine, options, stat, v1, v2, with_machine }
+import ./machine {
+  Machine, expect_polled_files, expect_refused, on_machine, options, start_watching, stat, v1, v2,
+  with_machine,
+}
 
 const adopted = "{v1} app\n"
-const watch_command = "watch {options} --diff diff --preview preview"
+const with_preview = "{options} --preview preview"
+const watch_command = "watch {with_preview} --diff diff"
 
 const app_and_archive = Machine {
   files: [("out/app", "v1\n"), ("published", adopted), ("archive/r1.txt", "precious")],
-}
-
-fn start_watching() -> HostProcess {
-  watcher = start_command(watch_command)
-  wait(2s)
-  expect_polled_files("")
-  watcher
-}
-
-fn expect_polled_files(diff: Str) {
-  expect stat("diff")?.kind == :file and stat("preview")?.kind == :file
-  expect read_file("diff") == diff and read_file("preview") == "quiet\n{diff}"
 }
 
 fn Kind.path(self) -> Path {
@@ -37,7 +29,7 @@ fn put_link(target: Path, at: Path) {
 
 test "a link that's put at either path is replaced, and its target is left alone" with scenarios {
   with_machine(app_and_archive, () => {
-    _ = start_watching()
+    _ = start_watching(with_preview)
     target: Path = each("archive/r1.txt", "published", "out/app", "nothing")
     put_link(target, each(Kind.all).path())
     wait(300ms)
@@ -56,8 +48,7 @@ test "a link that's at either path from the start is refused as one" with scenar
   with_machine(app_and_archive, () => {
     path = each(Kind.all).path()
     put_link("archive/r1.txt", path)
-    watcher = start_command(watch_command)
-    expect watcher.wait_for_exit(2s) == 1 and watcher.stderr().contains("symbolic link")
+    expect_refused(watch_command, 1, "symbolic link")
     expect stat(path)?.kind == :link and read_file("archive/r1.txt") == "precious"
   })
 }
@@ -102,7 +93,7 @@ test "whenever a link comes, no file is changed, made or removed through it" wit
 
 test "a pipe or an empty folder that's put at either path is replaced too" with scenarios {
   with_machine(app_and_archive, () => {
-    _ = start_watching()
+    _ = start_watching(with_preview)
     (path, is_pipe) = (each(Kind.all).path(), each(true, false))
     on_machine(() => {
       io.remove(path, durable: false)
@@ -116,7 +107,7 @@ test "a pipe or an empty folder that's put at either path is replaced too" with 
 
 test "a save keeps the file's mode" with scenarios {
   with_machine(app_and_archive, () => {
-    _ = start_watching()
+    _ = start_watching(with_preview)
     on_machine(() => file_details.chmod("diff", 0o640))
     write_file("out/app", "v2\n")
     wait(1s)
@@ -156,7 +147,7 @@ fn Meddling.spoil(self, path: Path) {
 test "whatever is done to either file, however soon after a save, it's put back" with scenarios {
   set_time_limit(120s)
   with_machine(app_and_archive, () => {
-    watcher = start_watching()
+    watcher = start_watching(with_preview)
     (meddling, path) = (each(Meddling.all), each(Kind.all).path())
     var operation = 1
     loop {

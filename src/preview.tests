@@ -5,7 +5,10 @@ import sim
 import server/scenarios {
   HostProcess, main_host, read_file, remove_file, start_command, wait, write_file,
 }
-import ./machine { Machine, line, on_machine, stat, v1, v2, with_machine }
+import ./machine {
+  Machine, expect_refused, keep_busy, line, on_machine, options, previews_while_busy,
+  start_watching, stat, stop_watching, v1, v2, with_machine,
+}
 import ./model {
   Edit, Patterns, Step, apply, apply_diff, first_links, make_unheard, overflow, path_in, perform,
   plain_manifest,
@@ -13,25 +16,19 @@ import ./model {
 
 const adopted = "{v1} app\n{v1} old\n"
 
-const without_preview = "watch --tree out --manifest published --temp *.tmp --diff diff"
+const without_preview = "watch {options} --diff diff"
 const with_preview = "{without_preview} --preview preview"
+const quick_looks = "{options} --preview preview --every 200ms"
 
 const two_old_files = Machine {
   files: [("out/app", "v1\n"), ("out/old", "v1\n"), ("published", adopted)],
   age: 1m,
 }
 
-fn start_watching(more_options: Str = "") -> HostProcess {
-  watcher = start_command("{with_preview} --every 200ms {more_options}")
-  wait(4s)
-  expect read_file("preview") == "quiet\n"
-  watcher
-}
-
 test "case 1: a quiet preview has the diff's lines, and temporary files leave it alone"
     with scenarios {
   with_machine(two_old_files, () => {
-    watcher = start_watching()
+    watcher = start_watching(quick_looks)
     write_file("out/app", "v2\n")
     wait(1s)
     expect read_file("preview") == "quiet\nchanged {v2} app\n"
@@ -49,34 +46,16 @@ test "case 1: a quiet preview has the diff's lines, and temporary files leave it
   })
 }
 
-// Waits, while a line is added to the log every 50 ms. Returns each preview that was seen.
-fn make_noise(time: Duration) -> List<Text?> {
-  var seen = List<Text?>()
-  start = Clock.monotonic()
-  while Clock.monotonic() - start < time {
-    on_machine(() => {
-      log = io.open_to_write("out/log")
-      log.add("line\n")
-      log.close()
-    })
-
-    wait(50ms)
-    seen.push_unique(read_file("preview"))
-  }
-
-  seen
-}
-
 test "case 2: finished files show while another is busy" with scenarios {
   with_machine(two_old_files, () => {
-    watcher = start_watching()
-    _ = make_noise(100ms)
+    watcher = start_watching(quick_looks)
+    keep_busy(100ms)
     write_file("out/app", "v2\n")
     write_file("out/new.tmp", "v1\n")
     on_machine(() => io.rename("out/new.tmp", "out/new"))
     remove_file("out/old")
     write_file("out/x.tmp", "half")
-    _ = make_noise(750ms)
+    keep_busy(750ms)
     expect read_file("preview")
       == "busy\nchanged {v2} app\npending log\nadded {v1} new\nremoved {v1} old\n"
     expect read_file("diff") == ""
@@ -94,15 +73,15 @@ test "case 2: finished files show while another is busy" with scenarios {
 
 test "case 3: a path is pending for the quiet interval, whatever it holds" with scenarios {
   with_machine(two_old_files, () => {
-    _ = start_watching("--quiet 3s")
+    _ = start_watching("{quick_looks} --quiet 3s", startup: 4s)
     remove_file("out/old")
     write_file("out/app", "v1\n")
     write_file("out/a\nb", "v1\n")
-    var seen = make_noise(1s)
+    var seen = previews_while_busy(1s)
     expect read_file("preview") == "busy\npending a%0Ab\npending app\npending log\npending old\n"
 
     write_file("out/old", "v1\n")
-    seen.append(make_noise(5s))
+    seen.append(previews_while_busy(5s))
     expect read_file("preview") == "busy\nadded {v1} a%0Ab\npending log\n"
     expect seen.all(text => text is some(lines) and not lines.contains("removed"))
   })
@@ -113,23 +92,24 @@ fn publish(text: Str) { on_machine(() => io.save("published", text)) }
 test "case 4: it starts in the middle of a build, and follows the manifest" with scenarios {
   with_machine(two_old_files, () => {
     write_file("out/app", "v2\n")
-    _ = make_noise(100ms)
+    keep_busy(100ms)
     watcher = start_command("{with_preview} --every 200ms")
-    _ = make_noise(750ms)
+    keep_busy(750ms)
     expect read_file("preview") == "busy\nchanged {v2} app\npending log\n"
     expect read_file("diff") is none
 
     publish("junk\n")
-    _ = make_noise(300ms)
+    keep_busy(300ms)
     expect read_file("preview") is none
 
     replacement = "{v2} app\n{v1} old\n"
     publish(replacement)
-    _ = make_noise(300ms)
+    keep_busy(300ms)
     expect read_file("preview") == "busy\npending log\n"
 
     watcher.signal(:usr1)
-    expect make_noise(2s) == ["busy\npending log\n"] and read_file("published") == replacement
+    expect previews_while_busy(2s) == ["busy\npending log\n"]
+      and read_file("published") == replacement
 
     wait(1s)
     log = read_file("out/log") else panic("no log")
@@ -140,28 +120,27 @@ test "case 4: it starts in the middle of a build, and follows the manifest" with
 
 test "case 6: a busy preview is left alone, put back, and removed at the end" with scenarios {
   with_machine(two_old_files, () => {
-    watcher = start_watching()
-    _ = make_noise(1s)
+    watcher = start_watching(quick_looks)
+    keep_busy(1s)
     (file, screen) = (stat("preview"), watcher.stdout())
-    expect make_noise(2s) == ["busy\npending log\n"] and stat("preview") == file
+    expect previews_while_busy(2s) == ["busy\npending log\n"] and stat("preview") == file
 
     remove_file("preview")
-    _ = make_noise(300ms)
+    keep_busy(300ms)
     expect read_file("preview") == "busy\npending log\n" and watcher.stdout() == screen
 
-    watcher.signal(:term)
-    expect watcher.wait_for_exit(2s) == 143
+    stop_watching(watcher)
     expect read_file("preview") is none and read_file("diff") is none
   })
 }
 
 test "the terminal says once when a busy tree has gone quiet with the same diff" with scenarios {
   with_machine(two_old_files, () => {
-    watcher = start_watching()
+    watcher = start_watching(quick_looks)
     is_kept = each(false, true)
     for _ in 0..2 {
       before = watcher.stdout()
-      while watcher.stdout() == before { _ = make_noise(50ms) }
+      while watcher.stdout() == before { keep_busy(50ms) }
       if not is_kept { remove_file("out/log") }
       wait(2s)
       screen = watcher.stdout()
@@ -189,32 +168,29 @@ test "by default, a busy tree is looked at every two seconds" with scenarios {
     _ = start_command(with_preview)
     wait(1m)
     remove_file("out/old")
-    expect make_noise(1950ms) == ["quiet\n"]
-    _ = make_noise(100ms)
+    expect previews_while_busy(1950ms) == ["quiet\n"]
+    keep_busy(100ms)
     first = "busy\npending log\nremoved {v1} old\n"
     expect read_file("preview") == first
 
     write_file("out/app", "v2\n")
-    expect make_noise(1900ms) == [first]
-    _ = make_noise(150ms)
+    expect previews_while_busy(1900ms) == [first]
+    keep_busy(150ms)
     expect read_file("preview") == "busy\nchanged {v2} app\npending log\nremoved {v1} old\n"
   })
 }
 
-fn expect_refused(more_options: Str, exit_code: Int, message: Str) {
-  watcher = start_command("{without_preview} {more_options}")
-  expect watcher.wait_for_exit(2s) == exit_code
-  expect watcher.stderr().contains(message)
-  expect read_file("published") == adopted
-}
-
 test "case 7: a mistake in the preview's options is refused" with scenarios {
   with_machine(two_old_files, () => {
-    expect_refused("--preview out/p", 2, "--preview can't be inside the tree")
-    expect_refused("--preview {each("diff", "./diff")}", 2, "--preview can't be the diff file")
-    expect_refused("--preview published", 2, "--preview can't be the manifest")
-    expect_refused("--preview preview --every 0s", 2, "has to be more than 0s")
-    expect_refused("--every 1s", 2, "--every needs --preview")
+    expect_refused("{without_preview} --preview out/p", 2, "--preview can't be inside the tree")
+    expect_refused(
+      "{without_preview} --preview {each("diff", "./diff")}",
+      2,
+      "--preview can't be the diff file",
+    )
+    expect_refused("{without_preview} --preview published", 2, "--preview can't be the manifest")
+    expect_refused("{with_preview} --every 0s", 2, "has to be more than 0s")
+    expect_refused("{without_preview} --every 1s", 2, "--every needs --preview")
   })
 }
 
@@ -222,7 +198,7 @@ test "case 8: a file at --preview that isn't a preview is left alone" with scena
   with_machine(two_old_files, () => {
     text = each("busy week\n", "changed {v2} app\n", "busy\nmy notes\n", "busy", "busy\nquiet\n")
     write_file("preview", text)
-    expect_refused("--preview preview", 2, "the file at --preview isn't a preview")
+    expect_refused(with_preview, 2, "the file at --preview isn't a preview")
     expect read_file("preview") == text
   })
 }
@@ -236,7 +212,11 @@ test "case 8: a link, a folder or a device at --preview is left alone" with scen
     })
 
     path = each("link", "folder", "/dev/null")
-    expect_refused("--preview {path}", 1, if path == "link" { "symbolic link" } else { "a device" })
+    expect_refused(
+      "{without_preview} --preview {path}",
+      1,
+      if path == "link" { "symbolic link" } else { "a device" },
+    )
     expect stat("link")?.kind == :link and stat("folder")?.kind == :folder
     expect read_file("earlier") == "quiet\n"
   })
@@ -270,14 +250,14 @@ test "a run that gives up as it starts leaves neither an earlier diff nor a prev
 
 test "a preview that can't be written the first time ends the watcher" with scenarios {
   with_machine(two_old_files, () => {
-    expect_refused("--preview typo/preview", 1, "no such file or folder")
+    expect_refused("{without_preview} --preview typo/preview", 1, "no such file or folder")
     expect read_file("diff") is none
   })
 }
 
 test "a watcher that's stopped or gives up leaves no preview" with scenarios {
   with_machine(two_old_files, () => {
-    watcher = start_watching()
+    watcher = start_watching(quick_looks)
     if each(true, false) {
       watcher.signal(each(:term, :int, :hup))
     } else {
@@ -292,7 +272,7 @@ test "a watcher that's stopped or gives up leaves no preview" with scenarios {
 
 test "a quiet preview is put back if it's disturbed, or once it can be written" with scenarios {
   with_machine(two_old_files, () => {
-    watcher = start_watching()
+    watcher = start_watching(quick_looks)
     if each(true, false) { remove_file("preview") } else { write_file("preview", "junk") }
     wait(300ms)
     expect read_file("preview") == "quiet\n"
@@ -311,7 +291,7 @@ test "a quiet preview is put back if it's disturbed, or once it can be written" 
 
 fn resume_noise() {
   on_machine(() => io.make_folders("out"))
-  _ = make_noise(50ms)
+  keep_busy(50ms)
 }
 
 type Steps = List<Step> where it.size <= 12
@@ -330,10 +310,9 @@ test "whatever a build does while the log is busy, the preview comes to have it"
 ) with scenarios {
   set_time_limit(120s)
   with_machine(two_old_files, () => {
-    watcher = start_command(
-      "watch --tree out --manifest published --diff diff --quiet 1s {patterns.options} --preview preview --every 200ms"
-    )
-    _ = make_noise(100ms)
+    watcher =
+      start_command("watch {patterns.arguments()} --diff diff --preview preview --every 200ms")
+    keep_busy(100ms)
     for step in steps + [:check] {
       match step {
         :build(change) => perform(watcher, change)
@@ -342,10 +321,10 @@ test "whatever a build does while the log is busy, the preview comes to have it"
           overflow(watcher, batch)
           resume_noise()
         }
-        :pause => { _ = make_noise(600ms) }
+        :pause => keep_busy(600ms)
         :adopt => watcher.signal(:usr1)
         :check => {
-          _ = make_noise(2s)
+          keep_busy(2s)
           expect_all_but_the_log(patterns)
         }
       }
@@ -410,7 +389,7 @@ test "nor does it guess about symbolic links" (edits: TimedEdits) with scenarios
 fn expect_no_guesses(patterns: Patterns, edits: [(Edit, Ticks)]) {
   with_machine(two_old_files, () => {
     var history = [Period { from: Clock.monotonic(), to: none, files: adopted }].list()
-    watcher = start_watching("--quiet 1s {patterns.options}")
+    watcher = start_watching("{quick_looks} --quiet 1s {patterns.options}")
     for (change, ticks) in edits {
       from = Clock.monotonic()
       perform(watcher, change)
@@ -506,37 +485,36 @@ fn edit_before(operation: Int, patterns: Patterns, changes: [Edit]) -> Bool {
       and before.contains(digest)
   }
 
-  watcher.signal(:term)
-  expect watcher.wait_for_exit(2s) == 143
+  stop_watching(watcher)
   interference is not none
 }
 
 test "a file that can't be read takes a busy preview away, once it's no longer pending"
     with scenarios {
   with_machine(two_old_files, () => {
-    _ = start_watching()
+    _ = start_watching(quick_looks)
     on_machine(() => file_details.chmod("out/app", 0))
-    _ = make_noise(400ms)
+    keep_busy(400ms)
     expect read_file("preview") == "busy\npending app\npending log\n"
-    _ = make_noise(1s)
+    keep_busy(1s)
     expect read_file("preview") is none and read_file("diff") == ""
 
     on_machine(() => file_details.chmod("out/app", 0o644))
-    _ = make_noise(1s)
+    keep_busy(1s)
     expect read_file("preview") == "busy\npending log\n"
   })
 }
 
 test "looks don't put off the retry of a diff that couldn't be written" with scenarios {
   with_machine(two_old_files, () => {
-    _ = start_watching()
+    _ = start_watching(quick_looks)
     main_host().edit_disk(disk => { disk.free_bytes = 0 })
     remove_file("out/old")
     wait(1s)
     expect read_file("diff") is none
 
     main_host().edit_disk(disk => { disk.free_bytes = 1_000_000 })
-    _ = make_noise(6s)
+    keep_busy(6s)
     expect read_file("diff") == "removed {v1} old\n"
   })
 }
@@ -546,8 +524,8 @@ test "with a clock that's wrong, a file is still pending for one quiet interval"
     write_file("out/app", "v2\n")
     main_host().move_clock(-24h)
     _ = start_command("{with_preview} --every 200ms")
-    expect make_noise(450ms).all(seen => not (seen else "").contains("changed"))
-    _ = make_noise(500ms)
+    expect previews_while_busy(450ms).all(seen => not (seen else "").contains("changed"))
+    keep_busy(500ms)
     expect read_file("preview") == "busy\nchanged {v2} app\npending log\n"
   })
 }
