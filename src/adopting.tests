@@ -182,9 +182,9 @@ test "the diff follows a slow build among temporary files that come and go" with
 }
 
 // An edit, and what's done in the pause after it.
-type Turn { change: Edit, noise: Noise, is_signaled: Bool, pause: Pause }
+type Turn { change: Edit, noise: Noise, is_signaled: Bool, pause: Ticks }
 type Turns = List<Turn> where it.size <= 5
-type Pause = Int where 0 <= it <= 9  // in steps of 50 ms
+type Ticks = Int where 0 <= it <= 9  // of 50 ms each
 
 test "whatever a build does, a waiting adoption leaves the diff as it is without the signal" (
   patterns: Patterns,

@@ -7,6 +7,7 @@ import tasks
 import unix
 import server/scenarios { main_host, read_file, start_command, wait, write_file }
 import ./machine { Machine, line, on_machine, stop_watching, with_machine }
+import ./pauses { at_each_file_operation }
 
 const watch_command = "watch --tree build/out --manifest published --diff diff --quiet 100ms"
 
@@ -95,26 +96,19 @@ test "a folder that's closed for a moment as the watch starts hides none below i
   set_time_limit(120s)
   (closed, mode) = (each(Closed.pkg, Closed.lib), each(Mode.all))
   preview = each("", "--preview preview")
-  with_machine(nested_folders, () => {
-    var operation = 1
-    loop {
-      (watcher, interference) = sim.pause_at_file_operation(
-        operation,
-        1m,
-        () => {
-          started = start_command("{watch_command} {preview}")
-          wait(50ms)
-          started
-        },
-        _ => on_machine(() => file_details.chmod(closed.place(), mode.bits)),
-      )
+  with_machine(nested_folders, () => at_each_file_operation((edit pause) => {
+    watcher = pause.interrupt(
+      () => {
+        started = start_command("{watch_command} {preview}")
+        wait(50ms)
+        started
+      },
+      () => on_machine(() => file_details.chmod(closed.place(), mode.bits)),
+    )
 
-      on_machine(() => file_details.chmod(closed.place(), 0o755))
-      wait(1s)
-      expect_every_folder_followed("v{operation}")
-      stop_watching(watcher)
-      if interference is none { break }
-      operation += 1
-    }
-  })
+    on_machine(() => file_details.chmod(closed.place(), 0o755))
+    wait(1s)
+    expect_every_folder_followed("v{pause.operation}")
+    stop_watching(watcher)
+  }))
 }

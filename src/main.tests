@@ -13,8 +13,9 @@ import ./machine {
 }
 import ./model {
   Edit, Noise, Patterns, Place, Step, apply_diff, first_links, make_noise, make_unheard, overflow,
-  perform, plain_manifest,
+  perform, plain_manifest, reset_tree,
 }
+import ./pauses { at_each_file_operation }
 
 test "adopt publishes the tree, without its temporary files" with scenarios {
   with_machine(app_and_library, () => {
@@ -439,23 +440,31 @@ test "after lost events, the diff is that of a watcher that has just started" (
   })
 }
 
-test "a build that writes during the scan never has half of its work adopted" with scenarios {
-  with_machine(app_and_library, () => {
+// Calls `interfere` at each point of an adoption, on a new machine that `prepare` has set up.
+fn expect_no_half_adopted(prepare: fn(), interfere: concurrent fn()) {
+  at_each_file_operation((edit pause) => with_machine(app_and_library, () => {
+    prepare()
     before = read_file("published")
-    operation = each(1..=60)
-    (adoption, interference) = sim.pause_at_file_operation(
-      operation,
-      1m,
-      () => run_command("adopt {options}"),
-      _ => {
-        write_file("out/app", "v2")
-        write_file("out/lib/core.so", "core2")
-      },
-    )
-
-    if operation == 60 { expect interference is none }  // So no operation was left out.
-    expect adoption.exit_code == 0
+    expect pause.interrupt(() => run_command("adopt {options}"), interfere).exit_code == 0
     expect read_file("published") == before or read_file("published") == plain_manifest()
+  }))
+}
+
+test "a build that writes during the scan never has half of its work adopted" with scenarios {
+  expect_no_half_adopted(
+    () => {},
+    () => {
+      write_file("out/app", "v2")
+      write_file("out/lib/core.so", "core2")
+    },
+  )
+}
+
+// Gives `app` another name, which is the one that the simulated machine reports its writes under.
+fn link_app_from(first_name: Path) {
+  on_machine(() => {
+    io.rename("out/app", first_name)
+    file_details.make_hard_link(first_name, "out/app")
   })
 }
 
@@ -482,70 +491,37 @@ test "a change time in the future doesn't hold the diff back" with scenarios {
 }
 
 test "a file that's written with no event while it's read is never adopted in part" with scenarios {
-  with_machine(app_and_library, () => {
-    on_machine(() => {
-      io.rename("out/app", "outside")
-      file_details.make_hard_link("outside", "out/app")
-    })
-
-    before = read_file("published")
-    operation = each(1..=60)
-    (adoption, interference) = sim.pause_at_file_operation(
-      operation,
-      1m,
-      () => run_command("adopt {options}"),
-      _ => on_machine(() => io.open_to_write("outside").write_at(0, "V1, and more")),
-    )
-
-    if operation == 60 { expect interference is none }  // So no operation was left out.
-    expect adoption.exit_code == 0
-    expect read_file("published") == before or read_file("published") == plain_manifest()
-  })
+  expect_no_half_adopted(
+    () => link_app_from("outside"),
+    () => on_machine(() => io.open_to_write("outside").write_at(0, "V1, and more")),
+  )
 }
 
 test "a write through a temporary hard link during a scan isn't missed" with scenarios {
-  with_machine(app_and_library, () => {
-    on_machine(() => {
-      io.rename("out/app", "out/app.tmp")
-      file_details.make_hard_link("out/app.tmp", "out/app")
-    })
-
+  at_each_file_operation((edit pause) => with_machine(app_and_library, () => {
+    link_app_from("out/app.tmp")
     _ = start_watching()
     write_file("out/lib/core.so", "core2")
     wait(900ms)
-    operation = each(1..=60)
-    (_, interference) = sim.pause_at_file_operation(
-      operation,
-      1m,
+    pause.interrupt(
       () => wait(200ms),
-      _ => on_machine(() => io.open_to_write("out/app.tmp").write_at(0, "v2")),
+      () => on_machine(() => io.open_to_write("out/app.tmp").write_at(0, "v2")),
     )
 
-    if operation == 60 { expect interference is none }  // So no operation was left out.
     wait(3s)
     expect apply_diff() == plain_manifest()
-  })
+  }))
 }
 
 test "a folder that's renamed during the scan isn't left out when its event is late"
     with scenarios {
-  with_machine(app_and_library, () => {
-    before = read_file("published")
-    operation = each(1..=60)
-    (adoption, interference) = sim.pause_at_file_operation(
-      operation,
-      1m,
-      () => run_command("adopt {options}"),
-      // On Linux, the event may be queued behind thousands for temporary files.
-      _ => make_unheard([:rename(:lib, :a)], () => {
-        Disks.queue_change_later(50ms, :moved_here, "out/a")
-      }),
-    )
-
-    if operation == 60 { expect interference is none }  // So no operation was left out.
-    expect adoption.exit_code == 0
-    expect read_file("published") == before or read_file("published") == plain_manifest()
-  })
+  // On Linux, the event may be queued behind thousands for temporary files.
+  expect_no_half_adopted(
+    () => {},
+    () => {
+      make_unheard([:rename(:lib, :a)], () => Disks.queue_change_later(50ms, :moved_here, "out/a"))
+    },
+  )
 }
 
 // No event comes at all, so this holds however late one may be.
@@ -581,39 +557,24 @@ test "a link's way that changes during the scan doesn't spoil an adoption" with 
   )
 }
 
-// Makes the edits before each of the program's file operations in turn.
 fn adopt_with_edits_at_each_point(patterns: Patterns, changes: [Edit]) {
-  with_machine(app_and_library, () => {
-    var operation = 1
-    while adopt_while_editing(patterns, changes, operation) { operation += 1 }
-  })
-}
+  with_machine(app_and_library, () => at_each_file_operation((edit pause) => {
+    reset_tree(patterns)
+    wait(1s)
+    (before, published) = (plain_manifest(patterns), read_file("published"))
+    adoption = pause.interrupt(
+      () => run_command("adopt {patterns.arguments(500ms)}"),
+      () => make_unheard(changes, () => {}),
+    )
 
-// Returns false if the program ended before that operation.
-fn adopt_while_editing(patterns: Patterns, changes: [Edit], operation: Int) -> Bool {
-  make_unheard([:clean, :write(:app, :v1), :write(:in_a, :v1), :write(:a_in_lib, :v1)], () => {})
-  if patterns is :with_links {
-    make_unheard(first_links, () => {})
-  }
-
-  wait(1s)
-  (before, published) = (plain_manifest(patterns), read_file("published"))
-  (adoption, interference) = sim.pause_at_file_operation(
-    operation,
-    1m,
-    () => run_command("adopt {patterns.arguments(500ms)}"),
-    _ => make_unheard(changes, () => {}),
-  )
-
-  adopted = read_file("published")
-  if adoption.exit_code == 0 {
-    expect adopted == before or adopted == plain_manifest(patterns)
-  } else {
-    // The tree was missing for a while.
-    expect changes.has(:clean) and adopted == published
-  }
-
-  interference is not none
+    adopted = read_file("published")
+    if adoption.exit_code == 0 {
+      expect adopted == before or adopted == plain_manifest(patterns)
+    } else {
+      // The tree was missing for a while.
+      expect changes.has(:clean) and adopted == published
+    }
+  }))
 }
 
 type Noises = List<Noise> where it.size > 0
@@ -874,8 +835,8 @@ test "a link that takes the manifest's place during an adoption is left alone" w
     release = read_file("published") else panic("no manifest")
     write_file("release-1.0", release)
     write_file("out/app", "v2")
-    var replaced_at = List<Int>()
-    for operation in 1..=80 {
+    var times_replaced = 0
+    at_each_file_operation((edit pause) => {
       on_machine(() => {
         io.remove("published")
         io.save("published", release)
@@ -883,25 +844,22 @@ test "a link that takes the manifest's place during an adoption is left alone" w
         file_details.make_symlink("release-1.0", "link")
       })
 
-      (adoption, interference) = sim.pause_at_file_operation(
-        operation,
-        1m,
+      adoption = pause.interrupt(
         () => run_command("adopt {options}"),
-        _ => on_machine(() => io.rename("link", "published")),
+        () => on_machine(() => io.rename("link", "published")),
       )
 
       expect read_file("release-1.0") == release
-      if operation == 80 { expect interference is none }  // So no operation was left out.
       if adoption.exit_code != 0 {
         expect adoption.exit_code == 1 and adoption.stderr.contains("symbolic link")
         expect link_at("published") is not none
-      } else if interference is not none and link_at("published") is none {
-        replaced_at.push(operation)
+      } else if pause.was_reached and link_at("published") is none {
+        times_replaced += 1
       }
-    }
+    })
 
     // No rename can spare a link, so that leaves the last sync and the rename itself.
-    expect replaced_at.size <= 2
+    expect times_replaced <= 2
   })
 }
 
@@ -927,42 +885,33 @@ test "a stopped watcher leaves no diff, and drops an adoption that's waiting" wi
   })
 }
 
+// The watcher goes through its start, a change and an adoption.
 test "whenever a watcher is stopped, it leaves a whole manifest and nothing else" (
   stop: Stop,
   change: Edit,
 ) with scenarios {
   set_time_limit(120s)
-  with_machine(app_and_library, () => {
-    var operation = 1
-    while stop_before(operation, stop, change) { operation += 1 }
-  })
-}
+  with_machine(app_and_library, () => at_each_file_operation((edit pause) => {
+    before = line("old", "")
+    write_file("published", before)
+    make_unheard([:clean, :write(:app, :v1), :write(:in_a, :v1)], () => {})
+    names = names_beside_tree()
+    watcher = start_command("watch {options} --diff diff --quiet 100ms")
+    pause.interrupt(
+      () => {
+        wait(200ms)
+        make_unheard([change], () => {})
+        watcher.signal(:usr1)
+        wait(600ms)
+      },
+      () => watcher.signal(stop.signal),
+    )
 
-// Takes a watcher through its start, a change and an adoption, and stops it before one of its file
-// operations. Returns false if it had got through all of that.
-fn stop_before(operation: Int, stop: Stop, change: Edit) -> Bool {
-  before = line("old", "")
-  write_file("published", before)
-  make_unheard([:clean, :write(:app, :v1), :write(:in_a, :v1)], () => {})
-  names = names_beside_tree()
-  watcher = start_command("watch {options} --diff diff --quiet 100ms")
-  (_, interference) = sim.pause_at_file_operation(
-    operation,
-    1m,
-    () => {
-      wait(200ms)
-      make_unheard([change], () => {})
-      watcher.signal(:usr1)
-      wait(600ms)
-    },
-    _ => watcher.signal(stop.signal),
-  )
-
-  if interference is none { watcher.signal(stop.signal) }
-  expect watcher.wait_for_exit(2s) == stop.exit_code
-  expect read_file("published") == before or read_file("published") == plain_manifest()
-  expect names_beside_tree() == names
-  interference is not none
+    if not pause.was_reached { watcher.signal(stop.signal) }
+    expect watcher.wait_for_exit(2s) == stop.exit_code
+    expect read_file("published") == before or read_file("published") == plain_manifest()
+    expect names_beside_tree() == names
+  }))
 }
 
 fn names_beside_tree() -> List<Text> {

@@ -149,6 +149,14 @@ pub fn make_unheard(changes: [Edit], report: fn()) {
   })
 }
 
+// Replaces the tree with one that most edits make a difference to, with no events.
+pub fn reset_tree(patterns: Patterns) {
+  make_unheard([:clean, :write(:app, :v1), :write(:in_a, :v1), :write(:a_in_lib, :v1)], () => {})
+  if patterns is :with_links {
+    make_unheard(first_links, () => {})
+  }
+}
+
 fn has_several_names(place: Place) -> Bool {
   main_host().run_function(() => {
     found = file_details.metadata(in_tree(place), false) catch e {

@@ -6,6 +6,7 @@ import ./machine {
   Machine, expect_polled_files, expect_refused, on_machine, options, start_watching, stat, v1, v2,
   with_machine,
 }
+import ./pauses { at_each_file_operation }
 
 const adopted = "{v1} app\n"
 const with_preview = "{options} --preview preview"
@@ -53,28 +54,7 @@ test "a link that's at either path from the start is refused as one" with scenar
   })
 }
 
-// Takes a watcher through its start, a change and a stop, and calls `meddle` before one of its file
-// operations. Returns false if it had got through all of that.
-fn meddle_before(operation: Int, meddle: concurrent fn()) -> Bool {
-  for kind in Kind.all { on_machine(() => io.remove(kind.path())) }
-  write_file("out/app", "v1\n")
-  (_, interference) = sim.pause_at_file_operation(
-    operation,
-    1m,
-    () => {
-      watcher = start_command("{watch_command} --quiet 100ms")
-      wait(200ms)
-      write_file("out/app", "v2\n")
-      wait(400ms)
-      watcher.signal(:term)
-      expect watcher.wait_for_exit(2s) is not none
-    },
-    _ => meddle(),
-  )
-
-  interference is not none
-}
-
+// The watcher goes through its start, a change and a stop.
 test "whenever a link comes, no file is changed, made or removed through it" with scenarios {
   set_time_limit(120s)
   with_machine(app_and_archive, () => {
@@ -83,11 +63,23 @@ test "whenever a link comes, no file is changed, made or removed through it" wit
     target: Path = each("archive/r1.txt", "archive/empty", "archive/nothing", "archive")
     path = each(Kind.all).path()
     before = (stat("archive"), stat(target))
-    var operation = 1
-    while meddle_before(operation, () => put_link(target, path)) {
+    at_each_file_operation((edit pause) => {
+      for kind in Kind.all { on_machine(() => io.remove(kind.path())) }
+      write_file("out/app", "v1\n")
+      pause.interrupt(
+        () => {
+          watcher = start_command("{watch_command} --quiet 100ms")
+          wait(200ms)
+          write_file("out/app", "v2\n")
+          wait(400ms)
+          watcher.signal(:term)
+          expect watcher.wait_for_exit(2s) is not none
+        },
+        () => put_link(target, path),
+      )
+
       expect (stat("archive"), stat(target)) == before
-      operation += 1
-    }
+    })
   })
 }
 
@@ -149,22 +141,18 @@ test "whatever is done to either file, however soon after a save, it's put back"
   with_machine(app_and_archive, () => {
     watcher = start_watching(with_preview)
     (meddling, path) = (each(Meddling.all), each(Kind.all).path())
-    var operation = 1
-    loop {
+    at_each_file_operation((edit pause) => {
       write_file("out/app", "v2\n")
       wait(450ms)
-      (_, interference) =
-        sim.pause_at_file_operation(operation, 1m, () => wait(500ms), _ => meddling.spoil(path))
+      pause.interrupt(() => wait(500ms), () => meddling.spoil(path))
 
       // Only on the coarsest disk could a tick last until the latest of these operations.
       wait(if meddling is :overwrite_in_same_tick { 2s } else { 500ms })
       expect_polled_files("changed {v2} app\n")
-      if interference is none { break }
 
       write_file("out/app", "v1\n")
       wait(1s)
-      operation += 1
-    }
+    })
 
     expect watcher.stderr().contains("something else has changed")
   })

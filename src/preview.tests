@@ -11,8 +11,9 @@ import ./machine {
 }
 import ./model {
   Edit, Patterns, Step, apply, apply_diff, first_links, make_unheard, overflow, path_in, perform,
-  plain_manifest,
+  plain_manifest, reset_tree,
 }
+import ./pauses { at_each_file_operation }
 
 const adopted = "{v1} app\n{v1} old\n"
 
@@ -446,47 +447,30 @@ test "a link's way that changes during a look holds back no other" with scenario
   )
 }
 
-// Makes the edits, with no events, before each file operation of a watcher's first look in turn.
+// Makes the edits, with no events, at each point of a watcher's first look.
 fn edit_during_each_look(patterns: Patterns, changes: [Edit]) {
-  with_machine(two_old_files, () => {
-    var operation = 1
-    while edit_before(operation, patterns, changes.filter(change => change != :clean)) {
-      operation += 1
+  within_tree = changes.filter(change => change != :clean)
+  with_machine(two_old_files, () => at_each_file_operation((edit pause) => {
+    reset_tree(patterns)
+    write_file("out/zip", "finished")
+    wait(2m)
+    before = plain_manifest(patterns)
+    write_file("out/log", "line")
+    watcher = start_command("{with_preview} --quiet 1m --every 1m {patterns.options}")
+    pause.interrupt(() => wait(200ms), () => make_unheard(within_tree, () => {}))
+
+    wait(200ms)
+    text = read_file("preview") else panic("no preview")
+    expect text.contains("pending log\n") and text.ends_with("added {line("zip", "finished")}")
+
+    // A folder's move may give a file that was already there another path.
+    for verdict in text.lines()[1..].filter(verdict => not verdict.starts_with("pending ")) {
+      expect verdict.split(' ').list() is ["added" | "changed", digest, ..]
+        and before.contains(digest)
     }
-  })
-}
 
-// Returns false if the watcher had got through its first look.
-fn edit_before(operation: Int, patterns: Patterns, changes: [Edit]) -> Bool {
-  make_unheard([:clean, :write(:app, :v1), :write(:in_a, :v1), :write(:a_in_lib, :v1)], () => {})
-  if patterns is :with_links {
-    make_unheard(first_links, () => {})
-  }
-
-  write_file("out/zip", "finished")
-  wait(2m)
-  before = plain_manifest(patterns)
-  write_file("out/log", "line")
-  watcher = start_command("{with_preview} --quiet 1m --every 1m {patterns.options}")
-  (_, interference) = sim.pause_at_file_operation(
-    operation,
-    1m,
-    () => wait(200ms),
-    _ => make_unheard(changes, () => {}),
-  )
-
-  wait(200ms)
-  text = read_file("preview") else panic("no preview")
-  expect text.contains("pending log\n") and text.ends_with("added {line("zip", "finished")}")
-
-  // A folder's move may give a file that was already there another path.
-  for verdict in text.lines()[1..].filter(verdict => not verdict.starts_with("pending ")) {
-    expect verdict.split(' ').list() is ["added" | "changed", digest, ..]
-      and before.contains(digest)
-  }
-
-  stop_watching(watcher)
-  interference is not none
+    stop_watching(watcher)
+  }))
 }
 
 test "a file that can't be read takes a busy preview away, once it's no longer pending"
