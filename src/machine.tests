@@ -12,6 +12,9 @@ pub const options = "--tree out --manifest published --temp *.tmp"
 pub const v1 = "2d27fbdf4e8ca207afbfa388ca9172fbcc6c70e534af2476b3b704f87debadcf 3"
 pub const v2 = "81db67b6a5702b9b68f0016f061c409bf3fb16d062fc854d1b424bb4e9c28c56 3"
 
+// The diff once `app` has been rewritten as "v2\n".
+pub const app_changed = "changed {v2} app\n"
+
 // A manifest's line for a file with this content.
 pub fn line(path: Str, content: Str) -> Text {
   "{codec.hex(sha256.sha256(content))} {content.size} {path}\n"

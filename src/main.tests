@@ -8,14 +8,15 @@ import server/scenarios {
   remove_file, run_command, start_command, wait, write_file,
 }
 import ./machine {
-  app_and_library, expect_refused, line, on_machine, options, settle, start_watching, stat,
-  with_machine,
+  app_and_library, app_changed, expect_refused, line, on_machine, options, settle, start_watching,
+  stat, with_machine,
 }
 import ./model {
   Edit, Noise, Patterns, Place, Step, apply_diff, first_links, make_noise, make_unheard, overflow,
   perform, plain_manifest, reset_tree,
 }
 import ./pauses { at_each_file_operation }
+import ./builds { follow_build }
 
 test "adopt publishes the tree, without its temporary files" with scenarios {
   with_machine(app_and_library, () => {
@@ -335,139 +336,6 @@ test "a tree that's missing or unreadable isn't adopted, then or later" with sce
   })
 }
 
-// Runs the steps under a watcher, and compares its diff with the model at each check and at the
-// end.
-fn follow_build(watcher: HostProcess, patterns: Patterns, steps: [Step]) {
-  for step in steps + [:check] {
-    match step {
-      :build(change) => perform(watcher, change)
-      :overflow(changes) => overflow(watcher, changes)
-      :pause => wait(600ms)
-      :adopt => watcher.signal(:usr1)
-      :check => {
-        // A write through a temporary link can take a second interval to be sure of.
-        wait(3s)
-        expect apply_diff() == plain_manifest(patterns)
-      }
-    }
-  }
-}
-
-test "whatever a build does, the diff leads from the manifest to the tree" (
-  patterns: Patterns,
-  steps: List<Step>,
-) with scenarios {
-  with_machine(
-    app_and_library,
-    () => follow_build(start_watching(patterns.arguments()), patterns, steps),
-  )
-}
-
-// Any burst lists the whole tree, so in a longer one an edit that was missed would be found anyway.
-test "each edit reaches the diff by itself" (patterns: Patterns, changes: List<Edit>)
-    with scenarios {
-  with_machine(app_and_library, () => {
-    watcher = start_watching(patterns.arguments())
-    for change in changes { follow_build(watcher, patterns, [:build(change)]) }
-  })
-}
-
-test "whatever a build does to symbolic links and their ways, the diff follows" (
-  steps: List<Step>,
-  is_each_checked: Bool,
-) with scenarios {
-  set_time_limit(120s)
-  with_machine(app_and_library, () => {
-    watcher = start_watching(Patterns.with_links.arguments())
-    follow_build(watcher, :with_links, first_links.map(change => Step.build(change)))
-    if is_each_checked {
-      for step in steps { follow_build(watcher, :with_links, [step]) }
-    } else {
-      follow_build(watcher, :with_links, steps)
-    }
-  })
-}
-
-test "a write through any hard link reaches the diff" with scenarios {
-  with_machine(app_and_library, () => {
-    link = each(Place.all)
-    patterns = each(Patterns.all)
-    follow_build(start_watching(patterns.arguments()), patterns, [
-      :build(:write(:in_a, :v1)),
-      :build(:write(:in_temp, :v1)),
-      :build(:remove(link)),
-      :build(:link(:app, link)),
-      :check,
-      :build(:write(link, :v2)),
-    ])
-  })
-}
-
-test "a folder that arrives while events are lost is followed from then on" with scenarios {
-  with_machine(app_and_library, () => {
-    place = each(Place.all)
-    patterns = each(Patterns.all)
-    follow_build(start_watching(patterns.arguments()), patterns, [
-      :overflow([:write(:in_a, :v1), :rename(:lib, :temp), :write(:a_in_lib, :v1)]),
-      :check,
-      :build(:write(place, :v2)),
-    ])
-  })
-}
-
-test "after lost events, the diff is that of a watcher that has just started" (
-  patterns: Patterns,
-  seen: List<Edit>,
-  lost: List<Edit>,
-) with scenarios {
-  with_machine(app_and_library, () => {
-    watcher = start_watching(patterns.arguments())
-    follow_build(watcher, patterns, seen.map(change => Step.build(change)))
-
-    // Every file gets other bytes with the same stamp, so nothing that's remembered is right.
-    main_host().edit_disk(disk => {
-      for path in disk.files.keys().filter(path => path.starts_with("out/")) {
-        disk.files[path] = disk.files[path].upper_ascii()
-      }
-    })
-
-    overflow(watcher, lost)
-    on_machine(() => io.make_folders("out"))
-    _ = start_command("watch {patterns.arguments()} --diff fresh")
-    settle()
-    expect read_file("diff") == read_file("fresh")
-    expect apply_diff() == plain_manifest(patterns)
-  })
-}
-
-// Calls `interfere` at each point of an adoption, on a new machine that `prepare` has set up.
-fn expect_no_half_adopted(prepare: fn(), interfere: concurrent fn()) {
-  at_each_file_operation((edit pause) => with_machine(app_and_library, () => {
-    prepare()
-    before = read_file("published")
-    expect pause.interrupt(() => run_command("adopt {options}"), interfere).exit_code == 0
-    expect read_file("published") == before or read_file("published") == plain_manifest()
-  }))
-}
-
-test "a build that writes during the scan never has half of its work adopted" with scenarios {
-  expect_no_half_adopted(
-    () => {},
-    () => {
-      write_file("out/app", "v2")
-      write_file("out/lib/core.so", "core2")
-    },
-  )
-}
-
-// Gives `app` another name, which is the one that the simulated machine reports its writes under.
-fn link_app_from(first_name: Path) {
-  on_machine(() => {
-    io.rename("out/app", first_name)
-    file_details.make_hard_link(first_name, "out/app")
-  })
-}
-
 test "a new view isn't compared with a manifest that has been replaced" with scenarios {
   with_machine(app_and_library, () => {
     watcher = start_watching()
@@ -487,133 +355,6 @@ test "a change time in the future doesn't hold the diff back" with scenarios {
     write_file("out/app", "v2")
     main_host().move_clock(-24h)
     _ = start_watching(first_diff: "changed {line("app", "v2")}")
-  })
-}
-
-test "a file that's written with no event while it's read is never adopted in part" with scenarios {
-  expect_no_half_adopted(
-    () => link_app_from("outside"),
-    () => on_machine(() => io.open_to_write("outside").write_at(0, "V1, and more")),
-  )
-}
-
-test "a write through a temporary hard link during a scan isn't missed" with scenarios {
-  at_each_file_operation((edit pause) => with_machine(app_and_library, () => {
-    link_app_from("out/app.tmp")
-    _ = start_watching()
-    write_file("out/lib/core.so", "core2")
-    wait(900ms)
-    pause.interrupt(
-      () => wait(200ms),
-      () => on_machine(() => io.open_to_write("out/app.tmp").write_at(0, "v2")),
-    )
-
-    wait(3s)
-    expect apply_diff() == plain_manifest()
-  }))
-}
-
-test "a folder that's renamed during the scan isn't left out when its event is late"
-    with scenarios {
-  // On Linux, the event may be queued behind thousands for temporary files.
-  expect_no_half_adopted(
-    () => {},
-    () => {
-      make_unheard([:rename(:lib, :a)], () => Disks.queue_change_later(50ms, :moved_here, "out/a"))
-    },
-  )
-}
-
-// No event comes at all, so this holds however late one may be.
-test "whatever a build does during the scan, what's adopted is a state that the tree was in" (
-  patterns: Patterns,
-  changes: List<Edit>,
-) with scenarios {
-  set_time_limit(120s)
-  adopt_with_edits_at_each_point(patterns, changes)
-}
-
-test "files that are removed, or a folder that's replaced, during the scan don't spoil an adoption"
-    with scenarios {
-  adopt_with_edits_at_each_point(
-    :nothing,
-    each(
-      [Edit.remove(:app), Edit.remove(:in_a)],
-      [Edit.remove(:lib), Edit.write(:a_in_lib, :longer)],
-    ),
-  )
-}
-
-test "a link's way that changes during the scan doesn't spoil an adoption" with scenarios {
-  adopt_with_edits_at_each_point(
-    :with_links,
-    each(
-      [Edit.remove(:in_temp)],
-      [Edit.write(:in_temp, :longer)],
-      [Edit.point(:in_temp, :absolute)],
-      [Edit.point(:a_in_lib, :above)],
-      [Edit.remove(:temp), Edit.rename(:a, :temp)],
-    ),
-  )
-}
-
-fn adopt_with_edits_at_each_point(patterns: Patterns, changes: [Edit]) {
-  with_machine(app_and_library, () => at_each_file_operation((edit pause) => {
-    reset_tree(patterns)
-    wait(1s)
-    (before, published) = (plain_manifest(patterns), read_file("published"))
-    adoption = pause.interrupt(
-      () => run_command("adopt {patterns.arguments(500ms)}"),
-      () => make_unheard(changes, () => {}),
-    )
-
-    adopted = read_file("published")
-    if adoption.exit_code == 0 {
-      expect adopted == before or adopted == plain_manifest(patterns)
-    } else {
-      // The tree was missing for a while.
-      expect changes.has(:clean) and adopted == published
-    }
-  }))
-}
-
-type Noises = List<Noise> where it.size > 0
-
-test "however long a build works on temporary names, an edit reaches the diff" (
-  noises: Noises,
-  is_heard: Bool,
-) with scenarios {
-  with_machine(app_and_library, () => {
-    write_file("out/a/x", "v1")
-    watcher = start_watching(first_diff: "added {line("a/x", "v1")}")
-    change = Edit.rename(:lib, :beside_a)
-    if is_heard { perform(watcher, change) } else { overflow(watcher, [change]) }
-    for turn in 0..10 {
-      make_noise(watcher, noises[turn % noises.size])
-      wait(350ms)
-    }
-
-    expect apply_diff() == plain_manifest()
-  })
-}
-
-test "edits whose events are lost still hold the diff back" with scenarios {
-  with_machine(app_and_library, () => {
-    watcher = start_watching()
-    edits = each(
-      [Edit.write(:app, :v2), Edit.write(:app, :longer), Edit.remove(:app)],
-      [Edit.rename(:lib, :a), Edit.rename(:a, :beside_a), Edit.rename(:beside_a, :temp)],
-    )
-
-    gap = each(300ms, 700ms, 950ms)
-    for change in edits {
-      overflow(watcher, [change])
-      wait(gap)
-      expect read_file("diff") == ""
-    }
-
-    wait(3s)
-    expect apply_diff() == plain_manifest()
   })
 }
 
@@ -722,10 +463,6 @@ fn obstruct(folder: Path, name: Path, obstacle: Obstacle) {
     :dangling_link => file_details.make_symlink("nowhere", folder)
   }
 }
-
-// The diff once `app` has been rewritten as "v2\n".
-const app_changed =
-  "changed 81db67b6a5702b9b68f0016f061c409bf3fb16d062fc854d1b424bb4e9c28c56 3 app\n"
 
 // Starts `watch`, which has to refuse what's at `diff` and leave it as it was.
 fn expect_not_a_diff(arguments: Str, diff: Str) {
