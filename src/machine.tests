@@ -121,3 +121,8 @@ pub fn point(path: Str, target: Str) {
     expect FileControl.any_link_in(target, folder.handle, name) == :done
   })
 }
+
+pub fn names_beside_tree() -> List<Text> {
+  names = main_host().run_function(() => io.list_names(".") catch e { panic("{e}") })
+  names.filter(name => name != "out")
+}

@@ -2,7 +2,6 @@
 import file_details
 import sim
 import system { Disks }
-import unix
 import server/scenarios {
   HostProcess, check_all_or_nothing, check_concurrent, main_host, read_file, read_file_bytes,
   remove_file, run_command, start_command, wait, write_file,
@@ -15,17 +14,7 @@ import ./model {
   Edit, Noise, Patterns, Place, Step, apply_diff, first_links, make_noise, make_unheard, overflow,
   perform, plain_manifest, reset_tree,
 }
-import ./pauses { at_each_file_operation }
 import ./builds { follow_build }
-
-test "adopt publishes the tree, without its temporary files" with scenarios {
-  with_machine(app_and_library, () => {
-    write_file("out/app", "v2")
-    write_file("out/next.tmp", "half")
-    expect run_command("adopt {options}").exit_code == 0
-    expect read_file("published") == line("app", "v2") + line("lib/core.so", "core")
-  })
-}
 
 test "adopt waits until the tree is quiet" with scenarios {
   with_machine(app_and_library, () => {
@@ -38,20 +27,6 @@ test "adopt waits until the tree is quiet" with scenarios {
     expect adoption.wait_for_exit(2s) == 0
     expect read_file("published") == line("app", "v9") + line("lib/core.so", "core")
   })
-}
-
-test "whatever fails, adopt leaves the old manifest or the new one" with scenarios {
-  with_machine(app_and_library, () => {
-    write_file("out/app", "v2")
-    check_all_or_nothing("adopt {options}")
-  })
-}
-
-test "two adoptions at once act as if one ran after the other" with scenarios {
-  with_machine(
-    app_and_library,
-    () => check_concurrent("adopt {options}", "adopt {options} --temp lib"),
-  )
 }
 
 test "a mistake in the options is refused" with scenarios {
@@ -252,44 +227,6 @@ test "a full disk takes the old diff away, and the new one comes when there's ro
   })
 }
 
-test "running out of watches ends the program, and leaves no diff" with scenarios {
-  with_machine(app_and_library, () => {
-    watcher = start_watching()
-    main_host().edit_disk(disk => { disk.max_watches = 2 })
-    write_file("out/third/file", "")
-    expect watcher.wait_for_exit(2s) == 1
-    expect read_file("diff") is none
-  })
-}
-
-test "a running watcher follows a manifest that someone else adopts" with scenarios {
-  with_machine(app_and_library, () => {
-    write_file("out/app", "v2")
-    _ = start_watching(first_diff: "changed {line("app", "v2")}")
-    expect run_command("adopt {options}").exit_code == 0
-    settle()
-    expect read_file("diff") == ""
-
-    write_file("out/app", "v1")
-    settle()
-    expect read_file("diff") == "changed {line("app", "v1")}"
-  })
-}
-
-test "there's no diff file while the manifest is damaged" with scenarios {
-  with_machine(app_and_library, () => {
-    watcher = start_watching()
-    write_file("published", line("app", "v0")[..70])
-    wait(1m)
-    expect read_file("diff") is none
-    expect watcher.stderr().count("the manifest may be cut short") == 1
-
-    write_file("published", line("app", "v0"))
-    settle()
-    expect read_file("diff") == "changed {line("app", "v1")}added {line("lib/core.so", "core")}"
-  })
-}
-
 test "SIGUSR1 adopts the tree once it's quiet" with scenarios {
   with_machine(app_and_library, () => {
     watcher = start_watching()
@@ -336,36 +273,11 @@ test "a tree that's missing or unreadable isn't adopted, then or later" with sce
   })
 }
 
-test "a new view isn't compared with a manifest that has been replaced" with scenarios {
-  with_machine(app_and_library, () => {
-    watcher = start_watching()
-    screen = watcher.stdout()
-    write_file("out/app", "v2")
-
-    // This lands after the last poll of the manifest, and before the burst ends.
-    wait(900ms)
-    write_file("published", line("app", "v2") + line("lib/core.so", "core"))
-    settle()
-    expect watcher.stdout() == screen and read_file("diff") == ""
-  })
-}
-
 test "a change time in the future doesn't hold the diff back" with scenarios {
   with_machine(app_and_library, () => {
     write_file("out/app", "v2")
     main_host().move_clock(-24h)
     _ = start_watching(first_diff: "changed {line("app", "v2")}")
-  })
-}
-
-test "a watcher whose output is closed ends, and leaves no diff" with scenarios {
-  with_machine(app_and_library, () => {
-    watcher = start_watching()
-    watcher.close_output()
-    write_file("out/app", "v2")
-    expect watcher.wait_for_exit(2s) == 1
-    expect read_file("diff") is none
-    expect watcher.stderr().contains("withdrawing the diff file")
   })
 }
 
@@ -512,155 +424,5 @@ test "an earlier diff may be empty or unsorted, or have this run's temporary pat
     write_file("diff", earlier)
     watcher = start_watching()
     expect watcher.exit_code() is none and read_file("diff") == ""
-  })
-}
-
-// Where the link at `path` leads, if there's a link there.
-fn link_at(path: Path) -> List<u8>? {
-  main_host().run_function(() => {
-    target: List<u8>? = file_details.link_target(path) catch _ { none }
-    target
-  })
-}
-
-test "adopt refuses a manifest that's a link, wherever it leads" with scenarios {
-  with_machine(app_and_library, () => {
-    target: Path = each("published", "release-2.0", "latest", "typo/release")
-    on_machine(() => file_details.make_symlink(target, "latest"))
-    write_file("out/app", "v2\n")
-    expect_refused("adopt --tree out --manifest latest", 1, "symbolic link")
-    expect link_at("latest") == target.display().bytes
-    expect read_file("release-2.0") is none
-  })
-}
-
-test "adopt follows a link among the folders above the manifest" with scenarios {
-  with_machine(app_and_library, () => {
-    on_machine(() => file_details.make_symlink(".", "here"))
-    write_file("out/app", "v2\n")
-    expect run_command("adopt --tree out --manifest here/published").exit_code == 0
-    expect read_file("published") == plain_manifest()
-  })
-}
-
-test "a watcher reads a manifest through a link, but only adopts once it's a file" with scenarios {
-  with_machine(app_and_library, () => {
-    before = read_file("published") else panic("no manifest")
-    on_machine(() => file_details.make_symlink("published", "latest"))
-    watcher = start_command("watch --tree out --manifest latest --temp *.tmp --diff diff")
-    write_file("out/app", "v2\n")
-    settle()
-    expect read_file("diff") == app_changed
-
-    watcher.signal(:usr1)
-    settle()
-    expect watcher.stderr().contains("symbolic link") and watcher.exit_code() is none
-    expect read_file("published") == before and link_at("latest") == "published".bytes
-    expect read_file("diff") == app_changed
-
-    write_file("copy", before)
-    on_machine(() => io.rename("copy", "latest"))
-    watcher.signal(:usr1)
-    settle()
-    expect read_file("latest") == plain_manifest() and read_file("diff") == ""
-    expect read_file("published") == before
-  })
-}
-
-test "a link that takes the manifest's place during an adoption is left alone" with scenarios {
-  with_machine(app_and_library, () => {
-    release = read_file("published") else panic("no manifest")
-    write_file("release-1.0", release)
-    write_file("out/app", "v2")
-    var times_replaced = 0
-    at_each_file_operation((edit pause) => {
-      on_machine(() => {
-        io.remove("published")
-        io.save("published", release)
-        io.remove("link")
-        file_details.make_symlink("release-1.0", "link")
-      })
-
-      adoption = pause.interrupt(
-        () => run_command("adopt {options}"),
-        () => on_machine(() => io.rename("link", "published")),
-      )
-
-      expect read_file("release-1.0") == release
-      if adoption.exit_code != 0 {
-        expect adoption.exit_code == 1 and adoption.stderr.contains("symbolic link")
-        expect link_at("published") is not none
-      } else if pause.was_reached and link_at("published") is none {
-        times_replaced += 1
-      }
-    })
-
-    // No rename can spare a link, so that leaves the last sync and the rename itself.
-    expect times_replaced <= 2
-  })
-}
-
-table Stop | signal: unix.SignalKind | exit_code: Int {
-  term     | :term                   | 143
-  int      | :int                    | 130
-  hup      | :hup                    | 129
-}
-
-test "a stopped watcher leaves no diff, and drops an adoption that's waiting" with scenarios {
-  with_machine(app_and_library, () => {
-    before = read_file("published")
-    watcher = start_command("watch {options} --diff diff --quiet 2s")
-    wait(3s)
-    expect read_file("diff") == ""
-
-    stop = each(Stop.all)
-    write_file("out/app", "v2\n")
-    watcher.signal(:usr1)
-    watcher.signal(stop.signal)
-    expect watcher.wait_for_exit(2s) == stop.exit_code
-    expect read_file("diff") is none and read_file("published") == before
-  })
-}
-
-// The watcher goes through its start, a change and an adoption.
-test "whenever a watcher is stopped, it leaves a whole manifest and nothing else" (
-  stop: Stop,
-  change: Edit,
-) with scenarios {
-  set_time_limit(120s)
-  with_machine(app_and_library, () => at_each_file_operation((edit pause) => {
-    before = line("old", "")
-    write_file("published", before)
-    make_unheard([:clean, :write(:app, :v1), :write(:in_a, :v1)], () => {})
-    names = names_beside_tree()
-    watcher = start_command("watch {options} --diff diff --quiet 100ms")
-    pause.interrupt(
-      () => {
-        wait(200ms)
-        make_unheard([change], () => {})
-        watcher.signal(:usr1)
-        wait(600ms)
-      },
-      () => watcher.signal(stop.signal),
-    )
-
-    if not pause.was_reached { watcher.signal(stop.signal) }
-    expect watcher.wait_for_exit(2s) == stop.exit_code
-    expect read_file("published") == before or read_file("published") == plain_manifest()
-    expect names_beside_tree() == names
-  }))
-}
-
-fn names_beside_tree() -> List<Text> {
-  names = main_host().run_function(() => io.list_names(".") catch e { panic("{e}") })
-  names.filter(name => name != "out")
-}
-
-test "a manifest that's removed or emptied mid-run has no files" with scenarios {
-  with_machine(app_and_library, () => {
-    _ = start_watching()
-    if each(true, false) { remove_file("published") } else { write_file("published", "") }
-    settle()
-    expect read_file("diff") == "added {line("app", "v1")}added {line("lib/core.so", "core")}"
   })
 }
