@@ -4,8 +4,69 @@ import io
 import server/scenarios {
   HostProcess, main_host, read_file, remove_file, start_command, wait, write_file,
 }
-import ./machine { Machine, line, on_machine, options, start_watching, v1, with_machine }
+import ./machine {
+  Machine, app_and_library, line, on_machine, options, settle, start_watching, v1, v2, with_machine,
+}
 import ./model { Edit, Noise, Patterns, apply_diff, make_noise, overflow, perform, plain_manifest }
+
+test "adopt waits until the tree is quiet" with scenarios {
+  with_machine(app_and_library, () => {
+    adoption = start_command("adopt {options} --quiet 1s")
+    for version in 2..=9 {
+      wait(900ms)
+      write_file("out/app", "v{version}")
+    }
+
+    expect adoption.wait_for_exit(2s) == 0
+    expect read_file("published") == line("app", "v9") + line("lib/core.so", "core")
+  })
+}
+
+test "SIGUSR1 adopts the tree once it's quiet" with scenarios {
+  with_machine(app_and_library, () => {
+    watcher = start_watching()
+    before = read_file("published")
+    write_file("out/next.tmp", "half")
+    watcher.signal(:usr1)
+    for version in 2..=9 {
+      write_file("out/app", "v{version}")
+      wait(900ms)
+      expect read_file("published") == before
+    }
+
+    settle()
+    adopted = line("app", "v9") + line("lib/core.so", "core")
+    expect read_file("published") == adopted and read_file("diff") == ""
+    expect watcher.stderr().contains("adopted the tree as the manifest files=2")
+
+    write_file("out/app", "v10")
+    settle()
+    expect read_file("published") == adopted and read_file("diff") == "changed {line("app", "v10")}"
+  })
+}
+
+test "a tree that's missing or unreadable isn't adopted, then or later" with scenarios {
+  with_machine(app_and_library, () => {
+    watcher = start_watching()
+    before = read_file("published")
+    is_missing = each(true, false)
+    on_machine(() => if is_missing {
+      io.remove_tree("out")
+    } else {
+      file_details.chmod("out/app", 0)
+    })
+
+    watcher.signal(:usr1)
+    settle()
+    expect watcher.stderr().contains("couldn't adopt the tree")
+
+    on_machine(() => io.remove_tree("out"))
+    write_file("out/app", "v1")
+    settle()
+    expect read_file("published") == before
+    expect read_file("diff") == "removed {line("lib/core.so", "core")}"
+  })
+}
 
 // It takes over two seconds to read this many files.
 const image_count = 600

@@ -1,4 +1,4 @@
-// These tests run the real main while folders can't be entered or read for a time.
+// These tests close folders for a time, and check that all below them is watched afterward.
 import file_details
 import io
 import sim

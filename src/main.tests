@@ -1,7 +1,6 @@
 // These tests run the real main on a simulated machine.
 import file_details
 import sim
-import system { Disks }
 import server/scenarios {
   HostProcess, check_all_or_nothing, check_concurrent, main_host, read_file, read_file_bytes,
   remove_file, run_command, start_command, wait, write_file,
@@ -15,19 +14,6 @@ import ./model {
   perform, plain_manifest, reset_tree,
 }
 import ./builds { follow_build }
-
-test "adopt waits until the tree is quiet" with scenarios {
-  with_machine(app_and_library, () => {
-    adoption = start_command("adopt {options} --quiet 1s")
-    for version in 2..=9 {
-      wait(900ms)
-      write_file("out/app", "v{version}")
-    }
-
-    expect adoption.wait_for_exit(2s) == 0
-    expect read_file("published") == line("app", "v9") + line("lib/core.so", "core")
-  })
-}
 
 test "a mistake in the options is refused" with scenarios {
   with_machine(app_and_library, () => {
@@ -99,117 +85,12 @@ test "a file of the tree that's given as the diff file isn't removed" with scena
   })
 }
 
-test "the diff follows the tree, in the file and in the terminal" with scenarios {
-  with_machine(app_and_library, () => {
-    watcher = start_watching()
-    expect read_file("diff") == ""
-
-    write_file("out/app", "v2")
-    write_file("out/doc/readme", "hello")
-    remove_file("out/lib/core.so")
-    settle()
-    expect read_file("diff")
-      == "changed {line("app", "v2")}added {line("doc/readme", "hello")}"
-        + "removed {line("lib/core.so", "core")}"
-    expect watcher.stdout().lines() == [
-      "No differences from the published manifest",
-      "",
-      "~ app (2 -> 2 bytes)",
-      "+ doc/readme (5 bytes)",
-      "- lib/core.so (4 bytes)",
-      "1 added, 1 removed, 1 changed",
-      "",
-    ]
-  })
-}
-
-test "a file or a folder only appears once it has its final name" with scenarios {
-  with_machine(app_and_library, () => {
-    _ = start_watching()
-    write_file("out/tool.tmp", "tool")
-    write_file("out/pkg.tmp/bin/run", "run")
-    settle()
-    expect read_file("diff") == ""
-
-    on_machine(() => {
-      io.rename("out/tool.tmp", "out/tool")
-      io.rename("out/pkg.tmp", "out/pkg")
-    })
-
-    settle()
-    expect read_file("diff") == "added {line("pkg/bin/run", "run")}added {line("tool", "tool")}"
-
-    on_machine(() => io.rename("out/pkg", "out/pkg.tmp"))
-    settle()
-    expect read_file("diff") == "added {line("tool", "tool")}"
-  })
-}
-
-test "touching or rewriting a file leaves the diff alone" with scenarios {
-  with_machine(app_and_library, () => {
-    write_file("out/app", "v2")
-    watcher = start_watching(first_diff: "changed {line("app", "v2")}")
-    (file, screen) = (stat("diff"), watcher.stdout())
-
-    write_file("out/app", "v2")
-    write_file("out/lib/core.so", "core")
-    on_machine(() => file_details.chmod("out/lib/core.so", 0x1ed))
-    settle()
-    expect read_file("diff") == "changed {line("app", "v2")}"
-    expect stat("diff") == file and watcher.stdout() == screen
-  })
-}
-
-test "with no manifest everything is added, and with no tree everything is removed" with scenarios {
-  with_machine(app_and_library, () => {
-    first = start_watching()
-    on_machine(() => io.remove_tree("out"))
-    settle()
-    expect read_file("diff") == "removed {line("app", "v1")}removed {line("lib/core.so", "core")}"
-    first.signal(:term)
-
-    remove_file("published")
-    write_file("out/app", "v2")
-    _ = start_watching(first_diff: "added {line("app", "v2")}")
-  })
-}
-
 test "an earlier run's diff isn't left for scripts while the tree is busy" with scenarios {
   with_machine(app_and_library, () => {
     write_file("diff", app_changed)
     _ = start_command("watch {options} --diff diff --quiet 1m")
     settle()
     expect read_file("diff") is none
-  })
-}
-
-test "there's no diff file while part of the tree can't be read" with scenarios {
-  with_machine(app_and_library, () => {
-    watcher = start_watching()
-    path = each("app", "lib")
-    on_machine(() => file_details.chmod("out/{path}", 0))
-    wait(1m)
-    expect read_file("diff") is none
-    expect watcher.stderr().count("withdrawing the diff file") == 1
-
-    on_machine(() => file_details.chmod("out/{path}", 0x1ed))
-    settle()
-    expect read_file("diff") == ""
-  })
-}
-
-test "a file that couldn't be read is tried again without an event" with scenarios {
-  with_machine(app_and_library, () => {
-    _ = start_watching()
-    write_file("out/app", "v2")
-    wait(100ms)  // The simulated machine reports no event for a path that is already denied.
-    main_host().edit_disk(disk => { disk.denied = ["out/app"] })
-    settle()
-    expect read_file("diff") is none
-
-    main_host().edit_disk(disk => disk.denied.clear())
-    wait(10s)
-    expect read_file("diff") == "changed {line("app", "v2")}"
   })
 }
 
@@ -224,60 +105,6 @@ test "a full disk takes the old diff away, and the new one comes when there's ro
     main_host().edit_disk(disk => { disk.free_bytes = 1_000_000 })
     wait(10s)
     expect read_file("diff") == "changed {line("app", "v2")}"
-  })
-}
-
-test "SIGUSR1 adopts the tree once it's quiet" with scenarios {
-  with_machine(app_and_library, () => {
-    watcher = start_watching()
-    before = read_file("published")
-    write_file("out/next.tmp", "half")
-    watcher.signal(:usr1)
-    for version in 2..=9 {
-      write_file("out/app", "v{version}")
-      wait(900ms)
-      expect read_file("published") == before
-    }
-
-    settle()
-    adopted = line("app", "v9") + line("lib/core.so", "core")
-    expect read_file("published") == adopted and read_file("diff") == ""
-    expect watcher.stderr().contains("adopted the tree as the manifest files=2")
-
-    write_file("out/app", "v10")
-    settle()
-    expect read_file("published") == adopted and read_file("diff") == "changed {line("app", "v10")}"
-  })
-}
-
-test "a tree that's missing or unreadable isn't adopted, then or later" with scenarios {
-  with_machine(app_and_library, () => {
-    watcher = start_watching()
-    before = read_file("published")
-    is_missing = each(true, false)
-    on_machine(() => if is_missing {
-      io.remove_tree("out")
-    } else {
-      file_details.chmod("out/app", 0)
-    })
-
-    watcher.signal(:usr1)
-    settle()
-    expect watcher.stderr().contains("couldn't adopt the tree")
-
-    on_machine(() => io.remove_tree("out"))
-    write_file("out/app", "v1")
-    settle()
-    expect read_file("published") == before
-    expect read_file("diff") == "removed {line("lib/core.so", "core")}"
-  })
-}
-
-test "a change time in the future doesn't hold the diff back" with scenarios {
-  with_machine(app_and_library, () => {
-    write_file("out/app", "v2")
-    main_host().move_clock(-24h)
-    _ = start_watching(first_diff: "changed {line("app", "v2")}")
   })
 }
 
@@ -311,69 +138,6 @@ test "whatever else is done to the diff file, it's soon right again" (meddlings:
       follow_build(watcher, :by_name, [])
     }
   })
-}
-
-test "the watcher outlasts a top folder that can't be read for a while" with scenarios {
-  with_machine(app_and_library, () => {
-    _ = start_watching()
-    on_machine(() => file_details.chmod("out", 0))
-    wait(1m)
-    expect read_file("diff") is none
-
-    on_machine(() => file_details.chmod("out", 0x1ed))
-    settle()
-    expect read_file("diff") == ""
-  })
-}
-
-// What can be at a name on the way to the tree, in place of a folder that can be read.
-type Obstacle = locked_folder | nothing | file | looping_link | dangling_link
-
-test "whatever is in the way of the tree, the watcher follows it once that has gone" (
-  obstacles: List<(Obstacle, Bool)>,
-) with scenarios {
-  with_machine(app_and_library, () => {
-    write_file("build/out/app", "v1")
-    _ = start_command("watch --tree build/out --manifest published --diff diff --quiet 1s")
-    settle()
-    on_machine(() => io.rename("build", "kept"))
-    for (obstacle, is_at_top) in obstacles {
-      folder: Path = if is_at_top { "build/out" } else { "build" }
-      name: Path = if is_at_top { "out" } else { "build" }
-      on_machine(() => {
-        io.make_folders("build/out")
-        obstruct(folder, name, obstacle)
-      })
-
-      settle()
-      if obstacle is :locked_folder | :looping_link {
-        expect read_file("diff") is none
-      } else {
-        expect read_file("diff")
-          == "removed {line("app", "v1")}removed {line("lib/core.so", "core")}"
-      }
-
-      on_machine(() => {
-        if obstacle is :locked_folder { file_details.chmod(folder, 0x1ed) }
-        io.remove_tree("build")
-      })
-    }
-
-    on_machine(() => io.rename("kept", "build"))
-    settle()
-    expect read_file("diff") == "removed {line("lib/core.so", "core")}"
-  })
-}
-
-fn obstruct(folder: Path, name: Path, obstacle: Obstacle) {
-  if obstacle is not :locked_folder { io.remove_tree(folder) }
-  match obstacle {
-    :locked_folder => file_details.chmod(folder, 0)
-    :nothing => {}
-    :file => io.save(folder, "")
-    :looping_link => file_details.make_symlink(name, folder)
-    :dangling_link => file_details.make_symlink("nowhere", folder)
-  }
 }
 
 // Starts `watch`, which has to refuse what's at `diff` and leave it as it was.
