@@ -9,7 +9,7 @@ import ./model {
 
 // Runs the steps under a watcher, and compares its diff with the model at each check and at the
 // end.
-pub fn follow_build(watcher: HostProcess, patterns: Patterns, steps: [Step]) {
+fn follow_build(watcher: HostProcess, patterns: Patterns, steps: [Step]) {
   for step in steps + [:check] {
     match step {
       :build(change) => perform(watcher, change)

@@ -9,11 +9,6 @@ import ./machine {
   app_and_library, app_changed, expect_refused, line, on_machine, options, settle, start_watching,
   stat, with_machine,
 }
-import ./model {
-  Edit, Noise, Patterns, Place, Step, apply_diff, first_links, make_noise, make_unheard, overflow,
-  perform, plain_manifest, reset_tree,
-}
-import ./builds { follow_build }
 
 test "a mistake in the options is refused" with scenarios {
   with_machine(app_and_library, () => {
@@ -91,52 +86,6 @@ test "an earlier run's diff isn't left for scripts while the tree is busy" with 
     _ = start_command("watch {options} --diff diff --quiet 1m")
     settle()
     expect read_file("diff") is none
-  })
-}
-
-test "a full disk takes the old diff away, and the new one comes when there's room" with scenarios {
-  with_machine(app_and_library, () => {
-    watcher = start_watching()
-    write_file("out/app", "v2")
-    main_host().edit_disk(disk => { disk.free_bytes = 0 })
-    settle()
-    expect read_file("diff") is none and watcher.stdout().contains("~ app")
-
-    main_host().edit_disk(disk => { disk.free_bytes = 1_000_000 })
-    wait(10s)
-    expect read_file("diff") == "changed {line("app", "v2")}"
-  })
-}
-
-test "a second watcher that gives up doesn't leave the first with no diff file" with scenarios {
-  with_machine(app_and_library, () => {
-    write_file("out/app", "v2")
-    _ = start_watching(first_diff: "changed {line("app", "v2")}")
-    expect_refused("watch --tree typo --manifest published --diff diff", 1, "no such file")
-    settle()
-    expect read_file("diff") == "changed {line("app", "v2")}"
-  })
-}
-
-type Meddling = remove | empty | overwrite | move_away | replace | edit_tree(Edit)
-
-test "whatever else is done to the diff file, it's soon right again" (meddlings: List<Meddling>)
-    with scenarios {
-  with_machine(app_and_library, () => {
-    write_file("out/app", "v2")
-    watcher = start_watching(first_diff: "changed {line("app", "v2")}")
-    for meddling in meddlings {
-      match meddling {
-        :remove => remove_file("diff")
-        :empty => on_machine(() => io.open_to_write("diff").resize(0))
-        :overwrite => on_machine(() => io.open_to_write("diff").write_at(0, "junk"))
-        :move_away => on_machine(() => io.rename("diff", "taken"))
-        :replace => on_machine(() => io.save("diff", "added {line("ghost", "")}"))
-        :edit_tree(change) => perform(watcher, change)
-      }
-
-      follow_build(watcher, :by_name, [])
-    }
   })
 }
 

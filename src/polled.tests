@@ -3,10 +3,11 @@ import file_details
 import sim
 import server/scenarios { HostProcess, main_host, read_file, start_command, wait, write_file }
 import ./machine {
-  Machine, expect_polled_files, expect_refused, on_machine, options, start_watching, stat, v1, v2,
-  with_machine,
+  Machine, app_and_library, expect_polled_files, expect_refused, line, on_machine, options, settle,
+  start_watching, stat, v1, v2, with_machine,
 }
 import ./pauses { at_each_file_operation }
+import ./model { Edit, apply_diff, perform, plain_manifest }
 
 const adopted = "{v1} app\n"
 const with_preview = "{options} --preview preview"
@@ -116,11 +117,22 @@ test "a slash after a name isn't a way to save over its file" with scenarios {
   })
 }
 
-type Meddling = remove | empty | append | overwrite | overwrite_in_same_tick | link | pipe
+type Meddling =
+  | remove
+  | move_away
+  | replace
+  | empty
+  | append
+  | overwrite
+  | overwrite_in_same_tick
+  | link
+  | pipe
 
 fn Meddling.spoil(self, path: Path) {
   match self {
     :remove => on_machine(() => io.remove(path, durable: false))
+    :move_away => on_machine(() => io.rename(path, "taken", durable: false))
+    :replace => on_machine(() => io.save(path, "added {line("ghost", "")}", durable: false))
     :empty => on_machine(() => io.open_to_write(path, durable: false).resize(0))
     :append => on_machine(() => io.open_to_write(path, durable: false).add("junk\n"))
     :overwrite => on_machine(() => io.open_to_write(path, durable: false).write_at(0, "junk"))
@@ -155,5 +167,51 @@ test "whatever is done to either file, however soon after a save, it's put back"
     })
 
     expect watcher.stderr().contains("something else has changed")
+  })
+}
+
+// Only a change that comes just after a save can be in the same tick.
+type LateMeddling = Meddling where it is not :overwrite_in_same_tick
+type Disturbance = meddle(LateMeddling) | edit_tree(Edit)
+
+test "whatever else is done to the diff file, it's soon right again" (
+  disturbances: List<Disturbance>,
+) with scenarios {
+  with_machine(app_and_library, () => {
+    write_file("out/app", "v2")
+    watcher = start_watching(first_diff: "changed {line("app", "v2")}")
+    for disturbance in disturbances {
+      match disturbance {
+        :meddle(meddling) => meddling.spoil("diff")
+        :edit_tree(change) => perform(watcher, change)
+      }
+
+      wait(3s)
+      expect apply_diff() == plain_manifest()
+    }
+  })
+}
+
+test "a second watcher that gives up doesn't leave the first with no diff file" with scenarios {
+  with_machine(app_and_library, () => {
+    write_file("out/app", "v2")
+    _ = start_watching(first_diff: "changed {line("app", "v2")}")
+    expect_refused("watch --tree typo --manifest published --diff diff", 1, "no such file")
+    settle()
+    expect read_file("diff") == "changed {line("app", "v2")}"
+  })
+}
+
+test "a full disk takes the old diff away, and the new one comes when there's room" with scenarios {
+  with_machine(app_and_library, () => {
+    watcher = start_watching()
+    write_file("out/app", "v2")
+    main_host().edit_disk(disk => { disk.free_bytes = 0 })
+    settle()
+    expect read_file("diff") is none and watcher.stdout().contains("~ app")
+
+    main_host().edit_disk(disk => { disk.free_bytes = 1_000_000 })
+    wait(10s)
+    expect read_file("diff") == "changed {line("app", "v2")}"
   })
 }
