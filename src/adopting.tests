@@ -1,11 +1,11 @@
-// These tests keep an adoption waiting on a simulated machine. The numbered cases are the owner's.
+// These tests check when the tree is adopted, and what the diff does while that waits.
 import file_details
 import io
 import server/scenarios {
   HostProcess, main_host, read_file, remove_file, start_command, wait, write_file,
 }
 import ./machine {
-  Machine, app_and_library, line, on_machine, options, settle, start_watching, v1, v2, with_machine,
+  Machine, app_and_library, line, on_machine, options, settle, start_watching, v1, with_machine,
 }
 import ./model { Edit, Noise, Patterns, apply_diff, make_noise, overflow, perform, plain_manifest }
 
@@ -109,7 +109,7 @@ fn expect_adopted(manifest: Str) {
 
 fn restarts(process: HostProcess) -> Int { process.stderr().count("starting the adoption again") }
 
-test "case 1: the diff follows a slow build while an adoption waits" with scenarios {
+test "the diff follows a slow build while an adoption waits" with scenarios {
   with_machine(many_images, () => {
     watcher = start_watching(options, startup: 4s)
     watcher.signal(:usr1)
@@ -125,7 +125,7 @@ test "case 1: the diff follows a slow build while an adoption waits" with scenar
   })
 }
 
-test "case 2: so does the preview" with scenarios {
+test "the preview follows a slow build while an adoption waits" with scenarios {
   with_machine(many_images, () => {
     watcher = start_watching("{options} --preview preview", startup: 4s)
     watcher.signal(:usr1)
@@ -139,7 +139,7 @@ test "case 2: so does the preview" with scenarios {
   })
 }
 
-test "case 3: an adoption doesn't hold back a watcher's first diff" with scenarios {
+test "an adoption doesn't hold back a watcher's first diff" with scenarios {
   with_machine(many_images, () => {
     watcher = start_command("watch {options} --diff diff {each("", "--preview preview")}")
     wait(200ms)
@@ -161,7 +161,7 @@ fn write_mapped(content: Str) {
   main_host().edit_disk(disk => { disk.files["out/db"] = content.bytes })
 }
 
-test "case 4: the adoption has what a mapped file held after the last burst" with scenarios {
+test "the adoption has what a mapped file held after the last burst" with scenarios {
   with_machine(many_images, () => {
     write_file("out/db", "AAAA")
     write_file("published", line("db", "AAAA") + images)
@@ -179,7 +179,7 @@ test "case 4: the adoption has what a mapped file held after the last burst" wit
   })
 }
 
-test "case 5: adopt says each time that it starts again" with scenarios {
+test "adopt says each time that it starts again" with scenarios {
   with_machine(many_images, () => {
     adoption = start_command("adopt {options}")
     build_slowly(number => { expect restarts(adoption) == number - 1 })
@@ -203,7 +203,7 @@ test "an adoption says once that it starts again, even if the tree then stays bu
   })
 }
 
-test "case 6: temporary files don't make an adoption wait for a second reading" with scenarios {
+test "temporary files don't make an adoption wait for a second reading" with scenarios {
   with_machine(many_images, () => {
     remove_file("published")
     all_added = images.lines().map(listed => "added {listed}\n").join("")

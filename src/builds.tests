@@ -1,7 +1,7 @@
 // These tests take a watcher through builds, and compare its diff with the model.
 import io
 import server/scenarios { HostProcess, main_host, read_file, start_command, wait, write_file }
-import ./machine { app_and_library, line, on_machine, settle, start_watching, v1, with_machine }
+import ./machine { app_and_library, line, on_machine, settle, start_watching, with_machine }
 import ./model {
   Edit, Noise, Patterns, Place, Step, apply_diff, first_links, make_noise, overflow, perform,
   plain_manifest,

@@ -1,7 +1,6 @@
 // These tests close folders for a time, and check that all below them is watched afterward.
 import file_details
 import io
-import sim
 import system { Disks }
 import tasks
 import unix

@@ -45,6 +45,11 @@ pub const app_and_library = Machine {
   ],
 }
 
+pub const two_old_files = Machine {
+  files: [("out/app", "v1\n"), ("out/old", "v1\n"), ("published", "{v1} app\n{v1} old\n")],
+  age: 1m,
+}
+
 // Long enough for a burst to end, and for its diff to be written.
 const settling_time = 2s
 

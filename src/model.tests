@@ -2,7 +2,7 @@
 import file_details
 import io
 import system { Disks }
-import unix { FileControl }
+import unix
 import server/scenarios { HostProcess, main_host, read_file, wait }
 import ./machine { line, point }
 

@@ -1,13 +1,12 @@
 // These tests run the real main, while other programs meddle with the diff file and the preview.
 import file_details
-import sim
-import server/scenarios { HostProcess, main_host, read_file, start_command, wait, write_file }
+import server/scenarios { main_host, read_file, remove_file, start_command, wait, write_file }
 import ./machine {
   Machine, app_and_library, expect_polled_files, expect_refused, line, on_machine, options, settle,
-  start_watching, stat, v1, v2, with_machine,
+  start_watching, stat, two_old_files, v1, v2, with_machine,
 }
-import ./pauses { at_each_file_operation }
 import ./model { Edit, apply_diff, perform, plain_manifest }
+import ./pauses { at_each_file_operation }
 
 const adopted = "{v1} app\n"
 const with_preview = "{options} --preview preview"
@@ -213,5 +212,24 @@ test "a full disk takes the old diff away, and the new one comes when there's ro
     main_host().edit_disk(disk => { disk.free_bytes = 1_000_000 })
     wait(10s)
     expect read_file("diff") == "changed {line("app", "v2")}"
+  })
+}
+
+test "a quiet preview is put back if it's disturbed, or once it can be written" with scenarios {
+  with_machine(two_old_files, () => {
+    watcher = start_watching("{with_preview} --every 200ms")
+    if each(true, false) { remove_file("preview") } else { write_file("preview", "junk") }
+    wait(300ms)
+    expect read_file("preview") == "quiet\n"
+    expect watcher.stderr().contains("something else has changed the preview file")
+
+    write_file("out/app", "v2\n")
+    main_host().edit_disk(disk => { disk.free_bytes = 0 })
+    wait(2s)
+    expect read_file("preview") is none
+
+    main_host().edit_disk(disk => { disk.free_bytes = 1_000_000 })
+    wait(6s)
+    expect read_file("preview") == "quiet\nchanged {v2} app\n"
   })
 }

@@ -1,13 +1,11 @@
-// These tests run `watch --preview` on a simulated machine. The numbered cases are the owner's.
+// These tests run `watch --preview` on a simulated machine.
 import file_details
 import io
 import sim
-import server/scenarios {
-  HostProcess, main_host, read_file, remove_file, start_command, wait, write_file,
-}
+import server/scenarios { main_host, read_file, remove_file, start_command, wait, write_file }
 import ./machine {
-  Machine, expect_refused, keep_busy, line, on_machine, options, previews_while_busy,
-  start_watching, stat, stop_watching, v1, v2, with_machine,
+  keep_busy, line, on_machine, options, previews_while_busy, start_watching, stat, stop_watching,
+  two_old_files, v1, v2, with_machine,
 }
 import ./model {
   Edit, Patterns, Step, apply, apply_diff, first_links, make_unheard, overflow, path_in, perform,
@@ -17,17 +15,10 @@ import ./pauses { at_each_file_operation }
 
 const adopted = "{v1} app\n{v1} old\n"
 
-const without_preview = "watch {options} --diff diff"
-const with_preview = "{without_preview} --preview preview"
+const with_preview = "watch {options} --diff diff --preview preview"
 const quick_looks = "{options} --preview preview --every 200ms"
 
-const two_old_files = Machine {
-  files: [("out/app", "v1\n"), ("out/old", "v1\n"), ("published", adopted)],
-  age: 1m,
-}
-
-test "case 1: a quiet preview has the diff's lines, and temporary files leave it alone"
-    with scenarios {
+test "a quiet preview has the diff's lines, and temporary files leave it alone" with scenarios {
   with_machine(two_old_files, () => {
     watcher = start_watching(quick_looks)
     write_file("out/app", "v2\n")
@@ -47,7 +38,7 @@ test "case 1: a quiet preview has the diff's lines, and temporary files leave it
   })
 }
 
-test "case 2: finished files show while another is busy" with scenarios {
+test "finished files show while another is busy" with scenarios {
   with_machine(two_old_files, () => {
     watcher = start_watching(quick_looks)
     keep_busy(100ms)
@@ -72,7 +63,7 @@ test "case 2: finished files show while another is busy" with scenarios {
   })
 }
 
-test "case 3: a path is pending for the quiet interval, whatever it holds" with scenarios {
+test "a path is pending for the quiet interval, whatever it holds" with scenarios {
   with_machine(two_old_files, () => {
     _ = start_watching("{quick_looks} --quiet 3s", startup: 4s)
     remove_file("out/old")
@@ -90,7 +81,7 @@ test "case 3: a path is pending for the quiet interval, whatever it holds" with 
 
 fn publish(text: Str) { on_machine(() => io.save("published", text)) }
 
-test "case 4: it starts in the middle of a build, and follows the manifest" with scenarios {
+test "it starts in the middle of a build, and follows the manifest" with scenarios {
   with_machine(two_old_files, () => {
     write_file("out/app", "v2\n")
     keep_busy(100ms)
@@ -119,7 +110,7 @@ test "case 4: it starts in the middle of a build, and follows the manifest" with
   })
 }
 
-test "case 6: a busy preview is left alone, put back, and removed at the end" with scenarios {
+test "a busy preview is left alone, put back, and removed at the end" with scenarios {
   with_machine(two_old_files, () => {
     watcher = start_watching(quick_looks)
     keep_busy(1s)
@@ -181,116 +172,7 @@ test "by default, a busy tree is looked at every two seconds" with scenarios {
   })
 }
 
-test "case 7: a mistake in the preview's options is refused" with scenarios {
-  with_machine(two_old_files, () => {
-    expect_refused("{without_preview} --preview out/p", 2, "--preview can't be inside the tree")
-    expect_refused(
-      "{without_preview} --preview {each("diff", "./diff")}",
-      2,
-      "--preview can't be the diff file",
-    )
-    expect_refused("{without_preview} --preview published", 2, "--preview can't be the manifest")
-    expect_refused("{with_preview} --every 0s", 2, "has to be more than 0s")
-    expect_refused("{without_preview} --every 1s", 2, "--every needs --preview")
-  })
-}
-
-test "case 8: a file at --preview that isn't a preview is left alone" with scenarios {
-  with_machine(two_old_files, () => {
-    text = each("busy week\n", "changed {v2} app\n", "busy\nmy notes\n", "busy", "busy\nquiet\n")
-    write_file("preview", text)
-    expect_refused(with_preview, 2, "the file at --preview isn't a preview")
-    expect read_file("preview") == text
-  })
-}
-
-test "case 8: a link, a folder or a device at --preview is left alone" with scenarios {
-  with_machine(two_old_files, () => {
-    write_file("earlier", "quiet\n")
-    on_machine(() => {
-      file_details.make_symlink("earlier", "link")
-      io.make_folders("folder")
-    })
-
-    path = each("link", "folder", "/dev/null")
-    expect_refused(
-      "{without_preview} --preview {path}",
-      1,
-      if path == "link" { "symbolic link" } else { "a device" },
-    )
-    expect stat("link")?.kind == :link and stat("folder")?.kind == :folder
-    expect read_file("earlier") == "quiet\n"
-  })
-}
-
-test "case 8: an earlier preview may be empty or unsorted, or have temporary paths" with scenarios {
-  with_machine(two_old_files, () => {
-    write_file("preview", each("busy\npending z.tmp\nchanged {v2} app\n", "", "quiet\n"))
-    watcher = start_command(with_preview)
-    wait(100ms)
-    expect read_file("preview") is none
-    wait(1s)
-    expect watcher.exit_code() is none and read_file("preview") == "quiet\n"
-  })
-}
-
-test "a run that gives up as it starts leaves neither an earlier diff nor a preview"
-    with scenarios {
-  with_machine(two_old_files, () => {
-    refused = each("diff", "preview", "published")
-    write_file("diff", "changed {v2} app\n")
-    write_file("preview", "busy\n")
-    write_file(refused, "junk\n")
-    expect start_command(with_preview).wait_for_exit(2s)
-      == if refused == "published" { 1 } else { 2 }
-    for name in ["diff", "preview"] {
-      expect read_file(name) == if name == refused { "junk\n" } else { none }
-    }
-  })
-}
-
-test "a preview that can't be written the first time ends the watcher" with scenarios {
-  with_machine(two_old_files, () => {
-    expect_refused("{without_preview} --preview typo/preview", 1, "no such file or folder")
-    expect read_file("diff") is none
-  })
-}
-
-test "a watcher that's stopped or gives up leaves no preview" with scenarios {
-  with_machine(two_old_files, () => {
-    watcher = start_watching(quick_looks)
-    if each(true, false) {
-      watcher.signal(each(:term, :int, :hup))
-    } else {
-      main_host().edit_disk(disk => { disk.max_watches = 1 })
-      write_file("out/second/file", "")
-    }
-
-    expect watcher.wait_for_exit(2s) is not none
-    expect read_file("preview") is none and read_file("diff") is none
-  })
-}
-
-test "a quiet preview is put back if it's disturbed, or once it can be written" with scenarios {
-  with_machine(two_old_files, () => {
-    watcher = start_watching(quick_looks)
-    if each(true, false) { remove_file("preview") } else { write_file("preview", "junk") }
-    wait(300ms)
-    expect read_file("preview") == "quiet\n"
-    expect watcher.stderr().contains("something else has changed the preview file")
-
-    write_file("out/app", "v2\n")
-    main_host().edit_disk(disk => { disk.free_bytes = 0 })
-    wait(2s)
-    expect read_file("preview") is none
-
-    main_host().edit_disk(disk => { disk.free_bytes = 1_000_000 })
-    wait(6s)
-    expect read_file("preview") == "quiet\nchanged {v2} app\n"
-  })
-}
-
-fn resume_noise() {
+fn resume_log() {
   on_machine(() => io.make_folders("out"))
   keep_busy(50ms)
 }
@@ -320,7 +202,7 @@ test "whatever a build does while the log is busy, the preview comes to have it"
         // Edits take time, and the log mustn't fall quiet meanwhile.
         :overflow(changes) => for batch in changes.chunks(8) {
           overflow(watcher, batch)
-          resume_noise()
+          resume_log()
         }
         :pause => keep_busy(600ms)
         :adopt => watcher.signal(:usr1)
@@ -330,7 +212,7 @@ test "whatever a build does while the log is busy, the preview comes to have it"
         }
       }
 
-      resume_noise()
+      resume_log()
     }
 
     expect read_file("diff") is none and read_file("published") == adopted

@@ -5,7 +5,7 @@ import server/scenarios {
 }
 import ./machine {
   app_and_library, app_changed, expect_refused, line, on_machine, options, settle, start_watching,
-  v1, v2, with_machine,
+  with_machine,
 }
 import ./model { plain_manifest }
 import ./pauses { at_each_file_operation }

@@ -3,7 +3,7 @@ import file_details
 import io
 import system { Disks }
 import server/scenarios { read_file, run_command, wait, write_file }
-import ./machine { app_and_library, on_machine, options, start_watching, v2, with_machine }
+import ./machine { app_and_library, on_machine, options, start_watching, with_machine }
 import ./model { Edit, Patterns, apply_diff, make_unheard, plain_manifest, reset_tree }
 import ./pauses { at_each_file_operation }
 

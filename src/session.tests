@@ -2,9 +2,7 @@
 import file_details
 import io
 import server/scenarios { main_host, read_file, remove_file, write_file }
-import ./machine {
-  app_and_library, line, on_machine, settle, start_watching, stat, v1, v2, with_machine,
-}
+import ./machine { app_and_library, line, on_machine, settle, start_watching, stat, with_machine }
 
 test "the diff follows the tree, in the file and in the terminal" with scenarios {
   with_machine(app_and_library, () => {

@@ -1,7 +1,7 @@
 // These tests end a running watcher, and look at what it leaves behind.
 import server/scenarios { main_host, read_file, start_command, wait, write_file }
 import ./machine {
-  app_and_library, line, names_beside_tree, options, start_watching, v2, with_machine,
+  app_and_library, line, names_beside_tree, options, start_watching, two_old_files, with_machine,
 }
 import ./model { Edit, make_unheard, plain_manifest }
 import ./pauses { at_each_file_operation }
@@ -75,5 +75,20 @@ test "a watcher whose output is closed ends, and leaves no diff" with scenarios 
     expect watcher.wait_for_exit(2s) == 1
     expect read_file("diff") is none
     expect watcher.stderr().contains("withdrawing the diff file")
+  })
+}
+
+test "a watcher that's stopped or gives up leaves no preview" with scenarios {
+  with_machine(two_old_files, () => {
+    watcher = start_watching("{options} --preview preview --every 200ms")
+    if each(true, false) {
+      watcher.signal(each(:term, :int, :hup))
+    } else {
+      main_host().edit_disk(disk => { disk.max_watches = 1 })
+      write_file("out/second/file", "")
+    }
+
+    expect watcher.wait_for_exit(2s) is not none
+    expect read_file("preview") is none and read_file("diff") is none
   })
 }

@@ -2,7 +2,7 @@
 import file_details
 import io
 import server/scenarios { main_host, read_file, start_command, wait, write_file }
-import ./machine { app_and_library, line, on_machine, settle, start_watching, v1, v2, with_machine }
+import ./machine { app_and_library, line, on_machine, settle, start_watching, with_machine }
 
 test "there's no diff file while part of the tree can't be read" with scenarios {
   with_machine(app_and_library, () => {

@@ -1,9 +1,7 @@
-// These tests run the real main with --follow-links. The numbered cases are the owner's.
+// These tests run the real main with --follow-links.
 import file_details
 import io
-import server/scenarios {
-  HostProcess, main_host, read_file, remove_file, run_command, start_command, wait, write_file,
-}
+import server/scenarios { read_file, remove_file, run_command, wait, write_file }
 import ./machine {
   Machine, keep_busy, on_machine, options, point, settle, start_watching, stop_watching, v1, v2,
   with_machine,
@@ -33,15 +31,14 @@ fn settled_diff() -> Text? {
   read_file("diff")
 }
 
-test "case 1: a link is only listed with --follow-links" with scenarios {
+test "a link is only listed with --follow-links" with scenarios {
   with_machine(linked_library, () => {
     expect adopt(options) == libraries
     expect adopt() == adopted
   })
 }
 
-test "case 2: the diff follows a link that's pointed elsewhere, removed and replaced"
-    with scenarios {
+test "the diff follows a link that's pointed elsewhere, removed and replaced" with scenarios {
   with_machine(linked_library, () => {
     watcher = start_watching(with_links)
     link("libz.so", "libz.so.2")
@@ -55,7 +52,7 @@ test "case 2: the diff follows a link that's pointed elsewhere, removed and repl
   })
 }
 
-test "case 3: a way may go through several links, but nothing is listed below one" with scenarios {
+test "a way may go through several links, but nothing is listed below one" with scenarios {
   with_machine(linked_library, () => {
     write_file("out/v/2/tool", "v2\n")
     link("bin/z", "../libz.so")
@@ -65,7 +62,7 @@ test "case 3: a way may go through several links, but nothing is listed below on
   })
 }
 
-test "case 4: a link that leads to no file, or not within the tree, is left out" with scenarios {
+test "a link that leads to no file, or not within the tree, is left out" with scenarios {
   with_machine(linked_library, () => {
     write_file("secret", "secret")
     on_machine(() => file_details.make_pipe("out/pipe", 0o644))
@@ -88,7 +85,7 @@ test "case 4: a link that leads to no file, or not within the tree, is left out"
   })
 }
 
-test "case 5: a manifest doesn't record the option" with scenarios {
+test "a manifest doesn't record the option" with scenarios {
   with_machine(linked_library, () => {
     _ = adopt(options)
     watcher = start_watching(with_links, first_diff: "added {v1} libz.so\n")
@@ -175,7 +172,7 @@ fn busy_preview_after(time: Duration) -> Text? {
   read_file("preview")
 }
 
-test "case 6: the terminal says when the diff is as before, with links too" with scenarios {
+test "the terminal says when the diff is as before, with links too" with scenarios {
   with_machine(linked_library, () => {
     watcher = start_watching(with_preview)
     while not watcher.stdout().contains("busy:") { keep_busy(50ms) }
