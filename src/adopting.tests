@@ -5,7 +5,8 @@ import server/scenarios {
   HostProcess, main_host, read_file, remove_file, start_command, wait, write_file,
 }
 import ./machine {
-  Machine, app_and_library, line, on_machine, options, settle, start_watching, v1, with_machine,
+  Machine, app_and_library, app_changed, expect_polled_files, line, on_machine, one_file, options,
+  settle, start_watching, v1, v2, with_machine,
 }
 import ./model { Edit, Noise, Patterns, apply_diff, make_noise, overflow, perform, plain_manifest }
 
@@ -42,6 +43,24 @@ test "SIGUSR1 adopts the tree once it's quiet" with scenarios {
     write_file("out/app", "v10")
     settle()
     expect read_file("published") == adopted and read_file("diff") == "changed {line("app", "v10")}"
+  })
+}
+
+test "repeated signals lead to one adoption, a quiet interval after the last" with scenarios {
+  with_machine(one_file, () => {
+    write_file("out/app", "v2\n")
+    watcher = start_watching("{options} --quiet 2s --preview preview", app_changed, startup: 4s)
+    for _ in 0..3 {
+      watcher.signal(:usr1)
+      wait(1s)
+    }
+
+    expect read_file("published") == "{v1} app\n" and read_file("diff") == app_changed
+
+    wait(3s)
+    expect read_file("published") == "{v2} app\n"
+    expect_polled_files("")
+    expect watcher.stderr().count("adopted the tree") == 1 and restarts(watcher) == 0
   })
 }
 

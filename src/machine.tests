@@ -36,7 +36,9 @@ pub fn with_machine(machine: Machine, scene: fn()) {
   })
 }
 
-// The tree has two files, which are both in the published manifest.
+// On each of these, the published manifest has just the files of the tree.
+pub const one_file = Machine { files: [("out/app", "v1\n"), ("published", "{v1} app\n")] }
+
 pub const app_and_library = Machine {
   files: [
     ("out/app", "v1"),

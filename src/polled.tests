@@ -2,8 +2,8 @@
 import file_details
 import server/scenarios { main_host, read_file, remove_file, start_command, wait, write_file }
 import ./machine {
-  Machine, app_and_library, expect_polled_files, expect_refused, line, on_machine, options, settle,
-  start_watching, stat, two_old_files, v1, v2, with_machine,
+  Machine, app_and_library, expect_polled_files, expect_refused, line, on_machine, one_file,
+  options, settle, start_watching, stat, two_old_files, v1, v2, with_machine,
 }
 import ./model { Edit, apply_diff, perform, plain_manifest }
 import ./pauses { at_each_file_operation }
@@ -94,6 +94,20 @@ test "a pipe or an empty folder that's put at either path is replaced too" with 
 
     wait(300ms)
     expect_polled_files("")
+  })
+}
+
+test "a folder with a file in it that's put at --diff ends the watcher, and is left alone"
+    with scenarios {
+  with_machine(one_file, () => {
+    watcher = start_watching(options)
+    write_file("folder/keep", "precious")
+    on_machine(() => {
+      io.remove("diff", durable: false)
+      io.rename("folder", "diff")
+    })
+
+    expect watcher.wait_for_exit(2s) == 1 and read_file("diff/keep") == "precious"
   })
 }
 

@@ -4,8 +4,8 @@ import server/scenarios {
   start_command, wait, write_file,
 }
 import ./machine {
-  app_and_library, app_changed, expect_refused, line, on_machine, options, settle, start_watching,
-  with_machine,
+  app_and_library, app_changed, expect_refused, line, names_beside_tree, on_machine, one_file,
+  options, settle, start_watching, stat, v1, v2, with_machine,
 }
 import ./model { plain_manifest }
 import ./pauses { at_each_file_operation }
@@ -16,6 +16,59 @@ test "adopt publishes the tree, without its temporary files" with scenarios {
     write_file("out/next.tmp", "half")
     expect run_command("adopt {options}").exit_code == 0
     expect read_file("published") == line("app", "v2") + line("lib/core.so", "core")
+  })
+}
+
+test "a pattern that starts with / or ./ only matches at the top of the tree" with scenarios {
+  with_machine(one_file, () => {
+    write_file("out/tmp/a", "v1\n")
+    write_file("out/lib/tmp/a", "v1\n")
+    expect_refused("adopt {options} --temp tmp/", 2, "isn't a valid pattern")
+    expect run_command("adopt {options} --temp {each("/tmp", "./tmp")}").exit_code == 0
+    expect read_file("published") == "{v1} app\n{v1} lib/tmp/a\n"
+  })
+}
+
+test "if --tree is given twice, the last one is adopted" with scenarios {
+  with_machine(one_file, () => {
+    write_file("other/lib", "v2\n")
+    expect run_command("adopt {options} --tree other").exit_code == 0
+    expect read_file("published") == "{v2} lib\n"
+  })
+}
+
+test "adopt keeps the manifest's mode, and leaves its other hard links as they were"
+    with scenarios {
+  with_machine(one_file, () => {
+    on_machine(() => {
+      file_details.chmod("published", 0o640)
+      file_details.make_hard_link("published", "last")
+    })
+
+    write_file("out/app", "v2\n")
+    expect run_command("adopt {options}").exit_code == 0
+    expect read_file("published") == "{v2} app\n" and read_file("last") == "{v1} app\n"
+    on_machine(() => {
+      expect file_details.metadata("published", false)?.mode == 0o640
+    })
+  })
+}
+
+test "adopt refuses a manifest that's a folder or a pipe, and leaves no draft" with scenarios {
+  with_machine(one_file, () => {
+    is_pipe = each(false, true)
+    on_machine(() => {
+      io.remove("published")
+      if is_pipe {
+        file_details.make_pipe("published", 0o644)
+      } else {
+        io.make_folders("published")
+      }
+    })
+
+    before = (stat("published"), names_beside_tree())
+    expect run_command("adopt {options}").exit_code == 1
+    expect (stat("published"), names_beside_tree()) == before
   })
 }
 

@@ -2,7 +2,10 @@
 import file_details
 import io
 import server/scenarios { main_host, read_file, remove_file, write_file }
-import ./machine { app_and_library, line, on_machine, settle, start_watching, stat, with_machine }
+import ./machine {
+  app_and_library, line, on_machine, one_file, options, settle, start_watching, stat, v1, v2,
+  with_machine,
+}
 
 test "the diff follows the tree, in the file and in the terminal" with scenarios {
   with_machine(app_and_library, () => {
@@ -47,6 +50,18 @@ test "a file or a folder only appears once it has its final name" with scenarios
     on_machine(() => io.rename("out/pkg", "out/pkg.tmp"))
     settle()
     expect read_file("diff") == "added {line("tool", "tool")}"
+  })
+}
+
+test "a file that becomes a folder is removed, and the lines are sorted by their paths' bytes"
+    with scenarios {
+  with_machine(one_file, () => {
+    _ = start_watching(options)
+    remove_file("out/app")
+    write_file("out/app/main", "v1\n")
+    write_file("out/app.map", "v2\n")
+    settle()
+    expect read_file("diff") == "removed {v1} app\nadded {v2} app.map\nadded {v1} app/main\n"
   })
 }
 
