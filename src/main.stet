@@ -59,26 +59,13 @@ UnusableManifest is Shown {
 
 const program = "manifest-differ"
 
-// A file is only ever replaced whole, and by these three, whose own claims say with what.
+// Apart from reading, only these touch files. Their own claims say what each of ours may do.
 claim never uses files except [files.read, named.holds, named.save, io.remove, published.adopt]
+
+// Only the diff, the preview and the manifest are ever saved, with the texts that these claim.
 claim never uses named.save except [Display.show, Display.show_preview, published.adopt]
 
-// No file is changed through a link at the diff file or the preview. Each of these acts on a name
-// itself, or on the draft that's to take that name.
-claim never uses files except [
-  files.read,
-  Disk.open_to_change,
-  Disk.draft,
-  io.File.add,
-  io.File.sync,
-  Disk.publish,
-  Disk.unlink,
-  io.sync_parent,
-  io.remove,
-  published.adopt,
-]
-
-// Only the diff file and the preview are ever removed, as these three claim.
+// Only the diff file and the preview are ever removed, as these claim.
 claim never uses io.remove except [PolledFile.start, PolledFile.withdraw, PolledFile.abandon]
 
 // No diff that's shown has a path that the command line's patterns cover.
@@ -118,14 +105,15 @@ claim before published.adopt(_, adopted) {
 
 fn refuse(message: LogLine) -> never { fail cli.invalid(program, message) }
 
-// A path that can't be followed isn't within anything. Whatever opens it will say what's wrong.
-fn is_within(path: Path, folder: Path) -> Bool {
-  io.is_within(path, folder) catch io.Error { reason: :denied | :not_folder | :invalid, .. } {
+// Whether `path` is `place` or below it, once links are followed. A path that can't be followed
+// leads nowhere, and whatever opens it will say what's wrong.
+fn leads_into(path: Path, place: Path) -> Bool {
+  io.is_within(path, place) catch io.Error { reason: :denied | :not_folder | :invalid, .. } {
     false
   }
 }
 
-// Where the manifest is read from. `is_within` doesn't follow a link to a file that isn't there
+// Where the manifest is read from. `leads_into` doesn't follow a link to a file that isn't there
 // yet.
 fn manifest_target(options: Options) -> Path {
   path = options.manifest.path()
@@ -137,7 +125,7 @@ fn check_options(options: Options) -> temporary.Patterns {
   patterns = temporary.Patterns.read(options.temp) catch e { refuse("--temp: {e}") }
 
   // A file in the tree would have to list its own digest.
-  if is_within(manifest_target(options), options.tree.path()) {
+  if leads_into(manifest_target(options), options.tree.path()) {
     refuse("--manifest can't be inside the tree")
   }
 
@@ -146,10 +134,10 @@ fn check_options(options: Options) -> temporary.Patterns {
 
 // Removes what an earlier run left at this path, unless the path or the file there is refused.
 fn take_over(path: Path, kind: polled.Kind, options: Options) -> PolledFile {
-  claim PolledFile.start(path, kind) called or is_within returned true or is_within failed _
+  claim PolledFile.start(path, kind) called or leads_into returned true or leads_into failed _
 
-  if is_within(path, options.tree.path()) { refuse("--{kind.title} can't be inside the tree") }
-  if is_within(path, manifest_target(options)) { refuse("--{kind.title} can't be the manifest") }
+  if leads_into(path, options.tree.path()) { refuse("--{kind.title} can't be inside the tree") }
+  if leads_into(path, manifest_target(options)) { refuse("--{kind.title} can't be the manifest") }
   PolledFile.start(path, kind) catch ForeignFile(_) {
     refuse("the file at --{kind.title} isn't a {kind.title}")
   }
@@ -157,11 +145,11 @@ fn take_over(path: Path, kind: polled.Kind, options: Options) -> PolledFile {
 
 fn take_over_preview(options: Options, watching: WatchOptions) -> PolledFile? {
   claim if watching.preview is not none {
-    take_over(_, :preview, _) called or is_within returned true or is_within failed _
+    take_over(_, :preview, _) called or leads_into returned true or leads_into failed _
   }
 
   path = (try watching.preview).path()
-  if is_within(path, watching.diff.path()) { refuse("--preview can't be the diff file") }
+  if leads_into(path, watching.diff.path()) { refuse("--preview can't be the diff file") }
   take_over(path, :preview, options)
 }
 

@@ -3,8 +3,16 @@
 import io
 import system { Disk, OpenFile, Overwrite }
 
+// A name was refused, since a symbolic link has it.
+pub data IsLink { path: Path, advice: LogLine }
+
+pub IsLink is Shown {
+  fn text(self) -> LogLine { "{@path.display()} is a symbolic link, so {@advice}" }
+}
+
 // Fails unless a regular file has the name.
 pub fn holds(path: Path, text: Str) -> Bool fails io.Error {
+  claim never uses files except [files.read, Disk.open_to_change]
   claim if succeeds and result {
     io.File.size returned text.size
       and any io.File.read_exact(_, at, _) returned contents { at == 0 and contents == text.bytes }
@@ -23,6 +31,18 @@ pub fn holds(path: Path, text: Str) -> Bool fails io.Error {
 // refused. `last_check` runs once the text is on the disk, and can call the save off by failing.
 pub fn save<E>(path: Path, text: Str, overwrite: Overwrite, last_check: fn() fails E | io.Error)
     fails E | io.Error {
+  // No file is changed through a link. Each of these acts on the name itself, or on its draft.
+  claim never uses files except [
+    files.read,
+    Disk.open_to_change,
+    Disk.draft,
+    io.File.add,
+    io.File.sync,
+    Disk.publish,
+    Disk.unlink,
+    io.sync_parent,
+  ]
+
   // The draft is for this name, and only takes it once it has the text, on the disk.
   claim before Disk.open_to_change(at) { at is :path(opened) and opened == path }
   claim before Disk.draft(_, drafted, _, _) { path.name() is some(own) and drafted == own.bytes }

@@ -30,12 +30,6 @@ const read_back_delays = [20ms, 2s]
 // The file that's already there isn't one that `watch` could have written.
 pub data ForeignFile {}
 
-pub data IsLink { path: Path }
-
-pub IsLink is Shown {
-  fn text(self) -> LogLine { "{@path.display()} is a symbolic link, so give another path" }
-}
-
 // Removes an earlier run's file, which a script would take for the current one.
 pub fn PolledFile.start(path: Path, kind: Kind) -> PolledFile {
   claim if succeeds {
@@ -59,7 +53,7 @@ pub fn PolledFile.start(path: Path, kind: Kind) -> PolledFile {
 
   if io.stat_no_follow(path) is some(there) {
     // Only a regular file is ours to remove, and not /dev/null or a link.
-    if there.kind == :link { fail IsLink { path } }
+    if there.kind == :link { fail named.IsLink { path, advice: "give another path" } }
     if there.kind != :file { fail io.error(path, :not_file) }
     if not holds_lines(path, kind.first_line) { fail ForeignFile {} }
     io.remove(path)

@@ -21,14 +21,6 @@ pub type Published {
 
 pub type Content = manifest(Manifest) | unusable(LogLine)
 
-pub data IsLink { path: Path }
-
-pub IsLink is Shown {
-  fn text(self) -> LogLine {
-    "{@path.display()} is a symbolic link, so give the manifest's own path"
-  }
-}
-
 pub fn Published.load(path: Path, patterns: temporary.Patterns) -> Published {
   // This comes first, so that a write during the read is seen as a newer version.
   version = version_of(path)
@@ -91,6 +83,9 @@ pub fn adopt(path: Path, current: Manifest) {
 // A link such as `latest` may lead to an earlier release's manifest. Returns what else is there.
 fn refuse_link(path: Path) -> system.FileKind? {
   kind = io.stat_no_follow(path)?.kind
-  if kind == :link { fail IsLink { path } }
+  if kind == :link {
+    fail named.IsLink { path, advice: "give the manifest's own path" }
+  }
+
   kind
 }
