@@ -7,58 +7,67 @@ import unix
 import manifest/temporary
 
 pub type Gaps {
+  setup: Setup,
   unwatched: Set<FilePath> = Set(),
-  closed: Set<FilePath> = Set(),  // the folders that couldn't be entered when their modes changed
-  is_new: Bool = true,            // the next events are those from while the watch was being set up
-  is_second_try: Bool = false,    // at setting it up, which isn't doubted, or there might be no end
+  closed: Set<FilePath> = Set(),   // the folders that couldn't be entered when their modes changed
+  is_gap_reachable: Bool = false,  // the last batch of events opened the way to an unwatched folder
 }
 
-pub fn Gaps.new() -> Gaps { Gaps {} }
+// Nothing names the folders that were hidden by a closed one while the watch was being set up. So
+// it's set up a second time if a folder's mode may have changed meanwhile.
+type Setup =
+  | unchecked  // the next batch has the events from while it was being set up
+  | to_repeat
+  | trusted  // a repeat always is, or there might be no end to them
 
-// Takes each batch of events, and returns whether to set the watch up again.
-pub fn Gaps.can_be_filled(
-  edit self,
-  changes: [unix.Change],
-  top: Path,
-  patterns: temporary.Patterns,
-) -> Bool {
-  var was_new = replace(edit @is_new, false), has_opened = false
-  for change in changes {
+pub fn Gaps.new() -> Gaps { Gaps { setup: :unchecked } }
+
+// Whether to set the watch up again now.
+pub fn Gaps.need_new_setup(self) -> Bool { @is_gap_reachable or @setup is :to_repeat }
+
+// Takes each batch of events, even an empty one.
+pub fn Gaps.hear(edit self, batch: [unix.Change], top: Path, patterns: temporary.Patterns) {
+  var is_checking_setup = @setup is :unchecked
+  if is_checking_setup { @setup = :trusted }
+  @is_gap_reachable = false
+  for change in batch {
     match change.kind {
+      // The watch has just been set up again.
       :events_lost => {
-        was_new = not @is_second_try
-        self = Gaps { is_new: was_new }
+        is_checking_setup = @setup is not :to_repeat
+        @setup = if is_checking_setup { :unchecked } else { :trusted }
+        @unwatched.clear()
+        @closed.clear()
       }
       :unreadable => @unwatched.add(change.name)
       // It isn't reported as unreadable if the one above is opened just as the watch fails on it.
       :created | :moved_here if change.is_folder => {
-        if @closed.any(above => is_within(change.name, above)) { @unwatched.add(change.name) }
+        if @closed.any(above => is_at_or_below(change.name, above)) { @unwatched.add(change.name) }
       }
       :removed | :moved_away => {
         @unwatched.swap_remove(change.name)
         @closed.swap_remove(change.name)
       }
       :metadata_changed if change.is_folder => {
-        // Nothing names what was left out as the watch was set up, if this one was closed then.
-        if was_new and not patterns.cover(change.name) { @is_second_try = true }
-        if @opens_a_gap(change.name, top) { has_opened = true }
+        if is_checking_setup and not patterns.cover(change.name) { @setup = :to_repeat }
+        @note_new_mode(change.name, top)
       }
       else => {}
     }
   }
-
-  has_opened or @is_second_try
 }
 
 // Takes a folder whose mode may have changed.
-fn Gaps.opens_a_gap(edit self, folder: [u8], top: Path) -> Bool {
+fn Gaps.note_new_mode(edit self, folder: [u8], top: Path) {
   @unwatched.swap_remove(folder)
   @closed.add(folder)
-  @closed.retain(path => not is_within(path, folder) or is_closed(top, path))
-  @unwatched.any(path => is_within(path, folder) and not is_closed(top, path))
+  @closed.retain(path => not is_at_or_below(path, folder) or is_closed(top, path))
+  if @unwatched.any(path => is_at_or_below(path, folder) and not is_closed(top, path)) {
+    @is_gap_reachable = true
+  }
 }
 
-fn is_within(path: [u8], folder: [u8]) -> Bool {
+fn is_at_or_below(path: [u8], folder: [u8]) -> Bool {
   folder.is_empty() or path.strip_prefix(folder) is some([] | ['/', ..])
 }
 

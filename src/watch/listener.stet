@@ -94,9 +94,10 @@ pub fn Listener.listen(edit self, limit: Duration) {
   // A wait that's over before it begins doesn't show that there were no events.
   if changes is none and (limit == 0s or tasks.is_canceled()) { return }
   batch = changes else []
+  watch.gaps.hear(batch, @top, @patterns)
 
   // The watch then reports lost events, as there may have been in those folders.
-  if watch.gaps.can_be_filled(batch, @top, @patterns) { watch.events.rescan() }
+  if watch.gaps.need_new_setup() { watch.events.rescan() }
   for change in batch { @note(change) }
 }
 
