@@ -11,22 +11,22 @@ pub type Attempt {
   first_found: Map<FilePath, Fingerprint>? = none,
 }
 
-// The attempt that a scan should go on with. `stirred_at` is when the tree may last have changed.
+// The attempt that a scan should go on with.
 pub fn resume(
   take earlier: Attempt?,
-  stirred_at: MonotonicTime,
+  last_change: MonotonicTime,
   quiet: Duration,
   now: MonotonicTime,
 ) -> Attempt {
   // No reading is kept unless the tree had gone quiet before it, and has stayed so.
-  claim result.cache.readings.is_empty() or result.began - stirred_at >= quiet
+  claim result.cache.readings.is_empty() or result.began - last_change >= quiet
 
-  if take earlier is some(attempt) and not attempt.is_spoiled(stirred_at, quiet) { return attempt }
+  if take earlier is some(attempt) and not attempt.is_spoiled(last_change, quiet) { return attempt }
   Attempt { began: now, quiet_since: Clock.now() - quiet, cache: Cache.new() }
 }
 
-pub fn Attempt.is_spoiled(self, stirred_at: MonotonicTime, quiet: Duration) -> Bool {
-  @began - stirred_at < quiet
+pub fn Attempt.is_spoiled(self, last_change: MonotonicTime, quiet: Duration) -> Bool {
+  @began - last_change < quiet
 }
 
 pub fn Attempt.has_read_all(self) -> Bool { @first_found is not none }

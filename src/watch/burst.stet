@@ -2,25 +2,26 @@
 
 pub type Burst {
   pub readonly started: MonotonicTime,
-  pub readonly last_event: MonotonicTime,
-  pub readonly events: Int = 0,
+  pub readonly quiet_since: MonotonicTime,
+  pub readonly extensions: Int = 0,
 }
 
-pub fn Burst.new(now: MonotonicTime) -> Burst { Burst { started: now, last_event: now } }
+pub fn Burst.new(now: MonotonicTime) -> Burst { Burst { started: now, quiet_since: now } }
 
-pub fn Burst.add_event(edit self, now: MonotonicTime) {
-  // Each event starts the whole interval again.
-  claim @last_event == now and @events == old @events + 1
+// Call this for each event, and for each scan that finds the tree still busy.
+pub fn Burst.extend(edit self, now: MonotonicTime) {
+  // The whole interval starts again.
+  claim @quiet_since == now and @extensions == old @extensions + 1
 
-  @last_event = now
-  @events += 1
+  @quiet_since = now
+  @extensions += 1
 }
 
 // How much longer the tree has to stay quiet. The burst is over when that's 0s.
 pub fn Burst.time_left(self, quiet: Duration, now: MonotonicTime) -> Duration {
-  claim (result == 0s) == (now - @last_event >= quiet)
+  claim (result == 0s) == (now - @quiet_since >= quiet)
 
-  quiet_for = now - @last_event
+  quiet_for = now - @quiet_since
   if quiet_for >= quiet { 0s } else { quiet - quiet_for }
 }
 
@@ -28,7 +29,7 @@ test "each event puts off the end of the burst" {
   start = Clock.monotonic()
   var burst = Burst.new(start)
   expect burst.time_left(1s, start + 400ms) == 600ms
-  burst.add_event(start + 900ms)
+  burst.extend(start + 900ms)
   expect burst.time_left(1s, start + 1s) == 900ms
   expect burst.time_left(1s, start + each(1900ms, 24h)) == 0s
 }

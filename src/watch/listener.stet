@@ -20,12 +20,31 @@ pub type Listener {
   pub readonly obstacle: io.Error? = none,  // why there's no watch, unless the tree is just missing
   pub readonly burst: Burst? = none,
   doubt: Doubt = :paths(Set()),
-  pub readonly stirred_at: MonotonicTime,  // when something included changed, or events were lost
-  pub readonly is_stirred: Bool = true,  // that has happened since the last view, or there's none
-  pub readonly suspects_change: Bool = false,  // something may have changed that no event has named
-  pub readonly has_lost_events: Bool = false,  // in this burst
   pub activity: Activity?,  // only kept for a preview
-  pub links: Tracker?,  // only kept if links are followed
+  pub links: Tracker?,      // only kept if links are followed
+
+  // The latest sign that `is_change`, and whether the last view is from before it.
+  pub readonly last_change: MonotonicTime,
+  pub readonly is_view_stale: Bool = true,
+
+  // Whether a sign that `may_hide_write` has come since the last scan or look began.
+  pub readonly suspects_hidden_write: Bool = false,
+
+  // Whether this burst has lost events. That sign sets the fields above as well.
+  pub readonly has_lost_events: Bool = false,
+}
+
+// A reason to scan the tree. Each begins a burst, unless there's one already.
+// - `is_change`: the last view and an adoption's readings can no longer be trusted.
+// - `extends_burst`: the quiet interval starts again, so a scan that was due is put off.
+// - `may_hide_write`: only a scan that begins after it can tell whether a file was written.
+pub table Sign   | is_change: Bool | extends_burst: Bool | may_hide_write: Bool {
+  change         | true            | true                | false
+  past_change    | true            | false               | false
+  lost_events    | true            | false               | true
+  temporary_name | false           | false               | true
+  too_soon       | false           | true                | false
+  retry          | false           | false               | false
 }
 
 type Watch { events: file_watch.TreeWatch, folder: io.Stat, gaps: Gaps }
@@ -38,7 +57,15 @@ pub fn Listener.start(
   take links: Tracker?,
 ) -> Listener {
   now = Clock.monotonic()
-  var listener = Listener { top, patterns, activity, links, burst: Burst.new(now), stirred_at: now }
+  var listener = Listener {
+    top,
+    patterns,
+    activity,
+    links,
+    burst: Burst.new(now),
+    last_change: now,
+  }
+
   listener.watch = listener.open_watch()
   listener
 }
@@ -62,7 +89,7 @@ pub fn Listener.follow_top(edit self) {
     return
   }
 
-  if @obstacle.take() is not none { @note_event() }
+  if @obstacle.take() is not none { @note(:change) }
 }
 
 fn Listener.move_watch(edit self) {
@@ -74,7 +101,8 @@ fn Listener.move_watch(edit self) {
 
   if folder?.kind != :folder { return }
   @watch = @open_watch() catch io.Error { reason: :missing | :not_folder, .. } { return }
-  @rescan("the watch was started again")
+  @doubt_everything("the watch was started again")
+  @note(:change)
 }
 
 // Waits for some events, and adds them to the burst. Events for temporary paths don't count.
@@ -98,62 +126,55 @@ pub fn Listener.listen(edit self, limit: Duration) {
 
   // The watch then reports lost events, as there may have been in those folders.
   if watch.gaps.need_new_setup() { watch.events.rescan() }
-  for change in batch { @note(change) }
+  for change in batch { @hear(change) }
 }
 
 // Listens until the task is canceled. After lost events it only waits, since each overflow has
 // the whole tree watched afresh, which would leave no time for the scan that runs beside this.
 // Once an event has spoiled the scan, `on_spoiled` is told when the next look is due.
 pub fn Listener.listen_during_scan(edit self, on_spoiled: fn(MonotonicTime?)) {
-  events_before = @events()
+  extensions_before = @extensions()
   while not tasks.is_canceled() and @doubt is not :everything {
     @listen(forever)
-    if @events() != events_before { on_spoiled(@activity?.next_look) }
+    if @extensions() != extensions_before { on_spoiled(@activity?.next_look) }
   }
 
   _ = tasks.sleep(forever)
 }
 
-fn Listener.note(edit self, change: unix.Change) {
+fn Listener.hear(edit self, change: unix.Change) {
   match change.kind {
     :watch_ended => @drop_watch()
-    :events_lost => @note_lost_events()
+    :events_lost => @hear_lost_events()
     :created | :removed | :written | :closed_after_write | :metadata_changed | :moved_away
         | :moved_here | :unreadable => {
       if edit @links is some(tracker) { tracker.hear(change, Clock.monotonic()) }
-      if @patterns.cover(change.name) { return @note_temporary(change) }
+      if @patterns.cover(change.name) { return @hear_temporary(change) }
       if edit @doubt is :paths(paths) { paths.add(change.name) }
       if edit @activity is some(activity) { activity.hear(change, Clock.monotonic()) }
-      @note_event()
+      @note(:change)
     }
   }
 }
 
 // They may all have been for temporary files, which can keep the queue full for a whole build.
-fn Listener.note_lost_events(edit self) {
+fn Listener.hear_lost_events(edit self) {
   @doubt_everything("events were lost")
   @has_lost_events = true
-  @stir()
-  @suspect_change()
+  @note(:lost_events)
 }
 
 // Linux only reports a write under the name that was used, which may be a temporary hard link.
-fn Listener.note_temporary(edit self, change: unix.Change) {
+fn Listener.hear_temporary(edit self, change: unix.Change) {
   if @links is some(tracker) {
     // The cache may have this file, if a link leads to it.
     if edit @doubt is :paths(paths) { paths.add(change.name) }
 
     // This mustn't put off the scan, which is what would find that the link has since gone.
-    if tracker.was_on_a_way(change.name) { return @suspect_change() }
+    if tracker.was_on_a_way(change.name) { return @note(:temporary_name) }
   }
 
-  if not @suspects_change and @could_hide_a_write(change) { @suspect_change() }
-}
-
-// Asks for a scan, whose stamps will tell, but doesn't put off one that's already due.
-fn Listener.suspect_change(edit self) {
-  @suspects_change = true
-  @begin_burst()
+  if not @suspects_hidden_write and @could_hide_a_write(change) { @note(:temporary_name) }
 }
 
 fn Listener.could_hide_a_write(self, change: unix.Change) -> Bool {
@@ -172,12 +193,6 @@ fn Listener.is_only_link(self, name: [u8]) -> Bool {
   metadata?.links == 1
 }
 
-// Makes the next scan read every file, once the tree is quiet.
-fn Listener.rescan(edit self, reason: LogLine) {
-  @doubt_everything(reason)
-  @note_event()
-}
-
 fn Listener.doubt_everything(edit self, reason: LogLine) {
   if @doubt is not :everything { logging.info("rescanning the tree", [("reason", reason)]) }
   @doubt = :everything
@@ -186,31 +201,21 @@ fn Listener.doubt_everything(edit self, reason: LogLine) {
 
 fn Listener.drop_watch(edit self) {
   @watch = none
-  @suspects_change = false  // The next watch begins with a rescan.
-  @note_event()
+  @suspects_hidden_write = false  // The next watch begins with a rescan.
+  @note(:change)
 }
 
-pub fn Listener.note_event(edit self) {
-  @stir()
-  @put_off()
-}
+pub fn Listener.note(edit self, sign: Sign) {
+  now = Clock.monotonic()
+  if @burst is none { @burst = Burst.new(now) }
+  if edit @activity is some(activity) { activity.ask_for_look(now) }
+  if sign.is_change {
+    @last_change = now
+    @is_view_stale = true
+  }
 
-// Notes that the tree may have changed, but doesn't put off a scan that's already due.
-pub fn Listener.stir(edit self) {
-  @stirred_at = Clock.monotonic()
-  @is_stirred = true
-  @begin_burst()
-}
-
-// Starts the quiet interval again, though nothing included is known to have changed.
-pub fn Listener.put_off(edit self) {
-  @begin_burst()
-  if edit @burst is some(burst) { burst.add_event(Clock.monotonic()) }
-}
-
-pub fn Listener.begin_burst(edit self) {
-  if @burst is none { @burst = Burst.new(Clock.monotonic()) }
-  if edit @activity is some(activity) { activity.ask_for_look(Clock.monotonic()) }
+  if sign.extends_burst and edit @burst is some(burst) { burst.extend(now) }
+  if sign.may_hide_write { @suspects_hidden_write = true }
 }
 
 pub fn Listener.time_to_look(self) -> Duration {
@@ -219,14 +224,14 @@ pub fn Listener.time_to_look(self) -> Duration {
 
 pub fn Listener.is_watching(self) -> Bool { @watch is not none }
 
-// How many events this burst has had.
-pub fn Listener.events(self) -> Int { @burst?.events else 0 }
+// This grows whenever the quiet interval starts again, until the burst ends.
+pub fn Listener.extensions(self) -> Int { @burst?.extensions else 0 }
 
 pub fn Listener.doubts_everything(self) -> Bool { @doubt is :everything }
 
 // Returns what may have changed since the last call. Call it as a scan or a look begins.
 pub fn Listener.take_doubt(edit self) -> Doubt {
-  @suspects_change = false
+  @suspects_hidden_write = false
   replace(edit @doubt, :paths(Set()))
 }
 
@@ -235,7 +240,7 @@ pub fn Listener.end_burst(edit self) -> Burst? {
 
   // A suspicion or a loss that came during the scan needs one more.
   @has_lost_events = @doubt is :everything
-  @is_stirred = @has_lost_events
-  if @suspects_change { @begin_burst() }
+  @is_view_stale = @has_lost_events
+  if @suspects_hidden_write { @note(:retry) }
   ended
 }

@@ -102,7 +102,7 @@ pub fn Tree.take_busy_view(edit self) -> BusyView? { @busy_view.take() }
 
 // This doesn't wait for the next attempt, since the tree may now be busy for hours.
 fn Tree.drop_spoiled_attempt(edit self) {
-  if @attempt is some(current) and current.is_spoiled(@listener.stirred_at, @quiet) {
+  if @attempt is some(current) and current.is_spoiled(@listener.last_change, @quiet) {
     logging.info("the tree may have changed, so starting the adoption again")
     @attempt = none
   }
@@ -110,7 +110,7 @@ fn Tree.drop_spoiled_attempt(edit self) {
 
 fn Tree.read_once_quiet(edit self) -> View? {
   purpose = @purpose_of_scan()
-  events_before = @listener.events()
+  extensions_before = @listener.extensions()
   started = Clock.monotonic()
   seen: Look = match @listener.obstacle {
     some(e) => :sure(:unreadable(e))
@@ -120,7 +120,7 @@ fn Tree.read_once_quiet(edit self) -> View? {
   earlier = @last_unsure.take()
 
   // A scan that overlapped a write may show a state that the tree was never in.
-  if @listener.events() != events_before { return none }
+  if @listener.extensions() != extensions_before { return none }
 
   view: View = match take seen {
     :sure(found) => found
@@ -131,7 +131,7 @@ fn Tree.read_once_quiet(edit self) -> View? {
       return none
     }
     :unsettled => {
-      @listener.put_off()
+      @listener.note(:too_soon)
       return none
     }
   }
@@ -150,10 +150,10 @@ fn Tree.read_once_quiet(edit self) -> View? {
     })
   }
 
-  if @listener.end_burst() is some(burst) and burst.events > 0 {
+  if @listener.end_burst() is some(burst) and burst.extensions > 0 {
     logging.log(:info, "coalesced a burst", numbers: [
-      ("events", burst.events),
-      ("lasted_ms", (burst.last_event - burst.started).ms()),
+      ("events", burst.extensions),
+      ("lasted_ms", (burst.quiet_since - burst.started).ms()),
     ])
   }
 
@@ -163,16 +163,16 @@ fn Tree.read_once_quiet(edit self) -> View? {
 fn Tree.purpose_of_scan(self) -> Purpose {
   waiting = @adoption else return :diff
   must_read_all = @cache.readings.is_empty() or @listener.doubts_everything()
-  waiting.purpose(@listener.is_stirred, must_read_all, Clock.monotonic())
+  waiting.purpose(@listener.is_view_stale, must_read_all, Clock.monotonic())
 }
 
 fn Tree.note_unheard_change(edit self, purpose: Purpose) {
   if purpose is not :diff and edit @adoption is some(waiting) and waiting.keeps_diff {
     // The change may be as old as the reading. The diff's own scan will tell if it's too new.
-    @listener.stir()
+    @listener.note(:past_change)
     waiting.stand_back(Clock.monotonic() + @quiet)
   } else {
-    @listener.note_event()
+    @listener.note(:change)
   }
 }
 
@@ -190,7 +190,7 @@ fn Tree.confirm(edit self, found: View, started: MonotonicTime, earlier: Sightin
   if not @listener.has_lost_events { return same_since is not none }
   if same_since is some(since) and started - since >= @quiet { return true }
 
-  @listener.put_off()
+  @listener.note(:too_soon)
   false
 }
 
@@ -203,7 +203,7 @@ fn agree(first: View, second: View) -> Bool {
 }
 
 // Asks for another view once the tree is quiet, even if no event comes.
-pub fn Tree.look_again(edit self) { @listener.begin_burst() }
+pub fn Tree.look_again(edit self) { @listener.note(:retry) }
 
 // Makes the next view have only what's read after the tree has last gone quiet.
 pub fn Tree.read_afresh(edit self) { @adoption = Adoption.alone(Clock.monotonic()) }
@@ -247,7 +247,7 @@ fn Tree.time_left(self) -> Duration {
   until_quiet = burst.time_left(@quiet, now)
 
   // An adoption needn't wait for a burst that's only a suspicion about temporary names.
-  if @listener.is_stirred or burst.events > 0 {
+  if @listener.is_view_stale or burst.extensions > 0 {
     until_quiet
   } else {
     min(until_quiet, until_adoption)
@@ -266,15 +266,17 @@ fn Tree.read_files(edit self, purpose: Purpose) -> Look {
 }
 
 fn Tree.read_for_adoption(edit self, purpose: Purpose) -> Look {
-  current = attempt.resume(@attempt.take(), @listener.stirred_at, @quiet, Clock.monotonic())
+  current = attempt.resume(@attempt.take(), @listener.last_change, @quiet, Clock.monotonic())
   had_read_all = current.has_read_all()
   @attempt = current
-  events_before = @listener.events()
+  extensions_before = @listener.extensions()
   seen = @scan_while_listening(purpose)
-  if @listener.events() != events_before { return seen }  // It's spoiled, and the diff is waiting.
+
+  // It's spoiled, and the diff is waiting.
+  if @listener.extensions() != extensions_before { return seen }
 
   may_be_believed = seen is :sure(_) or (seen is :unsure(_) and @last_unsure is not none)
-  if had_read_all or not may_be_believed or not @listener.suspects_change { return seen }
+  if had_read_all or not may_be_believed or not @listener.suspects_hidden_write { return seen }
 
   // A write may have gone unheard during the long reading. A later scan would mend a diff, but not
   // a manifest, so the tree is listed once more.
