@@ -3,8 +3,9 @@ import cli
 import file_details
 import io
 import sockets
-import system { Disk }
+import system
 import manifest/temporary
+import watch/settings { Settings }
 import watch/tree { Tree }
 import ./display { Display }
 import ./named
@@ -120,8 +121,8 @@ fn manifest_target(options: Options) -> Path {
   file_details.resolve_link(path) catch _ { path }  // Whatever opens it will say what's wrong.
 }
 
-// Checks the options that both commands have, and returns the patterns.
-fn check_options(options: Options) -> temporary.Patterns {
+// Checks the options that both commands have.
+fn check_options(options: Options) -> Settings {
   patterns = temporary.Patterns.read(options.temp) catch e { refuse("--temp: {e}") }
 
   // A file in the tree would have to list its own digest.
@@ -129,7 +130,12 @@ fn check_options(options: Options) -> temporary.Patterns {
     refuse("--manifest can't be inside the tree")
   }
 
-  patterns
+  Settings {
+    top: options.tree.path(),
+    patterns,
+    quiet: options.quiet,
+    follows_links: options.follow_links,
+  }
 }
 
 // Removes what an earlier run left at this path, unless the path or the file there is refused.
@@ -166,20 +172,18 @@ fn watch(options: Options, watching: WatchOptions, adoption_requests: sockets.Si
 
   display = Display.new(diff_file, take_over_preview(options, watching))
   stop.at_signal(display, () => {
-    patterns = check_options(options)
+    settings = check_options(options)
     look_interval: Duration? =
       watching.preview.map(_ => watching.look_interval else default_look_interval)
-    tree =
-      Tree.watch(options.tree.path(), patterns, options.quiet, look_interval, options.follow_links)
-    last = Published.load(options.manifest.path(), patterns)
+    tree = Tree.watch(Settings { ..settings, look_interval })
+    last = Published.load(options.manifest.path(), settings.patterns)
     if last.content is :unusable(reason) { fail UnusableManifest { reason } }
     session.run(tree, last, display, adoption_requests)
   })
 }
 
 fn adopt(options: Options) {
-  patterns = check_options(options)
-  var tree = Tree.watch(options.tree.path(), patterns, options.quiet, none, options.follow_links)
+  var tree = Tree.watch(check_options(options))
   tree.read_afresh()
   published.adopt(options.manifest.path(), tree.files_once_quiet())
 }

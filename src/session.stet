@@ -19,9 +19,11 @@ type Session {
   retry_at: MonotonicTime? = none,
 }
   // The two sides of the diff leave out the same paths.
-  claim identical(@published.patterns, @tree.patterns)
-  claim if @view is some(:files(found)) { identical(found.patterns, @tree.patterns) }
-  claim if @busy_view is some(:files(seen)) { identical(seen.settled.patterns, @tree.patterns) }
+  claim identical(@published.patterns, @tree.settings.patterns)
+  claim if @view is some(:files(found)) { identical(found.patterns, @tree.settings.patterns) }
+  claim if @busy_view is some(:files(seen)) {
+    identical(seen.settled.patterns, @tree.settings.patterns)
+  }
 
 pub data OutputClosed {}
 
@@ -38,7 +40,7 @@ pub fn run(
   take display: Display,
   adoption_requests: sockets.SignalQueue,
 ) {
-  proved require identical(published.patterns, tree.patterns)
+  proved require identical(published.patterns, tree.settings.patterns)
 
   // A print would wait for its reader, and the diff file would be left as it was meanwhile.
   claim never uses Console except [output.keep_writing]

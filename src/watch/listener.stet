@@ -6,16 +6,15 @@ import logging
 import system
 import tasks
 import unix
-import manifest/temporary
 import ./activity { Activity }
 import ./burst { Burst }
 import ./cache { Doubt }
 import ./gaps { Gaps }
 import ./links { Tracker }
+import ./settings { Settings }
 
 pub type Listener {
-  top: Path,
-  patterns: temporary.Patterns,
+  settings: Settings,
   watch: Watch? = none,
   pub readonly obstacle: io.Error? = none,  // why there's no watch, unless the tree is just missing
   pub readonly burst: Burst? = none,
@@ -50,19 +49,13 @@ pub table Sign   | is_change: Bool | extends_burst: Bool | may_hide_write: Bool 
 type Watch { events: file_watch.TreeWatch, folder: io.Stat, gaps: Gaps }
 
 // It starts in a burst, since a build may already be in the middle of one.
-pub fn Listener.start(
-  top: Path,
-  patterns: temporary.Patterns,
-  take activity: Activity?,
-  take links: Tracker?,
-) -> Listener {
+pub fn Listener.start(settings: Settings) -> Listener {
   now = Clock.monotonic()
   var listener = Listener {
-    top,
-    patterns,
-    activity,
-    links,
+    settings,
     burst: Burst.new(now),
+    activity: settings.look_interval.map(interval => Activity.new(settings.quiet, interval, now)),
+    links: if settings.follows_links { Tracker.new(settings.quiet) } else { none },
     last_change: now,
   }
 
@@ -72,10 +65,10 @@ pub fn Listener.start(
 
 fn Listener.open_watch(self) -> Watch {
   // This comes first, so that a folder that's swapped in meanwhile is seen to be another one.
-  folder = io.stat(@top) else fail io.error(@top, :missing)
+  folder = io.stat(@settings.top) else fail io.error(@settings.top, :missing)
 
   // Temporary folders are watched too, since a file there may be a hard link to an included one.
-  Watch { events: file_watch.watch_tree(@top, []), folder, gaps: Gaps.new() }
+  Watch { events: file_watch.watch_tree(@settings.top, []), folder, gaps: Gaps.new() }
 }
 
 // Moves the watch to the folder that's now at the tree's path, if any. No event says that a clean
@@ -93,7 +86,7 @@ pub fn Listener.follow_top(edit self) {
 }
 
 fn Listener.move_watch(edit self) {
-  folder = io.stat(@top)
+  folder = io.stat(@settings.top)
   if @watch is some(watch) {
     if folder is some(now) and now.is_same_file(watch.folder) { return }
     @drop_watch()
@@ -122,7 +115,7 @@ pub fn Listener.listen(edit self, limit: Duration) {
   // A wait that's over before it begins doesn't show that there were no events.
   if changes is none and (limit == 0s or tasks.is_canceled()) { return }
   batch = changes else []
-  watch.gaps.hear(batch, @top, @patterns)
+  watch.gaps.hear(batch, @settings.top, @settings.patterns)
 
   // The watch then reports lost events, as there may have been in those folders.
   if watch.gaps.need_new_setup() { watch.events.rescan() }
@@ -149,7 +142,7 @@ fn Listener.hear(edit self, change: unix.Change) {
     :created | :removed | :written | :closed_after_write | :metadata_changed | :moved_away
         | :moved_here | :unreadable => {
       if edit @links is some(tracker) { tracker.hear(change, Clock.monotonic()) }
-      if @patterns.cover(change.name) { return @hear_temporary(change) }
+      if @settings.patterns.cover(change.name) { return @hear_temporary(change) }
       if edit @doubt is :paths(paths) { paths.add(change.name) }
       if edit @activity is some(activity) { activity.hear(change, Clock.monotonic()) }
       @note(:change)
@@ -188,7 +181,7 @@ fn Listener.could_hide_a_write(self, change: unix.Change) -> Bool {
 }
 
 fn Listener.is_only_link(self, name: [u8]) -> Bool {
-  path = @top.inside(system.decode_file_name(name)) else return false
+  path = @settings.top.inside(system.decode_file_name(name)) else return false
   metadata = file_details.metadata(path, false) catch _ { return false }
   metadata?.links == 1
 }

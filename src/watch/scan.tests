@@ -1,5 +1,6 @@
 import system { FakeDisk }
 import manifest/samples { manifest_of, patterns }
+import ./settings { Settings }
 
 fn disk_with(files: [(Str, Str)]) -> FakeDisk {
   var disk = FakeDisk.new()
@@ -18,14 +19,8 @@ fn followed_links() -> Followed {
 fn scanned(follows_links: Bool = false) -> Manifest {
   var cache = Cache.new()
   var followed: Followed? = if follows_links { followed_links() } else { none }
-  scan(
-    io.Folder.open_to_read("out"),
-    patterns(),
-    Stillness { quiet_since: Clock.now() },
-    edit followed,
-    edit cache,
-    () => false,
-  ).files
+  opened = Walk.open(Settings { top: "out", patterns: patterns(), quiet: 0s }, :diff)
+  scan(opened, edit followed, edit cache, () => false).files
 }
 
 fn first_files() -> Manifest { manifest_of([("a", "one"), ("lib/b", "")]) }
@@ -66,13 +61,12 @@ test "a file or a folder that can't be read isn't taken for a missing one" {
   expect scanned() fails io.Error { reason: :denied, .. }
 }
 
-// Surveys the tree with a quiet interval of a second.
-fn surveyed(recent: [Str] = [], doubts_future: Bool = false) -> Survey {
+fn surveyed(recent: [Str] = []) -> Survey {
   var cache = Cache.new()
   var followed: Followed? = none
-  stillness = Stillness { quiet_since: Clock.now() - 1s, is_previewing: true, doubts_future }
+  settings = Settings { top: "out", patterns: patterns(), quiet: 1s, look_interval: 1s }
   paths = Set<FilePath>.of(recent.map(path => copy path.bytes))
-  survey(io.Folder.open_to_read("out"), patterns(), stillness, paths, edit followed, edit cache)
+  survey(Walk.open(settings, :look(was_deaf: false)), paths, edit followed, edit cache)
 }
 
 test "a survey only lists a file that has just changed, and reads the others" {

@@ -7,19 +7,17 @@ import manifest { FilePath, Manifest }
 import tasks
 import manifest/format
 import manifest/glimpse { Glimpse }
-import manifest/temporary
-import ./activity { Activity }
 import ./adoption { Adoption, Purpose }
 import ./attempt { Attempt }
 import ./cache { Cache }
-import ./links { ChangedWays, Followed, Tracker }
+import ./links { ChangedWays, Followed }
 import ./listener { Listener }
-import ./scan { Stillness, Survey }
+import ./scan { Survey }
+import ./settings { Settings }
+import ./walk { Walk }
 
 pub type Tree {
-  top: Path,
-  pub readonly patterns: temporary.Patterns,
-  quiet: Duration,
+  pub readonly settings: Settings,
   listener: Listener,
   cache: Cache,
   adoption: Adoption? = none,     // until the view that it asks for
@@ -27,7 +25,7 @@ pub type Tree {
   last_unsure: Sighting? = none,  // what the last scan found, if it was unsure
   busy_view: BusyView? = none,    // what a look has found in the last call of `next`
 }
-  claim if @busy_view is some(:files(seen)) { identical(seen.settled.patterns, @patterns) }
+  claim if @busy_view is some(:files(seen)) { identical(seen.settled.patterns, @settings.patterns) }
 
 // What was in the tree at a moment when it was quiet.
 pub type View = files(Manifest) | missing | unreadable(io.Error)
@@ -60,30 +58,17 @@ const poll_interval = 250ms
 // How long to listen after a scan, for the events of its last moments.
 const late_events_wait = 10ms
 
-// With a `look_interval`, it's also to be looked at that often while it's busy.
-pub fn Tree.watch(
-  top: Path,
-  patterns: temporary.Patterns,
-  quiet: Duration,
-  look_interval: Duration? = none,
-  follows_links: Bool = false,
-) -> Tree {
-  activity = look_interval.map(interval => Activity.new(quiet, interval, Clock.monotonic()))
-  links: Tracker? = if follows_links { Tracker.new(quiet) } else { none }
-  Tree {
-    top,
-    patterns,
-    quiet,
-    listener: Listener.start(top, patterns, activity, links),
-    cache: Cache.new(),
-  }
+pub fn Tree.watch(settings: Settings) -> Tree {
+  Tree { settings, listener: Listener.start(settings), cache: Cache.new() }
 }
 
 // Waits briefly for events, and reads the tree if a burst has ended or an adoption is due. Failing
 // that, it takes a look if one is due. Call it in a loop.
 pub fn Tree.next(edit self) -> View? {
-  claim identical(@patterns, old @patterns)
-  claim if succeeds and result is some(:files(found)) { identical(found.patterns, @patterns) }
+  claim identical(@settings.patterns, old @settings.patterns)
+  claim if succeeds and result is some(:files(found)) {
+    identical(found.patterns, @settings.patterns)
+  }
 
   @listener.listen(min(poll_interval, min(@time_left(), @listener.time_to_look())))
   @listener.follow_top()
@@ -102,7 +87,7 @@ pub fn Tree.take_busy_view(edit self) -> BusyView? { @busy_view.take() }
 
 // This doesn't wait for the next attempt, since the tree may now be busy for hours.
 fn Tree.drop_spoiled_attempt(edit self) {
-  if @attempt is some(current) and current.is_spoiled(@listener.last_change, @quiet) {
+  if @attempt is some(current) and current.is_spoiled(@listener.last_change, @settings.quiet) {
     logging.info("the tree may have changed, so starting the adoption again")
     @attempt = none
   }
@@ -170,7 +155,7 @@ fn Tree.note_unheard_change(edit self, purpose: Purpose) {
   if purpose is not :diff and edit @adoption is some(waiting) and waiting.keeps_diff {
     // The change may be as old as the reading. The diff's own scan will tell if it's too new.
     @listener.note(:past_change)
-    waiting.stand_back(Clock.monotonic() + @quiet)
+    waiting.stand_back(Clock.monotonic() + @settings.quiet)
   } else {
     @listener.note(:change)
   }
@@ -188,7 +173,7 @@ fn Tree.confirm(edit self, found: View, started: MonotonicTime, earlier: Sightin
 
   @last_unsure = Sighting { view: found, since: same_since else Clock.monotonic() }
   if not @listener.has_lost_events { return same_since is not none }
-  if same_since is some(since) and started - since >= @quiet { return true }
+  if same_since is some(since) and started - since >= @settings.quiet { return true }
 
   @listener.note(:too_soon)
   false
@@ -212,7 +197,7 @@ pub fn Tree.read_afresh(edit self) { @adoption = Adoption.alone(Clock.monotonic(
 // views and looks come meanwhile as they would have. `is_reading_afresh` is true until it has come.
 pub fn Tree.rescan(edit self, reason: LogLine) {
   logging.info("rescanning the tree", [("reason", reason)])
-  @adoption = Adoption.beside_diff(Clock.monotonic() + @quiet)
+  @adoption = Adoption.beside_diff(Clock.monotonic() + @settings.quiet)
   @attempt = none
 }
 
@@ -234,7 +219,7 @@ pub fn Tree.files_once_quiet(edit self) -> Manifest fails io.Error {
 pub fn Tree.files_in(self, take view: View) -> Manifest fails io.Error {
   match take view {
     :files(files) => files
-    :missing => fail io.error(@top, :missing)
+    :missing => fail io.error(@settings.top, :missing)
     :unreadable(e) => fail e
   }
 }
@@ -244,7 +229,7 @@ fn Tree.time_left(self) -> Duration {
   now = Clock.monotonic()
   until_adoption = @adoption?.time_left(now) else forever
   burst = @listener.burst else return until_adoption
-  until_quiet = burst.time_left(@quiet, now)
+  until_quiet = burst.time_left(@settings.quiet, now)
 
   // An adoption needn't wait for a burst that's only a suspicion about temporary names.
   if @listener.is_view_stale or burst.extensions > 0 {
@@ -266,7 +251,8 @@ fn Tree.read_files(edit self, purpose: Purpose) -> Look {
 }
 
 fn Tree.read_for_adoption(edit self, purpose: Purpose) -> Look {
-  current = attempt.resume(@attempt.take(), @listener.last_change, @quiet, Clock.monotonic())
+  current =
+    attempt.resume(@attempt.take(), @listener.last_change, @settings.quiet, Clock.monotonic())
   had_read_all = current.has_read_all()
   @attempt = current
   extensions_before = @listener.extensions()
@@ -288,17 +274,17 @@ fn Tree.read_for_adoption(edit self, purpose: Purpose) -> Look {
 fn Tree.scan_while_listening(edit self, purpose: Purpose) -> Look {
   var followed = @begin_following(Clock.monotonic())
   is_attempt = purpose is not :diff
-  stillness = Stillness {
-    quiet_since: Clock.now() - @quiet,
-    unwritten_since: if is_attempt { @attempt?.quiet_since } else { none },
-    is_previewing: @listener.activity is not none,
+  walk_for: walk.Purpose = if is_attempt and @attempt is some(current) {
+    :adoption(current.quiet_since)
+  } else {
+    :diff
   }
 
   edit cache = if is_attempt and edit @attempt is some(current) { current.cache } else { @cache }
   seen = with GiveWay = Deadline {} {
     tasks.cancel_when_with(
       edit @listener,
-      () => look(@top, @patterns, stillness, edit followed, edit cache),
+      () => look(@settings, walk_for, edit followed, edit cache),
       (edit listener) => listener.listen_during_scan(due => {
         // Only the diff has any use for what a spoiled scan goes on to read.
         GiveWay.set(if purpose is :adoption { Clock.monotonic() } else { due })
@@ -333,16 +319,13 @@ fn Tree.end_following(edit self, followed: Followed?) -> ChangedWays {
 
 // It's unsettled if a file's own change time shows that the tree hasn't been quiet for long enough.
 fn look(
-  top: Path,
-  patterns: temporary.Patterns,
-  stillness: Stillness,
+  settings: Settings,
+  purpose: walk.Purpose,
   edit followed: Followed?,
   edit cache: Cache,
 ) -> Look {
   found = scan.scan(
-    io.Folder.open_to_read(top),
-    patterns,
-    stillness,
+    Walk.open(settings, purpose),
     edit followed,
     edit cache,
     () => GiveWay.time() is some(due) and Clock.monotonic() >= due,
@@ -350,7 +333,7 @@ fn look(
     match e {
       // A folder that's replaced while it's read gives an error too.
       io.Error(error) => return :unsure(:unreadable(error))
-      scan.Unsettled(unsettled) => {
+      walk.Unsettled(unsettled) => {
         logging.info("a file is still changing", [("path", "{format.path_text(unsettled.path)}")])
         return if unsettled.was_written { :changed } else { :unsettled }
       }
@@ -387,19 +370,15 @@ fn Tree.survey_while_listening(
 ) -> Surveyed {
   edit activity = @listener.activity else panic("only an activity asks for a look")
   recent = activity.begin_look(began)
-  stillness = Stillness {
-    quiet_since: Clock.now() - @quiet,
-    is_previewing: true,
-    doubts_future: activity.was_deaf_lately(began),
-  }
+  walk_for = walk.Purpose.look(activity.was_deaf_lately(began))
 
   if @listener.obstacle is some(e) { return :unreadable(e) }
-  if not @listener.is_watching() { return :listed(Survey.empty(@patterns)) }
+  if not @listener.is_watching() { return :listed(Survey.empty(@settings.patterns)) }
 
   @forget_what_changed()
   found = tasks.cancel_when_with(
     edit @listener,
-    () => survey(@top, @patterns, stillness, recent, edit followed, edit @cache),
+    () => survey(@settings, walk_for, recent, edit followed, edit @cache),
     (edit listener) => listener.listen_during_scan(_ => {}),
   )
 
@@ -408,20 +387,21 @@ fn Tree.survey_while_listening(
 }
 
 fn survey(
-  top: Path,
-  patterns: temporary.Patterns,
-  stillness: Stillness,
+  settings: Settings,
+  purpose: walk.Purpose,
   recent: Set<FilePath>,
   edit followed: Followed?,
   edit cache: Cache,
 ) -> Surveyed {
-  folder = io.Folder.open_to_read(top) catch e {
-    return if scan.has_gone(e.reason) { :listed(Survey.empty(patterns)) } else { :unreadable(e) }
+  opened = Walk.open(settings, purpose) catch e {
+    return if scan.has_gone(e.reason) {
+      :listed(Survey.empty(settings.patterns))
+    } else {
+      :unreadable(e)
+    }
   }
 
-  found = scan.survey(folder, patterns, stillness, recent, edit followed, edit cache) catch e {
-    return :unreadable(e)
-  }
+  found = scan.survey(opened, recent, edit followed, edit cache) catch e { return :unreadable(e) }
 
   :listed(found)
 }

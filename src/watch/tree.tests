@@ -17,9 +17,17 @@ fn write(path: Str, content: Str) {
   io.Folder.open_to_edit("out").open_to_write(path).write_at(0, content)
 }
 
+fn watch_tree(
+  look_interval: Duration? = none,
+  follows_links: Bool = false,
+  quiet: Duration = 1s,
+) -> Tree {
+  Tree.watch(Settings { top: "out", patterns: patterns(), quiet, look_interval, follows_links })
+}
+
 // Returns a tree whose first view has been taken.
 fn settled_tree() -> Tree {
-  var tree = Tree.watch("out", patterns(), 1s)
+  var tree = watch_tree()
   expect tree.files_once_quiet().files == manifest_of([("a", "one")]).files
   tree
 }
@@ -118,7 +126,7 @@ test "lost events make it read every file again" {
 
 test "an event is believed over a stamp, for each of the file's hard links" {
   file_details.make_hard_link("out/a", "out/b")
-  var tree = Tree.watch("out", patterns(), 1s)
+  var tree = watch_tree()
   _ = tree.files_once_quiet()
   change_unseen()
   name = each("a", "b")
@@ -234,7 +242,7 @@ test "temporary writes that keep overflowing the queue of events don't hold the 
 // The quiet interval is a second, and a busy tree is looked at every 200 ms.
 fn previewed_tree() -> Tree {
   _ = tasks.sleep(1m)
-  var tree = Tree.watch("out", patterns(), 1s, 200ms)
+  var tree = watch_tree(200ms)
   expect tree.looks_during(2s).is_empty()
   tree
 }
@@ -329,7 +337,7 @@ test "a rescan's view follows the diff's, and trusts nothing that a look has rea
 test "a long scan that has overlapped a write gives way to a look, and is taken up again" {
   // Each call of the fake disk takes time, so reading these takes most of a second.
   for number in 0..200 { write("object-{number}", "code") }
-  var tree = Tree.watch("out", patterns(), 5s, 200ms)
+  var tree = watch_tree(200ms, quiet: 5s)
   files = tree.files_once_quiet().files
   for delay in [0ms, 5100ms] {
     for number in 0..200 { Watch.after(delay, :written, "out/object-{number}") }
@@ -348,7 +356,7 @@ test "a long scan that has overlapped a write gives way to a look, and is taken 
 fn tree_with_followed_link() -> Tree {
   write("b.tmp", "old")
   file_details.make_symlink("b.tmp", "out/b")
-  var tree = Tree.watch("out", patterns(), 1s, follows_links: true)
+  var tree = watch_tree(follows_links: true)
   tree.expect_one_view([("a", "one"), ("b", "old")])
   tree
 }
@@ -382,7 +390,7 @@ test "no view comes while a file's size changes as it's read" {
   if is_linked { file_details.make_symlink("b.tmp", "out/b") }
   _ = tasks.sleep(1m)
 
-  var tree = Tree.watch("out", patterns(), 1s, each(none, 200ms), is_linked)
+  var tree = watch_tree(each(none, 200ms), is_linked)
   is_adopting = each(false, true)
   if is_adopting { tree.rescan("it's to be adopted") }
   step = each(1, -1)
@@ -407,7 +415,7 @@ fn large_tree(look_interval: Duration?) -> Tree {
   write("c.tmp", "old")
   file_details.make_symlink("c.tmp", "out/c")
   file_details.make_symlink("work.tmp", "out/e")
-  var tree = Tree.watch("out", patterns(), 1s, look_interval, follows_links: true)
+  var tree = watch_tree(look_interval, follows_links: true)
   _ = tree.files_once_quiet()
   _ = tasks.sleep(1m)
   tree
@@ -483,7 +491,7 @@ test "a reading that the diff needs anyway does for the adoption too" {
   var reads = List<Int>()
   for is_adopting in [false, true] {
     before = Disk.read_at_yielding.calls.size
-    var tree = Tree.watch("out", patterns(), 1s)
+    var tree = watch_tree()
     _ = tree.views_during(200ms)
     if is_adopting { tree.rescan("it's to be adopted") }
     _ = tree.files_once_quiet()
@@ -494,7 +502,7 @@ test "a reading that the diff needs anyway does for the adoption too" {
 }
 
 test "an adoption waits for a quiet interval after each request, and reads afresh for each" {
-  var tree = Tree.watch("out", patterns(), 1s)
+  var tree = watch_tree()
   expect tree.views_during(500ms).is_empty()
   tree.rescan("it's to be adopted")
   expect tree.views_during(700ms).size == 1 and tree.is_reading_afresh()
