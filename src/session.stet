@@ -5,7 +5,8 @@ import manifest { Manifest }
 import sockets
 import tasks
 import diff/preview
-import watch/tree { BusyView, Tree, View }
+import watch/tree { Tree }
+import watch/view { Look, View }
 import ./display { Display, Status }
 import ./output { Output }
 import ./published { Content, Published }
@@ -14,16 +15,14 @@ type Session {
   tree: Tree,
   published: Published,
   display: Display,
-  view: View? = none,           // the latest one
-  busy_view: BusyView? = none,  // the latest one, unless the tree has been quiet since
+  view: View? = none,  // the latest one
+  look: Look? = none,  // the latest one, unless the tree has been quiet since
   retry_at: MonotonicTime? = none,
 }
   // The two sides of the diff leave out the same paths.
   claim identical(@published.patterns, @tree.settings.patterns)
   claim if @view is some(:files(found)) { identical(found.patterns, @tree.settings.patterns) }
-  claim if @busy_view is some(:files(seen)) {
-    identical(seen.settled.patterns, @tree.settings.patterns)
-  }
+  claim if @look is some(:found(seen)) { identical(seen.settled.patterns, @tree.settings.patterns) }
 
 pub data OutputClosed {}
 
@@ -85,10 +84,10 @@ fn Session.step(edit self) {
   if @tree.next() is some(view) {
     if wants_adoption and not @tree.is_reading_afresh() { @adopt(view) }
     @view = view
-    @busy_view = none
+    @look = none
     needs_refresh = true
-  } else if @tree.take_busy_view() is some(view) {
-    @busy_view = view
+  } else if @tree.take_look() is some(look) {
+    @look = look
     has_looked = true
   }
 
@@ -104,7 +103,7 @@ fn Session.step(edit self) {
   }
 
   if @retry_at is some(due) and Clock.monotonic() >= due {
-    if @view is some(:unreadable(_)) { @tree.look_again() }
+    if @view is some(:unreadable(_)) { @tree.scan_again() }
     if @published.content is :unusable(_) { @published.reload() }
     needs_refresh = true
   }
@@ -149,7 +148,7 @@ fn Session.refresh(edit self) {
   view = @view else return
   status = compare(@published.content, view)
   @display.show(status)
-  if @busy_view is not none { return }
+  if @look is not none { return }
 
   // This comes second, since `quiet` says that the diff file is up to date.
   match take status {
@@ -162,15 +161,15 @@ fn Session.refresh_busy_preview(edit self) {
   // A busy preview is the one from the manifest that was last read to the latest look.
   claim before Display.show_preview(_, shown) {
     old @published.content is :manifest(before)
-      and old @busy_view is some(:files(seen))
+      and old @look is some(:found(seen))
       and shown == :busy(preview.between(before, seen))
   }
 
-  view = @busy_view else return
-  match (@published.content, view) {
+  look = @look else return
+  match (@published.content, look) {
     (:unusable(reason), _) => @display.withdraw_preview(reason)
     (_, :unreadable(e)) => @display.withdraw_preview("{e}")
-    (:manifest(before), :files(seen)) => @display.show_preview(:busy(preview.between(before, seen)))
+    (:manifest(before), :found(seen)) => @display.show_preview(:busy(preview.between(before, seen)))
   }
 }
 

@@ -2,7 +2,6 @@
 import manifest { FilePath, Fingerprint }
 import unix
 import manifest/glimpse { Glimpse }
-import ./scan { Survey }
 
 pub type Activity {
   quiet: Duration,
@@ -69,11 +68,11 @@ fn Activity.recent_paths(self, look_began: MonotonicTime) -> Set<FilePath> {
 // whose ways have changed lately.
 pub fn Activity.interpret(
   edit self,
-  take found: Survey,
+  edit found: Glimpse,
   look_began: MonotonicTime,
   now: MonotonicTime,
   changed_links: [FilePath] = [],
-) -> Glimpse {
+) {
   var missing = @others.filter(path => not found.has(path))
   if @last_settled is some(before) {
     missing.extend(before.filter_map((path, _) => if found.has(path) { none } else { copy path }))
@@ -90,13 +89,8 @@ pub fn Activity.interpret(
   if not found.changing.is_empty() or not changed_links.is_empty() { @is_busy = true }
   @last_settled = found.settled.files
   @others = found.changing
-
-  Glimpse {
-    settled: found.settled,
-    changing: found.changing,
-    recent,
-    is_absence_new: @first_listed is some(listed) and look_began - listed < @quiet,
-  }
+  found.recent = recent
+  found.is_absence_new = @first_listed is some(listed) and look_began - listed < @quiet
 }
 
 // When a missing file went, if that was heard. One event may stand for all that was in a folder.

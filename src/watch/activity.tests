@@ -13,7 +13,8 @@ fn quiet_tree(now: MonotonicTime) -> Activity {
 
 fn Activity.look(edit self, files: [(Str, Str)], now: MonotonicTime) -> Glimpse {
   _ = @begin_look(now)
-  seen = @interpret(Survey { settled: manifest_of(files), changing: Set() }, now, now)
+  var seen = Glimpse { settled: manifest_of(files), changing: Set() }
+  @interpret(edit seen, now, now)
   @end_look(now)
   seen
 }

@@ -3,6 +3,7 @@ import file_details
 import file_watch
 import io
 import logging
+import manifest { FilePath }
 import system
 import tasks
 import unix
@@ -10,8 +11,9 @@ import ./activity { Activity }
 import ./burst { Burst }
 import ./cache { Doubt }
 import ./gaps { Gaps }
-import ./links { Tracker }
+import ./links { ChangedWays, Followed, Tracker }
 import ./settings { Settings }
+import ./view { Look, View }
 
 pub type Listener {
   settings: Settings,
@@ -19,8 +21,8 @@ pub type Listener {
   pub readonly obstacle: io.Error? = none,  // why there's no watch, unless the tree is just missing
   pub readonly burst: Burst? = none,
   doubt: Doubt = :paths(Set()),
-  pub activity: Activity?,  // only kept for a preview
-  pub links: Tracker?,      // only kept if links are followed
+  activity: Activity?,  // only kept for a preview
+  links: Tracker?,      // only kept if links are followed
 
   // The latest sign that `is_change`, and whether the last view is from before it.
   pub readonly last_change: MonotonicTime,
@@ -47,6 +49,9 @@ pub table Sign   | is_change: Bool | extends_burst: Bool | may_hide_write: Bool 
 }
 
 type Watch { events: file_watch.TreeWatch, folder: io.Stat, gaps: Gaps }
+
+// How long to listen after a walk, for the events of its last moments.
+const late_events_wait = 10ms
 
 // It starts in a burst, since a build may already be in the middle of one.
 pub fn Listener.start(settings: Settings) -> Listener {
@@ -120,19 +125,6 @@ pub fn Listener.listen(edit self, limit: Duration) {
   // The watch then reports lost events, as there may have been in those folders.
   if watch.gaps.need_new_setup() { watch.events.rescan() }
   for change in batch { @hear(change) }
-}
-
-// Listens until the task is canceled. After lost events it only waits, since each overflow has
-// the whole tree watched afresh, which would leave no time for the scan that runs beside this.
-// Once an event has spoiled the scan, `on_spoiled` is told when the next look is due.
-pub fn Listener.listen_during_scan(edit self, on_spoiled: fn(MonotonicTime?)) {
-  extensions_before = @extensions()
-  while not tasks.is_canceled() and @doubt is not :everything {
-    @listen(forever)
-    if @extensions() != extensions_before { on_spoiled(@activity?.next_look) }
-  }
-
-  _ = tasks.sleep(forever)
 }
 
 fn Listener.hear(edit self, change: unix.Change) {
@@ -228,12 +220,91 @@ pub fn Listener.take_doubt(edit self) -> Doubt {
   replace(edit @doubt, :paths(Set()))
 }
 
-pub fn Listener.end_burst(edit self) -> Burst? {
-  ended = @burst.take()
+// Returns where a walk is to record the links that it follows, or none if it's to leave them out.
+pub fn Listener.begin_walk(edit self, now: MonotonicTime) -> Followed? {
+  edit tracker = @links else return none
+  tracker.begin_walk(now)
+}
+
+// A walk can take minutes, and the system's queue of events would overflow if nobody read it.
+// Once something has changed meanwhile, `on_change` is told when the next look is due.
+pub fn Listener.listen_during<T>(
+  edit self,
+  walk: fn() -> T,
+  on_change: concurrent fn(MonotonicTime?),
+) -> T {
+  found = tasks.cancel_when_with(
+    edit self,
+    walk,
+    (edit listener) => listener.listen_until_canceled(on_change),
+  )
+  @listen(late_events_wait)
+  found
+}
+
+// After lost events it only waits, since each overflow has the whole tree watched afresh, which
+// would leave no time for the walk that runs beside this.
+fn Listener.listen_until_canceled(edit self, on_change: fn(MonotonicTime?)) {
+  extensions_before = @extensions()
+  while not tasks.is_canceled() and @doubt is not :everything {
+    @listen(forever)
+    if @extensions() != extensions_before { on_change(@activity?.next_look) }
+  }
+
+  _ = tasks.sleep(forever)
+}
+
+pub fn Listener.end_walk(edit self, followed: Followed?) -> ChangedWays {
+  @follow_top()
+  edit tracker = @links else return ChangedWays {}
+  tracker.end_walk(followed else panic("the tracker began the walk"))
+}
+
+// Returns the paths that are known to have changed within the quiet interval.
+pub fn Listener.begin_look(edit self, now: MonotonicTime) -> Set<FilePath> {
+  edit activity = @activity else panic("only an activity asks for a look")
+  activity.begin_look(now)
+}
+
+pub fn Listener.was_deaf_lately(self, now: MonotonicTime) -> Bool {
+  @activity is some(activity) and activity.was_deaf_lately(now)
+}
+
+// Adds what has been heard to a look. Returns none if nothing shows that the tree is busy.
+pub fn Listener.end_look(
+  edit self,
+  take look: Look,
+  began: MonotonicTime,
+  changed_links: [FilePath],
+) -> Look? {
+  edit activity = @activity else panic("only an activity asks for a look")
+  if edit look is :found(seen) {
+    activity.interpret(edit seen, began, Clock.monotonic(), changed_links)
+  }
+
+  activity.end_look(Clock.monotonic())
+  if activity.is_busy or look is :unreadable(_) { look } else { none }
+}
+
+// Starts afresh from a view that's believed.
+pub fn Listener.end_burst(edit self, view: View) {
+  if edit @activity is some(activity) {
+    activity.settle(match view {
+      :files(found) => found.files
+      :missing => Map()
+      :unreadable(_) => none
+    })
+  }
+
+  if @burst.take() is some(burst) and burst.extensions > 0 {
+    logging.log(:info, "coalesced a burst", numbers: [
+      ("events", burst.extensions),
+      ("lasted_ms", (burst.quiet_since - burst.started).ms()),
+    ])
+  }
 
   // A suspicion or a loss that came during the scan needs one more.
   @has_lost_events = @doubt is :everything
   @is_view_stale = @has_lost_events
   if @suspects_hidden_write { @note(:retry) }
-  ended
 }

@@ -2,11 +2,10 @@
 import file_details
 import file_trees
 import io
-import manifest { FilePath, Fingerprint, Manifest }
+import manifest { FilePath, Manifest }
 import system
 import tasks
 import unix
-import manifest/temporary
 import ./cache { Cache }
 import ./links { Followed }
 import ./walk { Unsettled, Walk, add_if_new }
@@ -18,17 +17,6 @@ pub data Scan {
   // have been a temporary one. If not, `files` may be a mix of what was there before and after.
   saw_busy_folder: Bool,
 }
-
-// What a busy tree has. Those that are `changing` haven't been read.
-pub data Survey { settled: Manifest, changing: Set<FilePath> }
-
-pub fn Survey.empty(patterns: temporary.Patterns) -> Survey {
-  Survey { settled: Manifest.empty(patterns), changing: Set() }
-}
-
-pub fn Survey.has(self, path: [u8]) -> Bool { @settled.files.has(path) or @changing.has(path) }
-
-type FileState = still(Fingerprint) | changing | no_file
 
 // Lists the whole tree, and reads each file that the cache can't vouch for. A file that disappears
 // meanwhile is left out, but one that can't be read or isn't still fails the scan.
@@ -68,85 +56,4 @@ fn is_busy(walk: Walk, folder: [u8]) -> Bool {
   found = file_details.metadata_in(walk.top, system.decode_file_name(folder)) catch _ { none }
   metadata = found else return true
   metadata.changed.moment() > walk.quiet_since
-}
-
-// Like `scan`, for a busy tree. A file that isn't still, or is in `recent`, is only listed.
-pub fn survey(
-  walk: Walk,
-  recent: Set<FilePath>,
-  edit followed: Followed?,
-  edit cache: Cache,
-) -> Survey fails io.Error {
-  claim if succeeds { identical(result.settled.patterns, walk.patterns) }
-  claim if old followed is none { Walk.fingerprint_through never called }
-
-  var found = Survey.empty(walk.patterns), last_folder = FilePath()
-  walk.each_entry(
-    () => false,
-    entry => {
-      path = entry.relative_path
-      if entry.event is :found(:folder) { last_folder = path }
-      if entry.event is :failed(reason) and not has_gone(reason) {
-        // A folder that's busy as it's opened has just been replaced. Later, that would mean that a
-        // very deep walk has left out the rest of it.
-        is_replaced = path == last_folder and (reason is :busy or is_link(walk.top, path))
-        if not is_replaced { fail file_trees.error_at(entry, reason) }
-      }
-
-      state: FileState = if entry.event is :found(:file) and recent.has(path) {
-        :changing
-      } else {
-        state_of(walk, entry, edit followed, edit cache)
-      }
-
-      match state {
-        :still(fingerprint) => {
-          if not add_if_new(edit found.settled, path, fingerprint) { found.changing.add(path) }
-        }
-        :changing => found.changing.add(path)
-        :no_file => {}
-      }
-    },
-  )
-
-  cache.keep_only(found.settled.files, followed?.paths() else Set())
-  found
-}
-
-// The walk says that a folder is denied if a symbolic link has taken its place.
-fn is_link(top: io.Folder, path: [u8]) -> Bool {
-  metadata = way.metadata_at(top, path) catch _ { return false }
-  metadata?.kind == :link
-}
-
-// Whether a folder couldn't be read only because it's no longer there.
-pub fn has_gone(reason: system.FsError) -> Bool { reason is :missing | :not_folder | :link }
-
-fn state_of(
-  walk: Walk,
-  entry: file_trees.WalkEntry,
-  edit followed: Followed?,
-  edit cache: Cache,
-) -> FileState {
-  fingerprint = walk.fingerprint_of(entry, edit followed, edit cache) catch e {
-    io.Error(error) = e else return :changing
-    latest: unix.Metadata? = if entry.event is :found(:link) {
-      if was_replaced(error.reason) { return :changing }
-      way.trace_link(walk.top, entry.relative_path).file?.metadata
-    } else {
-      file_trees.metadata_of(entry)
-    }
-
-    // Reading also fails if the file is cut short or replaced meanwhile.
-    metadata = latest else return :no_file
-    if error.reason is :busy or walk.has_just_changed(metadata) { return :changing }
-    fail error
-  }
-
-  if fingerprint is some(found) { :still(found) } else { :no_file }
-}
-
-// Whether a name on a link's way is no longer what it has just been seen to be.
-fn was_replaced(reason: system.FsError) -> Bool {
-  has_gone(reason) or reason is :busy | :invalid | :is_folder | :not_file
 }

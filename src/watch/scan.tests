@@ -60,29 +60,3 @@ test "a file or a folder that can't be read isn't taken for a missing one" {
   file_details.chmod("out/{each("a", "lib")}", 0)
   expect scanned() fails io.Error { reason: :denied, .. }
 }
-
-fn surveyed(recent: [Str] = []) -> Survey {
-  var cache = Cache.new()
-  var followed: Followed? = none
-  settings = Settings { top: "out", patterns: patterns(), quiet: 1s, look_interval: 1s }
-  paths = Set<FilePath>.of(recent.map(path => copy path.bytes))
-  survey(Walk.open(settings, :look(was_deaf: false)), paths, edit followed, edit cache)
-}
-
-test "a survey only lists a file that has just changed, and reads the others" {
-  file_details.chmod("out/a", 0)
-  Fs.write_file("out/a.tmp", "half")
-  is_heard = each(true, false)
-  _ = tasks.sleep(2s)
-  if not is_heard { file_details.chmod("out/a", 0) }
-
-  found = surveyed(if is_heard { ["a", "gone"] } else { [] })
-  expect found.settled.files == manifest_of([("lib/b", "")]).files
-  expect found.changing.keys() == ["a".bytes]
-}
-
-test "a survey doesn't take a file or a folder that can't be read for a missing one" {
-  file_details.chmod("out/{each("a", "lib")}", 0)
-  _ = tasks.sleep(2s)
-  expect surveyed() fails io.Error { reason: :denied, .. }
-}

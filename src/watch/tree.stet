@@ -3,17 +3,18 @@ pub module
 
 import io
 import logging
-import manifest { FilePath, Manifest }
+import manifest { Manifest }
 import tasks
 import manifest/format
-import manifest/glimpse { Glimpse }
 import ./adoption { Adoption, Purpose }
 import ./attempt { Attempt }
 import ./cache { Cache }
-import ./links { ChangedWays, Followed }
+import ./links { Followed }
 import ./listener { Listener }
-import ./scan { Survey }
+import ./look
+import ./scan
 import ./settings { Settings }
+import ./view { Look, View }
 import ./walk { Walk }
 
 pub type Tree {
@@ -23,18 +24,12 @@ pub type Tree {
   adoption: Adoption? = none,     // until the view that it asks for
   attempt: Attempt? = none,       // at that view, with a cache of its own
   last_unsure: Sighting? = none,  // what the last scan found, if it was unsure
-  busy_view: BusyView? = none,    // what a look has found in the last call of `next`
+  last_look: Look? = none,        // what a look has found in the last call of `next`
 }
-  claim if @busy_view is some(:files(seen)) { identical(seen.settled.patterns, @settings.patterns) }
-
-// What was in the tree at a moment when it was quiet.
-pub type View = files(Manifest) | missing | unreadable(io.Error)
-
-// What was in the tree when it was looked at while busy.
-pub type BusyView = files(Glimpse) | unreadable(io.Error)
+  claim if @last_look is some(:found(seen)) { identical(seen.settled.patterns, @settings.patterns) }
 
 // What one scan says, before it's known whether to believe it.
-type Look =
+type Outcome =
   | sure(View)
   | unsure(View)
   | changed    // something included has changed, though no event has said so
@@ -55,9 +50,6 @@ fn Deadline.time(self) -> MonotonicTime? { @due }
 // How often to check what no event reports.
 const poll_interval = 250ms
 
-// How long to listen after a scan, for the events of its last moments.
-const late_events_wait = 10ms
-
 pub fn Tree.watch(settings: Settings) -> Tree {
   Tree { settings, listener: Listener.start(settings), cache: Cache.new() }
 }
@@ -74,16 +66,12 @@ pub fn Tree.next(edit self) -> View? {
   @listener.follow_top()
   @drop_spoiled_attempt()
   view: View? = if @time_left() > 0s { none } else { @read_once_quiet() }
-  @busy_view = if view is none and @listener.time_to_look() == 0s {
-    @look_while_busy()
-  } else {
-    none
-  }
+  @last_look = if view is none and @listener.time_to_look() == 0s { @look() } else { none }
 
   view
 }
 
-pub fn Tree.take_busy_view(edit self) -> BusyView? { @busy_view.take() }
+pub fn Tree.take_look(edit self) -> Look? { @last_look.take() }
 
 // This doesn't wait for the next attempt, since the tree may now be busy for hours.
 fn Tree.drop_spoiled_attempt(edit self) {
@@ -97,7 +85,7 @@ fn Tree.read_once_quiet(edit self) -> View? {
   purpose = @purpose_of_scan()
   extensions_before = @listener.extensions()
   started = Clock.monotonic()
-  seen: Look = match @listener.obstacle {
+  seen: Outcome = match @listener.obstacle {
     some(e) => :sure(:unreadable(e))
     none => if @listener.is_watching() { @read_files(purpose) } else { :sure(:missing) }
   }
@@ -127,21 +115,7 @@ fn Tree.read_once_quiet(edit self) -> View? {
     if @attempt.take() is some(finished) { @cache = take finished.cache }
   }
 
-  if edit @listener.activity is some(activity) {
-    activity.settle(match view {
-      :files(found) => found.files
-      :missing => Map()
-      :unreadable(_) => none
-    })
-  }
-
-  if @listener.end_burst() is some(burst) and burst.extensions > 0 {
-    logging.log(:info, "coalesced a burst", numbers: [
-      ("events", burst.extensions),
-      ("lasted_ms", (burst.quiet_since - burst.started).ms()),
-    ])
-  }
-
+  @listener.end_burst(view)
   view
 }
 
@@ -188,7 +162,7 @@ fn agree(first: View, second: View) -> Bool {
 }
 
 // Asks for another view once the tree is quiet, even if no event comes.
-pub fn Tree.look_again(edit self) { @listener.note(:retry) }
+pub fn Tree.scan_again(edit self) { @listener.note(:retry) }
 
 // Makes the next view have only what's read after the tree has last gone quiet.
 pub fn Tree.read_afresh(edit self) { @adoption = Adoption.alone(Clock.monotonic()) }
@@ -239,7 +213,7 @@ fn Tree.time_left(self) -> Duration {
   }
 }
 
-fn Tree.read_files(edit self, purpose: Purpose) -> Look {
+fn Tree.read_files(edit self, purpose: Purpose) -> Outcome {
   @forget_what_changed()
   if purpose is :diff { return @scan_while_listening(purpose) }
 
@@ -250,7 +224,7 @@ fn Tree.read_files(edit self, purpose: Purpose) -> Look {
   seen
 }
 
-fn Tree.read_for_adoption(edit self, purpose: Purpose) -> Look {
+fn Tree.read_for_adoption(edit self, purpose: Purpose) -> Outcome {
   current =
     attempt.resume(@attempt.take(), @listener.last_change, @settings.quiet, Clock.monotonic())
   had_read_all = current.has_read_all()
@@ -271,8 +245,8 @@ fn Tree.read_for_adoption(edit self, purpose: Purpose) -> Look {
 }
 
 // A scan can take minutes, and the system's queue of events would overflow if nobody read it.
-fn Tree.scan_while_listening(edit self, purpose: Purpose) -> Look {
-  var followed = @begin_following(Clock.monotonic())
+fn Tree.scan_while_listening(edit self, purpose: Purpose) -> Outcome {
+  var followed = @listener.begin_walk(Clock.monotonic())
   is_attempt = purpose is not :diff
   walk_for: walk.Purpose = if is_attempt and @attempt is some(current) {
     :adoption(current.quiet_since)
@@ -282,19 +256,14 @@ fn Tree.scan_while_listening(edit self, purpose: Purpose) -> Look {
 
   edit cache = if is_attempt and edit @attempt is some(current) { current.cache } else { @cache }
   seen = with GiveWay = Deadline {} {
-    tasks.cancel_when_with(
-      edit @listener,
-      () => look(@settings, walk_for, edit followed, edit cache),
-      (edit listener) => listener.listen_during_scan(due => {
-        // Only the diff has any use for what a spoiled scan goes on to read.
-        GiveWay.set(if purpose is :adoption { Clock.monotonic() } else { due })
-      }),
+    @listener.listen_during(
+      () => scan_from_top(@settings, walk_for, edit followed, edit cache),
+      // Only the diff has any use for what a spoiled scan goes on to read.
+      due => GiveWay.set(if purpose is :adoption { Clock.monotonic() } else { due }),
     )
   }
 
-  @listener.listen(late_events_wait)
-  @listener.follow_top()
-  changed_ways = @end_following(followed)
+  changed_ways = @listener.end_walk(followed)
   if seen is :changed or not changed_ways.are_all_left_out { return :changed }
   if is_attempt
       and seen is :sure(:files(found)) | :unsure(:files(found))
@@ -306,24 +275,13 @@ fn Tree.scan_while_listening(edit self, purpose: Purpose) -> Look {
   if changed_ways.links.is_empty() { seen } else { :unsettled }
 }
 
-// It's none unless links are followed.
-fn Tree.begin_following(edit self, now: MonotonicTime) -> Followed? {
-  edit tracker = @listener.links else return none
-  tracker.begin_walk(now)
-}
-
-fn Tree.end_following(edit self, followed: Followed?) -> ChangedWays {
-  edit tracker = @listener.links else return ChangedWays {}
-  tracker.end_walk(followed else panic("the tracker began the walk"))
-}
-
 // It's unsettled if a file's own change time shows that the tree hasn't been quiet for long enough.
-fn look(
+fn scan_from_top(
   settings: Settings,
   purpose: walk.Purpose,
   edit followed: Followed?,
   edit cache: Cache,
-) -> Look {
+) -> Outcome {
   found = scan.scan(
     Walk.open(settings, purpose),
     edit followed,
@@ -343,65 +301,7 @@ fn look(
   if found.saw_busy_folder { :unsure(:files(found.files)) } else { :sure(:files(found.files)) }
 }
 
-// It's none if the look only found the tree as it was, as after an event for a temporary name.
-fn Tree.look_while_busy(edit self) -> BusyView? {
-  began = Clock.monotonic()
-  var followed = @begin_following(began)
-  found = @survey_while_listening(began, edit followed)
-  changed_links = @end_following(followed).links
-  @listener.follow_top()
-
-  edit activity = @listener.activity else panic("only an activity asks for a look")
-  view: BusyView = match take found {
-    :listed(files) => :files(activity.interpret(files, began, Clock.monotonic(), changed_links))
-    :unreadable(e) => :unreadable(e)
-  }
-
-  activity.end_look(Clock.monotonic())
-  if activity.is_busy or view is :unreadable(_) { view } else { none }
-}
-
-type Surveyed = listed(Survey) | unreadable(io.Error)
-
-fn Tree.survey_while_listening(
-  edit self,
-  began: MonotonicTime,
-  edit followed: Followed?,
-) -> Surveyed {
-  edit activity = @listener.activity else panic("only an activity asks for a look")
-  recent = activity.begin_look(began)
-  walk_for = walk.Purpose.look(activity.was_deaf_lately(began))
-
-  if @listener.obstacle is some(e) { return :unreadable(e) }
-  if not @listener.is_watching() { return :listed(Survey.empty(@settings.patterns)) }
-
-  @forget_what_changed()
-  found = tasks.cancel_when_with(
-    edit @listener,
-    () => survey(@settings, walk_for, recent, edit followed, edit @cache),
-    (edit listener) => listener.listen_during_scan(_ => {}),
-  )
-
-  @listener.listen(late_events_wait)
-  found
-}
-
-fn survey(
-  settings: Settings,
-  purpose: walk.Purpose,
-  recent: Set<FilePath>,
-  edit followed: Followed?,
-  edit cache: Cache,
-) -> Surveyed {
-  opened = Walk.open(settings, purpose) catch e {
-    return if scan.has_gone(e.reason) {
-      :listed(Survey.empty(settings.patterns))
-    } else {
-      :unreadable(e)
-    }
-  }
-
-  found = scan.survey(opened, recent, edit followed, edit cache) catch e { return :unreadable(e) }
-
-  :listed(found)
+fn Tree.look(edit self) -> Look? {
+  if @listener.is_watching() { @forget_what_changed() }
+  look.run(@settings, edit @listener, edit @cache)
 }

@@ -1,6 +1,7 @@
 import file_details
 import system { Disks, FakeDisk, FakeLog }
 import unix { FakeWatch }
+import manifest/glimpse { Glimpse }
 import manifest/samples { manifest_of, patterns }
 
 fn first_disk() -> FakeDisk {
@@ -251,8 +252,8 @@ fn Tree.looks_during(edit self, time: Duration) -> List<Glimpse> {
   var looks = List<Glimpse>()
   start = Clock.monotonic()
   while Clock.monotonic() - start < time {
-    if @next() is none and @take_busy_view() is some(view) {
-      :files(seen) = view else panic("the tree is readable")
+    if @next() is none and @take_look() is some(view) {
+      :found(seen) = view else panic("the tree is readable")
       looks.push(seen)
     }
   }
@@ -348,7 +349,7 @@ test "a long scan that has overlapped a write gives way to a look, and is taken 
 
   opens = Disk.open.calls.size
   while Clock.monotonic() - start < 5100ms { expect tree.next() is none }
-  expect tree.take_busy_view() is some(:files(_)) and Disk.open.calls.size - opens < 100
+  expect tree.take_look() is some(:found(_)) and Disk.open.calls.size - opens < 100
   expect tree.files_once_quiet().files == files
 }
 
