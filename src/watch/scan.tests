@@ -1,6 +1,5 @@
 import system { FakeDisk }
 import manifest/samples { manifest_of, patterns }
-import ./settings { Settings }
 
 fn disk_with(files: [(Str, Str)]) -> FakeDisk {
   var disk = FakeDisk.new()
@@ -20,7 +19,9 @@ fn scanned(follows_links: Bool = false) -> Manifest {
   var cache = Cache.new()
   var followed: Followed? = if follows_links { followed_links() } else { none }
   opened = Walk.open(Settings { top: "out", patterns: patterns(), quiet: 0s }, :diff)
-  scan(opened, edit followed, edit cache, () => false).files
+  :sure(:files(found)) =
+    read_files(opened, edit followed, edit cache, () => false) else panic("the tree is quiet")
+  found
 }
 
 fn first_files() -> Manifest { manifest_of([("a", "one"), ("lib/b", "")]) }

@@ -1,5 +1,6 @@
 import file_details
 import system { Disks, FakeDisk, FakeLog }
+import tasks
 import unix { FakeWatch }
 import manifest/glimpse { Glimpse }
 import manifest/samples { manifest_of, patterns }
