@@ -184,8 +184,8 @@ fn watch(options: Options, watching: WatchOptions, adoption_requests: sockets.Si
 
 fn adopt(options: Options) {
   var tree = Tree.watch(check_options(options))
-  tree.read_afresh()
-  published.adopt(options.manifest.path(), tree.files_once_quiet())
+  tree.request_adoption(:alone)
+  published.adopt(options.manifest.path(), tree.wait_for_adoption())
 }
 
 fn run() {

@@ -74,21 +74,28 @@ fn Session.keep_up(edit self, adoption_requests: sockets.SignalQueue) {
 }
 
 // A manifest outlasts this run, so it's made from the files themselves and not from the cache.
-fn Session.request_adoption(edit self) { @tree.rescan("it's to be adopted once it's quiet") }
+fn Session.request_adoption(edit self) {
+  logging.info("rescanning the tree", [("reason", "it's to be adopted once it's quiet")])
+  @tree.request_adoption(:beside_diff)
+}
 
 fn Session.step(edit self) {
   if Output.is_closed() { fail OutputClosed {} }
 
   var needs_refresh = false, has_looked = false
-  wants_adoption = @tree.is_reading_afresh()
-  if @tree.next() is some(view) {
-    if wants_adoption and not @tree.is_reading_afresh() { @adopt(view) }
-    @view = view
-    @look = none
-    needs_refresh = true
-  } else if @tree.take_look() is some(look) {
-    @look = look
-    has_looked = true
+  finding = @tree.next()
+  if finding is some(:to_adopt(view)) { @adopt(view) }
+  match take finding {
+    some(:quiet(view) | :to_adopt(view)) => {
+      @view = view
+      @look = none
+      needs_refresh = true
+    }
+    some(:busy(look)) => {
+      @look = look
+      has_looked = true
+    }
+    none => {}
   }
 
   // The manifest may have been replaced during the scan, so this comes before any diff is shown.
@@ -103,7 +110,7 @@ fn Session.step(edit self) {
   }
 
   if @retry_at is some(due) and Clock.monotonic() >= due {
-    if @view is some(:unreadable(_)) { @tree.scan_again() }
+    if @view is some(:unreadable(_)) { @tree.request_scan() }
     if @published.content is :unusable(_) { @published.reload() }
     needs_refresh = true
   }

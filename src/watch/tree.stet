@@ -1,11 +1,9 @@
-// Follows a tree, and says what's in it each time that it has gone quiet.
+// Follows a tree, and decides when it's scanned for the diff or an adoption, or looked at.
 pub module
 
 import io
-import logging
 import manifest { Manifest }
-import ./adoption { Adoption, Purpose }
-import ./attempt { Attempt }
+import ./adoption { Adoption }
 import ./cache { Cache }
 import ./judge { Judge }
 import ./listener { Listener }
@@ -17,13 +15,15 @@ import ./view { Look, View }
 pub type Tree {
   pub readonly settings: Settings,
   listener: Listener,
-  cache: Cache,
+  cache: Cache,  // for the diff's scans and for looks
   judge: Judge,
   adoption: Adoption? = none,  // until the view that it asks for
-  attempt: Attempt? = none,    // at that view, with a cache of its own
-  last_look: Look? = none,     // what a look has found in the last call of `next`
 }
-  claim if @last_look is some(:found(seen)) { identical(seen.settled.patterns, @settings.patterns) }
+
+pub type Finding =
+  | quiet(View)
+  | to_adopt(View)  // what `request_adoption` asked for, which does for the diff too
+  | busy(Look)
 
 // How often to check what no event reports.
 const poll_interval = 250ms
@@ -37,79 +37,36 @@ pub fn Tree.watch(settings: Settings) -> Tree {
   }
 }
 
-// Waits briefly for events, and reads the tree if a burst has ended or an adoption is due. Failing
+// Waits briefly for events, and scans the tree if a burst has ended or an adoption is due. Failing
 // that, it takes a look if one is due. Call it in a loop.
-pub fn Tree.next(edit self) -> View? {
-  claim identical(@settings.patterns, old @settings.patterns)
-  claim if succeeds and result is some(:files(found)) {
+pub fn Tree.next(edit self) -> Finding? {
+  claim identical(@settings, old @settings)
+  claim if succeeds and result is some(:quiet(:files(found)) | :to_adopt(:files(found))) {
     identical(found.patterns, @settings.patterns)
   }
 
-  @listener.listen(min(poll_interval, min(@time_left(), @listener.time_to_look())))
+  claim if succeeds and result is some(:busy(:found(seen))) {
+    identical(seen.settled.patterns, @settings.patterns)
+  }
+
+  @listener.listen(min(poll_interval, min(@time_to_scan(), @listener.time_to_look())))
   @listener.follow_top()
-  @drop_spoiled_attempt()
-  view: View? = if @time_left() > 0s { none } else { @read_once_quiet() }
-  @last_look = if view is none and @listener.time_to_look() == 0s { @look() } else { none }
-
-  view
-}
-
-pub fn Tree.take_look(edit self) -> Look? { @last_look.take() }
-
-// This doesn't wait for the next attempt, since the tree may now be busy for hours.
-fn Tree.drop_spoiled_attempt(edit self) {
-  if @attempt is some(current) and current.is_spoiled(@listener.last_change, @settings.quiet) {
-    logging.info("the tree may have changed, so starting the adoption again")
-    @attempt = none
-  }
-}
-
-fn Tree.read_once_quiet(edit self) -> View? {
-  purpose = @purpose_of_scan()
-  started = Clock.monotonic()
-  outcome = @read_files(purpose)
-  view = try @judge.decide(outcome, started, edit @listener)
-  if edit @adoption is some(waiting) { waiting.note_view() }
-  if purpose is not :diff and @adoption?.time_left(Clock.monotonic()) == 0s {
-    @adoption = none
-    if @attempt.take() is some(finished) { @cache = take finished.cache }
-  }
-
-  @listener.end_burst(view)
-  view
-}
-
-fn Tree.purpose_of_scan(self) -> Purpose {
-  waiting = @adoption else return :diff
-  must_read_all = @cache.readings.is_empty() or @listener.doubts_everything()
-  waiting.purpose(@listener.is_view_stale, must_read_all, Clock.monotonic())
+  if edit @adoption is some(waiting) { waiting.drop_spoiled_attempt(@listener.last_change) }
+  if @time_to_scan() == 0s and @scan() is some(finding) { return finding }
+  if @listener.time_to_look() == 0s { @look() } else { none }
 }
 
 // Asks for another view once the tree is quiet, even if no event comes.
-pub fn Tree.scan_again(edit self) { @listener.note(:retry) }
+pub fn Tree.request_scan(edit self) { @listener.note(:retry) }
 
-// Makes the next view have only what's read after the tree has last gone quiet.
-pub fn Tree.read_afresh(edit self) { @adoption = Adoption.alone(Clock.monotonic()) }
-
-// Asks for such a view, no sooner than a quiet interval from now. It may be hours away, so other
-// views and looks come meanwhile as they would have. `is_reading_afresh` is true until it has come.
-pub fn Tree.rescan(edit self, reason: LogLine) {
-  logging.info("rescanning the tree", [("reason", reason)])
-  @adoption = Adoption.beside_diff(Clock.monotonic() + @settings.quiet)
-  @attempt = none
+// Asks for a view to adopt, which may be hours away. This replaces any request that's waiting.
+pub fn Tree.request_adoption(edit self, mode: adoption.Mode) {
+  @adoption = Adoption.new(@settings, mode, Clock.monotonic())
 }
 
-pub fn Tree.is_reading_afresh(self) -> Bool { @adoption is not none }
-
-fn Tree.forget_what_changed(edit self) {
-  doubt = @listener.take_doubt()
-  @cache.forget(doubt)
-  if edit @attempt is some(current) { current.cache.forget(doubt) }
-}
-
-pub fn Tree.files_once_quiet(edit self) -> Manifest fails io.Error {
+pub fn Tree.wait_for_adoption(edit self) -> Manifest fails io.Error {
   loop {
-    if @next() is some(view) and not @is_reading_afresh() { return @files_in(view) }
+    if @next() is some(:to_adopt(view)) { return @files_in(view) }
   }
 }
 
@@ -122,8 +79,7 @@ pub fn Tree.files_in(self, take view: View) -> Manifest fails io.Error {
   }
 }
 
-// How long it is until the next scan.
-fn Tree.time_left(self) -> Duration {
+fn Tree.time_to_scan(self) -> Duration {
   now = Clock.monotonic()
   until_adoption = @adoption?.time_left(now) else forever
   burst = @listener.burst else return until_adoption
@@ -137,33 +93,48 @@ fn Tree.time_left(self) -> Duration {
   }
 }
 
-fn Tree.read_files(edit self, purpose: Purpose) -> Outcome {
+fn Tree.scan(edit self) -> Finding? {
+  if edit @adoption is some(waiting) { waiting.choose_turn(@listener, @cache) }
+  started = Clock.monotonic()
+  outcome = @read_files()
+  view = try @judge.decide(outcome, started, edit @listener)
+  is_adopted = @offer_view_to_adoption()
+  @listener.end_burst(view)
+  if is_adopted { :to_adopt(view) } else { :quiet(view) }
+}
+
+fn Tree.read_files(edit self) -> Outcome {
   if @listener.obstacle is some(e) { return :sure(:unreadable(e)) }
   if not @listener.is_watching() { return :sure(:missing) }
 
   @forget_what_changed()
-  if purpose is :diff {
-    return scan.run(@settings, :diff, true, edit @listener, edit @cache)
+  if edit @adoption is some(waiting) and waiting.has_turn() {
+    waiting.scan(@judge, edit @listener, edit @cache)
+  } else {
+    scan.run(@settings, :diff, serves_diff: true, edit @listener, edit @cache)
   }
-
-  quiet = @settings.quiet
-  var current = attempt.resume(@attempt.take(), @listener.last_change, quiet, Clock.monotonic())
-  outcome = current.scan(@settings, purpose is :both, @judge, edit @listener)
-
-  // The diff keeps these readings even if the adoption has to drop them.
-  if purpose is :both { @cache = current.cache }
-  @attempt = current
-  if outcome is :changed and edit @adoption is some(waiting) and waiting.keeps_diff {
-    // The change may be as old as the reading. The diff's own scan will tell if it's too new.
-    @listener.note(:past_change)
-    waiting.stand_back(Clock.monotonic() + quiet)
-    return :spoiled
-  }
-
-  outcome
 }
 
-fn Tree.look(edit self) -> Look? {
+// Returns true, and ends the adoption, if it takes the view that has just come.
+fn Tree.offer_view_to_adoption(edit self) -> Bool {
+  var waiting = @adoption.take() else return false
+  if waiting.accepts_view(Clock.monotonic()) {
+    waiting.finish(edit @cache)
+    return true
+  }
+
+  waiting.note_view()
+  @adoption = waiting
+  false
+}
+
+fn Tree.look(edit self) -> Finding? {
   if @listener.is_watching() { @forget_what_changed() }
-  look.run(@settings, edit @listener, edit @cache)
+  :busy(try look.run(@settings, edit @listener, edit @cache))
+}
+
+fn Tree.forget_what_changed(edit self) {
+  doubt = @listener.take_doubt()
+  @cache.forget(doubt)
+  if edit @adoption is some(waiting) { waiting.forget(doubt) }
 }

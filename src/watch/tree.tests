@@ -27,6 +27,14 @@ fn watch_tree(
   Tree.watch(Settings { top: "out", patterns: patterns(), quiet, look_interval, follows_links })
 }
 
+// Returns the next view's files, or the adoption's if one is waiting.
+fn Tree.files_once_quiet(edit self) -> Manifest {
+  if @adoption is not none { return @wait_for_adoption() }
+  loop {
+    if @next() is some(:quiet(view)) { return @files_in(view) }
+  }
+}
+
 // Returns a tree whose first view has been taken.
 fn settled_tree() -> Tree {
   var tree = watch_tree()
@@ -38,7 +46,7 @@ fn Tree.views_during(edit self, time: Duration) -> List<View> {
   var views = List<View>()
   start = Clock.monotonic()
   while Clock.monotonic() - start < time {
-    if @next() is some(view) { views.push(view) }
+    if @next() is some(:quiet(view) | :to_adopt(view)) { views.push(view) }
   }
 
   views
@@ -253,8 +261,8 @@ fn Tree.looks_during(edit self, time: Duration) -> List<Glimpse> {
   var looks = List<Glimpse>()
   start = Clock.monotonic()
   while Clock.monotonic() - start < time {
-    if @next() is none and @take_look() is some(view) {
-      :found(seen) = view else panic("the tree is readable")
+    if @next() is some(:busy(finding)) {
+      :found(seen) = finding else panic("the tree is readable")
       looks.push(seen)
     }
   }
@@ -302,7 +310,7 @@ test "a quiet tree isn't looked at on a timer" {
   expect tree.looks_during(1m).is_empty() and Disk.open.calls.size == before
 }
 
-test "temporary names, lost events and a rescan don't make the tree busy" {
+test "temporary names, lost events and an adoption don't make the tree busy" {
   var tree = previewed_tree()
   for _ in 0..10 {
     write("b.tmp", "scratch")
@@ -311,7 +319,7 @@ test "temporary names, lost events and a rescan don't make the tree busy" {
     expect tree.looks_during(200ms).is_empty()
   }
 
-  tree.rescan("it's a test")
+  tree.request_adoption(:beside_diff)
   expect tree.looks_during(1m).is_empty()
 }
 
@@ -323,9 +331,9 @@ test "a write through a temporary hard link makes the tree busy at the first loo
   expect tree.looks_during(250ms) is [seen, ..] and seen.changing.keys() == ["a".bytes]
 }
 
-test "a rescan's view follows the diff's, and trusts nothing that a look has read" {
+test "an adoption's view follows the diff's, and trusts nothing that a look has read" {
   var tree = previewed_tree()
-  tree.rescan("it's to be adopted")
+  tree.request_adoption(:beside_diff)
   change_unseen()
   write("b", "new")
   expect tree.look_through_noise().settled.files == manifest_of([("a", "one"), ("b", "new")]).files
@@ -349,8 +357,13 @@ test "a long scan that has overlapped a write gives way to a look, and is taken 
   expect tree.looks_during(4s).all(seen => seen.changing.size == 200)
 
   opens = Disk.open.calls.size
-  while Clock.monotonic() - start < 5100ms { expect tree.next() is none }
-  expect tree.take_look() is some(:found(_)) and Disk.open.calls.size - opens < 100
+  var latest: Finding? = none
+  while Clock.monotonic() - start < 5100ms {
+    latest = tree.next()
+    expect latest is none | some(:busy(_))
+  }
+
+  expect latest is some(:busy(:found(_))) and Disk.open.calls.size - opens < 100
   expect tree.files_once_quiet().files == files
 }
 
@@ -394,7 +407,7 @@ test "no view comes while a file's size changes as it's read" {
 
   var tree = watch_tree(each(none, 200ms), is_linked)
   is_adopting = each(false, true)
-  if is_adopting { tree.rescan("it's to be adopted") }
+  if is_adopting { tree.request_adoption(:beside_diff) }
   step = each(1, -1)
   views = tasks.cancel_when(() => tree.views_during(3500ms), () => keep_resizing(path, step))
   expect views.is_empty()
@@ -456,7 +469,7 @@ fn lose_events(action: fn() fails io.Error) {
 
 // Asks for an adoption, and calls `work` meanwhile. Its first scan begins after a second.
 fn Tree.adopt_during(edit self, work: concurrent fn() fails io.Error) -> Manifest {
-  @rescan("it's to be adopted")
+  @request_adoption(:beside_diff)
   tasks.cancel_when(
     () => @files_once_quiet(),
     () => {
@@ -495,7 +508,7 @@ test "a reading that the diff needs anyway does for the adoption too" {
     before = Disk.read_at_yielding.calls.size
     var tree = watch_tree()
     _ = tree.views_during(200ms)
-    if is_adopting { tree.rescan("it's to be adopted") }
+    if is_adopting { tree.request_adoption(:beside_diff) }
     _ = tree.files_once_quiet()
     reads.push(Disk.read_at_yielding.calls.size - before)
   }
@@ -506,12 +519,12 @@ test "a reading that the diff needs anyway does for the adoption too" {
 test "an adoption waits for a quiet interval after each request, and reads afresh for each" {
   var tree = watch_tree()
   expect tree.views_during(500ms).is_empty()
-  tree.rescan("it's to be adopted")
-  expect tree.views_during(700ms).size == 1 and tree.is_reading_afresh()
+  tree.request_adoption(:beside_diff)
+  expect tree.views_during(700ms).size == 1 and tree.adoption is not none
 
   change_unseen()
   asked = Clock.monotonic()
-  tree.rescan("it's to be adopted")
+  tree.request_adoption(:beside_diff)
   expect tree.files_once_quiet().files == manifest_of([("a", "two")]).files
   expect Clock.monotonic() - asked >= 1s
 }
