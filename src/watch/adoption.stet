@@ -15,7 +15,7 @@ pub type Mode =
   | beside_diff  // the diff goes on meanwhile, and the adoption waits at least a quiet interval
 
 internal type Adoption {
-  settings: Settings,
+  quiet: Duration,
   mode: Mode,
   not_before: MonotonicTime,
   turn: Turn = :diff,
@@ -28,8 +28,8 @@ internal type Adoption {
 // Who the latest scan is for.
 type Turn = diff | adoption | both
 
-internal fn Adoption.new(settings: Settings, mode: Mode, now: MonotonicTime) -> Adoption {
-  Adoption { settings, mode, not_before: if mode is :alone { now } else { now + settings.quiet } }
+internal fn Adoption.new(quiet: Duration, mode: Mode, now: MonotonicTime) -> Adoption {
+  Adoption { quiet, mode, not_before: if mode is :alone { now } else { now + quiet } }
 }
 
 internal fn Adoption.time_left(self, now: MonotonicTime) -> Duration {
@@ -55,14 +55,16 @@ internal fn Adoption.has_turn(self) -> Bool { @turn is not :diff }
 
 internal fn Adoption.scan(
   edit self,
+  settings: Settings,
   judge: Judge,
   edit listener: Listener,
   edit diff_cache: Cache,
 ) -> Outcome {
-  quiet = @settings.quiet
+  claim if succeeds { result.has_patterns(settings.patterns) }
+
   serves_diff = @turn is :both
-  var current = attempt.resume(@attempt.take(), listener.last_change, quiet, Clock.monotonic())
-  outcome = current.scan(@settings, serves_diff, judge, edit listener)
+  var current = attempt.resume(@attempt.take(), listener.last_change, @quiet, Clock.monotonic())
+  outcome = current.scan(settings, serves_diff, judge, edit listener)
 
   // The diff keeps these readings even if the adoption has to drop them.
   if serves_diff { diff_cache = copy current.cache }
@@ -72,7 +74,7 @@ internal fn Adoption.scan(
   // The change may be as old as the reading. The diff's own scan will tell if it's too new.
   listener.note(:past_change)
   @is_diff_owed = true
-  @not_before = Clock.monotonic() + quiet
+  @not_before = Clock.monotonic() + @quiet
   :spoiled
 }
 
@@ -94,7 +96,7 @@ internal fn Adoption.forget(edit self, doubt: Doubt) {
 
 // This doesn't wait for the next attempt, since the tree may now be busy for hours.
 internal fn Adoption.drop_spoiled_attempt(edit self, last_change: MonotonicTime) {
-  if @attempt is some(current) and current.is_spoiled(last_change, @settings.quiet) {
+  if @attempt is some(current) and current.is_spoiled(last_change, @quiet) {
     logging.info("the tree may have changed, so starting the adoption again")
     @attempt = none
   }

@@ -40,6 +40,8 @@ pub fn Attempt.scan(
   judge: Judge,
   edit listener: Listener,
 ) -> Outcome {
+  claim if succeeds { result.has_patterns(settings.patterns) }
+
   had_read_all = @first_found is not none
   outcome = @scan_once(settings, serves_diff, edit listener)
   if had_read_all or not judge.may_believe(outcome) or not listener.suspects_hidden_write {

@@ -24,6 +24,10 @@ pub fn Judge.decide(
   started: MonotonicTime,
   edit listener: Listener,
 ) -> View? {
+  claim if result is some(view) {
+    old outcome is :sure(found) | :unsure(found) and identical(found, view)
+  }
+
   earlier = @last_unsure.take()
   match take outcome {
     :sure(view) => return view

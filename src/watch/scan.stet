@@ -8,6 +8,7 @@ import system
 import tasks
 import unix
 import manifest/format
+import manifest/temporary
 import ./cache { Cache }
 import ./links { Followed }
 import ./listener { Listener }
@@ -29,6 +30,14 @@ pub type Outcome =
   // Only temporary names may have changed. It has the view if the scan got to the end.
   | too_soon(View?)
 
+// Whether any files that it found were listed under these patterns.
+pub spec fn Outcome.has_patterns(self, patterns: temporary.Patterns) -> Bool {
+  match self {
+    :sure(:files(found)) | :unsure(:files(found)) => identical(found.patterns, patterns)
+    else => true
+  }
+}
+
 // When a spoiled scan has to stop. The task that listens finds that out, and the task that scans
 // obeys it. Two tasks can't both use a variable that one of them changes, so they share a port.
 shared port GiveWay = Deadline { set, has_passed }
@@ -48,6 +57,8 @@ pub fn run(
   edit listener: Listener,
   edit cache: Cache,
 ) -> Outcome {
+  claim if succeeds { result.has_patterns(settings.patterns) }
+
   extensions_before = listener.extensions()
   var followed = listener.begin_walk(Clock.monotonic())
   outcome = with GiveWay = Deadline {} {

@@ -61,7 +61,7 @@ pub fn Tree.request_scan(edit self) { @listener.note(:retry) }
 
 // Asks for a view to adopt, which may be hours away. This replaces any request that's waiting.
 pub fn Tree.request_adoption(edit self, mode: adoption.Mode) {
-  @adoption = Adoption.new(@settings, mode, Clock.monotonic())
+  @adoption = Adoption.new(@settings.quiet, mode, Clock.monotonic())
 }
 
 pub fn Tree.wait_for_adoption(edit self) -> Manifest fails io.Error {
@@ -109,7 +109,7 @@ fn Tree.read_files(edit self) -> Outcome {
 
   @forget_what_changed()
   if edit @adoption is some(waiting) and waiting.has_turn() {
-    waiting.scan(@judge, edit @listener, edit @cache)
+    waiting.scan(@settings, @judge, edit @listener, edit @cache)
   } else {
     scan.run(@settings, :diff, serves_diff: true, edit @listener, edit @cache)
   }
