@@ -40,11 +40,17 @@ pub type Listener {
 // - `extends_burst`: the quiet interval starts again, so a scan that was due is put off.
 // - `may_hide_write`: only a scan that begins after it can tell whether a file was written.
 pub table Sign   | is_change: Bool | extends_burst: Bool | may_hide_write: Bool {
+  // Something included has just changed.
   change         | true            | true                | false
+  // Something included has changed, but perhaps long ago.
   past_change    | true            | false               | false
+  // They may all have been for temporary files, which can keep the queue full for a whole build.
   lost_events    | true            | false               | true
+  // One has changed that may be a hard link to an included file, or on a link's way.
   temporary_name | false           | false               | true
+  // A scan couldn't yet tell whether the tree is quiet.
   too_soon       | false           | true                | false
+  // Nothing new has happened, but another scan is wanted.
   retry          | false           | false               | false
 }
 
@@ -142,7 +148,6 @@ fn Listener.hear(edit self, change: unix.Change) {
   }
 }
 
-// They may all have been for temporary files, which can keep the queue full for a whole build.
 fn Listener.hear_lost_events(edit self) {
   @doubt_everything("events were lost")
   @has_lost_events = true

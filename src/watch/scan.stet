@@ -5,8 +5,6 @@ import io
 import logging
 import manifest { FilePath, Manifest }
 import system
-import tasks
-import unix
 import manifest/format
 import manifest/temporary
 import ./cache { Cache }
