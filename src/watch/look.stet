@@ -88,6 +88,8 @@ fn read_still_files(
   })
 
   cache.keep_only(settled.files, followed?.paths() else Set())
+
+  // allow(slow-guard): checking each changing path once costs less than the walk that found it
   Glimpse { settled, changing }
 }
 
